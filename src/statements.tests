@@ -1,0 +1,15 @@
+test "comments, blank lines and a byte-order mark are skipped" {
+  expect split("\u{feff}# Spring\r\n\r\n  row\tE  -\r\ncrew A: Temp #1") == [
+    Statement { line: 3, keyword: :row, words: ["E", "-"] },
+    Statement { line: 4, keyword: :crew, words: ["A:", "Temp", "#1"] },
+  ]
+}
+
+expect split("zone UTC\nlimits rest 11h") fails Mistake { line: some(2), .. }
+expect split("title \u{1b}[2J") fails Mistake { line: some(1), .. }
+expect only(split("zone UTC\nzone UTC"), :zone) fails Mistake { line: some(2), .. }
+
+expect parse_minutes("11h") == 660
+expect parse_minutes("10h30m") == 630
+expect parse_minutes("45m") == 45
+expect parse_minutes(each("11", "h", "10h30", "-1h", "1.5h", "", "72057594037927936h")) is none
