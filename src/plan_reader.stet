@@ -1,0 +1,146 @@
+// Reads a plan file. Its statements may be in any order, except that rows follow their pattern.
+import tzdata
+import unicode
+import zone { Zone }
+import ./limits { Limits }
+import ./patterns { Pattern, Shift }
+import ./plans { Period, Plan }
+import ./statements { Statement, missing, only }
+
+pub fn read_plan(text: Str) -> Plan {
+  lines = statements.split(text)
+  title = only(lines, :title).map(line => line.words.join(" ")) else "Shift plan"
+  clocks = read_zone(required(lines, :zone))
+  period = read_period(required(lines, :period))
+  shifts = read_shifts(lines)
+  agreed = read_limits(lines, shifts)
+  cycles = read_patterns(lines, shifts, agreed)
+  Plan { title, clocks, period, limits: agreed, shifts, patterns: cycles }
+}
+
+fn required(lines: [Statement], keyword: statements.Keyword) -> Statement {
+  only(lines, keyword) else fail missing(keyword.form)
+}
+
+fn read_zone(line: Statement) -> Zone {
+  [name] = line.words else fail line.misshapen()
+  tzdata.load(name) else fail line.mistake("'{name}' isn't a time zone such as Europe/Berlin")
+}
+
+fn read_period(line: Statement) -> Period {
+  [from, "to", to] = line.words else fail line.misshapen()
+  (first, last) = (line.day(from), line.day(to))
+  if last < first { fail line.mistake("the period ends before it starts") }
+  Period { first, last }
+}
+
+fn read_shifts(lines: [Statement]) -> List<Shift> {
+  var shifts = List<Shift>()
+  for line in lines {
+    if line.keyword is not :shift | :night { continue }
+    [code, times, _, ..] = line.words else fail line.misshapen()
+    (from, some(to)) = times.cut('-') else fail line.misshapen()
+    (start, end) = (line.clock_time(from), line.clock_time(to))
+    if start == end {
+      fail line.mistake("the shift starts and ends at the same time")
+    }
+
+    if not code.chars.all(c => unicode.is_letter(c) or c.is_digit()) {
+      fail line.mistake("a shift's code can only have letters and digits")
+    }
+
+    if shifts.any(shift => shift.code == code) {
+      fail line.mistake("there's already a shift {code}")
+    }
+
+    name = line.words[2..].join(" ")
+    shifts.push(Shift { code, name, start, end, is_night: line.keyword is :night })
+  }
+
+  shifts
+}
+
+table LimitName     | word: Str           | is_time: Bool | is_for_nights: Bool {
+  rest              | "rest"              | true          | false
+  shifts            | "shifts"            | false         | false
+  nights            | "nights"            | false         | true
+  rest_after_nights | "rest-after-nights" | true          | true
+  day_off           | "day-off"           | true          | false
+}
+
+fn read_limits(lines: [Statement], shifts: [Shift]) -> Limits {
+  var values = Map<LimitName, Size>()
+  for line in lines {
+    if line.keyword is not :limit { continue }
+    [word, value] = line.words else fail line.misshapen()
+    name = LimitName.all.first_where(each => each.word == word) else fail line.mistake(
+      "'{word}' isn't one of: {LimitName.all.map(each => each.word).join(", ")}"
+    )
+
+    if values.has(name) { fail line.mistake("there's already a limit {word}") }
+    if name.is_for_nights and not shifts.any(shift => shift.is_night) {
+      fail line.mistake("this limit would protect nobody, as no shift is declared with 'night'")
+    }
+
+    values[name] = if name.is_time { line.minutes(value) } else { line.count(value) }
+  }
+
+  Limits {
+    rest: values.get(:rest) else fail missing("limit rest TIME"),
+    shifts: values.get(:shifts) else fail missing("limit shifts COUNT"),
+    nights: values.get(:nights),
+    rest_after_nights: values.get(:rest_after_nights) else 0,
+    day_off: values.get(:day_off) else 0,
+  }
+}
+
+fn read_patterns(lines: [Statement], shifts: [Shift], agreed: Limits) -> List<Pattern> {
+  var groups = List<(Statement, List<Statement>)>()
+  for line in lines {
+    if line.keyword is :pattern { groups.push((line, [])) }
+    if line.keyword is :row {
+      if groups.is_empty() { fail line.mistake("a row needs a pattern line above it") }
+      groups[groups.size - 1].1.push(line)
+    }
+  }
+
+  var found = List<Pattern>()
+  for (heading, rows) in groups {
+    pattern = read_pattern(heading, rows, shifts)
+    if found.any(other => other.name == pattern.name) {
+      fail heading.mistake("there's already a pattern {pattern.name}")
+    }
+
+    if pattern.first_breach(shifts, agreed) is some((place, breach)) {
+      fail rows[place.row].mistake(
+        "as the pattern repeats, day {place.column + 1} of this row has {breach.reason}"
+      )
+    }
+
+    found.push(pattern)
+  }
+
+  found
+}
+
+fn read_pattern(heading: Statement, rows: [Statement], shifts: [Shift]) -> Pattern {
+  [name] = heading.words else fail heading.misshapen()
+  first = rows.first() else fail heading.mistake("the pattern has no rows")
+  width = first.words.size
+  var cycle = List<Size?>()
+  for row in rows {
+    if row.words.is_empty() { fail row.misshapen() }
+    if row.words.size != width {
+      days = row.words.size.with_noun("day", "days")
+      fail row.mistake("this row has {days}, but the pattern's first has {width}")
+    }
+
+    for code in row.words {
+      shift = shifts.find_where(each => each.code == code)
+      if shift is none and code != "-" { fail row.mistake("there's no shift {code}") }
+      cycle.push(shift)
+    }
+  }
+
+  Pattern { name, width, cycle }
+}

@@ -1,0 +1,70 @@
+import ./statements { Mistake }
+
+const valid = """
+  zone Europe/Berlin
+  period 2027-03-01 to 2027-03-31
+  limit rest 11h
+  limit shifts 6
+  shift E 06:00-14:00 Early turn
+  night N 22:00-06:00 Night
+  pattern two
+  row E E E E E - -
+  row N N N N N - -
+  """
+
+// Returns the mistake in the valid plan once `before` is replaced by `after`.
+fn mistake_with(before: Str, after: Str) -> Text {
+  _ = read_plan(valid.replace(before, after)) catch e { return "{e.line else 0}: {e.message}" }
+  "no mistake"
+}
+
+fn mistake_after(extra: Str) -> Text {
+  _ = read_plan("{valid}\n{extra}") catch e { return e.message }
+  "no mistake"
+}
+
+test "reads shifts, patterns and limits" {
+  plan = read_plan(valid + "\nlimit nights 5\nlimit rest-after-nights 48h\nlimit day-off 35h")
+  expect plan.limits
+    == Limits { rest: 660, shifts: 6, nights: 5, rest_after_nights: 2880, day_off: 2100 }
+  expect plan.shifts == [
+    Shift { code: "E", name: "Early turn", start: 360, end: 840, is_night: false },
+    Shift { code: "N", name: "Night", start: 1320, end: 360, is_night: true },
+  ]
+  expect plan.patterns[0].cycle == [0, 0, 0, 0, 0, none, none, 1, 1, 1, 1, 1, none, none]
+  expect plan.period.last - plan.period.first == 30
+}
+
+test "explains mistakes in the settings and the limits" {
+  expect mistake_with("zone Europe/Berlin", "") == "0: it needs a line 'zone NAME'"
+  expect mistake_with("Berlin", "Bonn")
+    == "1: 'Europe/Bonn' isn't a time zone such as Europe/Berlin"
+  expect mistake_with("to 2027-03-31", "to 2027-02-28") == "2: the period ends before it starts"
+  expect mistake_with("limit rest 11h", "") == "0: it needs a line 'limit rest TIME'"
+  expect mistake_with("limit shifts 6", "") == "0: it needs a line 'limit shifts COUNT'"
+  expect mistake_with("shifts 6", "shifts 0") == "4: '0' isn't a whole number above 0"
+  expect mistake_after("limit rest 8h") == "there's already a limit rest"
+  expect mistake_after("limit naps 3").starts_with("'naps' isn't one of: rest, shifts")
+  expect mistake_with("night N", "limit nights 3\nshift N")
+    == "6: this limit would protect nobody, as no shift is declared with 'night'"
+}
+
+test "explains mistakes in shifts and patterns" {
+  expect mistake_after("shift E 07:00-15:00 Other") == "there's already a shift E"
+  expect mistake_after("shift - 07:00-15:00 Dash")
+    == "a shift's code can only have letters and digits"
+  expect mistake_after("shift D 07:00-07:00 Day") == "the shift starts and ends at the same time"
+  expect mistake_after("shift D 07:00 Day") == "expected 'shift CODE HH:MM-HH:MM NAME'"
+  expect mistake_after("pattern two\nrow E -") == "there's already a pattern two"
+  expect mistake_after("pattern empty") == "the pattern has no rows"
+  expect mistake_with("pattern two", "") == "8: a row needs a pattern line above it"
+  expect mistake_with("N - -", "N -") == "9: this row has 6 days, but the pattern's first has 7"
+  expect mistake_with("N - -", "L - -") == "9: there's no shift L"
+}
+
+test "refuses a pattern that breaks the limits by itself" {
+  expect mistake_with("N - -", "- - N")
+    == "8: as the pattern repeats, day 1 of this row has too little rest"
+  expect mistake_with("limit shifts 6", "limit shifts 6\nlimit nights 4")
+    == "10: as the pattern repeats, day 5 of this row has too many nights in a row"
+}
