@@ -2,9 +2,11 @@
 import tzdata
 import unicode
 import zone { Zone }
-import ./limits { Limits }
+import ./dates
+import ./limits { Day, Limits }
 import ./patterns { Pattern, Shift }
-import ./plans { Period, Plan }
+import ./plans { Changeover, Period, Plan, Shutdown }
+import ./staff_reader { Staff }
 import ./statements { Statement, missing, only }
 
 pub fn read_plan(text: Str) -> Plan {
@@ -15,7 +17,22 @@ pub fn read_plan(text: Str) -> Plan {
   shifts = read_shifts(lines)
   agreed = read_limits(lines, shifts)
   cycles = read_patterns(lines, shifts, agreed)
-  Plan { title, clocks, period, limits: agreed, shifts, patterns: cycles }
+  staff = staff_reader.read_staff(lines)
+  changeovers = read_changeovers(lines, period, cycles, staff)
+  shutdowns =
+    lines.filter(line => line.keyword is :shutdown).map(line => read_shutdown(line, clocks))
+  Plan {
+    title,
+    clocks,
+    period,
+    limits: agreed,
+    shifts,
+    patterns: cycles,
+    crews: staff.crews,
+    workers: staff.workers,
+    changeovers,
+    shutdowns,
+  }
 }
 
 fn required(lines: [Statement], keyword: statements.Keyword) -> Statement {
@@ -143,4 +160,78 @@ fn read_pattern(heading: Statement, rows: [Statement], shifts: [Shift]) -> Patte
   }
 
   Pattern { name, width, cycle }
+}
+
+fn read_changeovers(
+  lines: [Statement],
+  period: Period,
+  cycles: [Pattern],
+  staff: Staff,
+) -> List<Changeover> {
+  var changeovers = List<Changeover>()
+  for line in lines {
+    if line.keyword is not :changeover { continue }
+    [date, name, _, ..] = line.words else fail line.misshapen()
+    day = line.day(date)
+    if changeovers.any(other => other.day == day) {
+      fail line.mistake("there's already a changeover on {date}")
+    }
+
+    pattern = cycles.find_where(each => each.name == name)
+      else fail line.mistake("there's no pattern {name}")
+    crews = line.words[2..].map(word => staff.crew_named(line, word))
+    if Set.of(crews).size < crews.size { fail line.mistake("a crew is named twice") }
+    rows = cycles[pattern].row_count()
+    if crews.size > rows {
+      fail line.mistake("each crew needs a row, and {name} has only {rows}")
+    }
+
+    changeovers.push(Changeover { day, pattern, crews })
+  }
+
+  if not changeovers.any(changeover => changeover.day <= period.first) {
+    fail statements.Mistake {
+      line: none,
+      message: "it needs a changeover on or before {dates.date_of(period.first)}, to give the first pattern",
+    }
+  }
+
+  changeovers.sorted_by(changeover => changeover.day)
+}
+
+fn read_shutdown(line: Statement, clocks: Zone) -> Shutdown {
+  (first, opening, after_start) = read_date_and_time(line, 0)
+  (last, closing, after_end) = if line.words[after_start..] is ["to", ..] {
+    read_date_and_time(line, after_start + 1)
+  } else {
+    (first, none, after_start)
+  }
+
+  // Without this, a forgotten "to" would turn the last date into the reason.
+  reason = line.words[after_end..]
+  if reason.any(is_like_date_or_time) { fail line.misshapen() }
+
+  start = dates.minute_at(clocks, first, opening else 0)
+  end = if closing is some(clock) {
+    dates.minute_at(clocks, last, clock)
+  } else {
+    dates.minute_at(clocks, last + 1, 0)
+  }
+
+  if end <= start { fail line.mistake("the shutdown has to end after it starts") }
+  Shutdown { start, end, reason: reason.join(" ") }
+}
+
+// Reads the date at word `at` and any time after it, and also returns where they end.
+fn read_date_and_time(line: Statement, at: Size) -> (Day, dates.ClockTime?, Size) {
+  day = line.day(line.words.get(at) else fail line.misshapen())
+  if line.words.get(at + 1) is some(word) and is_like_date_or_time(word) and word.has(':') {
+    return (day, line.clock_time(word), at + 2)
+  }
+
+  (day, none, at + 1)
+}
+
+fn is_like_date_or_time(word: Str) -> Bool {
+  word.bytes.any(byte => byte is '-' | ':' | '.' | '/') and word.bytes.first() is some('0'..='9')
 }

@@ -1,4 +1,4 @@
-import ./statements { Mistake }
+import tasks
 
 const valid = """
   zone Europe/Berlin
@@ -10,6 +10,9 @@ const valid = """
   pattern two
   row E E E E E - -
   row N N N N N - -
+  crew A: Ann Berg, Bo
+  crew B: Cy
+  changeover 2027-03-01 two A B
   """
 
 // Returns the mistake in the valid plan once `before` is replaced by `after`.
@@ -67,4 +70,47 @@ test "refuses a pattern that breaks the limits by itself" {
     == "8: as the pattern repeats, day 1 of this row has too little rest"
   expect mistake_with("limit shifts 6", "limit shifts 6\nlimit nights 4")
     == "10: as the pattern repeats, day 5 of this row has too many nights in a row"
+}
+
+test "changeovers are put in order of date" {
+  plan = read_plan(valid + "\nchangeover 2027-02-01 two B")
+  expect plan.changeovers.map(changeover => changeover.crews) == [[1], [0, 1]]
+}
+
+test "explains mistakes in changeovers" {
+  expect mistake_after("changeover 2027-03-01 two A")
+    == "there's already a changeover on 2027-03-01"
+  expect mistake_after("changeover 2027-03-08 three A") == "there's no pattern three"
+  expect mistake_after("changeover 2027-03-08 two A C") == "there's no crew C"
+  expect mistake_after("changeover 2027-03-08 two A A") == "a crew is named twice"
+  expect mistake_after("crew C:\nchangeover 2027-03-08 two A B C")
+    == "each crew needs a row, and two has only 2"
+  expect mistake_with("changeover 2027-03-01", "changeover 2027-03-02")
+    == "0: it needs a changeover on or before 2027-03-01, to give the first pattern"
+}
+
+fn shutdown_of(words: Str) -> Text {
+  plan = read_plan("{valid}\nshutdown {words}") catch e { return e.message }
+  shutdown = plan.shutdowns[0]
+  times = [shutdown.start, shutdown.end].map(minute => dates.format(plan.clocks, "%d %R", minute))
+  "{times.join(" to ")} ({shutdown.reason})"
+}
+
+test "a shutdown covers whole dates, unless it has times" {
+  expect shutdown_of("2027-03-26") == "26 00:00 to 27 00:00 ()"
+  expect shutdown_of("2027-03-26 to 2027-03-29 Easter 2027") == "26 00:00 to 30 00:00 (Easter 2027)"
+  expect shutdown_of("2027-03-26 06:00 to 2027-03-29 22:00") == "26 06:00 to 29 22:00 ()"
+  expect shutdown_of("2027-03-26 to 2027-03-25") == "the shutdown has to end after it starts"
+  expect shutdown_of(each("", "2027-03-26 2027-03-29", "2027-03-26 until 29.3.", "2027-03-26 to"))
+    == "expected 'shutdown DATE [HH:MM] [to DATE [HH:MM]] [REASON]'"
+}
+
+test "a damaged plan is read or refused, without a panic or a hang" (position: u16, new_byte: u8?) {
+  var input =
+    copy "{valid}\ntransfer 2027-03-09 Bo to B\nshutdown 2027-03-26 06:00 to 2027-03-29".bytes
+  index = Int(position) % input.size
+  if new_byte is some(byte) { input[index] = byte } else { input.truncate(index) }
+  _ = tasks.isolated(limits: tasks.Limits { cpu: :total(1s), memory: 1 << 28 }, () => {
+    read_plan(input.utf8_lossy()).workers.size catch _ { 0 }
+  })
 }

@@ -1,10 +1,28 @@
 // What the supervisors describe. Its parts refer to each other by index.
 import zone { Zone }
-import ./limits { Day, Limits }
+import ./limits { Day, Duty, Limits, Minute }
 import ./patterns { Pattern, Shift }
 
 // The dates from `first` to `last`, including both.
 pub data Period { first: Day, last: Day } where first <= last
+
+// From `day` on, `crews` work `pattern`, and every other crew is stood down.
+pub data Changeover { day: Day, pattern: Size, crews: List<Size> }
+
+pub data Transfer { day: Day, crew: Size }
+
+pub data Worker {
+  name: Text,
+  file_stem: Text,  // no two workers have the same one
+  first_crew: Size,
+  transfers: List<Transfer> = [],  // in order of date
+}
+
+pub fn Worker.crew_on(self, day: Day) -> Size {
+  @transfers.last_where(transfer => transfer.day <= day)?.crew else @first_crew
+}
+
+pub data Shutdown { start: Minute, end: Minute, reason: Text } where start < end
 
 pub data Plan {
   title: Text,
@@ -13,4 +31,13 @@ pub data Plan {
   limits: Limits,
   shifts: List<Shift>,
   patterns: List<Pattern>,
+  crews: List<Text>,
+  workers: List<Worker>,
+  changeovers: List<Changeover>,  // in order of date, and the first isn't after the period starts
+  shutdowns: List<Shutdown>,
+}
+
+// A shutdown cancels every shift that would be running during any part of it.
+pub fn Plan.is_shut_during(self, duty: Duty) -> Bool {
+  @shutdowns.any(shutdown => duty.start < shutdown.end and shutdown.start < duty.end)
 }

@@ -1,0 +1,82 @@
+// Reads a plan's crews, their workers and the transfers between them.
+import unicode
+import ./plans { Transfer, Worker }
+import ./statements { Statement }
+
+// Most file systems allow 255 bytes, and the rest is for the extension and a temporary name.
+const max_file_stem_bytes = 200
+
+pub type Staff {
+  pub readonly crews: List<Text> = [],
+  pub readonly workers: List<Worker> = [],
+  workers_by_stem: Map<Text, Size> = Map(),
+}
+
+pub fn read_staff(lines: [Statement]) -> Staff {
+  var staff = Staff {}
+  for line in lines {
+    if line.keyword is :crew { staff.add_crew(line) }
+  }
+
+  for line in lines {
+    if line.keyword is :transfer { staff.add_transfer(line) }
+  }
+
+  staff
+}
+
+pub fn Staff.crew_named(self, line: Statement, name: Str) -> Size {
+  @crews.find_where(crew => crew == name) else fail line.mistake("there's no crew {name}")
+}
+
+// A long crew can be spread over several lines with the same name.
+fn Staff.add_crew(edit self, line: Statement) {
+  text = line.words.join(" ")
+  (heading, some(members)) = text.cut(':') else fail line.misshapen()
+  name = heading.trim()
+  if name.is_empty() or name.has(' ') { fail line.mistake("a crew's name has to be one word") }
+
+  @crews.push_unique(name)
+  crew = @crew_named(line, name)
+  for member in members.split(',') {
+    if not member.is_blank() { @add_worker(line, member.trim(), crew) }
+  }
+}
+
+fn Staff.add_worker(edit self, line: Statement, name: Str, crew: Size) {
+  stem = file_stem(name)
+  if stem.is_empty() {
+    fail line.mistake("'{name}' has no letter or digit to name a file by")
+  }
+
+  if stem.size > max_file_stem_bytes { fail line.mistake("'{name}' is too long to name a file") }
+  if @workers_by_stem.get(stem) is some(other) {
+    fail line.mistake("'{name}' can't be told apart from '{@workers[other].name}'")
+  }
+
+  @workers_by_stem[stem] = @workers.size
+  @workers.push(Worker { name, file_stem: stem, first_crew: crew })
+}
+
+fn Staff.add_transfer(edit self, line: Statement) {
+  count = line.words.size
+  if count < 4 or line.words[count - 2] != "to" { fail line.misshapen() }
+  day = line.day(line.words[0])
+  name = line.words[1..count - 2].join(" ")
+  index = @workers_by_stem.get(file_stem(name)) else fail line.mistake("no crew has '{name}'")
+  crew = @crew_named(line, line.words[count - 1])
+
+  edit transfers = @workers[index].transfers
+  if transfers.any(transfer => transfer.day == day) {
+    fail line.mistake("'{name}' already has a transfer on {line.words[0]}")
+  }
+
+  transfers.insert(transfers.partition_point(each => each.day < day), Transfer { day, crew })
+}
+
+// Names with the same stem are the same worker. It ignores case, as some file systems do.
+fn file_stem(name: Str) -> Text {
+  key = unicode.name_key(name)
+  parts = unicode.split_where(key, c => c.is_space() or unicode.is_punctuation_or_symbol(c))
+  parts.filter(part => not part.is_empty()).join("-")
+}

@@ -1,0 +1,37 @@
+fn mistake_in(text: Str) -> Text {
+  _ = read_staff(statements.split(text)) catch e { return e.message }
+  "no mistake"
+}
+
+test "a worker is in the crew of their latest transfer, whatever the order of the lines" {
+  staff = read_staff(statements.split("""
+    transfer 1973-01-04 ann berg to A
+    transfer 1973-01-02 Ann Berg to B
+    crew A: Ann  Berg,
+    crew B:
+    crew A: Bo
+    """))
+  expect staff.crews == ["A", "B"]
+  expect staff.workers.map(worker => worker.name) == ["Ann Berg", "Bo"]
+
+  new_year = 1096  // 1973-01-01
+  expect List.filled_by(5, days => staff.workers[0].crew_on(new_year + days)) == [0, 1, 1, 0, 0]
+}
+
+test "explains mistakes in crews and transfers" {
+  expect mistake_in("crew A Ann") == "expected 'crew NAME: WORKER, WORKER, ...'"
+  expect mistake_in("crew Blue team: Ann") == "a crew's name has to be one word"
+  expect mistake_in("crew A: Ann-Marie\ncrew B: ann marie")
+    == "'ann marie' can't be told apart from 'Ann-Marie'"
+  expect mistake_in("crew A: ../") == "'../' has no letter or digit to name a file by"
+  expect mistake_in("crew A: {"x".repeat(201)}").ends_with("is too long to name a file")
+  expect mistake_in("crew A: Ann\ntransfer 2027-03-01 Bo to A") == "no crew has 'Bo'"
+  expect mistake_in("crew A: Ann\ntransfer 2027-03-01 Ann to B") == "there's no crew B"
+  expect mistake_in("crew A: Ann\ntransfer 2027-03-01 Ann A")
+    == "expected 'transfer DATE WORKER to CREW'"
+  expect mistake_in("crew A: Ann" + "\ntransfer 2027-03-01 Ann to A".repeat(2))
+    == "'Ann' already has a transfer on 2027-03-01"
+}
+
+expect file_stem("Zoë O’Neil (temp)") == "zoë-o-neil-temp"
+expect file_stem("../../etc/passwd") == "etc-passwd"
