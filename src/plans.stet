@@ -6,6 +6,8 @@ import ./patterns { Pattern, Shift }
 // The dates from `first` to `last`, including both.
 pub data Period { first: Day, last: Day } where first <= last
 
+pub fn Period.has(self, day: Day) -> Bool { @first <= day <= @last }
+
 // From `day` on, `crews` work `pattern`, and every other crew is stood down.
 pub data Changeover { day: Day, pattern: Size, crews: List<Size> }
 
@@ -40,4 +42,11 @@ pub data Plan {
 // A shutdown cancels every shift that would be running during any part of it.
 pub fn Plan.is_shut_during(self, duty: Duty) -> Bool {
   @shutdowns.any(shutdown => duty.start < shutdown.end and shutdown.start < duty.end)
+}
+
+// Returns the workers that each crew has on `day`.
+pub fn Plan.members_on(self, day: Day) -> List<List<Size>> {
+  var members = List.filled(@crews.size, List<Size>())
+  for index, worker in @workers { members[worker.crew_on(day)].push(index) }
+  members
 }

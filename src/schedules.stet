@@ -1,0 +1,43 @@
+// What one crew or one worker does on each date. Charts, calendars and totals are all read from
+// here, which is why they agree.
+import ./diary { Diary }
+import ./limits { Breach, Day, Duty, Limits }
+import ./plans { Period }
+
+// A day off that takes the place of the shift `missed`.
+pub data Bridge { missed: Duty, breach: Breach, is_for_crew: Bool }
+
+// Why a shift that was due isn't worked.
+pub type Absence = bridging(Bridge) | shut_down
+
+pub type Entry = work(Duty) | absent(Absence) | off
+
+pub data Schedule { diary: Diary, absences: Map<Day, Absence> = Map() }
+
+pub fn Schedule.new(limits: Limits) -> Schedule { Schedule { diary: Diary(limits) } }
+
+// Works `duty` if the limits allow it, and otherwise takes a bridging day, which it returns.
+pub fn Schedule.offer(edit self, duty: Duty, is_for_crew: Bool) -> Bridge? {
+  breach = try @diary.offer(duty)
+  bridge = Bridge { missed: duty, breach, is_for_crew }
+  @absences[duty.day] = :bridging(bridge)
+  bridge
+}
+
+pub fn Schedule.on(self, day: Day) -> Entry {
+  // It shows no shift that isn't in the diary, and hides none that is.
+  claim if result is :work(duty) { duty.day == day and @diary.duties.has(duty) }
+  claim every duty in @diary.duties {
+    if duty.day == day { result == :work(duty) }
+  }
+
+  at = @diary.duties.partition_point(duty => duty.day < day)
+  if @diary.duties.get(at) is some(duty) and duty.day == day { return :work(duty) }
+  if @absences.get(day) is some(absence) { :absent(absence) } else { :off }
+}
+
+pub fn Schedule.bridges(self, period: Period) -> List<Bridge> {
+  @absences.filter_map((day, absence) => {
+    if absence is :bridging(bridge) and period.has(day) { bridge } else { none }
+  })
+}
