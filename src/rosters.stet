@@ -36,7 +36,12 @@ pub fn build(plan: Plan) -> Roster {
 
   for index, changeover in plan.changeovers {
     if changeover.day > plan.period.last { break }
-    seats = seating.as_written(plan, changeover)
+    seats = if roster.seatings.last() is some(previous) {
+      seating.choose(plan, changeover, previous, roster.crews, roster.workers)
+    } else {
+      seating.as_written(plan, changeover)
+    }
+
     end = min(plan.changeovers.get(index + 1)?.day else Int.max_value(), plan.period.last + 1)
     for day in changeover.day..end { roster.add_day(plan, seats, day) }
     roster.seatings.push(seats)

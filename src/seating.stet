@@ -1,5 +1,14 @@
-// Chooses where each crew enters a pattern at a changeover.
+// Chooses where each crew enters a pattern at a changeover. A poor choice costs bridging days, but
+// can't break a limit, since every shift still has to get into a Diary.
+import graph
+import ./limits { Duty, Fatigue, Limits }
+import ./patterns { Place }
 import ./plans { Changeover, Plan }
+import ./schedules { Schedule }
+
+// How far ahead a choice is judged. It doesn't stop at the next changeover or at the end of the
+// period, so that adding to a plan doesn't move the shifts that people have already been given.
+const days_ahead = 28
 
 // Where the crews are on the date of the changeover: all in one column, and each in its own row.
 pub data Seating { changeover: Changeover, column: Size, crews_by_row: List<Size?> }
@@ -12,4 +21,110 @@ pub fn as_written(plan: Plan, changeover: Changeover) -> Seating {
     column: pattern.columns_for(changeover.day)[0],
     crews_by_row: List.filled_by(pattern.row_count(), row => changeover.crews.get(row)),
   }
+}
+
+// A crew as it comes to a changeover.
+data Arrival {
+  crew: Fatigue,
+  members: List<Fatigue>,
+  expected: List<Size?>,  // the shifts that the old pattern had ahead for it, if it was working one
+}
+
+// Returns the seating that loses the fewest workers' shifts to bridging. Among those, it takes the
+// one that keeps the crews longest on the shifts that they were expecting.
+pub fn choose(
+  plan: Plan,
+  changeover: Changeover,
+  previous: Seating,
+  crews: [Schedule],
+  workers: [Schedule],
+) -> Seating {
+  members = plan.members_on(changeover.day)
+  arrivals = changeover.crews.map(crew => Arrival {
+    crew: crews[crew].diary.fatigue,
+    members: members[crew].map(worker => workers[worker].diary.fatigue),
+    expected: expected_shifts(plan, previous, crew, changeover),
+  })
+
+  columns = plan.patterns[changeover.pattern].columns_for(changeover.day)
+  candidates = columns.map(column => best_in_column(plan, changeover, arrivals, column))
+  (best, _) =
+    candidates.min_by(((_, cost)) => cost) else panic("a pattern has a column for any day")
+  best
+}
+
+fn expected_shifts(plan: Plan, previous: Seating, crew: Size, next: Changeover) -> List<Size?> {
+  row = previous.crews_by_row.find_where(seated => seated == crew) else return []
+  pattern = plan.patterns[previous.changeover.pattern]
+  place = Place { row, column: previous.column }
+  elapsed = next.day - previous.changeover.day
+  List.filled_by(days_ahead, days => pattern.shift_after(place, elapsed + days))
+}
+
+// Returns the cheapest way to give each crew its own row, and what it costs.
+fn best_in_column(
+  plan: Plan,
+  changeover: Changeover,
+  arrivals: [Arrival],
+  column: Size,
+) -> (Seating, Int) {
+  pattern = plan.patterns[changeover.pattern]
+  row_count = pattern.row_count()
+
+  // One lost shift outweighs any difference in what all the crews expected.
+  lost_shift_cost = days_ahead * arrivals.size + 1
+  var costs = List<u32>()
+  for row in 0..row_count {
+    due = List.filled_by(days_ahead, days => pattern.shift_after(Place { row, column }, days))
+    duties = open_duties(plan, changeover, due)
+    for arrival in arrivals {
+      cost = arrival.lost_shifts(plan.limits, duties) * lost_shift_cost
+        + days_ahead
+        - arrival.days_as_expected(due)
+      costs.push(
+        u32.of(cost) else panic("a crew's size times the number of crews is under 5 million")
+      )
+    }
+  }
+
+  var crews_by_row = List<Size?>(), total = 0
+  for row, chosen in graph.min_cost_assignment(row_count, arrivals.size, costs) {
+    crews_by_row.push(chosen.map(arrival => changeover.crews[arrival]))
+    if chosen is some(arrival) { total += costs[row * arrivals.size + arrival] }
+  }
+
+  (Seating { changeover, column, crews_by_row }, total)
+}
+
+// Puts dates to the shifts that are due from the changeover on, leaving out any in a shutdown.
+fn open_duties(plan: Plan, changeover: Changeover, due: [Size?]) -> List<Duty> {
+  var duties = List<Duty>()
+  for days, entry in due {
+    shift = entry else continue
+    duty = patterns.duty_on(plan.shifts, shift, plan.clocks, changeover.day + days) else continue
+    if not plan.is_shut_during(duty) { duties.push(duty) }
+  }
+
+  duties
+}
+
+// Counts a shift once for each member who would miss it, whether for the crew's sake or their own.
+fn Arrival.lost_shifts(self, agreed: Limits, duties: [Duty]) -> Int {
+  for_crew = workable(@crew, agreed, duties)
+  @members.sum(member => duties.size - workable(member, agreed, for_crew).size)
+}
+
+fn workable(take fatigue: Fatigue, agreed: Limits, duties: [Duty]) -> List<Duty> {
+  var worked = List<Duty>()
+  for duty in duties {
+    if fatigue.offer(agreed, duty) is none { worked.push(duty) }
+  }
+
+  worked
+}
+
+fn Arrival.days_as_expected(self, due: [Size?]) -> Size {
+  var days = 0
+  while days < @expected.size and @expected[days] == due[days] { days += 1 }
+  days
 }
