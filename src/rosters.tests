@@ -1,5 +1,6 @@
+import ./limits { Limits }
 import ./plan_reader
-import ./samples { factory_with, strip }
+import ./samples { Offset, Story, factory_with, strip }
 
 const fortnight = "period 2027-03-01 to 2027-03-14"
 
@@ -56,4 +57,91 @@ test "the hour that the clocks skip isn't rest" {
     changeover 2027-03-20 weekends A
     """)
   expect crew_strips(plan)[0] == "DE-----Db"
+}
+
+// The limits once more, in the words of the README.
+fn is_allowed(agreed: Limits, duties: [Duty]) -> Bool {
+  var run = List<Duty>()
+  for duty in duties {
+    if run.last() is some(last) {
+      rest = duty.start - last.end
+      if rest < agreed.rest { return false }
+      if last.is_night and not duty.is_night and rest < agreed.rest_after_nights { return false }
+      if duty.day - last.day >= 2 and rest >= agreed.day_off { run.clear() }
+    }
+
+    run.push(duty)
+    if run.size > agreed.shifts { return false }
+    if agreed.nights is some(most) and run.count(each => each.is_night) > most { return false }
+  }
+
+  true
+}
+
+test "workers work their crew's shifts, except those that would break a limit" (story: Story) {
+  plan = story.plan()
+  roster = build(plan)
+  for index, worker in plan.workers {
+    var worked = List<Duty>()
+    for day in plan.period.first..=plan.period.last {
+      own = roster.workers[index].on(day)
+      match roster.crews[worker.crew_on(day)].on(day) {
+        :work(duty) if is_allowed(plan.limits, worked + [duty]) => {
+          expect own == :work(duty)
+          worked.push(duty)
+        }
+        :work(duty) => expect own is :absent(:bridging(bridge)) and bridge.missed == duty
+        other => expect own == other
+      }
+    }
+  }
+}
+
+test "a crew is bridged only when it would break a limit" (story: Story) {
+  plan = story.plan()
+  for schedule in build(plan).crews {
+    for bridge in schedule.bridges(plan.period) {
+      before = schedule.diary.duties.filter(duty => duty.day < bridge.missed.day)
+      expect not is_allowed(plan.limits, before + [bridge.missed])
+    }
+  }
+}
+
+test "each shift that's due is either worked by a whole crew or listed" (story: Story) {
+  plan = story.plan()
+  roster = build(plan)
+  for day in plan.period.first..=plan.period.last {
+    seats =
+      roster.seatings.last_where(each => each.changeover.day <= day) else panic("there's a first")
+    pattern = plan.patterns[seats.changeover.pattern]
+    column = (seats.column + day - seats.changeover.day) % pattern.width
+    var due = List<Size>()
+    for row in pattern.cycle.chunks(pattern.width) {
+      shift = row[column] else continue
+      duty = patterns.duty_on(plan.shifts, shift, plan.clocks, day) else continue
+      if not plan.is_shut_during(duty) { due.push(shift) }
+    }
+
+    var accounted = roster.gaps.filter(gap => gap.duty.day == day).map(gap => gap.duty.shift)
+    for members in plan.members_on(day) {
+      entries = members.map(worker => roster.workers[worker].on(day))
+      if entries.first() is some(:work(duty)) and entries.all(entry => entry == :work(duty)) {
+        accounted.push(duty.shift)
+      }
+    }
+
+    expect accounted.sorted() == due.sorted()
+  }
+}
+
+test "later changeovers, transfers and dates don't change earlier days" (
+  story: Story,
+  last: Offset,
+) {
+  // Shutdowns stay, since the choice of a seating looks ahead to them.
+  earlier_events = story.events.filter(
+    event => event.at <= last or (event.is_shutdown and event.changeover is none)
+  )
+  earlier = Story { ..story, events: earlier_events }.plan(last)
+  expect build(story.plan()).workers.map(each => strip(earlier, each)) == worker_strips(earlier)
 }

@@ -1,4 +1,5 @@
 // Plans and helpers that several modules' tests share.
+import time
 import ./plan_reader
 import ./plans { Plan }
 import ./schedules { Schedule }
@@ -42,4 +43,68 @@ pub fn strip(plan: Plan, schedule: Schedule) -> Text {
   }
 
   codes
+}
+
+// The rest makes random plans. They're crowded into four weeks around a clock change.
+
+pub type Offset = Int where 0 <= it < 28
+type CrewIndex = Int where 0 <= it < 3
+
+table Crews | names: Str {
+  a         | "A"
+  cb        | "C B"
+  ab        | "A B"
+  abc       | "A B C"
+  bac       | "B A C"
+}
+
+table Cycle | label: Str {
+  three     | "three"
+  quick     | "quick"
+  twelves   | "twelves"
+}
+
+type Person = ann | al | bo | bea | cy
+
+// Transfers are hardest on the date of a changeover, so one event can have both.
+pub data Event {
+  at: Offset,
+  changeover: (Cycle, Crews)?,
+  transfers: List<(Person, CrewIndex)>,
+  is_shutdown: Bool,
+}
+
+pub data Story { is_autumn: Bool, is_strict: Bool, first: Cycle, events: List<Event> }
+
+pub fn Story.plan(self, last: Offset = 27) -> Plan {
+  start = time.Date.parse(if @is_autumn { "2027-10-18" } else { "2027-03-18" })
+    else panic("that's a date")
+  dates = start.through(start.plus_days(27) else panic("that's a date"))
+  var lines: List<Text> = [
+    "period {start} to {dates[last]}",
+    "shift D 07:00-19:00 Long day\nnight M 19:00-07:00 Long night",
+    "pattern quick\nrow E E L L\nrow N - - -\nrow L L - -",
+    "pattern twelves\nrow D D D - -\nrow M M M - -\nrow - D D - -",
+    "changeover {start} {@first.label} A B C",
+  ]
+  if @is_strict {
+    lines.push("limit nights 5\nlimit rest-after-nights 48h\nlimit day-off 35h")
+  }
+
+  // A plan may have only one changeover on a date, and one transfer for each worker.
+  var dated = Map<Text, Text>()
+  for event in @events {
+    date = dates[event.at]
+    if event.is_shutdown and event.changeover is none { dated["shutdown {date}"] = "Repairs" }
+    if event.changeover is some((cycle, crews)) and date != start {
+      dated["changeover {date}"] = "{cycle.label} {crews.names}"
+    }
+
+    for (person, crew) in event.transfers {
+      dated["transfer {date} {person.name}"] = "to {"ABC"[crew..crew + 1]}"
+    }
+  }
+
+  for heading, rest in dated { lines.push("{heading} {rest}") }
+  plan_reader.read_plan("{factory}\n{lines.join("\n")}")
 }

@@ -1,5 +1,6 @@
+import ./plans
 import ./rosters
-import ./samples { factory_with, strip }
+import ./samples { Story, factory_with, strip }
 
 fn crew_strips(lines: [Str]) -> List<Text> {
   plan = factory_with(lines)
@@ -48,4 +49,54 @@ test "a pattern that isn't tied to the week is entered on a day that needs no br
     "changeover 2027-03-01 weekend-nights A",
     "changeover 2027-03-08 threes A",
   ])[0] == "--NNNNN---EE"
+}
+
+// Works four weeks from `place` in copies of the real diaries, and counts the shifts not worked.
+fn shifts_lost(
+  plan: Plan,
+  roster: rosters.Roster,
+  changeover: Changeover,
+  crew: Size,
+  place: Place,
+) -> Int {
+  var lost = 0
+  for index, worker in plan.workers {
+    if worker.crew_on(changeover.day) != crew { continue }
+    var of_crew = roster.crews[crew].diary, own = roster.workers[index].diary
+    for days in 0..28 {
+      shift = plan.patterns[changeover.pattern].shift_after(place, days) else continue
+      duty = patterns.duty_on(plan.shifts, shift, plan.clocks, changeover.day + days) else continue
+      if plan.is_shut_during(duty) { continue }
+      if of_crew.offer(duty) is not none or own.offer(duty) is not none { lost += 1 }
+    }
+  }
+
+  lost
+}
+
+test "no other seating loses fewer shifts" (story: Story) {
+  plan = story.plan()
+  for chosen in rosters.build(plan).seatings[1..] {
+    changeover = chosen.changeover
+    eve = plans.Period { first: plan.period.first, last: changeover.day - 1 }
+    before = rosters.build(Plan { ..plan, period: eve })
+    chosen_rows: List<Size> = changeover.crews.map(crew => {
+      chosen.crews_by_row.find_where(seated => seated == crew) else panic("every crew has a row")
+    })
+
+    var losses = Map<(Size, List<Size>), Int>()
+    for column in plan.patterns[changeover.pattern].columns_for(changeover.day) {
+      for order in [[0, 1, 2], [0, 2, 1], [1, 0, 2], [1, 2, 0], [2, 0, 1], [2, 1, 0]] {
+        var rows = List<Size>(), lost = 0
+        for at, crew in changeover.crews {
+          rows.push(order[at])
+          lost += shifts_lost(plan, before, changeover, crew, Place { row: order[at], column })
+        }
+
+        losses[(column, rows)] = lost
+      }
+    }
+
+    expect losses.get((chosen.column, chosen_rows)) == losses.values().min()
+  }
 }
