@@ -70,6 +70,8 @@ test "refuses a pattern that breaks the limits by itself" {
     == "8: as the pattern repeats, day 1 of this row has too little rest"
   expect mistake_with("limit shifts 6", "limit shifts 6\nlimit nights 4")
     == "10: as the pattern repeats, day 5 of this row has too many nights in a row"
+  expect mistake_after("limit day-off 50h")
+    .ends_with("too many shifts in a row (a rest under 50:00 hours isn't a day off)")
 }
 
 test "changeovers are put in order of date" {

@@ -1,5 +1,6 @@
 // What the supervisors describe. Its parts refer to each other by index.
 import zone { Zone }
+import ./dates
 import ./limits { Day, Duty, Limits, Minute }
 import ./patterns { Pattern, Shift }
 
@@ -7,6 +8,15 @@ import ./patterns { Pattern, Shift }
 pub data Period { first: Day, last: Day } where first <= last
 
 pub fn Period.has(self, day: Day) -> Bool { @first <= day <= @last }
+
+// Splits the period at the start of each month.
+pub fn Period.months(self) -> List<Period> {
+  months = dates.date_of(@first).year_month().through(dates.date_of(@last).year_month())
+  months.map(month => Period {
+    first: max(month.first_day().day_number(), @first),
+    last: min(month.last_day().day_number(), @last),
+  })
+}
 
 // From `day` on, `crews` work `pattern`, and every other crew is stood down.
 pub data Changeover { day: Day, pattern: Size, crews: List<Size> }

@@ -2,10 +2,15 @@
 // here, which is why they agree.
 import ./diary { Diary }
 import ./limits { Breach, Day, Duty, Limits }
+import ./patterns { Shift }
 import ./plans { Period }
 
 // A day off that takes the place of the shift `missed`.
 pub data Bridge { missed: Duty, breach: Breach, is_for_crew: Bool }
+
+pub fn Bridge.explanation(self, shifts: [Shift]) -> Text {
+  "in place of {shifts[@missed.shift].name}, which would mean {@breach.reason}"
+}
 
 // Why a shift that was due isn't worked.
 pub type Absence = bridging(Bridge) | shut_down
@@ -34,6 +39,23 @@ pub fn Schedule.on(self, day: Day) -> Entry {
   at = @diary.duties.partition_point(duty => duty.day < day)
   if @diary.duties.get(at) is some(duty) and duty.day == day { return :work(duty) }
   if @absences.get(day) is some(absence) { :absent(absence) } else { :off }
+}
+
+pub fn Schedule.duties_in(self, period: Period) -> [Duty] {
+  claim result == @diary.duties.filter(duty => period.first <= duty.day <= period.last)
+
+  from = @diary.duties.partition_point(duty => duty.day < period.first)
+  to = @diary.duties.partition_point(duty => duty.day <= period.last)
+  @diary.duties[from..to]
+}
+
+// A shift counts in full toward the date on which it starts.
+pub fn Schedule.minutes_in(self, period: Period) -> Int {
+  claim result == @diary.duties
+    .filter(duty => period.first <= duty.day <= period.last)
+    .sum(duty => duty.end - duty.start)
+
+  @duties_in(period).sum(duty => duty.end - duty.start)
 }
 
 pub fn Schedule.bridges(self, period: Period) -> List<Bridge> {

@@ -114,8 +114,8 @@ fn Arrival.lost_shifts(self, agreed: Limits, duties: [Duty]) -> Int {
   @members.sum(member => duties.size - workable(member, agreed, for_crew).size)
 }
 
-fn workable(take fatigue: Fatigue, agreed: Limits, duties: [Duty]) -> List<Duty> {
-  var worked = List<Duty>()
+fn workable(at_first: Fatigue, agreed: Limits, duties: [Duty]) -> List<Duty> {
+  var fatigue = at_first, worked = List<Duty>()
   for duty in duties {
     if fatigue.offer(agreed, duty) is none { worked.push(duty) }
   }

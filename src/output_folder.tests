@@ -1,0 +1,52 @@
+import system { FakeDisk }
+
+with Fs, Disk, FileInfo, FileControl = FakeDisk.new()
+
+const first_names: List<Text> = ["charts/a", "people/b", "people/c", "d"]
+const second_names: List<Text> = ["charts/a", "people/c", "people/e", "d"]
+
+fn write_version(version: Str, names: [Text]) { replace_files("out", names, _ => copy version) }
+
+// Returns what's in each of the files that exist.
+fn versions() -> List<Text> {
+  (first_names + ["people/e"]).filter_map(
+    name => Fs.files.get("out/{name}").map(bytes => bytes.utf8_lossy())
+  )
+}
+
+test "a run removes the files that it no longer writes, and leaves other people's" {
+  write_version("old", first_names)
+  io.save("out/people/notes", "mine")
+  write_version("new", second_names)
+  expect versions() == ["new", "new", "new", "new"]
+  expect io.list_names("out/people") == ["c", "e", "notes"]
+}
+
+test "someone else's file isn't replaced, and then nothing changes" {
+  write_version("old", first_names)
+  io.save("out/people/e", "mine")
+  expect write_version("new", second_names) fails ForeignFile { name: "out/people/e" }
+  expect versions() == ["old", "old", "old", "old", "mine"]
+}
+
+fn expect_one_version_and_recovery() {
+  expect versions().all(each => each == "old") or versions().all(each => each == "new")
+  write_version("newest", second_names)
+  expect versions() == ["newest", "newest", "newest", "newest"]
+}
+
+test "a power cut never leaves old files beside new ones, and the next run mends it" {
+  write_version("old", first_names)
+  Disk.power_loss_after = each(0..50)
+  write_version("new", second_names) catch _ {}
+  Disk.restart(each(0..10))
+  expect_one_version_and_recovery()
+}
+
+test "nor does a failing disk" {
+  write_version("old", first_names)
+  Fs.failing_changes = [each(0..50)]
+  write_version("new", second_names) catch _ {}
+  Fs.failing_changes = []
+  expect_one_version_and_recovery()
+}

@@ -1,0 +1,49 @@
+import ./samples { factory_with }
+
+fn hours_of_ann(lines: [Str]) -> List<Text> {
+  plan = factory_with(lines)
+  hours(plan, rosters.build(plan)).lines().filter(row => row.contains("Ann")).map(row => copy row)
+}
+
+test "the spring night has seven hours, and the autumn night nine" {
+  nights = "changeover 2027-03-01 weekend-nights A"
+  expect hours_of_ann(["period 2027-03-27 to 2027-03-27", nights])
+    == ["2027-03,2027-03-27,2027-03-27,Ann,1,1,0,420,7:00"]
+  expect hours_of_ann(["period 2027-10-30 to 2027-10-30", nights])
+    == ["2027-10,2027-10-30,2027-10-30,Ann,1,1,0,540,9:00"]
+}
+
+test "a night that crosses the end of a month counts once, and a bridging day adds nothing" {
+  expect hours_of_ann([
+    "period 2027-03-29 to 2027-04-06",
+    "changeover 2027-03-29 weekend-nights A",
+    "changeover 2027-04-05 earlies A",
+  ])
+    == [
+      "2027-03,2027-03-29,2027-03-31,Ann,1,1,0,480,8:00",
+      "2027-04,2027-04-01,2027-04-06,Ann,5,4,1,2400,40:00",
+    ]
+}
+
+test "uncovered shifts are listed in order of time, with who is missing and why" {
+  plan = factory_with([
+    "period 2027-03-03 to 2027-03-03",
+    "changeover 2027-03-01 three A B",
+    "transfer 2027-03-03 Bo to A",
+  ])
+  sheet = uncovered(plan, rosters.build(plan))
+  expect sheet.starts_with("\u{feff}")
+  expect sheet.lines() == [
+    "date,shift,start,end,crew,status,working,missing,reason",
+    "2027-03-03,Early,2027-03-03 06:00,2027-03-03 14:00,A,short-handed,2,Bo,bridging day after a transfer",
+    "2027-03-03,Late,2027-03-03 14:00,2027-03-03 22:00,,uncovered,0,,no crew has this row of the pattern",
+  ]
+}
+
+test "a name can't become a spreadsheet formula" {
+  expect hours_of_ann([
+    "period 2027-03-01 to 2027-03-01",
+    "changeover 2027-03-01 two A B",
+    "crew C: =SUM(Ann)",
+  ])[1].contains(`,"'=SUM(Ann)",`)
+}

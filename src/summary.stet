@@ -1,0 +1,70 @@
+// Tells the supervisor what was decided.
+import ./dates { date_of }
+import ./plans { Plan }
+import ./rosters { Roster }
+import ./schedules { Bridge }
+import ./seating { Seating }
+
+pub fn text(plan: Plan, roster: Roster) -> Text {
+  heading = "{plan.title}, {date_of(plan.period.first)} to {date_of(plan.period.last)}\n"
+  changeovers = roster.seatings.map(seats => describe_seating(plan, seats)).join("")
+  [
+    heading,
+    changeovers,
+    list_bridges(plan, roster),
+    count_gaps(roster) + list_idle(plan, roster),
+  ].join("\n")
+}
+
+fn describe_seating(plan: Plan, seats: Seating) -> Text {
+  changeover = seats.changeover
+  var lines = "{date_of(changeover.day)} changeover to {plan.patterns[changeover.pattern].name}\n"
+  for row, seated in seats.crews_by_row {
+    lines.add(
+      if seated is some(crew) {
+        "  crew {plan.crews[crew]} enters at row {row + 1}, day {seats.column + 1}\n"
+      } else {
+        "  row {row + 1} has no crew\n"
+      }
+    )
+  }
+
+  lines
+}
+
+fn list_bridges(plan: Plan, roster: Roster) -> Text {
+  var found = List<(Text, Bridge)>()
+  for crew, schedule in roster.crews {
+    for bridge in schedule.bridges(plan.period) { found.push(("crew {plan.crews[crew]}", bridge)) }
+  }
+
+  for worker, schedule in roster.workers {
+    for bridge in schedule.bridges(plan.period) {
+      if not bridge.is_for_crew { found.push((plan.workers[worker].name, bridge)) }
+    }
+  }
+
+  if found.is_empty() { return "No bridging days are needed.\n" }
+  found.sort_by(((_, bridge)) => bridge.missed.day)
+  var lines = "Bridging days\n"
+  for (who, bridge) in found {
+    lines.add("  {date_of(bridge.missed.day)} {who}, {bridge.explanation(plan.shifts)}\n")
+  }
+
+  lines
+}
+
+fn count_gaps(roster: Roster) -> Text {
+  uncovered = roster.gaps.count(gap => gap.working == 0)
+  "Shifts uncovered: {uncovered}. Short-handed: {roster.gaps.size - uncovered}.\n"
+}
+
+// This is how a misspelled crew, or a worker left in one that's stood down, gets noticed.
+fn list_idle(plan: Plan, roster: Roster) -> Text {
+  var idle = List<Text>()
+  for worker, schedule in roster.workers {
+    if schedule.duties_in(plan.period).is_empty() { idle.push(plan.workers[worker].name) }
+  }
+
+  if idle.is_empty() { "" } else { "No shifts in this period for: {idle.join(", ")}\n" }
+}
