@@ -54,3 +54,18 @@ pub fn format(clocks: Zone, pattern: Str, minute: Minute) -> Text {
 
 // Formats a length of time, as in 7:05 or 168:00.
 pub fn hours_text(minutes: Int) -> Text { "{minutes / 60}:{(minutes % 60).zero_pad(2)}" }
+
+pub fn clock_text(clock: ClockTime) -> Text {
+  "{(clock / 60).zero_pad(2)}:{(clock % 60).zero_pad(2)}"
+}
+
+// Returns the instants from `start` until `end` at which the clocks change.
+pub fn clock_changes(clocks: Zone, start: Minute, end: Minute) -> List<Minute> {
+  var changes = List<Minute>(), after = moment_of(start) - 1s
+  while clocks.next_change(after) is some(change) and change < moment_of(end) {
+    changes.push(change.seconds() / 60)
+    after = change
+  }
+
+  changes
+}

@@ -9,6 +9,8 @@ pub data Period { first: Day, last: Day } where first <= last
 
 pub fn Period.has(self, day: Day) -> Bool { @first <= day <= @last }
 
+pub fn Period.days(self) -> List<Day> { List.filled_by(@last - @first + 1, days => @first + days) }
+
 // Splits the period at the start of each month.
 pub fn Period.months(self) -> List<Period> {
   months = dates.date_of(@first).year_month().through(dates.date_of(@last).year_month())

@@ -39,7 +39,7 @@ pub fn uncovered(plan: Plan, roster: Roster) -> Text {
       dates.format(plan.clocks, "%F %R", gap.duty.start),
       dates.format(plan.clocks, "%F %R", gap.duty.end),
       gap.crew.map(crew => plan.crews[crew]) else "",
-      if gap.working == 0 { "uncovered" } else { "short-handed" },
+      if gap.is_uncovered() { "uncovered" } else { "short-handed" },
       "{gap.working}",
       gap.missing.map(worker => plan.workers[worker].name).join(", "),
       reason(gap),

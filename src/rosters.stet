@@ -14,6 +14,9 @@ pub data Gap {
   missing: List<Size> = [],  // the workers who have a bridging day
 }
 
+// Otherwise it's only short-handed.
+pub fn Gap.is_uncovered(self) -> Bool { @working == 0 }
+
 pub type Cause = no_crew | empty_crew | crew_bridging(Breach) | workers_bridging
 
 // The schedules go back to the first changeover, and are in the order of the plan's lists. The gaps

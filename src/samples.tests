@@ -45,6 +45,23 @@ pub fn strip(plan: Plan, schedule: Schedule) -> Text {
   codes
 }
 
+// Returns the text in each of the cells of a line of HTML.
+pub fn cell_texts(line: Str) -> List<Text> {
+  var cells = List<Text>()
+  for piece in line.split('<') {
+    (tag, some(text)) = piece.cut('>') else continue
+    if tag.starts_with("td") or tag.starts_with("th ") { cells.push("") }
+    if not cells.is_empty() { cells[cells.size - 1].add(text) }
+  }
+
+  cells
+}
+
+// Returns the rows of a wall chart below its heading.
+pub fn chart_rows(chart: Str) -> List<List<Text>> {
+  chart.lines().filter(line => line.starts_with("<tr")).map(cell_texts)
+}
+
 // The rest makes random plans. They're crowded into four weeks around a clock change.
 
 pub type Offset = Int where 0 <= it < 28

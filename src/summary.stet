@@ -55,7 +55,7 @@ fn list_bridges(plan: Plan, roster: Roster) -> Text {
 }
 
 fn count_gaps(roster: Roster) -> Text {
-  uncovered = roster.gaps.count(gap => gap.working == 0)
+  uncovered = roster.gaps.count(gap => gap.is_uncovered())
   "Shifts uncovered: {uncovered}. Short-handed: {roster.gaps.size - uncovered}.\n"
 }
 

@@ -1,0 +1,55 @@
+import ./samples { chart_rows, factory_with }
+
+fn chart_of(lines: [Str]) -> Text {
+  plan = factory_with(lines)
+  render(plan, rosters.build(plan), plan.period)
+}
+
+test "a transferred worker is under both crews, and gaps are at the foot" {
+  chart = chart_of([
+    "period 2027-03-01 to 2027-03-06",
+    "changeover 2027-03-01 three A B",
+    "transfer 2027-03-03 Bo to A",
+    "shutdown 2027-03-05 06:00",
+  ])
+  expect chart_rows(chart).map(cells => cells.join("|")) == [
+    "Crew A|E|E|E|E|×||",
+    "Ann|E|E|E|E|×||32:00",
+    "Al|E|E|E|E|×||32:00",
+    "Bo|→B|→B|◇|E|×||24:00",
+    "Crew B|N|N|N|N|×||",
+    "Bo|N|N|→A|→A|→A|→A|24:00",
+    "Bea|N|N|N|N|×||32:00",
+    "Crew C|||||||",
+    "Cy|||||||0:00",
+    "Uncovered|L|L|L|L|||",
+    "Short-handed|||E||||",
+  ]
+}
+
+test "the notes give changeovers, shutdowns and clock changes in order" {
+  chart = chart_of([
+    "period 2027-03-01 to 2027-03-31",
+    "changeover 2027-02-01 two A B",
+    "changeover 2027-03-29 three A B C",
+    "shutdown 2027-03-26 Good Friday",
+    "shutdown 2027-02-28",
+  ])
+  expect chart.contains("""
+    <ul>
+    <li>Fri 26 Mar 00:00 to Sat 27 Mar 00:00: shutdown (Good Friday)</li>
+    <li>Sun 28 Mar: the clocks change to 03:00 CEST</li>
+    <li>Mon 29 Mar: changeover to three</li>
+    </ul>
+    """)
+}
+
+test "names can't add markup" {
+  chart = chart_of([
+    "title <b>",
+    "period 2027-03-01 to 2027-03-01",
+    "changeover 2027-03-01 two A B",
+    "crew <b>: <b>Di",
+  ])
+  expect not chart.contains("<b>") and chart.contains("&lt;b&gt;Di")
+}
