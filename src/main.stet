@@ -47,9 +47,10 @@ fn main() -> u8 {
 }
 
 fn write_documents(folder: Path, plan: Plan, roster: Roster) {
+  now = Clock.now()
   wanted = documents.all(plan)
   names = wanted.map(document => document.file_name(plan))
-  output_folder.replace_files(folder, names, index => wanted[index].render(plan, roster))
+  output_folder.replace_files(folder, names, index => wanted[index].render(plan, roster, now))
 }
 
 fn describe(mistake: Mistake) -> Text {

@@ -20,6 +20,9 @@
   .key span { display: inline-block; min-width: 1.8em; border: 1px solid #b9c0c8; text-align: center; }
   .key { display: flex; flex-wrap: wrap; gap: .4em 1.5em; list-style: none; padding: 0; }
 
+  .month td { height: 4.6em; padding: .3em .5em; text-align: left; vertical-align: top; }
+  .month div { font-size: 1.15em; }
+
   .shift0 { background: #ffe9a3; }
   .shift1 { background: #b5dcf7; }
   .shift2 { background: #c5e8b7; }

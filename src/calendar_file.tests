@@ -1,0 +1,47 @@
+import ./rosters
+import ./samples { factory_with }
+
+fn calendar_of(worker: Size) -> Text {
+  plan = factory_with([
+    "title Oak, Ash; Elm",
+    "period 2027-10-30 to 2027-10-31",
+    "changeover 2027-10-25 weekend-nights A",
+    "shutdown 2027-10-31 12:00",
+  ])
+  render(plan, plan.workers[worker], rosters.build(plan).workers[worker], Moment.epoch())
+}
+
+test "the autumn night is nine hours long in UTC" {
+  expect calendar_of(0)
+    == """
+      BEGIN:VCALENDAR
+      VERSION:2.0
+      PRODID:-//shiftcal//EN
+      X-WR-CALNAME:Ann: Oak\\, Ash\\; Elm
+      BEGIN:VEVENT
+      UID:2027-10-30-ann@shiftcal
+      DTSTAMP:19700101T000000Z
+      DTSTART:20271030T200000Z
+      DTEND:20271031T050000Z
+      SUMMARY:Night (crew A)
+      END:VEVENT
+      BEGIN:VEVENT
+      UID:2027-10-31-ann@shiftcal
+      DTSTAMP:19700101T000000Z
+      DTSTART;VALUE=DATE:20271031
+      SUMMARY:Shutdown
+      TRANSP:TRANSPARENT
+      END:VEVENT
+      END:VCALENDAR
+
+      """.replace("\n", "\r\n")
+}
+
+expect calendar_of(4).contains("SUMMARY:No shifts through 2027-10-31")
+
+test "folded lines are short, and unfold to the original" (plain: u8, wide: u8) {
+  line = "x".repeat(plain) + "語".repeat(wide)
+  folded = fold(line)
+  expect folded.lines().all(each => each.size <= 75)
+  expect folded.replace("\r\n ", "") == line + "\r\n"
+}

@@ -1,0 +1,22 @@
+import ./rosters
+import ./samples { cell_texts, factory_with }
+
+test "each date is under its weekday, with its shift's real length" {
+  plan = factory_with([
+    "period 2027-03-26 to 2027-03-30",
+    "changeover 2027-03-22 weekend-nights A",
+    "changeover 2027-03-29 earlies A",
+    "shutdown 2027-03-30",
+  ])
+  page = render(plan, plan.workers[0], rosters.build(plan).workers[0])
+  cells = page.lines().filter(line => line.starts_with("<td")).flat_map(cell_texts)
+  expect page.contains("March 2027: 23:00 hours")
+  expect cells.size == 14 and cells[..4] == ["", "", "", ""]
+  expect cells[4..9] == [
+    "26 Night 22:00–06:00crew A, 8:00 h",
+    "27 Night 22:00–06:00crew A, 7:00 h",
+    "28 Night 22:00–06:00crew A, 8:00 h",
+    "29 Bridging day off",
+    "30 Shutdown",
+  ]
+}

@@ -1,0 +1,111 @@
+#!/usr/bin/env python3
+"""Runs the built program on a large plan, and audits its files with Python's own time zones."""
+import csv, os, random, re, subprocess, sys
+from collections import Counter
+from datetime import date, datetime, time, timedelta, timezone
+from zoneinfo import ZoneInfo
+
+WORKERS, YEARS = map(int, sys.argv[1:] or (300, 3))
+ZONE = ZoneInfo("America/New_York")
+FIRST, LAST = date(2027, 1, 1), date(2026 + YEARS, 12, 31)
+HOUR = timedelta(hours=1)
+SHIFTS = {"E": (6, 14), "L": (14, 22), "N": (22, 6), "D": (7, 19), "M": (19, 7)}
+PATTERNS = {
+    "two": ["EEEEE--", "LLLLL--"],
+    "three": ["EEEEE--", "NNNN---", "LLLLL--"],
+    "continental": ["EELLNN-", "--EELLN", "N---EEL", "LNN---E", "ELLNN--"],
+    "twelves": ["DDDD", "----", "MMMM", "----"],
+}
+
+
+def write_plan():
+    rng = random.Random(1)
+    lines = [f"zone {ZONE.key}", f"period {FIRST} to {LAST}", "limit rest 11h", "limit shifts 6",
+             "limit nights 4", "limit rest-after-nights 48h", "limit day-off 35h"]
+    for code, (start, end) in SHIFTS.items():
+        lines.append(f"{'night' if end < start else 'shift'} {code} {start:02}:00-{end:02}:00 {code}")
+    for name, rows in PATTERNS.items():
+        lines += [f"pattern {name}"] + ["row " + " ".join(row) for row in rows]
+    lines += [f"crew {'ABCDE'[worker % 5]}: w{worker}" for worker in range(WORKERS)]
+
+    day, closed = FIRST, set()
+    while day <= LAST:
+        name = rng.choice(list(PATTERNS))
+        lines.append(f"changeover {day} {name} {' '.join('ABCDE'[:len(PATTERNS[name])])}")
+        for worker in rng.sample(range(WORKERS), WORKERS // 10):
+            moved = day + timedelta(rng.choice([0, 0, 1, 2]))
+            lines.append(f"transfer {moved} w{worker} to {rng.choice('ABCDE')}")
+        if rng.random() < 0.2:
+            closed.add(day + timedelta(2))
+        day += timedelta(rng.randint(3, 40))
+
+    with open("plan", "w") as plan:
+        plan.write("\n".join(lines + [f"shutdown {day}" for day in closed]))
+    return closed
+
+
+def read(name):
+    with open(f"out/{name}", encoding="utf-8-sig") as file:
+        return file.read()
+
+
+def calendar_shifts(worker):
+    """Returns (date, code, start, end) for each shift in a worker's iCalendar file."""
+    events = re.findall(r"DTSTART:(\w+)Z\nDTEND:(\w+)Z\nSUMMARY:(\w)", read(f"calendars/{worker}.ics"))
+    shifts = []
+    for start, end, code in events:
+        start, end = (datetime.strptime(at + "+0000", "%Y%m%dT%H%M%S%z") for at in (start, end))
+        shifts.append((start.astimezone(ZONE).date(), code, start, end))
+    return shifts
+
+
+def charted_shifts():
+    charted = {f"w{worker}": [] for worker in range(WORKERS)}
+    for name in os.listdir("out/charts"):
+        year, month = int(name[:4]), int(name[5:7])
+        for worker, row in re.findall(r'"worker"><th class="name">(\w+)(.*)', read(f"charts/{name}")):
+            marks = re.findall(r"<td[^>]*>([^<]*)", row)
+            charted[worker] += [(date(year, month, day), mark)
+                                for day, mark in enumerate(marks, 1) if mark in SHIFTS]
+    return charted
+
+
+def instant(day, hour):
+    return datetime.combine(day, time(hour), ZONE).astimezone(timezone.utc)
+
+
+def check_limits(worker, shifts):
+    run = shifts[:1]
+    for before, after in zip(shifts, shifts[1:]):
+        rest = after[2] - before[3]
+        leaves_nights = before[1] in "NM" and after[1] not in "NM"
+        assert rest >= (48 if leaves_nights else 11) * HOUR, (worker, before, after)
+        has_day_off = (after[0] - before[0]).days > 1 and rest >= 35 * HOUR
+        run = [after] if has_day_off else run + [after]
+        assert len(run) <= 6 and sum(shift[1] in "NM" for shift in run) <= 4, (worker, run)
+
+
+closed = write_plan()
+subprocess.run([os.environ["PROGRAM"], "plan", "out"], check=True, stdout=subprocess.DEVNULL)
+
+minutes, lengths = Counter(), set()
+for worker, charted in charted_shifts().items():
+    shifts = calendar_shifts(worker)
+    assert [shift[:2] for shift in shifts] == sorted(charted), worker
+    check_limits(worker, shifts)
+    for day, code, start, end in shifts:
+        from_hour, to_hour = SHIFTS[code]
+        end_day = day + timedelta(to_hour < from_hour)
+        assert (start, end) == (instant(day, from_hour), instant(end_day, to_hour)), (worker, day)
+        assert day not in closed and end_day not in closed, (worker, day)
+        minutes[worker, f"{day:%Y-%m}"] += (end - start).seconds // 60
+        lengths.add((end - start) // HOUR)
+
+totals = list(csv.DictReader(read("hours.csv").splitlines()))
+assert len(totals) == WORKERS * YEARS * 12
+for row in totals:
+    assert int(row["minutes"]) == minutes[row["worker"], row["month"]], row
+
+# The audit shows little unless the plan had bridging days and both kinds of clock change.
+assert any(int(row["bridging days"]) for row in totals)
+assert lengths & {7, 11} and lengths & {9, 13}, lengths
