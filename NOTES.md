@@ -18,3 +18,21 @@
 6. Every shift that the pattern calls for is worked by its whole crew, falls in a shutdown, or is on
    the list of uncovered shifts.
 7. Adding a changeover or a transfer, or extending the period, never changes the days before it.
+
+## Other rules that a user would notice
+- A bridging day replaces the first shift that would break a limit. No shift is moved or shortened,
+  and nobody is called in to cover it.
+- A crew has its own record of shifts. When that needs a bridging day, the whole crew is off, even a
+  rested worker who has just joined. A crew with no workers works no shifts.
+- Rest is measured in real minutes, so the spring clock change can call for a bridging day in a
+  pattern that otherwise just meets a limit.
+- A time that the clocks skip means the instant of their jump, and a time that they show twice means
+  the first. A shift that's skipped entirely doesn't take place.
+- Patterns keep turning through a shutdown, and a canceled shift isn't listed as uncovered.
+- Adding a shutdown within 28 days after a changeover can change the entries chosen for it.
+- A worker who is under two crews on one wall chart has their whole month's hours in both rows.
+- Workers' names must differ by more than case, spacing or punctuation, since they name files.
+- Someone who joins or leaves is transferred from or to a crew that no changeover names.
+- Dates run from 1973 to 9998. Time zone rules are those built into the program.
+- The folder's `.shiftcal-files` lists the files that the next run may remove or replace, even if
+  they've been edited. If any other file is in the way, the run stops before it changes anything.
