@@ -26,6 +26,7 @@ test "prints what was decided" with scenarios {
         2027-03-01 changeover to two
           crew A enters at row 1, day 1
           crew B enters at row 2, day 1
+          crew C is stood down, with 1 worker still in it
 
         Bridging days
           2027-03-03 Bo, in place of Early, which would mean too little rest

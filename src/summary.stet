@@ -29,6 +29,12 @@ fn describe_seating(plan: Plan, seats: Seating) -> Text {
     )
   }
 
+  for crew, members in plan.members_on(changeover.day) {
+    if changeover.crews.has(crew) or members.is_empty() { continue }
+    workers = members.size.with_noun("worker", "workers")
+    lines.add("  crew {plan.crews[crew]} is stood down, with {workers} still in it\n")
+  }
+
   lines
 }
 
