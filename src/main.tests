@@ -93,3 +93,107 @@ test "two plans written to one folder at once aren't mixed" with scenarios {
     check_concurrent("plan out", "other out")
   })
 }
+
+const oakfield: Str = embed "../examples/oakfield.plan"
+
+fn oakfield_summary(april_bridge: Str, uncovered: Int) -> Text {
+  """
+    Oakfield Furniture, 2027-03-01 to 2027-04-30
+
+    2027-03-01 changeover to two-shift
+      crew A enters at row 1, day 1
+      crew B enters at row 2, day 1
+      crew C is stood down, with 1 worker still in it
+    2027-03-17 changeover to three-shift
+      crew A enters at row 1, day 3
+      crew B enters at row 2, day 3
+      crew C enters at row 3, day 3
+    2027-04-22 changeover to two-shift
+      crew B enters at row 1, day 4
+      crew A enters at row 2, day 4
+
+    Bridging days{april_bridge}
+      2027-04-22 Astrid Vogel, in place of Late, which would mean too little rest
+      2027-04-22 Bea Kranz, in place of Early, which would mean too little rest
+      2027-04-22 Cy Okafor, in place of Late, which would mean too little rest
+      2027-04-23 Astrid Vogel, in place of Late, which would mean too little rest after nights
+      2027-04-23 Bea Kranz, in place of Early, which would mean too little rest after nights
+      2027-04-23 Cy Okafor, in place of Late, which would mean too little rest after nights
+
+    Shifts uncovered: {uncovered}. Short-handed: 4.
+
+    """
+}
+
+// Returns March's chart, totals and calendar pages, as they are in the folder out.
+fn march_at_oakfield() -> List<Text> {
+  names: List<Str> = [
+    "charts/2027-03.html", "hours.csv", "calendars/bo-lind.html", "calendars/cy-okafor.html",
+  ]
+  names.map(name => {
+    text = read_file("out/{name}") else panic("the run writes {name}")
+    copy text.cut_text(if name == "hours.csv" { "2027-04" } else { "April" }).0
+  })
+}
+
+test "a breakdown in April leaves March as it was worked" with scenarios {
+  with_tool(() => {
+    write_file("plan", oakfield)
+    bridge = "\n  2027-04-03 crew B, in place of Early, which would mean too many shifts in a row"
+    expect run_command("plan out") == CommandResult { stdout: oakfield_summary(bridge, 1) }
+    march = march_at_oakfield()
+
+    write_file("plan", "{oakfield}shutdown 2027-04-02 Breakdown\n")
+    expect run_command("plan out") == CommandResult { stdout: oakfield_summary("", 0) }
+    expect march_at_oakfield() == march
+  })
+}
+
+const rush_plan = """
+  zone Europe/Berlin
+  period 2027-03-01 to 2027-03-14
+  limit rest 11h
+  limit shifts 5
+  shift E 06:00-14:00 Early
+  night N 22:00-06:00 Night
+  pattern days
+  row E E E E E - -
+  pattern rush
+  row - E E E E E -
+  row - - N N N - -
+  crew A: Ann, Al
+  crew B: Bo, Bea
+  changeover 2027-03-01 days A
+  changeover 2027-03-03 rush A B
+  """
+
+test "entries allow for a shutdown only if it starts by 00:00 on their date" with scenarios {
+  (shutdown, first, second) = each(
+    ("", "B", "A"),
+    ("shutdown 2027-03-06 Breakdown", "B", "A"),
+    ("shutdown 2027-03-03 15:00 to 2027-03-04 22:00 Power cut", "B", "A"),
+    ("shutdown 2027-03-03 00:01 Retooling", "B", "A"),
+    ("shutdown 2027-03-03 Retooling", "A", "B"),
+    ("shutdown 2027-03-02 22:00 to 2027-03-04 Retooling", "A", "B"),
+  )
+  with_tool(() => {
+    write_file("plan", "{rush_plan}\n{shutdown}\n")
+    expect run_command("plan") == CommandResult {
+      stdout: """
+        Shift plan, 2027-03-01 to 2027-03-14
+
+        2027-03-01 changeover to days
+          crew A enters at row 1, day 1
+          crew B is stood down, with 2 workers still in it
+        2027-03-03 changeover to rush
+          crew {first} enters at row 1, day 3
+          crew {second} enters at row 2, day 3
+
+        No bridging days are needed.
+
+        Shifts uncovered: 0. Short-handed: 0.
+
+        """,
+    }
+  })
+}

@@ -40,6 +40,26 @@ test "a shutdown cancels the night that runs into it, and the pattern keeps turn
   expect build(plan).gaps == []
 }
 
+test "a canceled night saves a bridging day, unless that shift is over before the shutdown" {
+  // Ann was still on Tuesday's night for the whole of Wednesday's kiln watch.
+  (shutdown, expected) = each(
+    ("", "NNbKK--"),
+    ("shutdown 2027-03-03 04:00 to 2027-03-03 05:00", "NxbKK--"),
+    ("shutdown 2027-03-03 03:59 to 2027-03-03 05:00", "NxxKK--"),
+    ("shutdown 2027-03-03 00:30 to 2027-03-03 01:00", "NxKKK--"),
+  )
+  plan = factory_with([
+    "period 2027-03-01 to 2027-03-07",
+    "shift K 01:00-04:00 Kiln watch",
+    "pattern watches\nrow K K K K K - -",
+    "pattern both\nrow N N N N N - -\nrow K K K K K - -",
+    "changeover 2027-03-01 both A B",
+    each("changeover 2027-03-03 watches A", "transfer 2027-03-03 Ann to B"),
+    shutdown,
+  ])
+  expect worker_strips(plan)[0] == expected
+}
+
 test "a row with no crew, or with an empty one, is uncovered" {
   plan =
     factory_with(["period 2027-03-01 to 2027-03-01", "crew D:", "changeover 2027-03-01 three A D"])

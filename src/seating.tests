@@ -51,6 +51,23 @@ test "a pattern that isn't tied to the week is entered on a day that needs no br
   ])[0] == "--NNNNN---EE"
 }
 
+test "a night that's canceled after midnight still counts in that date's choice" {
+  // Fresh from a night, the crew enters on its days off. Rested, it enters on the earlies.
+  (shutdown, expected) = each(
+    ("", "NN---EE"),
+    ("shutdown 2027-03-03 00:01 to 2027-03-03 05:30", "Nx---EE"),
+    ("shutdown 2027-03-03 00:00 to 2027-03-03 05:30", "NxEEE--"),
+  )
+  expect crew_strips([
+    first_week,
+    "pattern nights\nrow N N N N N - -",
+    "pattern threes\nrow E E E - - -",
+    "changeover 2027-03-01 nights A",
+    "changeover 2027-03-03 threes A",
+    shutdown,
+  ])[0] == expected
+}
+
 // Works four weeks from `place` in copies of the real diaries, and counts the shifts not worked.
 fn shifts_lost(
   plan: Plan,
