@@ -1,5 +1,8 @@
-import ./limits { Limits }
+import ./dates
+import ./limits { Limits, Minute }
 import ./plan_reader
+import ./plans { Shutdown }
+import ./schedules { Entry }
 import ./samples { Offset, Story, factory_with, strip }
 
 const fortnight = "period 2027-03-01 to 2027-03-14"
@@ -158,10 +161,54 @@ test "later changeovers, transfers and dates don't change earlier days" (
   story: Story,
   last: Offset,
 ) {
-  // Shutdowns stay, since the choice of a seating looks ahead to them.
-  earlier_events = story.events.filter(
-    event => event.at <= last or (event.is_shutdown and event.changeover is none)
-  )
-  earlier = Story { ..story, events: earlier_events }.plan(last)
-  expect build(story.plan()).workers.map(each => strip(earlier, each)) == worker_strips(earlier)
+  // Shutdowns stay, since the last night may run into one. The next test is about them.
+  plan = story.plan()
+  shortened = Story { ..story, events: story.events.filter(event => event.at <= last) }.plan(last)
+  earlier = Plan { ..shortened, shutdowns: plan.shutdowns }
+  expect build(plan).workers.map(each => strip(earlier, each)) == worker_strips(earlier)
+}
+
+// What's over by some instant, and the entries of each changeover whose date has begun.
+data Past { entries: List<List<Entry>>, gaps: List<Gap>, seatings: List<Seating> }
+
+fn past_at(plan: Plan, roster: Roster, now: Minute) -> Past {
+  Past {
+    entries: (roster.crews + roster.workers).map(schedule => {
+      plan.period.days().map(day => schedule.on(day)).filter(entry => match entry {
+        :work(duty) => duty.end <= now
+        :absent(:bridging(bridge)) => bridge.missed.end <= now
+        else => false
+      })
+    }),
+    gaps: roster.gaps.filter(gap => gap.duty.end <= now),
+    seatings: roster.seatings.filter(
+      seats => dates.minute_at(plan.clocks, seats.changeover.day, 0) < now
+    ),
+  }
+}
+
+type ShutdownLength = Int where 1 <= it <= 3 * dates.minutes_per_day
+
+test "a shutdown changes nothing that's over by the time that it starts" (
+  story: Story,
+  at: Offset,
+  clock: dates.ClockTime,
+  length: ShutdownLength,
+) {
+  plan = story.plan()
+  roster = build(plan)
+
+  // Try any time at all, and then 00:01 and 04:00 on the dates when people change shifts.
+  var starts: List<Minute> = [dates.minute_at(plan.clocks, plan.period.first + at, clock)]
+  for event in story.events {
+    for early in [1, 4 * 60] {
+      starts.push_unique(dates.minute_at(plan.clocks, plan.period.first + event.at, early))
+    }
+  }
+
+  for start in starts {
+    added = Shutdown { start, end: start + length, reason: "" }
+    changed = Plan { ..plan, shutdowns: plan.shutdowns + [added] }
+    expect past_at(changed, build(changed), start) == past_at(plan, roster, start)
+  }
 }

@@ -79,6 +79,16 @@ table Cycle | label: Str {
   three     | "three"
   quick     | "quick"
   twelves   | "twelves"
+  watches   | "watches"
+}
+
+// The hours of its date that a shutdown takes. A watch is over by dawn, and a night isn't.
+table Closure | start: Str | end: Str {
+  all_day | "00:00" | ""
+  midnight | "00:00" | "00:30"
+  small_hours | "00:30" | "01:00"
+  dawn | "04:00" | "05:00"
+  from_afternoon | "15:00" | ""
 }
 
 type Person = ann | al | bo | bea | cy
@@ -88,7 +98,7 @@ pub data Event {
   at: Offset,
   changeover: (Cycle, Crews)?,
   transfers: List<(Person, CrewIndex)>,
-  is_shutdown: Bool,
+  shutdown: Closure?,
 }
 
 pub data Story { is_autumn: Bool, is_strict: Bool, first: Cycle, events: List<Event> }
@@ -102,6 +112,8 @@ pub fn Story.plan(self, last: Offset = 27) -> Plan {
     "shift D 07:00-19:00 Long day\nnight M 19:00-07:00 Long night",
     "pattern quick\nrow E E L L\nrow N - - -\nrow L L - -",
     "pattern twelves\nrow D D D - -\nrow M M M - -\nrow - D D - -",
+    "shift K 01:00-04:00 Kiln watch",
+    "pattern watches\nrow K K K K K - -\nrow N N N N - - -\nrow - K K K K K -",
     "changeover {start} {@first.label} A B C",
   ]
   if @is_strict {
@@ -112,7 +124,10 @@ pub fn Story.plan(self, last: Offset = 27) -> Plan {
   var dated = Map<Text, Text>()
   for event in @events {
     date = dates[event.at]
-    if event.is_shutdown and event.changeover is none { dated["shutdown {date}"] = "Repairs" }
+    if event.shutdown is some(closure) {
+      lines.push("shutdown {date} {closure.start} to {date} {closure.end} Repairs")
+    }
+
     if event.changeover is some((cycle, crews)) and date != start {
       dated["changeover {date}"] = "{cycle.label} {crews.names}"
     }
