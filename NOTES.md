@@ -29,7 +29,6 @@
 - A time that the clocks skip means the instant of their jump, and a time that they show twice means
   the first. A shift that's skipped entirely doesn't take place.
 - Patterns keep turning through a shutdown, and a canceled shift isn't listed as uncovered.
-- Adding a shutdown within 28 days after a changeover can change the entries chosen for it.
 - A worker who is under two crews on one wall chart has their whole month's hours in both rows.
 - Workers' names must differ by more than case, spacing or punctuation, since they name files.
 - Someone who joins or leaves is transferred from or to a crew that no changeover names.

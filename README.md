@@ -64,7 +64,9 @@ A plan is a text file. Its lines may be in any order, except that rows follow th
   a row with no crew is uncovered. The first changeover says where things stand: its crews take the
   rows in the order written. At later ones the program chooses the entries that lose the fewest
   workers' shifts to bridging in the next 28 days, and among those, the ones that keep crews longest
-  on the shifts that they expected.
+  on the shifts that they expected. The choice takes a shutdown into account only if it starts at or
+  before 00:00 on the changeover's date, and then in full, to its end. One that starts later, even
+  on that date, plays no part, which can cost a bridging day that foresight would have saved.
 - **shutdown** cancels every shift that overlaps it, including a night that runs into it. The times,
   the `to` part and the reason are optional, and a date with no time is closed all day.
 

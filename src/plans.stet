@@ -51,9 +51,14 @@ pub data Plan {
   shutdowns: List<Shutdown>,
 }
 
-// A shutdown cancels every shift that would be running during any part of it.
-pub fn Plan.is_shut_during(self, duty: Duty) -> Bool {
-  @shutdowns.any(shutdown => duty.start < shutdown.end and shutdown.start < duty.end)
+// A shutdown cancels every shift that would be running during any part of it. Returns the start of
+// the first one that cancels `duty`. Nothing that's decided before then may depend on it.
+pub fn Plan.canceled_at(self, duty: Duty) -> Minute? {
+  @shutdowns
+    .filter_map(shutdown => {
+      if duty.start < shutdown.end and shutdown.start < duty.end { shutdown.start } else { none }
+    })
+    .min()
 }
 
 // Returns the workers that each crew has on `day`.

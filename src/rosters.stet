@@ -69,7 +69,7 @@ fn Roster.add_day(edit self, plan: Plan, seats: Seating, day: Day) {
     place = Place { row, column: seats.column }
     shift = pattern.shift_after(place, day - seats.changeover.day) else continue
     duty = patterns.duty_on(plan.shifts, shift, plan.clocks, day) else continue
-    if plan.is_shut_during(duty) {
+    if plan.canceled_at(duty) is not none {
       if seated is some(crew) { @excuse(crew, members[crew], day, :shut_down) }
       continue
     }

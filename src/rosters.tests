@@ -142,7 +142,7 @@ test "each shift that's due is either worked by a whole crew or listed" (story: 
     for row in pattern.cycle.chunks(pattern.width) {
       shift = row[column] else continue
       duty = patterns.duty_on(plan.shifts, shift, plan.clocks, day) else continue
-      if not plan.is_shut_during(duty) { due.push(shift) }
+      if not samples.is_shut_during(plan, duty) { due.push(shift) }
     }
 
     var accounted = roster.gaps.filter(gap => gap.duty.day == day).map(gap => gap.duty.shift)

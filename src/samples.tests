@@ -1,5 +1,6 @@
 // Plans and helpers that several modules' tests share.
 import time
+import ./limits { Duty, Minute }
 import ./plan_reader
 import ./plans { Plan }
 import ./schedules { Schedule }
@@ -29,6 +30,15 @@ pub const factory = """
   """
 
 pub fn factory_with(lines: [Str]) -> Plan { plan_reader.read_plan("{factory}\n{lines.join("\n")}") }
+
+pub fn is_shut_during(plan: Plan, duty: Duty) -> Bool {
+  plan.shutdowns.any(shutdown => max(shutdown.start, duty.start) < min(shutdown.end, duty.end))
+}
+
+// Leaves out the shutdowns that start after `now`.
+pub fn as_known_at(plan: Plan, now: Minute) -> Plan {
+  Plan { ..plan, shutdowns: plan.shutdowns.filter(shutdown => shutdown.start <= now) }
+}
 
 // Shows each date of the period as a shift's code, b for bridging, x for a shutdown or - for off.
 pub fn strip(plan: Plan, schedule: Schedule) -> Text {
@@ -83,12 +93,12 @@ table Cycle | label: Str {
 }
 
 // The hours of its date that a shutdown takes. A watch is over by dawn, and a night isn't.
-table Closure | start: Str | end: Str {
-  all_day | "00:00" | ""
-  midnight | "00:00" | "00:30"
-  small_hours | "00:30" | "01:00"
-  dawn | "04:00" | "05:00"
-  from_afternoon | "15:00" | ""
+table Closure    | start: Str | end: Str {
+  all_day        | "00:00"    | ""
+  midnight       | "00:00"    | "00:30"
+  small_hours    | "00:30"    | "01:00"
+  dawn           | "04:00"    | "05:00"
+  from_afternoon | "15:00"    | ""
 }
 
 type Person = ann | al | bo | bea | cy

@@ -1,7 +1,8 @@
 // Chooses where each crew enters a pattern at a changeover. A poor choice costs bridging days, but
 // can't break a limit, since every shift still has to get into a Diary.
 import graph
-import ./limits { Duty, Fatigue, Limits }
+import ./dates
+import ./limits { Duty, Fatigue, Limits, Minute }
 import ./patterns { Place }
 import ./plans { Changeover, Plan }
 import ./schedules { Schedule }
@@ -21,6 +22,11 @@ pub fn as_written(plan: Plan, changeover: Changeover) -> Seating {
     column: pattern.columns_for(changeover.day)[0],
     crews_by_row: List.filled_by(pattern.row_count(), row => changeover.crews.get(row)),
   }
+}
+
+// A choice is made at 00:00 on the changeover's date, and knows of no shutdown that starts later.
+fn chosen_at(plan: Plan, changeover: Changeover) -> Minute {
+  dates.minute_at(plan.clocks, changeover.day, 0)
 }
 
 // A crew as it comes to a changeover.
@@ -96,13 +102,16 @@ fn best_in_column(
   (Seating { changeover, column, crews_by_row }, total)
 }
 
-// Puts dates to the shifts that are due from the changeover on, leaving out any in a shutdown.
+// Puts dates to the shifts that are due from the changeover on, leaving out any in a shutdown that
+// has started by the time of the choice.
 fn open_duties(plan: Plan, changeover: Changeover, due: [Size?]) -> List<Duty> {
+  now = chosen_at(plan, changeover)
   var duties = List<Duty>()
   for days, entry in due {
     shift = entry else continue
     duty = patterns.duty_on(plan.shifts, shift, plan.clocks, changeover.day + days) else continue
-    if not plan.is_shut_during(duty) { duties.push(duty) }
+    if plan.canceled_at(duty) is some(at) and at <= now { continue }
+    duties.push(duty)
   }
 
   duties

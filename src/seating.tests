@@ -83,7 +83,7 @@ fn shifts_lost(
     for days in 0..28 {
       shift = plan.patterns[changeover.pattern].shift_after(place, days) else continue
       duty = patterns.duty_on(plan.shifts, shift, plan.clocks, changeover.day + days) else continue
-      if plan.is_shut_during(duty) { continue }
+      if samples.is_shut_during(plan, duty) { continue }
       if of_crew.offer(duty) is not none or own.offer(duty) is not none { lost += 1 }
     }
   }
@@ -91,10 +91,11 @@ fn shifts_lost(
   lost
 }
 
-test "no other seating loses fewer shifts" (story: Story) {
-  plan = story.plan()
-  for chosen in rosters.build(plan).seatings[1..] {
+test "no other seating loses fewer shifts, given the shutdowns that have started" (story: Story) {
+  whole_plan = story.plan()
+  for chosen in rosters.build(whole_plan).seatings[1..] {
     changeover = chosen.changeover
+    plan = samples.as_known_at(whole_plan, dates.minute_at(whole_plan.clocks, changeover.day, 0))
     eve = plans.Period { first: plan.period.first, last: changeover.day - 1 }
     before = rosters.build(Plan { ..plan, period: eve })
     chosen_rows: List<Size> = changeover.crews.map(crew => {
