@@ -29,6 +29,8 @@
 - A time that the clocks skip means the instant of their jump, and a time that they show twice means
   the first. A shift that's skipped entirely doesn't take place.
 - Patterns keep turning through a shutdown, and a canceled shift isn't listed as uncovered.
+- A night that runs into a shutdown is canceled whole and adds no minutes. But if that shutdown starts
+  after 00:00 on a changeover's date, the entries are chosen as if it hadn't canceled the night.
 - A worker who is under two crews on one wall chart has their whole month's hours in both rows.
 - Workers' names must differ by more than case, spacing or punctuation, since they name files.
 - Someone who joins or leaves is transferred from or to a crew that no changeover names.

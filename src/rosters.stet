@@ -1,5 +1,5 @@
 // Works through a plan a date at a time, and decides who works each shift.
-import ./limits { Breach, Day, Duty }
+import ./limits { Breach, Day, Duty, Minute }
 import ./patterns { Place }
 import ./plans { Plan }
 import ./schedules { Absence, Schedule }
@@ -69,8 +69,8 @@ fn Roster.add_day(edit self, plan: Plan, seats: Seating, day: Day) {
     place = Place { row, column: seats.column }
     shift = pattern.shift_after(place, day - seats.changeover.day) else continue
     duty = patterns.duty_on(plan.shifts, shift, plan.clocks, day) else continue
-    if plan.canceled_at(duty) is not none {
-      if seated is some(crew) { @excuse(crew, members[crew], day, :shut_down) }
+    if plan.canceled_at(duty) is some(at) {
+      if seated is some(crew) { @cancel_shift(crew, members[crew], duty, at) }
       continue
     }
 
@@ -100,6 +100,13 @@ fn Roster.staff_shift(edit self, crew: Size, members: [Size], duty: Duty) -> Gap
 
   if missing.is_empty() { return none }
   Gap { duty, crew, cause: :workers_bridging, working: members.size - missing.size, missing }
+}
+
+// As in `staff_shift`, a member would have worked the shift only if their crew would have.
+fn Roster.cancel_shift(edit self, crew: Size, members: [Size], duty: Duty, at: Minute) {
+  @excuse(crew, members, duty.day, :shut_down)
+  if members.is_empty() or not @crews[crew].cancel(duty, at) { return }
+  for worker in members { _ = @workers[worker].cancel(duty, at) }
 }
 
 fn Roster.excuse(edit self, crew: Size, members: [Size], day: Day, absence: Absence) {

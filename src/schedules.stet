@@ -1,7 +1,7 @@
 // What one crew or one worker does on each date. Charts, calendars and totals are all read from
 // here, which is why they agree.
 import ./diary { Diary }
-import ./limits { Breach, Day, Duty, Limits }
+import ./limits { Breach, Day, Duty, Fatigue, Limits, Minute }
 import ./patterns { Shift }
 import ./plans { Period }
 
@@ -17,7 +17,15 @@ pub type Absence = bridging(Bridge) | shut_down
 
 pub type Entry = work(Duty) | absent(Absence) | off
 
-pub data Schedule { diary: Diary, absences: Map<Day, Absence> = Map() }
+// A shift that would have been worked, but for a shutdown that starts `at` some time before its
+// end.
+pub data Cancellation { duty: Duty, at: Minute }
+
+pub data Schedule {
+  diary: Diary,
+  absences: Map<Day, Absence> = Map(),
+  last_canceled: Cancellation? = none,
+}
 
 pub fn Schedule.new(limits: Limits) -> Schedule { Schedule { diary: Diary(limits) } }
 
@@ -27,6 +35,22 @@ pub fn Schedule.offer(edit self, duty: Duty, is_for_crew: Bool) -> Bridge? {
   bridge = Bridge { missed: duty, breach, is_for_crew }
   @absences[duty.day] = :bridging(bridge)
   bridge
+}
+
+// Records that `duty` is canceled, and returns whether the limits would have allowed it.
+pub fn Schedule.cancel(edit self, duty: Duty, at: Minute) -> Bool {
+  if @diary.fatigue.breach(@diary.limits, duty) is not none { return false }
+  @last_canceled = Cancellation { duty, at }
+  true
+}
+
+// A night that runs into a shutdown never gets into the diary, but it counts until that starts.
+pub fn Schedule.fatigue_at(self, now: Minute) -> Fatigue {
+  if @last_canceled is some(canceled) and now < canceled.at {
+    return @diary.fatigue.after(@diary.limits, canceled.duty)
+  }
+
+  @diary.fatigue
 }
 
 pub fn Schedule.on(self, day: Day) -> Entry {

@@ -45,10 +45,11 @@ pub fn choose(
   crews: [Schedule],
   workers: [Schedule],
 ) -> Seating {
+  now = chosen_at(plan, changeover)
   members = plan.members_on(changeover.day)
   arrivals = changeover.crews.map(crew => Arrival {
-    crew: crews[crew].diary.fatigue,
-    members: members[crew].map(worker => workers[worker].diary.fatigue),
+    crew: crews[crew].fatigue_at(now),
+    members: members[crew].map(worker => workers[worker].fatigue_at(now)),
     expected: expected_shifts(plan, previous, crew, changeover),
   })
 

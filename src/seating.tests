@@ -68,6 +68,23 @@ test "a night that's canceled after midnight still counts in that date's choice"
   ])[0] == expected
 }
 
+test "a night that wouldn't have been worked doesn't count in the choice, canceled or not" {
+  // Tuesday's night would be Cy's sixth shift in a row, whether or not it's the crew's too.
+  crew = each("A", "C")
+  expect crew_strips([
+    "period 2027-03-03 to 2027-03-07",
+    "pattern nights\nrow N N N N N - -",
+    "pattern threes\nrow E E E - - -",
+    "changeover 2027-02-25 weekend-nights {crew}",
+    "transfer 2027-02-25 Cy to {crew}",
+    "changeover 2027-03-01 nights C",
+    "transfer 2027-03-01 Cy to C",
+    "changeover 2027-03-03 threes B",
+    "transfer 2027-03-03 Cy to B",
+    each("", "shutdown 2027-03-03 05:00 to 2027-03-03 05:30"),
+  ])[1] == "EEE--"
+}
+
 // Works four weeks from `place` in copies of the real diaries, and counts the shifts not worked.
 fn shifts_lost(
   plan: Plan,
