@@ -8,6 +8,10 @@
   column of their own, for a factory that pays them.
 - **What did people work before the first changeover?** The plan doesn't say, so they start rested.
   To carry history forward, keep the earlier changeovers in the plan and move only the period.
+- **Is a bridging day still needed if its shift lay inside a night that's canceled afterward?** Say
+  Ann is on a night until 06:00, so she's bridged for a shift from 01:00 to 04:00, and a shutdown at
+  05:00 then cancels her night. The bridging day stays (rule 8). It counts as needed (rule 3), since
+  she was on the night at the time, though her calendar no longer shows it.
 
 ## Rules that must always hold
 1. Nobody gets less rest than the limits allow, even across a changeover, a transfer or a clock change.
@@ -18,6 +22,8 @@
 6. Every shift that the pattern calls for is worked by its whole crew, falls in a shutdown, or is on
    the list of uncovered shifts.
 7. Adding a changeover or a transfer, or extending the period, never changes the days before it.
+8. Adding or removing a shutdown never changes a shift, a bridging day or an uncovered shift that
+   would be over by the time that the shutdown starts.
 
 ## Other rules that a user would notice
 - A bridging day replaces the first shift that would break a limit. No shift is moved or shortened,

@@ -68,7 +68,9 @@ A plan is a text file. Its lines may be in any order, except that rows follow th
   before 00:00 on the changeover's date, and then in full, to its end. One that starts later, even
   on that date, plays no part, which can cost a bridging day that foresight would have saved.
 - **shutdown** cancels every shift that overlaps it, including a night that runs into it. The times,
-  the `to` part and the reason are optional, and a date with no time is closed all day.
+  the `to` part and the reason are optional, and a date with no time is closed all day. The rest
+  that it gives counts toward later shifts and changeovers, so it can save a later bridging day. It
+  never changes a shift, a bridging day or an uncovered shift that's over by the time that it starts.
 
 | Limit | Meaning |
 |-|-|
@@ -93,8 +95,10 @@ Only tested:
 - Reading the plan, and turning its clock times into real minutes, including when the clocks change.
 - That each worker is offered their crew's shifts, that shutdowns cancel them, and that the list of
   uncovered shifts is complete.
-- That no other choice of entries loses fewer shifts, and that later changeovers and transfers leave
-  earlier days alone.
+- That no other choice of entries loses fewer shifts, given the shutdowns that have started, and that
+  later changeovers and transfers leave earlier days alone.
+- That a shutdown leaves alone whatever is over by its start. To that end, a shift that lay inside
+  someone's night, before a shutdown canceled that night, is bridged without being offered to the list.
 - Writing the files. Charts, both calendars and totals are read back and compared on random plans,
   and test/audit.py checks a large plan's files against Python's time zones.
 - That a power cut, a failing disk or two runs at once never leave files from two plans in one

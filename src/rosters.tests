@@ -101,6 +101,12 @@ fn is_allowed(agreed: Limits, duties: [Duty]) -> Bool {
   true
 }
 
+// Whether the night before spanned all of `duty`, in a schedule as it stood in duty's last minute.
+fn was_on_a_night(plan: Plan, duty: Duty, whose: fn(Roster) -> Schedule) -> Bool {
+  then = build(samples.as_known_at(plan, duty.end - 1))
+  whose(then).on(duty.day - 1) is :work(night) and duty.end < night.end
+}
+
 test "workers work their crew's shifts, except those that would break a limit" (story: Story) {
   plan = story.plan()
   roster = build(plan)
@@ -109,11 +115,15 @@ test "workers work their crew's shifts, except those that would break a limit" (
     for day in plan.period.first..=plan.period.last {
       own = roster.workers[index].on(day)
       match roster.crews[worker.crew_on(day)].on(day) {
-        :work(duty) if is_allowed(plan.limits, worked + [duty]) => {
-          expect own == :work(duty)
+        :work(duty) if own == :work(duty) => {
           worked.push(duty)
+          expect is_allowed(plan.limits, worked)
         }
-        :work(duty) => expect own is :absent(:bridging(bridge)) and bridge.missed == duty
+        :work(duty) => {
+          expect own is :absent(:bridging(bridge)) and bridge.missed == duty
+          expect not is_allowed(plan.limits, worked + [duty])
+            or was_on_a_night(plan, duty, then => then.workers[index])
+        }
         other => expect own == other
       }
     }
@@ -122,10 +132,11 @@ test "workers work their crew's shifts, except those that would break a limit" (
 
 test "a crew is bridged only when it would break a limit" (story: Story) {
   plan = story.plan()
-  for schedule in build(plan).crews {
+  for crew, schedule in build(plan).crews {
     for bridge in schedule.bridges(plan.period) {
       before = schedule.diary.duties.filter(duty => duty.day < bridge.missed.day)
       expect not is_allowed(plan.limits, before + [bridge.missed])
+        or was_on_a_night(plan, bridge.missed, then => then.crews[crew])
     }
   }
 }

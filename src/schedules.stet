@@ -31,7 +31,9 @@ pub fn Schedule.new(limits: Limits) -> Schedule { Schedule { diary: Diary(limits
 
 // Works `duty` if the limits allow it, and otherwise takes a bridging day, which it returns.
 pub fn Schedule.offer(edit self, duty: Duty, is_for_crew: Bool) -> Bridge? {
-  breach = try @diary.offer(duty)
+  // If it's over before a shutdown cancels the night before, they were on that night at the time.
+  is_during_night = @last_canceled is some(canceled) and duty.end <= canceled.at
+  breach = if is_during_night { Breach.rest } else { try @diary.offer(duty) }
   bridge = Bridge { missed: duty, breach, is_for_crew }
   @absences[duty.day] = :bridging(bridge)
   bridge
