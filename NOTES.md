@@ -1,13 +1,6 @@
 # Notes
 
 ## Open questions about the spec
-- **Which month gets a night that crosses the end of a month?** All of it goes to the month in which
-  it starts, so that a month's total is the sum of the shifts on that month's wall chart.
-- **Do meal breaks count as work?** The spec names none, so a shift counts from its start to its end.
-- **Is a bridging day paid?** It's a day off and adds no minutes. The totals count bridging days in a
-  column of their own, for a factory that pays them.
-- **What did people work before the first changeover?** The plan doesn't say, so they start rested.
-  To carry history forward, keep the earlier changeovers in the plan and move only the period.
 - **Is a bridging day still needed if its shift lay inside a night that's canceled afterward?** Say
   Ann is on a night until 06:00, so she's bridged for a shift from 01:00 to 04:00, and a shutdown at
   05:00 then cancels her night. The bridging day stays (rule 8). It counts as needed (rule 3), since
@@ -26,6 +19,13 @@
    would be over by the time that the shutdown starts.
 
 ## Other rules that a user would notice
+- A night that crosses the end of a month counts in full toward the month in which it starts, so that
+  a month's total is the sum of the shifts on that month's wall chart.
+- A shift counts from its start to its end, with nothing taken off for meal breaks.
+- A bridging day is a day off and adds no minutes. The totals count bridging days in a column of
+  their own, for a factory that pays them.
+- People start rested at the first changeover. To carry history forward, keep the earlier changeovers
+  in the plan and move only the period.
 - A bridging day replaces the first shift that would break a limit. No shift is moved or shortened,
   and nobody is called in to cover it.
 - A crew has its own record of shifts. When that needs a bridging day, the whole crew is off, even a
