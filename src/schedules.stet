@@ -17,8 +17,7 @@ pub type Absence = bridging(Bridge) | shut_down
 
 pub type Entry = work(Duty) | absent(Absence) | off
 
-// A shift that would have been worked, but for a shutdown that starts `at` some time before its
-// end.
+// A shift that would have been worked, but for the shutdown that starts at `at`.
 pub data Cancellation { duty: Duty, at: Minute }
 
 pub data Schedule {
