@@ -1,4 +1,5 @@
-// These read the finished files back, and compare them only with each other.
+// These read the finished files back, and compare them with each other and with the roster.
+import csv
 import zone
 import ./rosters
 import ./samples { Story, cell_texts, chart_rows }
@@ -32,6 +33,24 @@ fn between(text: Str, before: Str, after: Str) -> Str {
 
 data Event { month: Text, sighting: Sighting, minutes: Int }
 
+fn files_of(plan: Plan, roster: Roster) -> Map<Text, Text> {
+  Map.of(all(plan), each => (each.file_name(plan), each.render(plan, roster, Moment.epoch())))
+}
+
+fn month_of(day: Int) -> Text { "{dates.date_of(day).year_month()}" }
+
+// Returns a spreadsheet's rows below its headings.
+fn sheet_rows(sheet: Str) -> List<List<Text>> {
+  copy csv.rows(sheet.trim_prefix("\u{feff}"), ',')[1..]
+}
+
+// Reads a length of time such as 7:05.
+fn minutes_from(text: Str) -> Int? {
+  (hours, some(minutes)) = text.cut(':') else return none
+  if minutes.size != 2 { return none }
+  (try hours.to_int()) * 60 + (try minutes.to_int())
+}
+
 fn in_file(plan: Plan, file: Str) -> List<Event> {
   file.split_text("BEGIN:VEVENT").filter(event => event.contains("DTEND:")).map(event => {
     (start, end) = (moment_after(event, "DTSTART:"), moment_after(event, "DTEND:"))
@@ -50,9 +69,7 @@ fn moment_after(event: Str, label: Str) -> Moment {
 
 test "charts, both calendars and the totals agree shift for shift" (story: Story) {
   plan = story.plan()
-  roster = rosters.build(plan)
-  files =
-    Map.of(all(plan), each => (each.file_name(plan), each.render(plan, roster, Moment.epoch())))
+  files = files_of(plan, rosters.build(plan))
   for worker in plan.workers {
     events = in_file(plan, files["calendars/{worker.file_stem}.ics"])
     expect on_page(files["calendars/{worker.file_stem}.html"]) == events.map(each => each.sighting)
@@ -67,6 +84,32 @@ test "charts, both calendars and the totals agree shift for shift" (story: Story
         .filter(row => row.starts_with(name) and row.contains(",{worker.name},"))
       expect totals.map(row => row.split(',').get(7)?.to_int())
         == [in_month.sum(event => event.minutes)]
+    }
+  }
+}
+
+test "every total of hours is the real length of that month's events" (story: Story) {
+  plan = story.plan()
+  files = files_of(plan, rosters.build(plan))
+  for worker in plan.workers {
+    events = in_file(plan, files["calendars/{worker.file_stem}.ics"])
+    headings =
+      files["calendars/{worker.file_stem}.html"].lines().filter(line => line.starts_with("<h2>"))
+    expect headings.size == plan.period.months().size
+
+    for index, month in plan.period.months() {
+      name = month_of(month.first)
+      minutes = events.filter(event => event.month == name).sum(event => event.minutes)
+      expect minutes_from(between(headings[index], ": ", " hours")) == minutes
+
+      rows = chart_rows(files["charts/{name}.html"]).filter(cells => cells[0] == worker.name)
+      expect not rows.is_empty()
+      for cells in rows { expect minutes_from(cells[cells.size - 1]) == minutes }
+
+      [totals] = sheet_rows(files["hours.csv"])
+          .filter(row => row[0] == name and row[3] == worker.name)
+        else panic("there's one row for each month and worker")
+      expect minutes_from(totals[8]) == minutes
     }
   }
 }

@@ -27,6 +27,21 @@ test "a transferred worker is under both crews, and gaps are at the foot" {
   ]
 }
 
+test "the Hours column has real minutes, whatever a shift's length and the clocks do" {
+  (weekend, expected) = each(
+    ("2027-03-20 to 2027-03-21", "Ann|N|S|12:20"),
+    ("2027-03-27 to 2027-03-28", "Ann|N|S|11:20"),
+    ("2027-10-30 to 2027-10-31", "Ann|N|S|13:20"),
+  )
+  chart = chart_of([
+    "period {weekend}",
+    "shift S 18:00-22:20 Short",
+    "pattern weekends\nrow - - - - - N S",
+    "changeover 2027-03-01 weekends A",
+  ])
+  expect chart_rows(chart)[1].join("|") == expected
+}
+
 test "the notes give changeovers, shutdowns and clock changes in order" {
   chart = chart_of([
     "period 2027-03-01 to 2027-03-31",

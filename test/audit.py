@@ -59,15 +59,17 @@ def calendar_shifts(worker):
     return shifts
 
 
-def charted_shifts():
-    charted = {f"w{worker}": [] for worker in range(WORKERS)}
+def read_charts():
+    """Returns each worker's (date, code) pairs, and (worker, month, hours) for each row."""
+    charted, hours = {f"w{worker}": [] for worker in range(WORKERS)}, []
     for name in os.listdir("out/charts"):
         year, month = int(name[:4]), int(name[5:7])
         for worker, row in re.findall(r'"worker"><th class="name">(\w+)(.*)', read(f"charts/{name}")):
             marks = re.findall(r"<td[^>]*>([^<]*)", row)
             charted[worker] += [(date(year, month, day), mark)
                                 for day, mark in enumerate(marks, 1) if mark in SHIFTS]
-    return charted
+            hours.append((worker, name[:7], marks[-1]))
+    return charted, hours
 
 
 def instant(day, hour):
@@ -88,8 +90,9 @@ def check_limits(worker, shifts):
 closed = write_plan()
 subprocess.run([os.environ["PROGRAM"], "plan", "out"], check=True, stdout=subprocess.DEVNULL)
 
+charted_shifts, charted_hours = read_charts()
 minutes, lengths = Counter(), set()
-for worker, charted in charted_shifts().items():
+for worker, charted in charted_shifts.items():
     shifts = calendar_shifts(worker)
     assert [shift[:2] for shift in shifts] == sorted(charted), worker
     check_limits(worker, shifts)
@@ -105,6 +108,10 @@ totals = list(csv.DictReader(read("hours.csv").splitlines()))
 assert len(totals) == WORKERS * YEARS * 12
 for row in totals:
     assert int(row["minutes"]) == minutes[row["worker"], row["month"]], row
+
+assert len(charted_hours) >= len(totals)
+for worker, month, hours in charted_hours:
+    assert hours == "%d:%02d" % divmod(minutes[worker, month], 60), (worker, month, hours)
 
 # The audit shows little unless the plan had bridging days and both kinds of clock change.
 assert any(int(row["bridging days"]) for row in totals)
