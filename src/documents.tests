@@ -3,6 +3,8 @@ import csv
 import zone
 import ./rosters
 import ./samples { Story, cell_texts, chart_rows }
+import ./schedules { Entry }
+import ./summary
 
 // A shift as someone reading a file would know it: the day of the month, and the shift's name.
 type Sighting = (Int, Text)
@@ -112,4 +114,141 @@ test "every total of hours is the real length of that month's events" (story: St
       expect minutes_from(totals[8]) == minutes
     }
   }
+}
+
+fn chart_mark(plan: Plan, entry: Entry) -> Text {
+  match entry {
+    :work(duty) => plan.shifts[duty.shift].code
+    :absent(:bridging(_)) => "◇"
+    :absent(:shut_down) => "×"
+    :off => ""
+  }
+}
+
+test "a chart has each crew's and worker's days, and every gap" (story: Story) {
+  plan = story.plan()
+  roster = rosters.build(plan)
+  for month in plan.period.months() {
+    days = month.days()
+    var expected = List<List<Text>>()
+    for crew, name in plan.crews {
+      if not plan.workers.any(worker => days.any(day => worker.crew_on(day) == crew)) { continue }
+      expected.push(["Crew {name}"] + days.map(day => chart_mark(plan, roster.crews[crew].on(day))))
+      for index, worker in plan.workers {
+        marks = days.map(day => if worker.crew_on(day) == crew {
+          chart_mark(plan, roster.workers[index].on(day))
+        } else {
+          "→{plan.crews[worker.crew_on(day)]}"
+        })
+
+        if not marks.all(mark => mark.starts_with("→")) { expected.push([worker.name] + marks) }
+      }
+    }
+
+    for (name, is_worked) in [("Uncovered", false), ("Short-handed", true)] {
+      expected.push(
+        ["{name}"] + days.map(day => {
+          gaps = roster.gaps.filter(gap => gap.duty.day == day and (gap.working > 0) == is_worked)
+          gaps.map(gap => plan.shifts[gap.duty.shift].code).join(" ")
+        })
+      )
+    }
+
+    rows = chart_rows(Document.chart(month).render(plan, roster, Moment.epoch()))
+    expect rows.map(cells => copy cells[..cells.size - 1]) == expected
+  }
+}
+
+test "both calendars and the totals have each worker's days, crews and times" (story: Story) {
+  plan = story.plan()
+  roster = rosters.build(plan)
+  files = files_of(plan, roster)
+  totals = sheet_rows(files["hours.csv"])
+  for index, worker in plan.workers {
+    schedule = roster.workers[index]
+    var cells = List<Text>(), events = List<Text>()
+    for day in plan.period.days() {
+      date = dates.date_of(day)
+      crew = plan.crews[worker.crew_on(day)]
+      match schedule.on(day) {
+        :work(duty) => {
+          name = plan.shifts[duty.shift].name
+          (from, to) =
+            (dates.format(plan.clocks, "%R", duty.start), dates.format(plan.clocks, "%R", duty.end))
+          length = dates.hours_text(duty.end - duty.start)
+          cells.push("{date.day} {name} {from}–{to}crew {crew}, {length} h")
+          events.push("{date} {name} (crew {crew})")
+        }
+        :absent(:bridging(bridge)) => {
+          cells.push("{date.day} Bridging day off")
+          missed = plan.shifts[bridge.missed.shift].name
+          events.push("{date} Bridging day off in place of {missed}")
+        }
+        :absent(:shut_down) => {
+          cells.push("{date.day} Shutdown")
+          events.push("{date} Shutdown")
+        }
+        :off => cells.push("{date.day} ")
+      }
+    }
+
+    page = files["calendars/{worker.file_stem}.html"]
+    expect page.lines().filter(line => line.starts_with("<td class")).flat_map(cell_texts) == cells
+
+    if events.is_empty() {
+      (first, last) = (dates.date_of(plan.period.first), dates.date_of(plan.period.last))
+      events.push("{first} No shifts through {last}")
+    }
+
+    file = files["calendars/{worker.file_stem}.ics"].replace("\r\n ", "")
+    expect file.split_text("BEGIN:VEVENT").list()[1..].map(event => {
+      title = between(event, "SUMMARY:", "\r").cut_text(`\, which`).0
+      "{between(event, "UID:", "-{worker.file_stem}@")} {title}"
+    }) == events
+
+    expect totals.filter(row => row[3] == worker.name).map(row => row[..7].join(","))
+      == plan.period.months().map(month => {
+        entries = month.days().map(day => schedule.on(day))
+        shifts = entries.count(entry => entry is :work(_))
+        nights = entries.count(entry => entry is :work(duty) and plan.shifts[duty.shift].is_night)
+        bridges = entries.count(entry => entry is :absent(:bridging(_)))
+        span = "{dates.date_of(month.first)},{dates.date_of(month.last)}"
+        "{month_of(month.first)},{span},{worker.name},{shifts},{nights},{bridges}"
+      })
+  }
+}
+
+test "the list of uncovered shifts and the summary leave nothing out" (story: Story) {
+  plan = story.plan()
+  roster = rosters.build(plan)
+  rows = sheet_rows(reports.uncovered(plan, roster))
+  expect rows.map(row => [row[0], row[1], row[4], row[6], row[7]].join("|")).sorted()
+    == roster.gaps
+      .map(gap => {
+        crew = gap.crew.map(crew => plan.crews[crew]) else ""
+        missing = gap.missing.map(worker => plan.workers[worker].name).join(", ")
+        shift = plan.shifts[gap.duty.shift].name
+        "{dates.date_of(gap.duty.day)}|{shift}|{crew}|{gap.working}|{missing}"
+      })
+      .sorted()
+  expect rows.all(row => row[5] == if row[6] == "0" { "uncovered" } else { "short-handed" })
+
+  // The summary names a crew that's bridged as a whole, and otherwise each worker.
+  var bridged = List<Text>()
+  for row in rows {
+    if row[8].starts_with("bridging day for the crew") {
+      bridged.push("  {row[0]} crew {row[4]}")
+    } else if not row[7].is_empty() {
+      bridged.append(row[7].split_text(", ").map(name => "  {row[0]} {name}"))
+    }
+  }
+
+  text = summary.text(plan, roster)
+  expect text.lines()
+      .filter(line => line.contains("in place of"))
+      .map(line => copy line.cut(',').0)
+      .sorted()
+    == bridged.sorted()
+  uncovered = rows.count(row => row[5] == "uncovered")
+  expect text.contains("Shifts uncovered: {uncovered}. Short-handed: {rows.size - uncovered}.")
 }
