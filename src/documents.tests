@@ -2,8 +2,9 @@
 import csv
 import zone
 import ./rosters
-import ./samples { Story, cell_texts, chart_rows }
+import ./samples { cell_texts, chart_rows }
 import ./schedules { Entry }
+import ./stories { Story }
 import ./summary
 
 // A shift as someone reading a file would know it: the day of the month, and the shift's name.

@@ -3,7 +3,8 @@ import ./limits { Limits, Minute }
 import ./plan_reader
 import ./plans { Shutdown }
 import ./schedules { Entry }
-import ./samples { Offset, Story, factory_with, strip }
+import ./samples { all_days, factory_with, strip }
+import ./stories { EventOffset, Offset, Story }
 
 const fortnight = "period 2027-03-01 to 2027-03-14"
 
@@ -112,7 +113,7 @@ test "workers work their crew's shifts, except those that would break a limit" (
   roster = build(plan)
   for index, worker in plan.workers {
     var worked = List<Duty>()
-    for day in plan.period.first..=plan.period.last {
+    for day in all_days(plan) {
       own = roster.workers[index].on(day)
       match roster.crews[worker.crew_on(day)].on(day) {
         :work(duty) if own == :work(duty) => {
@@ -133,7 +134,8 @@ test "workers work their crew's shifts, except those that would break a limit" (
 test "a crew is bridged only when it would break a limit" (story: Story) {
   plan = story.plan()
   for crew, schedule in build(plan).crews {
-    for bridge in schedule.bridges(plan.period) {
+    for day in all_days(plan) {
+      :absent(:bridging(bridge)) = schedule.on(day) else continue
       before = schedule.diary.duties.filter(duty => duty.day < bridge.missed.day)
       expect not is_allowed(plan.limits, before + [bridge.missed])
         or was_on_a_night(plan, bridge.missed, then => then.crews[crew])
@@ -185,7 +187,7 @@ data Past { entries: List<List<Entry>>, gaps: List<Gap>, seatings: List<Seating>
 fn past_at(plan: Plan, roster: Roster, now: Minute) -> Past {
   Past {
     entries: (roster.crews + roster.workers).map(schedule => {
-      plan.period.days().map(day => schedule.on(day)).filter(entry => match entry {
+      all_days(plan).map(day => schedule.on(day)).filter(entry => match entry {
         :work(duty) => duty.end <= now
         :absent(:bridging(bridge)) => bridge.missed.end <= now
         else => false
@@ -202,7 +204,7 @@ type ShutdownLength = Int where 1 <= it <= 3 * dates.minutes_per_day
 
 test "a shutdown changes nothing that's over by the time that it starts" (
   story: Story,
-  at: Offset,
+  at: EventOffset,
   clock: dates.ClockTime,
   length: ShutdownLength,
 ) {

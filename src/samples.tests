@@ -1,6 +1,5 @@
 // Plans and helpers that several modules' tests share.
-import time
-import ./limits { Duty, Minute }
+import ./limits { Day, Duty, Minute }
 import ./plan_reader
 import ./plans { Plan }
 import ./schedules { Schedule }
@@ -33,6 +32,11 @@ pub fn factory_with(lines: [Str]) -> Plan { plan_reader.read_plan("{factory}\n{l
 
 pub fn is_shut_during(plan: Plan, duty: Duty) -> Bool {
   plan.shutdowns.any(shutdown => max(shutdown.start, duty.start) < min(shutdown.end, duty.end))
+}
+
+// Returns the dates that a roster covers, which begin before the period if the plan has a history.
+pub fn all_days(plan: Plan) -> List<Day> {
+  plans.Period { first: plan.changeovers[0].day, last: plan.period.last }.days()
 }
 
 // Leaves out the shutdowns that start after `now`.
@@ -70,83 +74,4 @@ pub fn cell_texts(line: Str) -> List<Text> {
 // Returns the rows of a wall chart below its heading.
 pub fn chart_rows(chart: Str) -> List<List<Text>> {
   chart.lines().filter(line => line.starts_with("<tr")).map(cell_texts)
-}
-
-// The rest makes random plans. They're crowded into four weeks around a clock change.
-
-pub type Offset = Int where 0 <= it < 28
-type CrewIndex = Int where 0 <= it < 3
-
-table Crews | names: Str {
-  a         | "A"
-  cb        | "C B"
-  ab        | "A B"
-  abc       | "A B C"
-  bac       | "B A C"
-}
-
-table Cycle | label: Str {
-  three     | "three"
-  quick     | "quick"
-  twelves   | "twelves"
-  watches   | "watches"
-}
-
-// The hours of its date that a shutdown takes. A watch is over by dawn, and a night isn't.
-table Closure    | start: Str | end: Str {
-  all_day        | "00:00"    | ""
-  midnight       | "00:00"    | "00:30"
-  small_hours    | "00:30"    | "01:00"
-  dawn           | "04:00"    | "05:00"
-  from_afternoon | "15:00"    | ""
-}
-
-type Person = ann | al | bo | bea | cy
-
-// Transfers are hardest on the date of a changeover, so one event can have both.
-pub data Event {
-  at: Offset,
-  changeover: (Cycle, Crews)?,
-  transfers: List<(Person, CrewIndex)>,
-  shutdown: Closure?,
-}
-
-pub data Story { is_autumn: Bool, is_strict: Bool, first: Cycle, events: List<Event> }
-
-pub fn Story.plan(self, last: Offset = 27) -> Plan {
-  start = time.Date.parse(if @is_autumn { "2027-10-18" } else { "2027-03-18" })
-    else panic("that's a date")
-  dates = start.through(start.plus_days(27) else panic("that's a date"))
-  var lines: List<Text> = [
-    "period {start} to {dates[last]}",
-    "shift D 07:00-19:00 Long day\nnight M 19:00-07:00 Long night",
-    "pattern quick\nrow E E L L\nrow N - - -\nrow L L - -",
-    "pattern twelves\nrow D D D - -\nrow M M M - -\nrow - D D - -",
-    "shift K 01:00-04:00 Kiln watch",
-    "pattern watches\nrow K K K K K - -\nrow N N N N - - -\nrow - K K K K K -",
-    "changeover {start} {@first.label} A B C",
-  ]
-  if @is_strict {
-    lines.push("limit nights 5\nlimit rest-after-nights 48h\nlimit day-off 35h")
-  }
-
-  // A plan may have only one changeover on a date, and one transfer for each worker.
-  var dated = Map<Text, Text>()
-  for event in @events {
-    date = dates[event.at]
-    if event.shutdown is some(closure) {
-      lines.push("shutdown {date} {closure.start} to {date} {closure.end} Repairs")
-    }
-
-    if event.changeover is some((cycle, crews)) and date != start {
-      dated["changeover {date}"] = "{cycle.label} {crews.names}"
-    }
-
-    for (person, crew) in event.transfers {
-      dated["transfer {date} {person.name}"] = "to {"ABC"[crew..crew + 1]}"
-    }
-  }
-
-  for heading, rest in dated { lines.push("{heading} {rest}") }
-  plan_reader.read_plan("{factory}\n{lines.join("\n")}")
 }

@@ -1,6 +1,7 @@
 import ./plans
 import ./rosters
-import ./samples { Story, factory_with, strip }
+import ./samples { factory_with, strip }
+import ./stories { Story }
 
 fn crew_strips(lines: [Str]) -> List<Text> {
   plan = factory_with(lines)
@@ -108,26 +109,44 @@ fn shifts_lost(
   lost
 }
 
+// Returns every way to give each of the crews its own row.
+fn ways_to_seat(crews: Size, rows: Size) -> List<List<Size>> {
+  var ways: List<List<Size>> = [[]]
+  for _ in 0..crews {
+    var longer = List<List<Size>>()
+    for way in ways {
+      for row in 0..rows {
+        if not way.has(row) { longer.push(way + [row]) }
+      }
+    }
+
+    ways = longer
+  }
+
+  ways
+}
+
 test "no other seating loses fewer shifts, given the shutdowns that have started" (story: Story) {
   whole_plan = story.plan()
   for chosen in rosters.build(whole_plan).seatings[1..] {
     changeover = chosen.changeover
     plan = samples.as_known_at(whole_plan, dates.minute_at(whole_plan.clocks, changeover.day, 0))
-    eve = plans.Period { first: plan.period.first, last: changeover.day - 1 }
+    eve = plans.Period { first: plan.changeovers[0].day, last: changeover.day - 1 }
     before = rosters.build(Plan { ..plan, period: eve })
     chosen_rows: List<Size> = changeover.crews.map(crew => {
       chosen.crews_by_row.find_where(seated => seated == crew) else panic("every crew has a row")
     })
 
+    pattern = plan.patterns[changeover.pattern]
     var losses = Map<(Size, List<Size>), Int>()
-    for column in plan.patterns[changeover.pattern].columns_for(changeover.day) {
-      for order in [[0, 1, 2], [0, 2, 1], [1, 0, 2], [1, 2, 0], [2, 0, 1], [2, 1, 0]] {
-        var rows = List<Size>(), lost = 0
-        for at, crew in changeover.crews {
-          rows.push(order[at])
-          lost += shifts_lost(plan, before, changeover, crew, Place { row: order[at], column })
-        }
+    for column in pattern.columns_for(changeover.day) {
+      by_crew = changeover.crews.map(crew => List.filled_by(pattern.row_count(), row => {
+        shifts_lost(plan, before, changeover, crew, Place { row, column })
+      }))
 
+      for rows in ways_to_seat(changeover.crews.size, pattern.row_count()) {
+        var lost = 0
+        for at, row in rows { lost += by_crew[at][row] }
         losses[(column, rows)] = lost
       }
     }
