@@ -1,5 +1,6 @@
 // Plans and helpers that several modules' tests share.
 import ./limits { Day, Duty, Minute }
+import ./patterns { Pattern, Place }
 import ./plan_reader
 import ./plans { Plan }
 import ./schedules { Schedule }
@@ -37,6 +38,22 @@ pub fn is_shut_during(plan: Plan, duty: Duty) -> Bool {
 // Returns the dates that a roster covers, which begin before the period if the plan has a history.
 pub fn all_days(plan: Plan) -> List<Day> {
   plans.Period { first: plan.changeovers[0].day, last: plan.period.last }.days()
+}
+
+// Returns the shifts of a crew that goes along its row from `start`, and then on to the next.
+pub fn walk(pattern: Pattern, start: Place, days: Size) -> List<Size?> {
+  rows = pattern.cycle.chunks(pattern.width).list()
+  var row = start.row, column = start.column, shifts = List<Size?>()
+  while shifts.size < days {
+    shifts.push(rows[row][column])
+    column += 1
+    if column == pattern.width {
+      column = 0
+      row = if row + 1 == rows.size { 0 } else { row + 1 }
+    }
+  }
+
+  shifts
 }
 
 // Leaves out the shutdowns that start after `now`.

@@ -1,6 +1,8 @@
+import ./limits { Day }
+import ./patterns { Pattern }
 import ./plans
 import ./rosters
-import ./samples { factory_with, strip }
+import ./samples { factory_with, strip, walk }
 import ./stories { Story }
 
 fn crew_strips(lines: [Str]) -> List<Text> {
@@ -86,6 +88,86 @@ test "a night that wouldn't have been worked doesn't count in the choice, cancel
   ])[1] == "EEE--"
 }
 
+test "a crew expects the shifts of the row that it has come to, weeks after it entered" {
+  // A entered on the earlies, and has changed rows every week since.
+  (monday, expected) = each(("08", "LLLLL--"), ("15", "EEEEE--"), ("22", "LLLLL--"))
+  expect crew_strips([
+    "period 2027-03-{monday} to 2027-03-28",
+    "changeover 2027-03-01 two A B",
+    "changeover 2027-03-{monday} three A B C",
+  ])[0].starts_with(expected)
+}
+
+test "the choice avoids a bridging day on the 28th day, and doesn't see one on the 29th" {
+  // A crew that stays as it is has too little rest on March 28, when the clocks go forward.
+  (date, is_bridged) = each(("2027-03-01", false), ("2027-02-28", true))
+  expect crew_strips([
+    "period 2027-02-25 to 2027-03-29",
+    "shift D 11:00-19:00 Day",
+    "pattern turns\nrow D E -",
+    "changeover 2027-02-25 turns A",
+    "changeover {date} turns A",
+  ])[0].has('b') == is_bridged
+}
+
+test "a crew keeps the shift that it expected on the 28th day, in either row" {
+  weeks = "- ".repeat(27)
+  (first, second) = each(("E", "L"), ("L", "E"))
+  expect crew_strips([
+    "period 2027-03-28 to 2027-03-28",
+    "pattern old\nrow {weeks}L",
+    "pattern new\nrow {weeks}{first}\nrow {weeks}{second}",
+    "changeover 2027-02-01 old A",
+    "changeover 2027-03-01 new A",
+  ])[0] == "L"
+}
+
+test "one lost shift outweighs what all the crews expected" {
+  // Staying as they are would keep both crews' 28 days, and cost Cy the early on March 28.
+  strips = crew_strips([
+    "period 2027-02-25 to 2027-03-28",
+    "shift D 11:00-19:00 Day",
+    "pattern turns\nrow D E -\nrow L L -",
+    "changeover 2027-02-25 turns C A",
+    "changeover 2027-03-01 turns C A",
+  ])
+  expect not strips.any(days => days.has('b'))
+}
+
+test "the choice counts a night that only the crew worked, or only its new member" {
+  // Either A comes off its night with Cy alone in it, or C was stood down and now has Ann too.
+  (crew, moves) = each(("A", "Ann to B,Al to B,Cy to A"), ("C", "Ann to C"))
+  plan = factory_with([
+    first_week,
+    "pattern nights\nrow N N N N N - -",
+    "pattern threes\nrow E E E - - -",
+    "changeover 2027-03-01 nights A",
+    "changeover 2027-03-03 threes {crew}",
+    moves.split(',').map(move => "transfer 2027-03-03 {move}").join("\n"),
+    each("", "shutdown 2027-03-03 00:01 to 2027-03-03 05:30"),
+  ])
+  expect rosters.build(plan).seatings[1].column >= 3
+}
+
+test "the first changeover starts in the first week of a longer row" {
+  expect crew_strips([
+    first_week,
+    "pattern fortnight\nrow E E E E E - - L L L L L - -",
+    "changeover 2027-03-01 fortnight A",
+  ])[0] == "EEEEE--"
+}
+
+// The rest is a model of the choice, from the README. It tries every seating.
+
+const days_judged = 28
+
+// Rows of whole weeks start on a Monday, as day 4 was.
+fn columns_allowed(pattern: Pattern, day: Day) -> List<Int> {
+  List
+    .filled_by(pattern.width, column => column)
+    .filter(column => pattern.width % 7 != 0 or column % 7 == (day - 4) % 7)
+}
+
 // Works four weeks from `place` in copies of the real diaries, and counts the shifts not worked.
 fn shifts_lost(
   plan: Plan,
@@ -98,8 +180,8 @@ fn shifts_lost(
   for index, worker in plan.workers {
     if worker.crew_on(changeover.day) != crew { continue }
     var of_crew = roster.crews[crew].diary, own = roster.workers[index].diary
-    for days in 0..28 {
-      shift = plan.patterns[changeover.pattern].shift_after(place, days) else continue
+    for days, due in walk(plan.patterns[changeover.pattern], place, days_judged) {
+      shift = due else continue
       duty = patterns.duty_on(plan.shifts, shift, plan.clocks, changeover.day + days) else continue
       if samples.is_shut_during(plan, duty) { continue }
       if of_crew.offer(duty) is not none or own.offer(duty) is not none { lost += 1 }
@@ -107,6 +189,28 @@ fn shifts_lost(
   }
 
   lost
+}
+
+// Counts the days before `place` first differs from what the old pattern had ahead for the crew.
+fn days_kept(
+  plan: Plan,
+  earlier: Seating,
+  changeover: Changeover,
+  crew: Size,
+  place: Place,
+) -> Int {
+  row = earlier.crews_by_row.find(crew) else return 0
+  expected = walk(
+    plan.patterns[earlier.changeover.pattern],
+    Place { row, column: earlier.column },
+    changeover.day + days_judged - earlier.changeover.day,
+  ).last_items(days_judged)
+  due = walk(plan.patterns[changeover.pattern], place, days_judged)
+  for day in 0..days_judged {
+    if due[day] != expected[day] { return day }
+  }
+
+  days_judged
 }
 
 // Returns every way to give each of the crews its own row.
@@ -126,10 +230,14 @@ fn ways_to_seat(crews: Size, rows: Size) -> List<List<Size>> {
   ways
 }
 
-test "no other seating loses fewer shifts, given the shutdowns that have started" (story: Story) {
+test "no other seating loses fewer shifts, or as few with more days as expected" (story: Story) {
   whole_plan = story.plan()
-  for chosen in rosters.build(whole_plan).seatings[1..] {
+  seatings = rosters.build(whole_plan).seatings
+  for index in 1..seatings.size {
+    chosen = seatings[index]
     changeover = chosen.changeover
+
+    // The choice knows only of the shutdowns that have started.
     plan = samples.as_known_at(whole_plan, dates.minute_at(whole_plan.clocks, changeover.day, 0))
     eve = plans.Period { first: plan.changeovers[0].day, last: changeover.day - 1 }
     before = rosters.build(Plan { ..plan, period: eve })
@@ -138,19 +246,27 @@ test "no other seating loses fewer shifts, given the shutdowns that have started
     })
 
     pattern = plan.patterns[changeover.pattern]
-    var losses = Map<(Size, List<Size>), Int>()
-    for column in pattern.columns_for(changeover.day) {
+    var scores = Map<(Size, List<Size>), (Int, Int)>()
+    for column in columns_allowed(pattern, changeover.day) {
       by_crew = changeover.crews.map(crew => List.filled_by(pattern.row_count(), row => {
-        shifts_lost(plan, before, changeover, crew, Place { row, column })
+        place = Place { row, column }
+        (
+          shifts_lost(plan, before, changeover, crew, place),
+          days_kept(plan, seatings[index - 1], changeover, crew, place),
+        )
       }))
 
       for rows in ways_to_seat(changeover.crews.size, pattern.row_count()) {
-        var lost = 0
-        for at, row in rows { lost += by_crew[at][row] }
-        losses[(column, rows)] = lost
+        var lost = 0, kept = 0
+        for at, row in rows {
+          lost += by_crew[at][row].0
+          kept += by_crew[at][row].1
+        }
+
+        scores[(column, rows)] = (lost, -kept)
       }
     }
 
-    expect losses.get((chosen.column, chosen_rows)) == losses.values().min()
+    expect scores.get((chosen.column, chosen_rows)) == scores.values().min()
   }
 }
