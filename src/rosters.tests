@@ -1,9 +1,9 @@
 import ./dates
-import ./limits { Limits, Minute }
+import ./limits { Minute }
 import ./plan_reader
 import ./plans { Shutdown }
 import ./schedules { Entry }
-import ./samples { all_days, factory_with, strip }
+import ./samples { all_days, factory_with, is_allowed, strip }
 import ./stories { EventOffset, Offset, Story }
 
 const fortnight = "period 2027-03-01 to 2027-03-14"
@@ -83,25 +83,6 @@ test "the hour that the clocks skip isn't rest" {
   expect crew_strips(plan)[0] == "DE-----Db"
 }
 
-// The limits once more, in the words of the README.
-fn is_allowed(agreed: Limits, duties: [Duty]) -> Bool {
-  var run = List<Duty>()
-  for duty in duties {
-    if run.last() is some(last) {
-      rest = duty.start - last.end
-      if rest < agreed.rest { return false }
-      if last.is_night and not duty.is_night and rest < agreed.rest_after_nights { return false }
-      if duty.day - last.day >= 2 and rest >= agreed.day_off { run.clear() }
-    }
-
-    run.push(duty)
-    if run.size > agreed.shifts { return false }
-    if agreed.nights is some(most) and run.count(each => each.is_night) > most { return false }
-  }
-
-  true
-}
-
 // Whether the night before spanned all of `duty`, in a schedule as it stood in duty's last minute.
 fn was_on_a_night(plan: Plan, duty: Duty, whose: fn(Roster) -> Schedule) -> Bool {
   then = build(samples.as_known_at(plan, duty.end - 1))
@@ -168,6 +149,58 @@ test "each shift that's due is either worked by a whole crew or listed" (story: 
 
     expect accounted.sorted() == due.sorted()
   }
+}
+
+test "crews go through the pattern, and each gap says who is missing" (story: Story) {
+  plan = story.plan()
+  roster = build(plan)
+  expect roster.seatings.map(seats => seats.changeover) == plan.changeovers
+
+  var gaps = List<(Duty, Size?, Size, List<Size>)>()
+  for day in all_days(plan) {
+    seats =
+      roster.seatings.last_where(each => each.changeover.day <= day) else panic("there's a first")
+    var resting = Set.of(List.filled_by(plan.crews.size, crew => crew))
+    for row, seated in seats.crews_by_row {
+      days = day - seats.changeover.day
+      pattern = plan.patterns[seats.changeover.pattern]
+      shift =
+        samples.walk(pattern, Place { row, column: seats.column }, days + 1)[days] else continue
+      duty = patterns.duty_on(plan.shifts, shift, plan.clocks, day) else continue
+      members = List
+        .filled_by(plan.workers.size, worker => Size(worker))
+        .filter(worker => seated == plan.workers[worker].crew_on(day))
+      is_shut = samples.is_shut_during(plan, duty)
+      if seated is some(crew) {
+        resting.retain(other => other != crew)
+        expect match roster.crews[crew].on(day) {
+          :absent(:shut_down) => is_shut
+          :off => not is_shut and members.is_empty()
+          :work(due) | :absent(:bridging(schedules.Bridge { missed: due, .. })) =>
+            due == duty and not is_shut and not members.is_empty()
+        }
+      }
+
+      missing = members.filter(worker => roster.workers[worker].on(day) != :work(duty))
+      if plan.period.has(day) and not is_shut and (members.is_empty() or not missing.is_empty()) {
+        gaps.push((duty, seated, members.size - missing.size, missing))
+      }
+    }
+
+    for crew in resting { expect roster.crews[crew].on(day) is :off }
+  }
+
+  expect roster.gaps.map(gap => (gap.duty, gap.crew, gap.working, gap.missing)) == gaps
+}
+
+test "a short-handed shift counts all who are missing" {
+  plan = factory_with([
+    fortnight,
+    "changeover 2027-03-01 two A B",
+    "transfer 2027-03-03 Bo to A",
+    "transfer 2027-03-03 Bea to A",
+  ])
+  expect build(plan).gaps[0] is Gap { cause: :workers_bridging, working: 2, missing: [2, 3], .. }
 }
 
 test "later changeovers, transfers and dates don't change earlier days" (

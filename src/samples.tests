@@ -1,5 +1,5 @@
 // Plans and helpers that several modules' tests share.
-import ./limits { Day, Duty, Minute }
+import ./limits { Day, Duty, Limits, Minute }
 import ./patterns { Pattern, Place }
 import ./plan_reader
 import ./plans { Plan }
@@ -33,6 +33,25 @@ pub fn factory_with(lines: [Str]) -> Plan { plan_reader.read_plan("{factory}\n{l
 
 pub fn is_shut_during(plan: Plan, duty: Duty) -> Bool {
   plan.shutdowns.any(shutdown => max(shutdown.start, duty.start) < min(shutdown.end, duty.end))
+}
+
+// The limits once more, in the words of the README.
+pub fn is_allowed(agreed: Limits, duties: [Duty]) -> Bool {
+  var run = List<Duty>()
+  for duty in duties {
+    if run.last() is some(last) {
+      rest = duty.start - last.end
+      if rest < agreed.rest { return false }
+      if last.is_night and not duty.is_night and rest < agreed.rest_after_nights { return false }
+      if duty.day - last.day >= 2 and rest >= agreed.day_off { run.clear() }
+    }
+
+    run.push(duty)
+    if run.size > agreed.shifts { return false }
+    if agreed.nights is some(most) and run.count(each => each.is_night) > most { return false }
+  }
+
+  true
 }
 
 // Returns the dates that a roster covers, which begin before the period if the plan has a history.
