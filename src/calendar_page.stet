@@ -40,7 +40,7 @@ fn cell(plan: Plan, worker: Worker, schedule: Schedule, day: Day) -> Html {
       "<b>{plan.shifts[duty.shift].name}</b> {times.join("–")}<br>crew {crew}, {length} h"
     }
     :absent(:bridging(_)) => "<b>Bridging day off</b>"
-    :absent(:shut_down) => "Shutdown"
+    :absent(:shut_down(_)) => "Shutdown"
     :off => ""
   }
 

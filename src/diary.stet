@@ -34,6 +34,10 @@ pub fn Diary.offer(edit self, duty: Duty) -> Breach? {
   claim (result is none) == keeps_limits(@limits, old @duties + [duty])
   claim @duties == if result is none { old @duties + [duty] } else { old @duties }
   claim @limits == old @limits
+  claim (result is none) == (old self).allowed(duty)
+  claim every other: Duty {
+    if other.day <= duty.day { @allowed(other) == (old self).allowed(other) }
+  }
 
   breach = @fatigue.offer(@limits, duty)
   if breach is none {
@@ -42,6 +46,22 @@ pub fn Diary.offer(edit self, duty: Duty) -> Breach? {
   }
 
   breach
+}
+
+pub fn Diary.would_allow(self, duty: Duty) -> Bool {
+  require if @duties.last() is some(last) { last.day < duty.day }
+
+  claim result == keeps_limits(@limits, @duties + [duty])
+  claim result == @allowed(duty)
+
+  prove @duties.filter(earlier => earlier.day < duty.day) == @duties
+  @fatigue.breach(@limits, duty) is none
+}
+
+// Whether `duty` keeps the limits, given the shifts of earlier dates.
+pub spec fn Diary.allowed(self, duty: Duty) -> Bool {
+  opaque
+  keeps_limits(@limits, @duties.filter(earlier => earlier.day < duty.day) + [duty])
 }
 
 spec fn keeps_limits(limits: Limits, duties: [Duty]) -> Bool {

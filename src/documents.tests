@@ -121,7 +121,7 @@ fn chart_mark(plan: Plan, entry: Entry) -> Text {
   match entry {
     :work(duty) => plan.shifts[duty.shift].code
     :absent(:bridging(_)) => "◇"
-    :absent(:shut_down) => "×"
+    :absent(:shut_down(_)) => "×"
     :off => ""
   }
 }
@@ -185,7 +185,7 @@ test "both calendars and the totals have each worker's days, crews and times" (s
           missed = plan.shifts[bridge.missed.shift].name
           events.push("{date} Bridging day off in place of {missed}")
         }
-        :absent(:shut_down) => {
+        :absent(:shut_down(_)) => {
           cells.push("{date.day} Shutdown")
           events.push("{date} Shutdown")
         }

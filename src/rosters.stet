@@ -1,8 +1,8 @@
 // Works through a plan a date at a time, and decides who works each shift.
-import ./limits { Breach, Day, Duty, Minute }
+import ./limits { Breach, Day, Duty }
 import ./patterns { Place }
 import ./plans { Plan }
-import ./schedules { Absence, Schedule }
+import ./schedules { Cancellation, Schedule }
 import ./seating { Seating }
 
 // A shift that the pattern calls for, and that isn't worked by a whole crew.
@@ -33,8 +33,8 @@ pub fn build(plan: Plan) -> Roster {
   claim is_held_to(result, plan)
 
   var roster = Roster {
-    crews: List.filled(plan.crews.size, Schedule(plan.limits)),
-    workers: List.filled(plan.workers.size, Schedule(plan.limits)),
+    crews: List.filled(plan.crews.size, Schedule(plan.limits, is_for_crew: true)),
+    workers: List.filled(plan.workers.size, Schedule(plan.limits, is_for_crew: false)),
   }
 
   for index, changeover in plan.changeovers {
@@ -70,7 +70,10 @@ fn Roster.add_day(edit self, plan: Plan, seats: Seating, day: Day) {
     shift = pattern.shift_after(place, day - seats.changeover.day) else continue
     duty = patterns.duty_on(plan.shifts, shift, plan.clocks, day) else continue
     if plan.canceled_at(duty) is some(at) {
-      if seated is some(crew) { @cancel_shift(crew, members[crew], duty, at) }
+      if seated is some(crew) {
+        @cancel_shift(crew, members[crew], Cancellation { duty, at })
+      }
+
       continue
     }
 
@@ -88,14 +91,14 @@ fn Roster.add_day(edit self, plan: Plan, seats: Seating, day: Day) {
 // differ from the crew's after a transfer.
 fn Roster.staff_shift(edit self, crew: Size, members: [Size], duty: Duty) -> Gap? {
   if members.is_empty() { return Gap { duty, crew, cause: :empty_crew } }
-  if @crews[crew].offer(duty, is_for_crew: true) is some(bridge) {
-    @excuse(crew, members, duty.day, :bridging(bridge))
+  if @crews[crew].offer(duty) is some(bridge) {
+    for worker in members { @workers[worker].excuse(:bridging(bridge)) }
     return Gap { duty, crew, cause: :crew_bridging(bridge.breach), missing: members }
   }
 
   var missing = List<Size>()
   for worker in members {
-    if @workers[worker].offer(duty, is_for_crew: false) is not none { missing.push(worker) }
+    if @workers[worker].offer(duty) is not none { missing.push(worker) }
   }
 
   if missing.is_empty() { return none }
@@ -103,13 +106,14 @@ fn Roster.staff_shift(edit self, crew: Size, members: [Size], duty: Duty) -> Gap
 }
 
 // As in `staff_shift`, a member would have worked the shift only if their crew would have.
-fn Roster.cancel_shift(edit self, crew: Size, members: [Size], duty: Duty, at: Minute) {
-  @excuse(crew, members, duty.day, :shut_down)
-  if members.is_empty() or not @crews[crew].cancel(duty, at) { return }
-  for worker in members { _ = @workers[worker].cancel(duty, at) }
-}
-
-fn Roster.excuse(edit self, crew: Size, members: [Size], day: Day, absence: Absence) {
-  @crews[crew].absences[day] = absence
-  for worker in members { @workers[worker].absences[day] = absence }
+fn Roster.cancel_shift(edit self, crew: Size, members: [Size], canceled: Cancellation) {
+  if members.is_empty() { return @crews[crew].excuse(:shut_down(canceled)) }
+  was_due = @crews[crew].cancel(canceled)
+  for worker in members {
+    if was_due {
+      _ = @workers[worker].cancel(canceled)
+    } else {
+      @workers[worker].excuse(:shut_down(canceled))
+    }
+  }
 }

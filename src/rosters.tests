@@ -174,7 +174,7 @@ test "crews go through the pattern, and each gap says who is missing" (story: St
       if seated is some(crew) {
         resting.retain(other => other != crew)
         expect match roster.crews[crew].on(day) {
-          :absent(:shut_down) => is_shut
+          :absent(:shut_down(_)) => is_shut
           :off => not is_shut and members.is_empty()
           :work(due) | :absent(:bridging(schedules.Bridge { missed: due, .. })) =>
             due == duty and not is_shut and not members.is_empty()

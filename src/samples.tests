@@ -87,7 +87,7 @@ pub fn strip(plan: Plan, schedule: Schedule) -> Text {
     codes.add(match schedule.on(day) {
       :work(duty) => plan.shifts[duty.shift].code
       :absent(:bridging(_)) => "b"
-      :absent(:shut_down) => "x"
+      :absent(:shut_down(_)) => "x"
       :off => "-"
     })
   }

@@ -12,36 +12,122 @@ pub fn Bridge.explanation(self, shifts: [Shift]) -> Text {
   "in place of {shifts[@missed.shift].name}, which would mean {@breach.reason}"
 }
 
+// A shift that's canceled by the shutdown that starts at `at`.
+pub data Cancellation { duty: Duty, at: Minute } where at < duty.end
+
 // Why a shift that was due isn't worked.
-pub type Absence = bridging(Bridge) | shut_down
+pub type Absence = bridging(Bridge) | shut_down(Cancellation)
+
+fn Absence.day(self) -> Day {
+  match self {
+    :bridging(bridge) => bridge.missed.day
+    :shut_down(canceled) => canceled.duty.day
+  }
+}
 
 pub type Entry = work(Duty) | absent(Absence) | off
 
-// A shift that would have been worked, but for the shutdown that starts at `at`.
-pub data Cancellation { duty: Duty, at: Minute }
-
-pub data Schedule {
-  diary: Diary,
+// Dates are filled in order, and one that's filled never changes.
+pub type Schedule {
+  pub readonly diary: Diary,
+  pub readonly is_for_crew: Bool,
+  pub readonly next_day: Int = 0,  // the first date that can still be filled
   absences: Map<Day, Absence> = Map(),
-  last_canceled: Cancellation? = none,
+  last_canceled: Cancellation? = none,  // the latest that would otherwise have been worked
+}
+  // Every bridging day is needed, except that a worker also has those of their crew.
+  claim every _, absence in @absences {
+    if absence is :bridging(bridge) and bridge.is_for_crew == @is_for_crew {
+      not @diary.allowed(bridge.missed) or was_on_a_night(@diary, @absences, bridge.missed)
+    }
+  }
+  claim every duty in @diary.duties { duty.day < @next_day }
+  claim every day, absence in @absences { day == absence.day() and day < @next_day }
+  claim if @last_canceled is some(canceled) {
+    @absences.get(canceled.duty.day) == :shut_down(canceled) and @diary.allowed(canceled.duty)
+  }
+
+// Whether an earlier date's shift, which the limits allowed, was still running when `duty` ended,
+// and was only canceled then or later.
+spec fn was_on_a_night(worked: Diary, absences: Map<Day, Absence>, duty: Duty) -> Bool {
+  any day, absence in absences {
+    absence is :shut_down(night)
+      and day < duty.day
+      and worked.allowed(night.duty)
+      and duty.end <= night.at < night.duty.end
+  }
 }
 
-pub fn Schedule.new(limits: Limits) -> Schedule { Schedule { diary: Diary(limits) } }
+pub spec fn Schedule.entry(self, day: Day) -> Entry {
+  claim if day >= @next_day { result is :off }
+
+  if @diary.duties.first_where(duty => duty.day == day) is some(duty) { return :work(duty) }
+  if @absences.get(day) is some(absence) { :absent(absence) } else { :off }
+}
+
+// Whether `duty` is worked, or else has a bridging day of this schedule's own in its place.
+pub spec fn was_offered(entry: Entry, duty: Duty, is_for_crew: Bool) -> Bool {
+  entry == :work(duty)
+    or (entry is :absent(:bridging(bridge))
+      and bridge.missed == duty
+      and bridge.is_for_crew == is_for_crew)
+}
+
+// Whether this is `earlier` with `day` filled in, and nothing else changed.
+pub spec fn Schedule.fills(self, earlier: Schedule, day: Day) -> Bool {
+  @diary.limits == earlier.diary.limits
+    and @is_for_crew == earlier.is_for_crew
+    and earlier.next_day <= day
+    and @next_day == day + 1
+    and every other: Day { other == day or @entry(other) == earlier.entry(other) }
+}
+
+pub fn Schedule.new(limits: Limits, is_for_crew: Bool) -> Schedule {
+  claim result.diary.limits == limits and result.is_for_crew == is_for_crew
+  claim result.next_day == 0
+
+  Schedule { diary: Diary(limits), is_for_crew }
+}
 
 // Works `duty` if the limits allow it, and otherwise takes a bridging day, which it returns.
-pub fn Schedule.offer(edit self, duty: Duty, is_for_crew: Bool) -> Bridge? {
+pub fn Schedule.offer(edit self, duty: Duty) -> Bridge? {
+  require @next_day <= duty.day
+
+  claim @fills(old self, duty.day)
+  claim was_offered(@entry(duty.day), duty, @is_for_crew)
+  claim @entry(duty.day)
+    == if result is some(bridge) { :absent(:bridging(bridge)) } else { :work(duty) }
+
+  @next_day = duty.day + 1
+
   // If it's over before a shutdown cancels the night before, they were on that night at the time.
   is_during_night = @last_canceled is some(canceled) and duty.end <= canceled.at
   breach = if is_during_night { Breach.rest } else { try @diary.offer(duty) }
-  bridge = Bridge { missed: duty, breach, is_for_crew }
+  bridge = Bridge { missed: duty, breach, is_for_crew: @is_for_crew }
   @absences[duty.day] = :bridging(bridge)
   bridge
 }
 
-// Records that `duty` is canceled, and returns whether the limits would have allowed it.
-pub fn Schedule.cancel(edit self, duty: Duty, at: Minute) -> Bool {
-  if @diary.fatigue.breach(@diary.limits, duty) is not none { return false }
-  @last_canceled = Cancellation { duty, at }
+// Records an absence that doesn't depend on this schedule's own past.
+pub fn Schedule.excuse(edit self, absence: Absence) {
+  require @next_day <= absence.day()
+  require if absence is :bridging(bridge) { bridge.is_for_crew and not @is_for_crew }
+
+  claim @fills(old self, absence.day())
+  claim @entry(absence.day()) == :absent(absence)
+
+  @next_day = absence.day() + 1
+  @absences[absence.day()] = absence
+}
+
+// Records that a shift is canceled, and returns whether the limits would have allowed it.
+pub fn Schedule.cancel(edit self, canceled: Cancellation) -> Bool {
+  claim @fills(old self, canceled.duty.day)
+  claim @entry(canceled.duty.day) == :absent(:shut_down(canceled))
+
+  @excuse(:shut_down(canceled))
+  if not @diary.would_allow(canceled.duty) { return false }
+  @last_canceled = canceled
   true
 }
 
@@ -55,6 +141,8 @@ pub fn Schedule.fatigue_at(self, now: Minute) -> Fatigue {
 }
 
 pub fn Schedule.on(self, day: Day) -> Entry {
+  claim result == @entry(day)
+
   // It shows no shift that isn't in the diary, and hides none that is.
   claim if result is :work(duty) { duty.day == day and @diary.duties.has(duty) }
   claim every duty in @diary.duties {

@@ -66,7 +66,7 @@ fn cell(plan: Plan, entry: Entry) -> Html {
   mark: Str = match entry {
     :work(duty) => plan.shifts[duty.shift].code
     :absent(:bridging(_)) => bridge_mark
-    :absent(:shut_down) => shutdown_mark
+    :absent(:shut_down(_)) => shutdown_mark
     :off => ""
   }
 
