@@ -29,10 +29,18 @@ pub data Worker {
   name: Text,
   file_stem: Text,  // no two workers have the same one
   first_crew: Size,
-  transfers: List<Transfer> = [],  // in order of date
-}
+  transfers: List<Transfer> = [],
+} where every i in 1..transfers.size { transfers[i - 1].day < transfers[i].day }
 
 pub fn Worker.crew_on(self, day: Day) -> Size {
+  // A transfer holds from its date until the next one's.
+  claim if every transfer in @transfers { day < transfer.day } { result == @first_crew }
+  claim every transfer in @transfers {
+    if transfer.day <= day and not (any later in @transfers { transfer.day < later.day <= day }) {
+      result == transfer.crew
+    }
+  }
+
   @transfers.last_where(transfer => transfer.day <= day)?.crew else @first_crew
 }
 
@@ -47,13 +55,16 @@ pub data Plan {
   patterns: List<Pattern>,
   crews: List<Text>,
   workers: List<Worker>,
-  changeovers: List<Changeover>,  // in order of date, and the first isn't after the period starts
+  changeovers: List<Changeover>,  // the first isn't after the period starts
   shutdowns: List<Shutdown>,
-}
+} where every i in 1..changeovers.size { changeovers[i - 1].day < changeovers[i].day }
 
 // A shutdown cancels every shift that would be running during any part of it. Returns the start of
 // the first one that cancels `duty`. Nothing that's decided before then may depend on it.
 pub fn Plan.canceled_at(self, duty: Duty) -> Minute? {
+  claim (result is not none) == @is_shut_during(duty)
+  claim if result is some(at) { @is_first_shut_at(duty, at) }
+
   @shutdowns
     .filter_map(shutdown => {
       if duty.start < shutdown.end and shutdown.start < duty.end { shutdown.start } else { none }
@@ -61,9 +72,37 @@ pub fn Plan.canceled_at(self, duty: Duty) -> Minute? {
     .min()
 }
 
+pub spec fn Plan.is_shut_during(self, duty: Duty) -> Bool {
+  any shutdown in @shutdowns { overlaps(shutdown, duty) }
+}
+
+pub spec fn Plan.is_first_shut_at(self, duty: Duty, at: Minute) -> Bool {
+  (any shutdown in @shutdowns { overlaps(shutdown, duty) and shutdown.start == at })
+    and every shutdown in @shutdowns {
+      if overlaps(shutdown, duty) { at <= shutdown.start }
+    }
+}
+
+spec fn overlaps(shutdown: Shutdown, duty: Duty) -> Bool {
+  max(shutdown.start, duty.start) < min(shutdown.end, duty.end)
+}
+
 // Returns the workers that each crew has on `day`.
 pub fn Plan.members_on(self, day: Day) -> List<List<Size>> {
+  claim result.size == @crews.size
+  claim every crew, members in result { @are_members(members, crew, day) }
+  claim every worker in @workers { worker.crew_on(day) < @crews.size }
+
   var members = List.filled(@crews.size, List<Size>())
   for index, worker in @workers { members[worker.crew_on(day)].push(index) }
   members
+}
+
+pub spec fn Plan.are_members(self, members: [Size], crew: Int, day: Day) -> Bool {
+  (every index in members {
+    index < @workers.size and @workers[index].crew_on(day) == crew
+  })
+    and every index, worker in @workers {
+      if worker.crew_on(day) == crew { members.has(index) }
+    }
 }

@@ -13,9 +13,22 @@ const days_ahead = 28
 
 // Where the crews are on the date of the changeover: all in one column, and each in its own row.
 pub data Seating { changeover: Changeover, column: Size, crews_by_row: List<Size?> }
+  where every crew in changeover.crews { crews_by_row.count(seated => seated == crew) == 1 },
+    every seated in crews_by_row {
+      if seated is some(crew) { changeover.crews.has(crew) }
+    }
+
+pub spec fn Seating.is_for(self, plan: Plan, changeover: Changeover) -> Bool {
+  @changeover == changeover
+    and changeover.pattern < plan.patterns.size
+    and @crews_by_row.size * plan.patterns[changeover.pattern].width
+      == plan.patterns[changeover.pattern].cycle.size
+}
 
 // Gives the crews the rows in the order that they're named.
 pub fn as_written(plan: Plan, changeover: Changeover) -> Seating {
+  claim result.is_for(plan, changeover)
+
   pattern = plan.patterns[changeover.pattern]
   Seating {
     changeover,
@@ -45,6 +58,8 @@ pub fn choose(
   crews: [Schedule],
   workers: [Schedule],
 ) -> Seating {
+  claim result.is_for(plan, changeover)
+
   now = chosen_at(plan, changeover)
   members = plan.members_on(changeover.day)
   arrivals = changeover.crews.map(crew => Arrival {
@@ -75,6 +90,8 @@ fn best_in_column(
   arrivals: [Arrival],
   column: Size,
 ) -> (Seating, Int) {
+  claim result.0.is_for(plan, changeover)
+
   pattern = plan.patterns[changeover.pattern]
   row_count = pattern.row_count()
 
