@@ -1,8 +1,10 @@
 // Works through a plan a date at a time, and decides who works each shift.
+part roster_rules
+
 import ./limits { Breach, Day, Duty }
 import ./patterns { Place }
 import ./plans { Plan }
-import ./schedules { Cancellation, Schedule }
+import ./schedules { Cancellation, Entry, Schedule, was_offered }
 import ./seating { Seating }
 
 // A shift that the pattern calls for, and that isn't worked by a whole crew.
@@ -29,8 +31,17 @@ pub data Roster {
 }
 
 pub fn build(plan: Plan) -> Roster {
-  // Every crew and every worker has a diary, and it's held to the plan's own limits.
   claim is_held_to(result, plan)
+  claim every index, changeover in plan.changeovers {
+    if changeover.day <= plan.period.last { follows_changeover(result, plan, index) }
+  }
+
+  // Nobody has anything before the first changeover or after the period.
+  claim every day: Day {
+    if day > plan.period.last or plan.changeovers.all(changeover => day < changeover.day) {
+      is_blank_on(result, day)
+    }
+  }
 
   var roster = Roster {
     crews: List.filled(plan.crews.size, Schedule(plan.limits, is_for_crew: true)),
@@ -38,6 +49,13 @@ pub fn build(plan: Plan) -> Roster {
   }
 
   for index, changeover in plan.changeovers {
+    invariant is_held_to(roster, plan)
+    invariant roster.seatings.size == index
+    invariant every done in 0..index { follows_changeover(roster, plan, done) }
+    invariant every day: Day {
+      if not (any done in 0..index { is_in_force(plan, done, day) }) { is_blank_on(roster, day) }
+    }
+
     if changeover.day > plan.period.last { break }
     seats = if roster.seatings.last() is some(previous) {
       seating.choose(plan, changeover, previous, roster.crews, roster.workers)
@@ -46,58 +64,198 @@ pub fn build(plan: Plan) -> Roster {
     }
 
     end = min(plan.changeovers.get(index + 1)?.day else Int.max_value(), plan.period.last + 1)
-    for day in changeover.day..end { roster.add_day(plan, seats, day) }
+    spec before = roster
+    roster.add_days(plan, seats, end)
+    spec filled = roster
     roster.seatings.push(seats)
+    prove every day: Day {
+      if day < changeover.day { is_same_on(roster, before, day) }
+    }
+
+    prove every day: Day { is_same_on(roster, filled, day) }
   }
 
   roster
 }
 
-spec fn is_held_to(roster: Roster, plan: Plan) -> Bool {
-  roster.crews.size == plan.crews.size
-    and roster.workers.size == plan.workers.size
-    and (every schedule in roster.crews { schedule.diary.limits == plan.limits })
-    and (every schedule in roster.workers { schedule.diary.limits == plan.limits })
+// Fills in the dates from the changeover until `end`.
+fn Roster.add_days(edit self, plan: Plan, seats: Seating, end: Int) {
+  proved require is_held_to(self, plan)
+  proved require every day: Day {
+    if seats.changeover.day <= day { is_blank_on(self, day) }
+  }
+
+  claim is_held_to(self, plan) and @seatings == old @seatings
+  claim every day: Day {
+    if seats.changeover.day <= day < end {
+      follows_on(self, plan, seats, day)
+    } else {
+      is_same_on(self, old self, day)
+    }
+  }
+
+  for day in seats.changeover.day..end {
+    invariant is_held_to(self, plan) and @seatings == old @seatings
+    invariant every other: Day {
+      if seats.changeover.day <= other < day {
+        follows_on(self, plan, seats, other)
+      } else {
+        is_same_on(self, old self, other)
+      }
+    }
+
+    @add_day(plan, seats, day)
+  }
 }
 
 fn Roster.add_day(edit self, plan: Plan, seats: Seating, day: Day) {
-  claim if is_held_to(old self, plan) { is_held_to(self, plan) }
+  proved require is_held_to(self, plan) and is_blank_on(self, day)
+  proved require seats.changeover.day <= day
+
+  claim is_held_to(self, plan) and @seatings == old @seatings
+  claim follows_on(self, plan, seats, day)
+  claim every other: Day { other == day or is_same_on(self, old self, other) }
 
   pattern = plan.patterns[seats.changeover.pattern]
   members = plan.members_on(day)
   for row, seated in seats.crews_by_row {
+    invariant is_held_to(self, plan) and @seatings == old @seatings
+    invariant every other: Day { other == day or is_same_on(self, old self, other) }
+    invariant workers_follow_crews(self, plan, day)
+    invariant every crew, schedule in @crews {
+      if not seats.crews_by_row[..row].any(each => each == crew) { schedule.entry(day) is :off }
+    }
+
+    invariant every done in 0..row {
+      follows_row(self, plan, seats.crews_by_row[done], due_on(plan, seats, done, day), day)
+    }
+
     place = Place { row, column: seats.column }
     shift = pattern.shift_after(place, day - seats.changeover.day) else continue
     duty = patterns.duty_on(plan.shifts, shift, plan.clocks, day) else continue
-    if plan.canceled_at(duty) is some(at) {
-      if seated is some(crew) {
-        @cancel_shift(crew, members[crew], Cancellation { duty, at })
-      }
-
-      continue
+    prove due_on(plan, seats, row, day) == duty
+    prove if seated is some(crew) {
+      every done in 0..row { seats.crews_by_row[done] != crew }
     }
 
-    gap = if seated is some(crew) {
-      @staff_shift(crew, members[crew], duty)
-    } else {
-      Gap { duty, crew: none, cause: :no_crew }
-    }
-
-    if gap is some(found) and plan.period.has(day) { @gaps.push(found) }
+    @add_shift(plan, members, seated, duty)
   }
+}
+
+// Cancels or staffs one row's shift. `members` has each crew's workers on its date.
+fn Roster.add_shift(edit self, plan: Plan, members: [List<Size>], seated: Size?, duty: Duty) {
+  proved require is_held_to(self, plan) and workers_follow_crews(self, plan, duty.day)
+  proved require members.size == plan.crews.size
+  proved require every crew, own in members { plan.are_members(own, crew, duty.day) }
+  proved require every crew, schedule in @crews {
+    if seated == crew { schedule.entry(duty.day) is :off }
+  }
+
+  claim is_held_to(self, plan) and @seatings == old @seatings
+  claim workers_follow_crews(self, plan, duty.day)
+  claim follows_row(self, plan, seated, duty, duty.day)
+  claim every other: Day { other == duty.day or is_same_on(self, old self, other) }
+  claim changes_only(self, old self, plan, seated, duty.day)
+
+  if plan.canceled_at(duty) is some(at) {
+    if seated is some(crew) {
+      @cancel_shift(crew, members[crew], Cancellation { duty, at })
+    }
+
+    return
+  }
+
+  gap = if seated is some(crew) {
+    @staff_shift(crew, members[crew], duty)
+  } else {
+    Gap { duty, crew: none, cause: :no_crew }
+  }
+
+  if gap is some(found) and plan.period.has(duty.day) {
+    @gaps.push(found)
+    prove describes(found, self, plan, seated, duty)
+  }
+}
+
+// Whether this is `earlier`, with `day` filled in for the crew and its members and no one else.
+spec fn Roster.fills(self, earlier: Roster, crew: Size, members: [Size], day: Day) -> Bool {
+  @crews.size == earlier.crews.size
+    and @workers.size == earlier.workers.size
+    and @gaps == earlier.gaps
+    and @seatings == earlier.seatings
+    and (every index, schedule in @crews {
+      if index == crew {
+        schedule.fills(earlier.crews[index], day)
+      } else {
+        identical(schedule, earlier.crews[index])
+      }
+    })
+    and every index, schedule in @workers {
+      if members.any(member => member == index) {
+        schedule.fills(earlier.workers[index], day)
+      } else {
+        identical(schedule, earlier.workers[index])
+      }
+    }
 }
 
 // Offers the shift to the crew, and if the crew may work it, to each member, whose own past may
 // differ from the crew's after a transfer.
 fn Roster.staff_shift(edit self, crew: Size, members: [Size], duty: Duty) -> Gap? {
+  proved require crew < @crews.size and @crews[crew].is_for_crew
+  proved require every member in members {
+    member < @workers.size and not @workers[member].is_for_crew
+  }
+
+  claim if members.is_empty() {
+    identical(self, old self)
+  } else {
+    @fills(old self, crew, members, duty.day)
+      and was_offered(@crews[crew].entry(duty.day), duty, true)
+  }
+
+  claim every member in members {
+    follows_crew(@workers[member].entry(duty.day), @crews[crew].entry(duty.day))
+  }
+
+  claim if result is some(gap) {
+    gap.duty == duty and gap.crew == crew and every index: Size {
+      gap.missing.has(index)
+        == (members.has(index) and @workers[index].entry(duty.day) != :work(duty))
+    }
+  } else {
+    not members.is_empty()
+      and every member in members { @workers[member].entry(duty.day) == :work(duty) }
+  }
+
   if members.is_empty() { return Gap { duty, crew, cause: :empty_crew } }
   if @crews[crew].offer(duty) is some(bridge) {
-    for worker in members { @workers[worker].excuse(:bridging(bridge)) }
+    for at, worker in members {
+      invariant @fills(old self, crew, members[..at], duty.day)
+      invariant @crews[crew].entry(duty.day) == :absent(:bridging(bridge))
+      invariant every member in members[..at] {
+        @workers[member].entry(duty.day) == :absent(:bridging(bridge))
+      }
+
+      @workers[worker].excuse(:bridging(bridge))
+    }
+
     return Gap { duty, crew, cause: :crew_bridging(bridge.breach), missing: members }
   }
 
   var missing = List<Size>()
-  for worker in members {
+  for at, worker in members {
+    invariant @fills(old self, crew, members[..at], duty.day)
+    invariant @crews[crew].entry(duty.day) == :work(duty)
+    invariant every member in members[..at] {
+      was_offered(@workers[member].entry(duty.day), duty, false)
+    }
+
+    invariant every index: Size {
+      missing.has(index)
+        == (members[..at].has(index) and @workers[index].entry(duty.day) != :work(duty))
+    }
+
     if @workers[worker].offer(duty) is not none { missing.push(worker) }
   }
 
@@ -107,9 +265,23 @@ fn Roster.staff_shift(edit self, crew: Size, members: [Size], duty: Duty) -> Gap
 
 // As in `staff_shift`, a member would have worked the shift only if their crew would have.
 fn Roster.cancel_shift(edit self, crew: Size, members: [Size], canceled: Cancellation) {
+  proved require crew < @crews.size and every member in members { member < @workers.size }
+
+  claim @fills(old self, crew, members, canceled.duty.day)
+  claim @crews[crew].entry(canceled.duty.day) == :absent(:shut_down(canceled))
+  claim every member in members {
+    @workers[member].entry(canceled.duty.day) == :absent(:shut_down(canceled))
+  }
+
   if members.is_empty() { return @crews[crew].excuse(:shut_down(canceled)) }
   was_due = @crews[crew].cancel(canceled)
-  for worker in members {
+  for at, worker in members {
+    invariant @fills(old self, crew, members[..at], canceled.duty.day)
+    invariant @crews[crew].entry(canceled.duty.day) == :absent(:shut_down(canceled))
+    invariant every member in members[..at] {
+      @workers[member].entry(canceled.duty.day) == :absent(:shut_down(canceled))
+    }
+
     if was_due {
       _ = @workers[worker].cancel(canceled)
     } else {
