@@ -166,3 +166,32 @@ proof fn other_rows_still_follow(
 
   claim follows_row(roster, plan, seated, due, day)
 }
+
+proof fn is_open_for_work(roster: Roster, plan: Plan, seats: Seating, worker: Int, duty: Duty) {
+  require is_held_to(roster, plan), follows_on(roster, plan, seats, duty.day)
+  require 0 <= worker < roster.workers.size, roster.workers[worker].entry(duty.day) == :work(duty)
+  claim not plan.is_shut_during(duty)
+
+  prove roster.crews[plan.workers[worker].crew_on(duty.day)].entry(duty.day) == :work(duty)
+}
+
+proof fn nobody_works_while_shut(roster: Roster, plan: Plan) {
+  require is_held_to(roster, plan)
+  require every index in 0..roster.seatings.size { follows_changeover(roster, plan, index) }
+  require every day: Day {
+    is_blank_on(roster, day)
+      or any index in 0..roster.seatings.size { is_in_force(plan, index, day) }
+  }
+
+  claim every worker, schedule in roster.workers {
+    every duty in schedule.diary.duties { not plan.is_shut_during(duty) }
+  } by {
+    prove schedule.entry(duty.day) == :work(duty)
+    prove not is_blank_on(roster, duty.day)
+    prove every index, seats in roster.seatings {
+      if is_in_force(plan, index, duty.day) { not plan.is_shut_during(duty) }
+    } by {
+      is_open_for_work(roster, plan, seats, worker, duty)
+    }
+  }
+}

@@ -43,6 +43,11 @@ pub fn build(plan: Plan) -> Roster {
     }
   }
 
+  // Nobody is told to come in while the factory is shut.
+  claim every schedule in result.workers {
+    every duty in schedule.diary.duties { not plan.is_shut_during(duty) }
+  }
+
   var roster = Roster {
     crews: List.filled(plan.crews.size, Schedule(plan.limits, is_for_crew: true)),
     workers: List.filled(plan.workers.size, Schedule(plan.limits, is_for_crew: false)),
@@ -75,6 +80,7 @@ pub fn build(plan: Plan) -> Roster {
     prove every day: Day { is_same_on(roster, filled, day) }
   }
 
+  proof nobody_works_while_shut(roster, plan)
   roster
 }
 
