@@ -54,7 +54,6 @@ pub fn Diary.would_allow(self, duty: Duty) -> Bool {
   claim result == keeps_limits(@limits, @duties + [duty])
   claim result == @allowed(duty)
 
-  prove @duties.filter(earlier => earlier.day < duty.day) == @duties
   @fatigue.breach(@limits, duty) is none
 }
 

@@ -25,6 +25,7 @@ spec fn is_in_force(plan: Plan, index: Int, day: Day) -> Bool {
     and if plan.changeovers.get(index + 1) is some(next) { day < next.day }
 }
 
+// Crews with a row follow it, the others are off, and workers follow their crews.
 spec fn follows_on(roster: Roster, plan: Plan, seats: Seating, day: Day) -> Bool {
   opaque
   (every row, seated in seats.crews_by_row {
@@ -46,6 +47,7 @@ spec fn due_on(plan: Plan, seats: Seating, row: Int, day: Day) -> Duty? {
   patterns.duty_on(plan.shifts, shift, plan.clocks, day)
 }
 
+// The row's crew, if it has one, gets the shift that's due, and a shift that's short is listed.
 spec fn follows_row(roster: Roster, plan: Plan, seated: Size?, due: Duty?, day: Day) -> Bool {
   opaque
   (if seated is some(crew) {
@@ -113,6 +115,8 @@ spec fn is_blank_on(roster: Roster, day: Day) -> Bool {
   (every schedule in roster.crews { schedule.entry(day) is :off })
     and every schedule in roster.workers { schedule.entry(day) is :off }
 }
+
+// The rest is only for the proof.
 
 // Whether `roster` says all that `earlier` did about `day`.
 spec fn is_same_on(roster: Roster, earlier: Roster, day: Day) -> Bool {
@@ -186,8 +190,6 @@ proof fn nobody_works_while_shut(roster: Roster, plan: Plan) {
   claim every worker, schedule in roster.workers {
     every duty in schedule.diary.duties { not plan.is_shut_during(duty) }
   } by {
-    prove schedule.entry(duty.day) == :work(duty)
-    prove not is_blank_on(roster, duty.day)
     prove every index, seats in roster.seatings {
       if is_in_force(plan, index, duty.day) { not plan.is_shut_during(duty) }
     } by {

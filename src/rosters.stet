@@ -32,6 +32,8 @@ pub data Roster {
 
 pub fn build(plan: Plan) -> Roster {
   claim is_held_to(result, plan)
+
+  // Each shift that's due is offered to its crew and its workers, and is listed if any miss it.
   claim every index, changeover in plan.changeovers {
     if changeover.day <= plan.period.last { follows_changeover(result, plan, index) }
   }
@@ -73,11 +75,20 @@ pub fn build(plan: Plan) -> Roster {
     roster.add_days(plan, seats, end)
     spec filled = roster
     roster.seatings.push(seats)
-    prove every day: Day {
-      if day < changeover.day { is_same_on(roster, before, day) }
+
+    // The dates of earlier changeovers are left alone.
+    prove every done in 0..index { follows_changeover(roster, plan, done) } by {
+      prove every day: Day {
+        if is_in_force(plan, done, day) { day < changeover.day and is_same_on(roster, before, day) }
+      }
+
+      prove roster.seatings[done] == before.seatings[done]
+        and follows_changeover(before, plan, done)
     }
 
+    // Adding the seating changes none of the dates that were just filled in.
     prove every day: Day { is_same_on(roster, filled, day) }
+    prove follows_changeover(roster, plan, index)
   }
 
   proof nobody_works_while_shut(roster, plan)
@@ -101,7 +112,7 @@ fn Roster.add_days(edit self, plan: Plan, seats: Seating, end: Int) {
   }
 
   for day in seats.changeover.day..end {
-    invariant is_held_to(self, plan) and @seatings == old @seatings
+    // The dates so far are done, and no other has been touched.
     invariant every other: Day {
       if seats.changeover.day <= other < day {
         follows_on(self, plan, seats, other)
@@ -252,11 +263,6 @@ fn Roster.staff_shift(edit self, crew: Size, members: [Size], duty: Duty) -> Gap
   var missing = List<Size>()
   for at, worker in members {
     invariant @fills(old self, crew, members[..at], duty.day)
-    invariant @crews[crew].entry(duty.day) == :work(duty)
-    invariant every member in members[..at] {
-      was_offered(@workers[member].entry(duty.day), duty, false)
-    }
-
     invariant every index: Size {
       missing.has(index)
         == (members[..at].has(index) and @workers[index].entry(duty.day) != :work(duty))
@@ -282,8 +288,6 @@ fn Roster.cancel_shift(edit self, crew: Size, members: [Size], canceled: Cancell
   if members.is_empty() { return @crews[crew].excuse(:shut_down(canceled)) }
   was_due = @crews[crew].cancel(canceled)
   for at, worker in members {
-    invariant @fills(old self, crew, members[..at], canceled.duty.day)
-    invariant @crews[crew].entry(canceled.duty.day) == :absent(:shut_down(canceled))
     invariant every member in members[..at] {
       @workers[member].entry(canceled.duty.day) == :absent(:shut_down(canceled))
     }
