@@ -87,6 +87,21 @@ test "doesn't replace a file that it didn't write" with scenarios {
   })
 }
 
+test "a folder that can't be made is reported, and no summary is printed" with scenarios {
+  with_tool(() => {
+    result = run_command("plan plan/out")
+    expect result.exit_code == 3 and result.stdout == ""
+    expect result.stderr.starts_with("shiftcal: the folder may be incomplete: ")
+  })
+}
+
+test "the summary points out a row with no crew" with scenarios {
+  with_tool(() => {
+    write_file("plan", swap_plan.replace("two A B", "three A B"))
+    expect run_command("plan").stdout.contains("row 2, day 1\n  row 3 has no crew\n")
+  })
+}
+
 test "two plans written to one folder at once aren't mixed" with scenarios {
   with_tool(() => {
     write_file("other", swap_plan.replace("Bo", "Di").replace("two A B", "two B A"))
