@@ -5,6 +5,10 @@
   Ann is on a night until 06:00, so she's bridged for a shift from 01:00 to 04:00, and a shutdown at
   05:00 then cancels her night. The bridging day stays (rule 8). It counts as needed (rule 3), since
   she was on the night at the time, though her calendar no longer shows it.
+- **Should the shifts that a crew expected count beyond 28 days?** They don't now. So with six weeks
+  of earlies and then six of lates, a changeover to the same pattern in the second week puts the crews
+  back to the first, and their lates start a week later. Looking further would change the entries at
+  past changeovers in such plans.
 
 ## Rules that must always hold
 1. Nobody gets less rest than the limits allow, even across a changeover, a transfer or a clock change.
@@ -30,10 +34,13 @@
   and nobody is called in to cover it.
 - A crew has its own record of shifts. When that needs a bridging day, the whole crew is off, even a
   rested worker who has just joined. A crew with no workers works no shifts.
+- A crew's days as expected run until the first that differs, and the crews' counts are added up,
+  whatever their sizes. If entries still tie, the earliest day of the row wins.
 - Rest is measured in real minutes, so the spring clock change can call for a bridging day in a
   pattern that otherwise just meets a limit.
 - A time that the clocks skip means the instant of their jump, and a time that they show twice means
-  the first. A shift that's skipped entirely doesn't take place.
+  the first. A shift that's skipped entirely doesn't take place, and one whose start is pushed past
+  midnight keeps its date.
 - Patterns keep turning through a shutdown, and a canceled shift isn't listed as uncovered.
 - A night that runs into a shutdown is canceled whole and adds no minutes. But if that shutdown starts
   after 00:00 on a changeover's date, the entries are chosen as if it hadn't canceled the night.

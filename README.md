@@ -64,9 +64,10 @@ A plan is a text file. Its lines may be in any order, except that rows follow th
   a row with no crew is uncovered. The first changeover says where things stand: its crews take the
   rows in the order written. At later ones the program chooses the entries that lose the fewest
   workers' shifts to bridging in the next 28 days, and among those, the ones that keep crews longest
-  on the shifts that they expected. The choice takes a shutdown into account only if it starts at or
-  before 00:00 on the changeover's date, and then in full, to its end. One that starts later, even
-  on that date, plays no part, which can cost a bridging day that foresight would have saved.
+  on the shifts that they expected in those days. The choice takes a shutdown into account only if
+  it starts at or before 00:00 on the changeover's date, and then in full, to its end. One that
+  starts later, even on that date, plays no part, which can cost a bridging day that foresight would
+  have saved.
 - **shutdown** cancels every shift that overlaps it, including a night that runs into it. The times,
   the `to` part and the reason are optional, and a date with no time is closed all day. The rest
   that it gives counts toward later shifts and changeovers, so it can save a later bridging day. It
@@ -82,24 +83,50 @@ A plan is a text file. Its lines may be in any order, except that rows follow th
 
 ## What's proved, and what's only tested
 
-Proved, for each crew's and each worker's list of shifts, from the first changeover on:
+The proofs start from a plan that has been read, and end at the roster from which the files are
+written. They take each shift's real start and end as given, and hold whichever entries are chosen.
+They're about runs that finish, and don't rule out a crash.
+
+Proved, for every crew and worker, from the first changeover to the end of the period:
 - Any two shifts are at least the plan's rest apart, and a night is at least the rest after nights
   before any later shift that isn't one.
 - There are never more shifts or nights between days off than the plan allows, and never more
   working dates in a row than the limit on shifts.
-- A shift that's offered to the list is refused only if working it would break a limit.
-- The lookup by date that charts and calendars use finds exactly the shifts in the list.
+- A crew follows the pattern from where it entered. It works each shift that's due or has a bridging
+  day in its place, unless a shutdown cancels that shift or the crew has no workers. It works no other.
+- A worker works each shift that their crew of that date works, or has a bridging day in its place.
+  On any other date they have just what their crew has.
+- A bridging day is given only if that shift would break a limit for the crew or for the worker.
+  The one exception is a shift that was over while an earlier date's would still have been running:
+  the limits allowed that earlier shift, and the shutdown that canceled it hadn't yet started.
+- A shift is canceled only if a shutdown overlaps it, and nobody has a shift that overlaps one.
+- Each shift that's due in the period and isn't canceled is worked by the whole of a crew that has
+  workers, or is on the list of uncovered shifts, with its crew and exactly the workers who miss it.
+- The lookup by date that charts and calendars use finds exactly these shifts and absences.
 - The minutes totaled for a span of dates are the sum of the lengths of the shifts that start in it.
 
+Checked on every run, which would stop before it wrote anything:
+- Changeovers and each worker's transfers are in order of date.
+- Each crew that a changeover names gets exactly one row, and no other crew gets one.
+- No crew's or worker's date is filled in twice, or out of order.
+
 Only tested:
-- Reading the plan, and turning its clock times into real minutes, including when the clocks change.
-- That each worker is offered their crew's shifts, that shutdowns cancel them, and that the list of
-  uncovered shifts is complete.
-- That no other choice of entries loses fewer shifts, given the shutdowns that have started, and that
-  later changeovers and transfers leave earlier days alone.
-- That a shutdown leaves alone whatever is over by its start. To that end, a shift that lay inside
-  someone's night, before a shutdown canceled that night, is bridged without being offered to the list.
-- Writing the files. Charts, both calendars and totals are read back and compared on random plans,
-  and test/audit.py checks a large plan's files against Python's time zones.
+- Reading the plan, and refusing a pattern that breaks the limits by itself.
+- Turning clock times into real minutes. Shifts near a clock change are compared with a
+  minute-by-minute count in nine zones.
+- The choice of entries. On random plans it's compared with every other seating, for the shifts lost
+  in 28 days and then for the days kept as expected, given the shutdowns that have started.
+- That the list of uncovered shifts has nothing extra, has the right head counts and reasons, and
+  lists a shift twice if two rows with no crew both call for it. Also which limit a bridging day names.
+- That later changeovers and transfers leave earlier days alone, and that a shutdown leaves alone
+  whatever is over by its start.
+- That the exception above is made whenever it applies, but not for a night on which the worker's
+  crew would have been bridged.
+- Writing the files. On random plans, the charts, both calendars, every total of hours, the list of
+  uncovered shifts and the summary's bridging days are read back and compared with the roster or
+  with each other. test/audit.py checks a large plan's files against Python's time zones.
 - That a power cut, a failing disk or two runs at once never leave files from two plans in one
   folder. A run that's cut short may leave some missing, until the next.
+
+The random plans have seven zones, six sets of limits, patterns of one to five rows of up to three
+weeks, up to five crews, and up to eight weeks of history before a period of four.
