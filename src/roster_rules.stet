@@ -53,10 +53,12 @@ spec fn follows_row(roster: Roster, plan: Plan, seated: Size?, due: Duty?, day: 
   (if seated is some(crew) {
     if crew < roster.crews.size { is_crews_day(roster.crews[crew].entry(day), plan, crew, due) }
   })
-    and if due is some(duty) and plan.period.has(day) and not plan.is_shut_during(duty) {
-      is_fully_worked(roster, plan, seated, duty)
-        or any gap in roster.gaps { describes(gap, roster, plan, seated, duty) }
-    }
+    and if due is some(duty)
+        and plan.period.first <= day <= plan.period.last
+        and not plan.is_shut_during(duty) {
+          is_fully_worked(roster, plan, seated, duty)
+            or any gap in roster.gaps { describes(gap, roster, plan, seated, duty) }
+        }
 }
 
 // A crew is offered the shift that's due, unless it's canceled or the crew has no workers.
