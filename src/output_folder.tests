@@ -1,3 +1,4 @@
+import file_details
 import system { FakeDisk }
 
 with Fs, Disk, FileInfo, FileControl = FakeDisk.new()
@@ -49,4 +50,12 @@ test "nor does a failing disk" {
   write_version("new", second_names) catch _ {}
   Fs.failing_changes = []
   expect_one_version_and_recovery()
+}
+
+test "a link in place of a folder stops the run before anything is removed" {
+  write_version("old", first_names)
+  io.rename("out/people", "web")
+  file_details.make_symlink("../web", "out/people")
+  write_version("new", first_names) catch _ {}
+  expect versions() == ["old", "old"]
 }
