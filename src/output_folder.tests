@@ -59,3 +59,45 @@ test "a link in place of a folder stops the run before anything is removed" {
   write_version("new", first_names) catch _ {}
   expect versions() == ["old", "old"]
 }
+
+type Obstacle = file | folder | link_to_file | link_to_folder | broken_link
+
+fn Obstacle.put_at(self, path: Path) {
+  io.make_folders("elsewhere")
+  io.save("elsewhere/notes", "mine")
+  io.remove_tree(path)
+  match self {
+    :file => io.save(path, "mine")
+    :folder => {
+      io.make_folders(path)
+      io.save("{path}/notes", "mine")
+    }
+    :link_to_file => file_details.make_symlink("/here/elsewhere/notes", path)
+    :link_to_folder => file_details.make_symlink("/here/elsewhere", path)
+    :broken_link => file_details.make_symlink("/here/nowhere", path)
+  }
+}
+
+fn whole_disk() -> (List<Text>, Map<Text, List<u8>>) {
+  (io.walk(".", _ => true).map(entry => entry.name), Fs.files)
+}
+
+test "whatever is put wherever in the folder, a run writes everything or changes nothing" {
+  io.make_folders("out/charts")
+  io.make_folders("out/people")
+  if each(false, true) { write_version("old", first_names) }
+  place: Path =
+    each("out/charts", "out/charts/a", "out/people", "out/people/b", "out/people/e", "out/d")
+  each(Obstacle.all).put_at(place)
+
+  before = whole_disk()
+  write_version("new", second_names) catch _ {
+    expect whole_disk() == before
+    return
+  }
+
+  for name in second_names { expect Fs.files["out/{name}"] == "new".bytes }
+  for name, bytes in before.1 {
+    if name.ends_with("/notes") { expect Fs.files.get(name) == bytes }
+  }
+}
