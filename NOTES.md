@@ -49,4 +49,5 @@
 - Someone who joins or leaves is transferred from or to a crew that no changeover names.
 - Dates run from 1973 to 9998. Time zone rules are those built into the program.
 - The folder's `.shiftcal-files` lists the files that the next run may remove or replace, even if
-  they've been edited. If any other file is in the way, the run stops before it changes anything.
+  they've been edited. If anything else is in the way, such as a link in place of `calendars`, the
+  run stops before it changes anything.

@@ -56,7 +56,7 @@ test "a link in place of a folder stops the run before anything is removed" {
   write_version("old", first_names)
   io.rename("out/people", "web")
   file_details.make_symlink("../web", "out/people")
-  write_version("new", first_names) catch _ {}
+  expect write_version("new", first_names) fails ForeignFile { name: "out/people" }
   expect versions() == ["old", "old"]
 }
 
