@@ -107,6 +107,11 @@ test "a shutdown covers whole dates, unless it has times" {
     == "expected 'shutdown DATE [HH:MM] [to DATE [HH:MM]] [REASON]'"
 }
 
+test "a date or a time that's out of form isn't taken for a shutdown's reason" {
+  words = each("-2027-03-29 Easter", "14:00 -16:00", "2pm Power cut", "02:00 PM", "until Monday")
+  expect read_plan("{valid}\nshutdown 2027-03-26 {words}") fails statements.Mistake { .. }
+}
+
 test "a damaged plan is read or refused, without a panic or a hang" (position: u16, new_byte: u8?) {
   var input =
     copy "{valid}\ntransfer 2027-03-09 Bo to B\nshutdown 2027-03-26 06:00 to 2027-03-29".bytes
