@@ -112,6 +112,38 @@ test "a date or a time that's out of form isn't taken for a shutdown's reason" {
   expect read_plan("{valid}\nshutdown 2027-03-26 {words}") fails statements.Mistake { .. }
 }
 
+test "however its dates and times are written, a shutdown is read as it's meant or refused" {
+  (from, start) = each(
+    ("", "00:00"),
+    (" 14:00", "14:00"),
+    (" 14.00", "14:00"),
+    (" 14h30", "14:30"),
+    (" 2pm", "14:00"),
+    (" 2 pm", "14:00"),
+    (" 02:00 P.M.", "14:00"),
+    (" (14:00)", "14:00"),
+    (" at 14:00", "14:00"),
+  )
+  (last, end) = each(
+    ("", "27 00:00"),
+    ("2027-03-29", "30 00:00"),
+    ("29.3.", "30 00:00"),
+    ("2027-03-29 06:00", "29 06:00"),
+    ("2027-03-29 6AM", "29 06:00"),
+    ("16:00", "26 16:00"),
+    ("16h", "26 16:00"),
+  )
+  joint = each(" to ", " To ", " to", " ", "-", " -", " –", " - ", " ..", " until ", " through ")
+  words = "2027-03-26{from}{if last.is_empty() { "" } else { joint }}{last} Power cut"
+  _ = read_plan("{valid}\nshutdown {words}") catch _ { return }
+  expect shutdown_of(words) == "26 {start} to {end} (Power cut)"
+}
+
+test "a shutdown's reason may have numbers and dashes" {
+  reason = each("4th of July", "CO2 leak on line 2", "- Audit (ISO-9001)", "Closed until noon")
+  expect shutdown_of("2027-03-26 {reason}") == "26 00:00 to 27 00:00 ({reason})"
+}
+
 test "a damaged plan is read or refused, without a panic or a hang" (position: u16, new_byte: u8?) {
   var input =
     copy "{valid}\ntransfer 2027-03-09 Bo to B\nshutdown 2027-03-26 06:00 to 2027-03-29".bytes
