@@ -44,6 +44,8 @@
 - Patterns keep turning through a shutdown, and a canceled shift isn't listed as uncovered.
 - A night that runs into a shutdown is canceled whole and adds no minutes. But if that shutdown starts
   after 00:00 on a changeover's date, the entries are chosen as if it hadn't canceled the night.
+- The check on a shutdown's reason goes by the shape of its words. It refuses `5-year inspection`, and
+  takes `1400` or `all week` as part of the reason. The wall chart's notes show the span that was read.
 - A worker who is under two crews on one wall chart has their whole month's hours in both rows.
 - Workers' names must differ by more than case, spacing or punctuation, since they name files.
 - Someone who joins or leaves is transferred from or to a crew that no changeover names.

@@ -72,6 +72,7 @@ A plan is a text file. Its lines may be in any order, except that rows follow th
   the `to` part and the reason are optional, and a date with no time is closed all day. The rest
   that it gives counts toward later shifts and changeovers, so it can save a later bridging day. It
   never changes a shift, a bridging day or an uncovered shift that's over by the time that it starts.
+  A reason is refused if a word in it looks like a date or a time, such as `29.3.` or `2pm`.
 
 | Limit | Meaning |
 |-|-|

@@ -210,9 +210,14 @@ fn read_shutdown(line: Statement, clocks: Zone) -> Shutdown {
     (first, none, after_start)
   }
 
-  // Without this, a forgotten "to" would turn the last date into the reason.
-  reason = line.words[after_end..]
-  if reason.any(is_like_date_or_time) { fail line.misshapen() }
+  // Without this, a date or a time that's out of form would become the reason.
+  for at in after_end..line.words.size {
+    word = line.words[at]
+    if is_like_date_or_time(word) or goes_with_number(line.words[at - 1], word) {
+      problem = "'{word}' looks like part of a date or a time, so it can't be in the reason"
+      fail line.mistake("{problem}; {line.misshapen().message}")
+    }
+  }
 
   start = dates.minute_at(clocks, first, opening else 0)
   end = if closing is some(clock) {
@@ -222,7 +227,7 @@ fn read_shutdown(line: Statement, clocks: Zone) -> Shutdown {
   }
 
   if end <= start { fail line.mistake("the shutdown has to end after it starts") }
-  Shutdown { start, end, reason: reason.join(" ") }
+  Shutdown { start, end, reason: line.words[after_end..].join(" ") }
 }
 
 // Reads the date at word `at` and any time after it, and also returns where they end.
@@ -235,6 +240,23 @@ fn read_date_and_time(line: Statement, at: Size) -> (Day, dates.ClockTime?, Size
   (day, none, at + 1)
 }
 
+// Recognizes words such as 29.3., 2pm, 14h30, -16:00 and to2027-03-29.
 fn is_like_date_or_time(word: Str) -> Bool {
-  word.bytes.any(byte => byte is '-' | ':' | '.' | '/') and word.bytes.first() is some('0'..='9')
+  (_, bare) = unicode.split_prefix_where(word.trim_prefix("to"), unicode.is_punctuation_or_symbol)
+  bare.bytes.first() is some('0'..='9')
+    and (bare.bytes.any(byte => byte is '-' | ':' | '.' | '/')
+      or first_letters(bare) is "am" | "pm" | "h")
+}
+
+// Recognizes the second word of "02:00 PM" and of "2027-03-26 until".
+fn goes_with_number(previous: Str, word: Str) -> Bool {
+  previous.bytes.last() is some('0'..='9')
+    and first_letters(word) is "am" | "pm" | "until" | "till" | "through"
+}
+
+// Returns the first run of letters in lower case, and reads P.M. as pm.
+fn first_letters(word: Str) -> Text {
+  plain = word.replace(".", "").lower_ascii()
+  (_, from_letter) = unicode.split_prefix_where(plain, c => not unicode.is_letter(c))
+  copy unicode.split_prefix_where(from_letter, unicode.is_letter).0
 }

@@ -91,6 +91,8 @@ test "explains mistakes in changeovers" {
     == "0: it needs a changeover on or before 2027-03-01, to give the first pattern"
 }
 
+const shutdown_form = "expected 'shutdown DATE [HH:MM] [to DATE [HH:MM]] [REASON]'"
+
 fn shutdown_of(words: Str) -> Text {
   plan = read_plan("{valid}\nshutdown {words}") catch e { return e.message }
   shutdown = plan.shutdowns[0]
@@ -103,13 +105,22 @@ test "a shutdown covers whole dates, unless it has times" {
   expect shutdown_of("2027-03-26 to 2027-03-29 Easter 2027") == "26 00:00 to 30 00:00 (Easter 2027)"
   expect shutdown_of("2027-03-26 06:00 to 2027-03-29 22:00") == "26 06:00 to 29 22:00 ()"
   expect shutdown_of("2027-03-26 to 2027-03-25") == "the shutdown has to end after it starts"
-  expect shutdown_of(each("", "2027-03-26 2027-03-29", "2027-03-26 until 29.3.", "2027-03-26 to"))
-    == "expected 'shutdown DATE [HH:MM] [to DATE [HH:MM]] [REASON]'"
+  expect shutdown_of(each("", "2027-03-26 to")) == shutdown_form
 }
 
 test "a date or a time that's out of form isn't taken for a shutdown's reason" {
-  words = each("-2027-03-29 Easter", "14:00 -16:00", "2pm Power cut", "02:00 PM", "until Monday")
-  expect read_plan("{valid}\nshutdown 2027-03-26 {words}") fails statements.Mistake { .. }
+  (words, culprit) = each(
+    ("2027-03-29", "2027-03-29"),
+    ("until 29.3.", "until"),
+    ("-2027-03-29 Easter", "-2027-03-29"),
+    ("14:00 -16:00", "-16:00"),
+    ("2pm Power cut", "2pm"),
+    ("02:00 PM", "PM"),
+    ("until Monday", "until"),
+    ("Easter 29-Mar", "29-Mar"),
+  )
+  expect shutdown_of("2027-03-26 {words}")
+    == "'{culprit}' looks like part of a date or a time, so it can't be in the reason; {shutdown_form}"
 }
 
 test "however its dates and times are written, a shutdown is read as it's meant or refused" {
@@ -136,7 +147,11 @@ test "however its dates and times are written, a shutdown is read as it's meant 
   joint = each(" to ", " To ", " to", " ", "-", " -", " –", " - ", " ..", " until ", " through ")
   words = "2027-03-26{from}{if last.is_empty() { "" } else { joint }}{last} Power cut"
   _ = read_plan("{valid}\nshutdown {words}") catch _ { return }
-  expect shutdown_of(words) == "26 {start} to {end} (Power cut)"
+
+  // One mix spells out a proper start.
+  is_start = words == "2027-03-26 16:00 Power cut"
+  meant = if is_start { "16:00 to 27 00:00" } else { "{start} to {end}" }
+  expect shutdown_of(words) == "26 {meant} (Power cut)"
 }
 
 test "a shutdown's reason may have numbers and dashes" {
