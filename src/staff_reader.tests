@@ -35,3 +35,5 @@ test "explains mistakes in crews and transfers" {
 
 expect file_stem("Zoë O’Neil (temp)") == "zoë-o-neil-temp"
 expect file_stem("../../etc/passwd") == "etc-passwd"
+
+expect read_staff(statements.split("crew C:  # to be hired")) fails statements.Mistake { .. }
