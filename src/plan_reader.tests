@@ -159,6 +159,30 @@ test "a shutdown's reason may have numbers and dashes" {
   expect shutdown_of("2027-03-26 {reason}") == "26 00:00 to 27 00:00 ({reason})"
 }
 
+// Every kind of line, and a crew with no workers.
+const full = """
+  {valid}
+  title Oakfield
+  limit nights 5
+  crew C:
+  transfer 2027-03-09 Bo to B
+  shutdown 2027-03-26 06:00 to 2027-03-29
+  """
+
+test "a remark at the end of any line is refused, or changes nobody's name or shifts" {
+  var lines = full.lines().map(line => copy line)
+  remark = each("#", "# to be hired", "#later", "# Di left, ask Eve", "## 2 more", "# to A")
+  lines[each(0..lines.size)].add("{each("", " ")}{remark}")
+  plan = read_plan(lines.join("\n")) catch _ { return }
+  meant = read_plan(full)
+  expect (plan.crews, plan.workers, plan.patterns) == (meant.crews, meant.workers, meant.patterns)
+  expect (plan.period, plan.limits, plan.changeovers)
+    == (meant.period, meant.limits, meant.changeovers)
+  expect plan.shifts.map(shift => Shift { ..shift, name: "" })
+    == meant.shifts.map(shift => Shift { ..shift, name: "" })
+  expect plan.shutdowns.map(shutdown => Shutdown { ..shutdown, reason: "" }) == meant.shutdowns
+}
+
 test "a damaged plan is read or refused, without a panic or a hang" (position: u16, new_byte: u8?) {
   var input =
     copy "{valid}\ntransfer 2027-03-09 Bo to B\nshutdown 2027-03-26 06:00 to 2027-03-29".bytes
