@@ -60,6 +60,7 @@ A plan is a text file. Its lines may be in any order, except that rows follow th
   next, and from the last goes back to the first. Rows of whole weeks start on Monday, and rows of
   any other length aren't tied to the week. A pattern that breaks the limits by itself is refused.
 - **crew** may be repeated to add more workers, and may have none until some are transferred.
+  A comment can't follow on the same line, and a name may have `#` only before a digit, as in `Temp #1`.
 - **changeover** names the crews that work a pattern from that date. Other crews are stood down, and
   a row with no crew is uncovered. The first changeover says where things stand: its crews take the
   rows in the order written. At later ones the program chooses the entries that lose the fewest

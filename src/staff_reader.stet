@@ -44,6 +44,11 @@ fn Staff.add_crew(edit self, line: Statement) {
 }
 
 fn Staff.add_worker(edit self, line: Statement, name: Str, crew: Size) {
+  // A name may have a number, as Temp #1 does. Any other # would turn a remark into a worker.
+  if name.split('#').list()[1..].any(after => after.bytes.first() is not some('0'..='9')) {
+    fail line.mistake("'{name}' looks like a comment, which needs a line of its own")
+  }
+
   stem = file_stem(name)
   if stem.is_empty() {
     fail line.mistake("'{name}' has no letter or digit to name a file by")

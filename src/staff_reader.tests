@@ -33,7 +33,12 @@ test "explains mistakes in crews and transfers" {
     == "'Ann' already has a transfer on 2027-03-01"
 }
 
+test "a remark isn't a worker, but a name may have a number" {
+  expect mistake_in("crew C:  # to be hired")
+    == "'# to be hired' looks like a comment, which needs a line of its own"
+  expect read_staff(statements.split("crew C: Temp #1, #1042")).workers.map(worker => worker.name)
+    == ["Temp #1", "#1042"]
+}
+
 expect file_stem("Zoë O’Neil (temp)") == "zoë-o-neil-temp"
 expect file_stem("../../etc/passwd") == "etc-passwd"
-
-expect read_staff(statements.split("crew C:  # to be hired")) fails statements.Mistake { .. }
