@@ -5,6 +5,8 @@ test "comments, blank lines and a byte-order mark are skipped" {
   ]
 }
 
+expect split("# Agreed in May\u{2028}limit nights 3").map(each => each.keyword) == [:limit]
+
 expect split("zone UTC\nlimits rest 11h") fails Mistake { line: some(2), .. }
 expect split("title \u{1b}[2J") fails Mistake { line: some(1), .. }
 expect only(split("zone UTC\nzone UTC"), :zone) fails Mistake { line: some(2), .. }
