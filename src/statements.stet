@@ -25,8 +25,9 @@ pub table Keyword | form: Str {
 pub data Statement { line: Size, keyword: Keyword, words: List<Text> }
 
 pub fn split(text: Str) -> List<Statement> {
+  plain = text.trim_prefix("\u{feff}").replace("\r\n", "\n")
   var statements = List<Statement>()
-  for index, source in text.trim_prefix("\u{feff}").lines() {
+  for index, source in unicode.split_where(plain, is_line_break) {
     line = index + 1
     words = unicode.words(source)
     first = words.first() else continue
@@ -45,6 +46,9 @@ pub fn split(text: Str) -> List<Statement> {
 
   statements
 }
+
+// Text that's pasted from a word processor may have any of these.
+fn is_line_break(c: Char) -> Bool { Int(c) is 0x0a..=0x0d | 0x85 | 0x2028 | 0x2029 }
 
 fn is_control(c: Char) -> Bool { Int(c) is 0..=0x1f | 0x7f..=0x9f }
 
