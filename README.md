@@ -81,7 +81,7 @@ A plan is a text file. Its lines may be in any order, except that rows follow th
 | `limit shifts 6` | The most shifts between days off. Required |
 | `limit nights 4` | The most night shifts between days off |
 | `limit rest-after-nights 48h` | The least rest between a night shift and one that isn't |
-| `limit day-off 35h` | The least rest that counts as a day off. Without it, any date on which no shift starts counts |
+| `limit day-off 35h` | A day off is a date on which no shift starts. With this limit, it also has to lie between shifts that are this far apart |
 
 ## What's proved, and what's only tested
 

@@ -131,7 +131,8 @@ fn read_patterns(lines: [Statement], shifts: [Shift], agreed: Limits) -> List<Pa
     if pattern.first_breach(shifts, agreed) is some((place, breach)) {
       var message = "as the pattern repeats, day {place.column + 1} of this row has {breach.reason}"
       if breach is :shifts | :nights and agreed.day_off > 0 {
-        message.add(" (a rest under {dates.hours_text(agreed.day_off)} hours isn't a day off)")
+        hours = dates.hours_text(agreed.day_off)
+        message.add(" (a day off needs both {hours} hours of rest and a date with no shift)")
       }
 
       fail rows[place.row].mistake(message)

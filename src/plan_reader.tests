@@ -70,8 +70,14 @@ test "refuses a pattern that breaks the limits by itself" {
     == "8: as the pattern repeats, day 1 of this row has too little rest"
   expect mistake_with("limit shifts 6", "limit shifts 6\nlimit nights 4")
     == "10: as the pattern repeats, day 5 of this row has too many nights in a row"
-  expect mistake_after("limit day-off 50h")
-    .ends_with("too many shifts in a row (a rest under 50:00 hours isn't a day off)")
+  expect mistake_after("limit day-off 50h").ends_with(
+    "too many shifts in a row (a day off needs both 50:00 hours of rest and a date with no shift)"
+  )
+
+  // It's 32 hours from the last early to the first night, but they're on consecutive dates.
+  expect mistake_after("limit day-off 32h\npattern long\nrow E E E E N N N - - -").ends_with(
+    "too many shifts in a row (a day off needs both 32:00 hours of rest and a date with no shift)"
+  )
 }
 
 test "changeovers are put in order of date" {
