@@ -1,6 +1,15 @@
 # Notes
 
 ## Open questions about the spec
+- **Should the part of a shift that was worked before a breakdown count?** It doesn't now, since a
+  shutdown cancels the whole shift. Say Bo is on a night until 06:00, moves to the earlies that morning,
+  and so has a bridging day. Adding a breakdown from 05:30 to 05:45 takes the night's 7.5 hours off his
+  total and gives him the 06:00 early, after 30 minutes of real rest. That's right only if the night
+  was called off beforehand. A second kind of shutdown could cut shifts short and keep rules 1 and 5.
+- **Should a crew be bridged when none of its workers need it?** It is now, for its own record. If a
+  night crew's workers are all swapped for rested ones as it changes to earlies, they lose that early,
+  and it's uncovered. Giving them a crew with a new name avoids it. The alternative is to bridge only
+  workers, which would change past rosters.
 - **Is a bridging day still needed if its shift lay inside a night that's canceled afterward?** Say
   Ann is on a night until 06:00, so she's bridged for a shift from 01:00 to 04:00, and a shutdown at
   05:00 then cancels her night. The bridging day stays (rule 8). It counts as needed (rule 3), since
@@ -47,7 +56,8 @@
 - The check on a shutdown's reason goes by the shape of its words. It refuses `5-year inspection`, and
   takes `1400` or `all week` as part of the reason. The wall chart's notes show the span that was read.
 - A worker who is under two crews on one wall chart has their whole month's hours in both rows.
-- Workers' names must differ by more than case, spacing or punctuation, since they name files.
+- Workers' names must differ by more than case or what stands between their words, since they name
+  files. So `Ann-Marie` and `ann marie` are the same worker, and `Annmarie` is another.
 - Someone who joins or leaves is transferred from or to a crew that no changeover names.
 - Dates run from 1973 to 9998. Time zone rules are those built into the program.
 - The folder's `.shiftcal-files` lists the files that the next run may remove or replace, even if

@@ -67,8 +67,8 @@ A plan is a text file. Its lines may be in any order, except that rows follow th
   workers' shifts to bridging in the next 28 days, and among those, the ones that keep crews longest
   on the shifts that they expected in those days. The choice takes a shutdown into account only if
   it starts at or before 00:00 on the changeover's date, and then in full, to its end. One that
-  starts later, even on that date, plays no part, which can cost a bridging day that foresight would
-  have saved.
+  starts later, even on that date, plays no part, and nor do the transfers and changeovers of later
+  dates. That can cost a bridging day that foresight would have saved.
 - **shutdown** cancels every shift that overlaps it, including a night that runs into it. The times,
   the `to` part and the reason are optional, and a date with no time is closed all day. The rest
   that it gives counts toward later shifts and changeovers, so it can save a later bridging day. It
@@ -87,7 +87,9 @@ A plan is a text file. Its lines may be in any order, except that rows follow th
 
 The proofs start from a plan that has been read, and end at the roster from which the files are
 written. They take each shift's real start and end as given, and hold whichever entries are chosen.
-They're about runs that finish, and don't rule out a crash.
+They're about runs that finish, and don't rule out a crash. They count a canceled shift as rest from
+start to end, so if a breakdown came partway through it, the part that was worked is in neither the
+limits nor the hours.
 
 Proved, for every crew and worker, from the first changeover to the end of the period:
 - Any two shifts are at least the plan's rest apart, and a night is at least the rest after nights
@@ -118,6 +120,7 @@ Only tested:
   minute-by-minute count in nine zones.
 - The choice of entries. On random plans it's compared with every other seating, for the shifts lost
   in 28 days and then for the days kept as expected, given the shutdowns that have started.
+  Also that rows of whole weeks start on Monday, and that the first changeover is taken as written.
 - That the list of uncovered shifts has nothing extra, has the right head counts and reasons, and
   lists a shift twice if two rows with no crew both call for it. Also which limit a bridging day names.
 - That later changeovers and transfers leave earlier days alone, and that a shutdown leaves alone
@@ -128,7 +131,8 @@ Only tested:
   uncovered shifts and the summary's bridging days are read back and compared with the roster or
   with each other. test/audit.py checks a large plan's files against Python's time zones.
 - That a power cut, a failing disk or two runs at once never leave files from two plans in one
-  folder. A run that's cut short may leave some missing, until the next.
+  folder. A run that's cut short may leave some missing, until the next. One that finds a file, a
+  folder or a link in its way changes nothing.
 
 The random plans have seven zones, six sets of limits, patterns of one to five rows of up to three
 weeks, up to five crews, and up to eight weeks of history before a period of four.
