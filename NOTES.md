@@ -6,14 +6,6 @@
   and so has a bridging day. Adding a breakdown from 05:30 to 05:45 takes the night's 7.5 hours off his
   total and gives him the 06:00 early, after 30 minutes of real rest. That's right only if the night
   was called off beforehand. A second kind of shutdown could cut shifts short and keep rules 1 and 5.
-- **Should a crew be bridged when none of its workers need it?** It is now, for its own record. If a
-  night crew's workers are all swapped for rested ones as it changes to earlies, they lose that early,
-  and it's uncovered. Giving them a crew with a new name avoids it. The alternative is to bridge only
-  workers, which would change past rosters.
-- **Is a bridging day still needed if its shift lay inside a night that's canceled afterward?** Say
-  Ann is on a night until 06:00, so she's bridged for a shift from 01:00 to 04:00, and a shutdown at
-  05:00 then cancels her night. The bridging day stays (rule 8). It counts as needed (rule 3), since
-  she was on the night at the time, though her calendar no longer shows it.
 - **Should the shifts that a crew expected count beyond 28 days?** They don't now. So with six weeks
   of earlies and then six of lates, a changeover to the same pattern in the second week puts the crews
   back to the first, and their lates start a week later. Looking further would change the entries at
@@ -41,8 +33,11 @@
   in the plan and move only the period.
 - A bridging day replaces the first shift that would break a limit. No shift is moved or shortened,
   and nobody is called in to cover it.
-- A crew has its own record of shifts. When that needs a bridging day, the whole crew is off, even a
-  rested worker who has just joined. A crew with no workers works no shifts.
+- A crew has its own record of shifts. When that needs a bridging day, the whole crew is off, even if
+  all its workers are rested and have just joined. Giving them a crew with a new name avoids that. A
+  crew with no workers works no shifts.
+- A bridging day stays when its shift lay inside a night that's canceled afterward (rule 8). It counts
+  as needed (rule 3), since they were on that night at the time.
 - A crew's days as expected run until the first that differs, and the crews' counts are added up,
   whatever their sizes. If entries still tie, the earliest day of the row wins.
 - Rest is measured in real minutes, so the spring clock change can call for a bridging day in a

@@ -28,6 +28,19 @@ test "a crew is bridged across a changeover, by shifts from before the period to
   expect build(plan).gaps is [Gap { cause: :crew_bridging(:rest), working: 0, missing: [0, 1], .. }]
 }
 
+test "a crew is bridged for its own record, even if all its workers are rested" {
+  plan = factory_with([
+    "period 2027-03-08 to 2027-03-14",
+    "changeover 2027-03-01 weekend-nights A",
+    "changeover 2027-03-08 earlies A",
+    "transfer 2027-03-08 Ann to B",
+    "transfer 2027-03-08 Al to B",
+    "transfer 2027-03-08 Cy to A",
+  ])
+  expect worker_strips(plan)[4] == "bEEEE--"
+  expect build(plan).gaps is [Gap { cause: :crew_bridging(:rest), missing: [4], .. }]
+}
+
 test "a transferred worker is bridged, and their new crew works on" {
   plan = factory_with([fortnight, "changeover 2027-03-01 two A B", "transfer 2027-03-03 Bo to A"])
   expect worker_strips(plan)[1..4] == ["EEEEE--LLLLL--", "LLbEE--LLLLL--", "LLLLL--EEEEE--"]
