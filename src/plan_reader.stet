@@ -5,7 +5,7 @@ import zone { Zone }
 import ./dates
 import ./limits { Day, Limits }
 import ./patterns { Pattern, Shift }
-import ./plans { Changeover, Period, Plan, Shutdown }
+import ./plans { Changeover, Period, Plan, Stoppage }
 import ./staff_reader { Staff }
 import ./statements { Statement, missing, only }
 
@@ -19,8 +19,8 @@ pub fn read_plan(text: Str) -> Plan {
   cycles = read_patterns(lines, shifts, agreed)
   staff = staff_reader.read_staff(lines)
   changeovers = read_changeovers(lines, period, cycles, staff)
-  shutdowns =
-    lines.filter(line => line.keyword is :shutdown).map(line => read_shutdown(line, clocks))
+  stoppages =
+    lines.filter(line => line.keyword is :shutdown).map(line => read_stoppage(line, clocks))
   Plan {
     title,
     clocks,
@@ -31,7 +31,7 @@ pub fn read_plan(text: Str) -> Plan {
     crews: staff.crews,
     workers: staff.workers,
     changeovers,
-    shutdowns,
+    stoppages,
   }
 }
 
@@ -203,7 +203,7 @@ fn read_changeovers(
   changeovers.sorted_by(changeover => changeover.day)
 }
 
-fn read_shutdown(line: Statement, clocks: Zone) -> Shutdown {
+fn read_stoppage(line: Statement, clocks: Zone) -> Stoppage {
   (first, opening, after_start) = read_date_and_time(line, 0)
   (last, closing, after_end) = if line.words[after_start..] is ["to", ..] {
     read_date_and_time(line, after_start + 1)
@@ -228,7 +228,7 @@ fn read_shutdown(line: Statement, clocks: Zone) -> Shutdown {
   }
 
   if end <= start { fail line.mistake("the shutdown has to end after it starts") }
-  Shutdown { start, end, reason: line.words[after_end..].join(" ") }
+  Stoppage { start, end, reason: line.words[after_end..].join(" ") }
 }
 
 // Reads the date at word `at` and any time after it, and also returns where they end.

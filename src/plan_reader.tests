@@ -101,7 +101,7 @@ const shutdown_form = "expected 'shutdown DATE [HH:MM] [to DATE [HH:MM]] [REASON
 
 fn shutdown_of(words: Str) -> Text {
   plan = read_plan("{valid}\nshutdown {words}") catch e { return e.message }
-  shutdown = plan.shutdowns[0]
+  shutdown = plan.stoppages[0]
   times = [shutdown.start, shutdown.end].map(minute => dates.format(plan.clocks, "%d %R", minute))
   "{times.join(" to ")} ({shutdown.reason})"
 }
@@ -186,7 +186,7 @@ test "a remark at the end of any line is refused, or changes nobody's name or sh
     == (meant.period, meant.limits, meant.changeovers)
   expect plan.shifts.map(shift => Shift { ..shift, name: "" })
     == meant.shifts.map(shift => Shift { ..shift, name: "" })
-  expect plan.shutdowns.map(shutdown => Shutdown { ..shutdown, reason: "" }) == meant.shutdowns
+  expect plan.stoppages.map(stoppage => Stoppage { ..stoppage, reason: "" }) == meant.stoppages
 }
 
 test "a damaged plan is read or refused, without a panic or a hang" (position: u16, new_byte: u8?) {

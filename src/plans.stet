@@ -44,7 +44,7 @@ pub fn Worker.crew_on(self, day: Day) -> Size {
   @transfers.last_where(transfer => transfer.day <= day)?.crew else @first_crew
 }
 
-pub data Shutdown { start: Minute, end: Minute, reason: Text } where start < end
+pub data Stoppage { start: Minute, end: Minute, reason: Text } where start < end
 
 pub data Plan {
   title: Text,
@@ -56,7 +56,7 @@ pub data Plan {
   crews: List<Text>,
   workers: List<Worker>,
   changeovers: List<Changeover>,  // the first isn't after the period starts
-  shutdowns: List<Shutdown>,
+  stoppages: List<Stoppage>,
 } where every i in 1..changeovers.size { changeovers[i - 1].day < changeovers[i].day }
 
 // A shutdown cancels every shift that would be running during any part of it. Returns the start of
@@ -65,26 +65,26 @@ pub fn Plan.canceled_at(self, duty: Duty) -> Minute? {
   claim (result is not none) == @is_shut_during(duty)
   claim if result is some(at) { @is_first_shut_at(duty, at) }
 
-  @shutdowns
-    .filter_map(shutdown => {
-      if duty.start < shutdown.end and shutdown.start < duty.end { shutdown.start } else { none }
+  @stoppages
+    .filter_map(stoppage => {
+      if duty.start < stoppage.end and stoppage.start < duty.end { stoppage.start } else { none }
     })
     .min()
 }
 
 pub spec fn Plan.is_shut_during(self, duty: Duty) -> Bool {
-  any shutdown in @shutdowns { overlaps(shutdown, duty) }
+  any stoppage in @stoppages { overlaps(stoppage, duty) }
 }
 
 pub spec fn Plan.is_first_shut_at(self, duty: Duty, at: Minute) -> Bool {
-  (any shutdown in @shutdowns { overlaps(shutdown, duty) and shutdown.start == at })
-    and every shutdown in @shutdowns {
-      if overlaps(shutdown, duty) { at <= shutdown.start }
+  (any stoppage in @stoppages { overlaps(stoppage, duty) and stoppage.start == at })
+    and every stoppage in @stoppages {
+      if overlaps(stoppage, duty) { at <= stoppage.start }
     }
 }
 
-spec fn overlaps(shutdown: Shutdown, duty: Duty) -> Bool {
-  max(shutdown.start, duty.start) < min(shutdown.end, duty.end)
+spec fn overlaps(stoppage: Stoppage, duty: Duty) -> Bool {
+  max(stoppage.start, duty.start) < min(stoppage.end, duty.end)
 }
 
 // Returns the workers that each crew has on `day`.

@@ -1,7 +1,7 @@
 import ./dates
 import ./limits { Minute }
 import ./plan_reader
-import ./plans { Shutdown }
+import ./plans { Stoppage }
 import ./schedules { Entry }
 import ./samples { all_days, factory_with, is_allowed, strip }
 import ./stories { EventOffset, Offset, Story }
@@ -223,7 +223,7 @@ test "later changeovers, transfers and dates don't change earlier days" (
   // Shutdowns stay, since the last night may run into one. The next test is about them.
   plan = story.plan()
   shortened = Story { ..story, events: story.events.filter(event => event.at <= last) }.plan(last)
-  earlier = Plan { ..shortened, shutdowns: plan.shutdowns }
+  earlier = Plan { ..shortened, stoppages: plan.stoppages }
   expect build(plan).workers.map(each => strip(earlier, each)) == worker_strips(earlier)
 }
 
@@ -266,8 +266,8 @@ test "a shutdown changes nothing that's over by the time that it starts" (
   }
 
   for start in starts {
-    added = Shutdown { start, end: start + length, reason: "" }
-    changed = Plan { ..plan, shutdowns: plan.shutdowns + [added] }
+    added = Stoppage { start, end: start + length, reason: "" }
+    changed = Plan { ..plan, stoppages: plan.stoppages + [added] }
     expect past_at(changed, build(changed), start) == past_at(plan, roster, start)
   }
 }

@@ -32,7 +32,7 @@ pub const factory = """
 pub fn factory_with(lines: [Str]) -> Plan { plan_reader.read_plan("{factory}\n{lines.join("\n")}") }
 
 pub fn is_shut_during(plan: Plan, duty: Duty) -> Bool {
-  plan.shutdowns.any(shutdown => max(shutdown.start, duty.start) < min(shutdown.end, duty.end))
+  plan.stoppages.any(stoppage => max(stoppage.start, duty.start) < min(stoppage.end, duty.end))
 }
 
 // The limits once more, in the words of the README.
@@ -75,9 +75,9 @@ pub fn walk(pattern: Pattern, start: Place, days: Size) -> List<Size?> {
   shifts
 }
 
-// Leaves out the shutdowns that start after `now`.
+// Leaves out the stoppages that start after `now`.
 pub fn as_known_at(plan: Plan, now: Minute) -> Plan {
-  Plan { ..plan, shutdowns: plan.shutdowns.filter(shutdown => shutdown.start <= now) }
+  Plan { ..plan, stoppages: plan.stoppages.filter(stoppage => stoppage.start <= now) }
 }
 
 // Shows each date of the period as a shift's code, b for bridging, x for a shutdown or - for off.

@@ -116,11 +116,11 @@ fn notes(plan: Plan, month: Period) -> Html {
     found.push((at, "{dates.format(plan.clocks, "%a %-d %b", at)}: changeover to {name}"))
   }
 
-  for shutdown in plan.shutdowns {
-    if shutdown.end <= start or end <= shutdown.start { continue }
-    times = [shutdown.start, shutdown.end].map(at => dates.format(plan.clocks, "%a %-d %b %R", at))
-    reason = if shutdown.reason.is_empty() { "" } else { " ({shutdown.reason})" }
-    found.push((shutdown.start, "{times.join(" to ")}: shutdown{reason}"))
+  for stoppage in plan.stoppages {
+    if stoppage.end <= start or end <= stoppage.start { continue }
+    times = [stoppage.start, stoppage.end].map(at => dates.format(plan.clocks, "%a %-d %b %R", at))
+    reason = if stoppage.reason.is_empty() { "" } else { " ({stoppage.reason})" }
+    found.push((stoppage.start, "{times.join(" to ")}: shutdown{reason}"))
   }
 
   for change in dates.clock_changes(plan.clocks, start, end) {
