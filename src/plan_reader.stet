@@ -5,7 +5,7 @@ import zone { Zone }
 import ./dates
 import ./limits { Day, Limits }
 import ./patterns { Pattern, Shift }
-import ./plans { Changeover, Period, Plan, Stoppage }
+import ./plans { Changeover, Period, Plan, Stoppage, StoppageKind }
 import ./staff_reader { Staff }
 import ./statements { Statement, missing, only }
 
@@ -19,8 +19,7 @@ pub fn read_plan(text: Str) -> Plan {
   cycles = read_patterns(lines, shifts, agreed)
   staff = staff_reader.read_staff(lines)
   changeovers = read_changeovers(lines, period, cycles, staff)
-  stoppages =
-    lines.filter(line => line.keyword is :shutdown).map(line => read_stoppage(line, clocks))
+  stoppages = read_stoppages(lines, clocks)
   Plan {
     title,
     clocks,
@@ -203,7 +202,15 @@ fn read_changeovers(
   changeovers.sorted_by(changeover => changeover.day)
 }
 
-fn read_stoppage(line: Statement, clocks: Zone) -> Stoppage {
+fn read_stoppages(lines: [Statement], clocks: Zone) -> List<Stoppage> {
+  lines.filter_map(line => match line.keyword {
+    :shutdown => read_stoppage(line, :shutdown, clocks)
+    :breakdown => read_stoppage(line, :breakdown, clocks)
+    else => none
+  })
+}
+
+fn read_stoppage(line: Statement, kind: StoppageKind, clocks: Zone) -> Stoppage {
   (first, opening, after_start) = read_date_and_time(line, 0)
   (last, closing, after_end) = if line.words[after_start..] is ["to", ..] {
     read_date_and_time(line, after_start + 1)
@@ -227,8 +234,11 @@ fn read_stoppage(line: Statement, clocks: Zone) -> Stoppage {
     dates.minute_at(clocks, last + 1, 0)
   }
 
-  if end <= start { fail line.mistake("the shutdown has to end after it starts") }
-  Stoppage { start, end, reason: line.words[after_end..].join(" ") }
+  if end <= start {
+    fail line.mistake("the {kind.name} has to end after it starts")
+  }
+
+  Stoppage { kind, start, end, reason: line.words[after_end..].join(" ") }
 }
 
 // Reads the date at word `at` and any time after it, and also returns where they end.

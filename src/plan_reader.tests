@@ -165,6 +165,29 @@ test "a shutdown's reason may have numbers and dashes" {
   expect shutdown_of("2027-03-26 {reason}") == "26 00:00 to 27 00:00 ({reason})"
 }
 
+test "a breakdown is written like a shutdown, and the same mistakes are refused" {
+  words = each(
+    "2027-03-26",
+    "2027-03-26 to 2027-03-29 Flood",
+    "2027-03-26 05:30 to 2027-03-26 05:45 Power cut",
+    "",
+    "2027-03-26 to",
+    "2027-02-30",
+    "2027-03-26 24:00",
+    "2027-03-26 05:30 to 2027-03-26 05:30",
+    "2027-03-28 02:00 to 2027-03-28 03:00",
+    "2027-03-26 2pm Power cut",
+  )
+  shutdown = (read_plan("{valid}\nshutdown {words}").stoppages[0]) catch e {
+    expect mistake_after("breakdown {words}") == e.message.replace("shutdown", "breakdown")
+    return
+  }
+
+  expect shutdown.kind is :shutdown
+  expect read_plan("{valid}\nbreakdown {words}").stoppages
+    == [Stoppage { ..shutdown, kind: :breakdown }]
+}
+
 // Every kind of line, and a crew with no workers.
 const full = """
   {valid}
@@ -173,6 +196,7 @@ const full = """
   crew C:
   transfer 2027-03-09 Bo to B
   shutdown 2027-03-26 06:00 to 2027-03-29
+  breakdown 2027-03-03 05:30 to 2027-03-03 05:45
   """
 
 test "a remark at the end of any line is refused, or changes nobody's name or shifts" {

@@ -44,7 +44,10 @@ pub fn Worker.crew_on(self, day: Day) -> Size {
   @transfers.last_where(transfer => transfer.day <= day)?.crew else @first_crew
 }
 
-pub data Stoppage { start: Minute, end: Minute, reason: Text } where start < end
+// A shutdown is work that's called off beforehand. At a breakdown, people are sent home.
+pub type StoppageKind = shutdown | breakdown
+
+pub data Stoppage { kind: StoppageKind, start: Minute, end: Minute, reason: Text } where start < end
 
 pub data Plan {
   title: Text,

@@ -266,7 +266,7 @@ test "a shutdown changes nothing that's over by the time that it starts" (
   }
 
   for start in starts {
-    added = Stoppage { start, end: start + length, reason: "" }
+    added = Stoppage { kind: :shutdown, start, end: start + length, reason: "" }
     changed = Plan { ..plan, stoppages: plan.stoppages + [added] }
     expect past_at(changed, build(changed), start) == past_at(plan, roster, start)
   }

@@ -19,6 +19,7 @@ pub table Keyword | form: Str {
   changeover      | "changeover DATE PATTERN CREW CREW ..."
   transfer        | "transfer DATE WORKER to CREW"
   shutdown        | "shutdown DATE [HH:MM] [to DATE [HH:MM]] [REASON]"
+  breakdown       | "breakdown DATE [HH:MM] [to DATE [HH:MM]] [REASON]"
 }
 
 // `words` are those after the keyword.

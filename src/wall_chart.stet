@@ -120,7 +120,7 @@ fn notes(plan: Plan, month: Period) -> Html {
     if stoppage.end <= start or end <= stoppage.start { continue }
     times = [stoppage.start, stoppage.end].map(at => dates.format(plan.clocks, "%a %-d %b %R", at))
     reason = if stoppage.reason.is_empty() { "" } else { " ({stoppage.reason})" }
-    found.push((stoppage.start, "{times.join(" to ")}: shutdown{reason}"))
+    found.push((stoppage.start, "{times.join(" to ")}: {stoppage.kind.name}{reason}"))
   }
 
   for change in dates.clock_changes(plan.clocks, start, end) {

@@ -42,16 +42,19 @@ test "the Hours column has real minutes, whatever a shift's length and the clock
   expect chart_rows(chart)[1].join("|") == expected
 }
 
-test "the notes give changeovers, shutdowns and clock changes in order" {
+test "the notes give changeovers, shutdowns, breakdowns and clock changes in order" {
   chart = chart_of([
     "period 2027-03-01 to 2027-03-31",
     "changeover 2027-02-01 two A B",
     "changeover 2027-03-29 three A B C",
     "shutdown 2027-03-26 Good Friday",
     "shutdown 2027-02-28",
+    "breakdown 2027-03-03 05:30 to 2027-03-03 05:45 Power cut",
+    "breakdown 2027-02-27",
   ])
   expect chart.contains("""
     <ul>
+    <li>Wed 3 Mar 05:30 to Wed 3 Mar 05:45: breakdown (Power cut)</li>
     <li>Fri 26 Mar 00:00 to Sat 27 Mar 00:00: shutdown (Good Friday)</li>
     <li>Sun 28 Mar: the clocks change to 03:00 CEST</li>
     <li>Mon 29 Mar: changeover to three</li>
