@@ -212,3 +212,57 @@ test "entries allow for a shutdown only if it starts by 00:00 on their date" wit
     }
   })
 }
+
+// One week at a factory, with `lines` for its patterns and what happens.
+fn week_with(lines: [Str]) -> Text {
+  """
+    zone Europe/Berlin
+    period 2027-03-01 to 2027-03-07
+    limit rest 11h
+    limit shifts 6
+    shift E 06:00-14:00 Early
+    shift L 14:00-22:00 Late
+    night N 22:00-06:00 Night
+    crew A: Ann
+    crew B: Bo, Bea
+    changeover 2027-03-01 usual A B
+    {lines.join("\n")}
+    """
+}
+
+const week_heading = """
+  Shift plan, 2027-03-01 to 2027-03-07
+
+  2027-03-01 changeover to usual
+    crew A enters at row 1, day 1
+    crew B enters at row 2, day 1
+  """
+
+test "the night crew keep what they worked before a power cut, and Bo his rest" with scenarios {
+  plan = week_with([
+    "pattern usual\nrow E E E E E - -\nrow N N N N N - -",
+    "transfer 2027-03-03 Bo to A",
+    "breakdown 2027-03-03 05:30 to 2027-03-03 05:45 Power cut",
+  ])
+  with_tool(() => {
+    write_file("plan", plan)
+    expect run_command("plan out") == CommandResult {
+      stdout: """
+        {week_heading}
+
+        Bridging days
+          2027-03-03 Bo, in place of Early, which would mean too little rest
+
+        Shifts uncovered: 0. Short-handed: 1.
+
+        """,
+    }
+
+    hours = read_file("out/hours.csv") else panic("the run writes the hours")
+    expect hours.contains(",Bo,4,2,1,1890,31:30") and hours.contains(",Bea,5,5,0,2370,39:30")
+    expect read_file("out/calendars/bo.html") is some(page)
+      and page.contains("22:00–05:30<br>crew B, 7:30 h")
+    expect read_file("out/calendars/bo.ics") is some(file)
+      and file.contains("DTSTART:20270302T210000Z\r\nDTEND:20270303T043000Z")
+  })
+}
