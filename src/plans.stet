@@ -79,6 +79,16 @@ pub spec fn Plan.is_shut_during(self, duty: Duty) -> Bool {
   any stoppage in @stoppages { overlaps(stoppage, duty) }
 }
 
+// Whether nobody comes in for `duty`. A breakdown can't call off a shift that has begun.
+pub spec fn Plan.is_called_off(self, duty: Duty) -> Bool {
+  any stoppage in @stoppages {
+    match stoppage.kind {
+      :shutdown => overlaps(stoppage, duty)
+      :breakdown => stoppage.start <= duty.start < stoppage.end
+    }
+  }
+}
+
 pub spec fn Plan.is_first_shut_at(self, duty: Duty, at: Minute) -> Bool {
   (any stoppage in @stoppages { overlaps(stoppage, duty) and stoppage.start == at })
     and every stoppage in @stoppages {

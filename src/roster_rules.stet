@@ -55,7 +55,7 @@ spec fn follows_row(roster: Roster, plan: Plan, seated: Size?, due: Duty?, day: 
   })
     and if due is some(duty)
         and plan.period.first <= day <= plan.period.last
-        and not plan.is_shut_during(duty) {
+        and not plan.is_called_off(duty) {
           is_fully_worked(roster, plan, seated, duty)
             or any gap in roster.gaps { describes(gap, roster, plan, seated, duty) }
         }
@@ -64,7 +64,7 @@ spec fn follows_row(roster: Roster, plan: Plan, seated: Size?, due: Duty?, day: 
 // A crew is offered the shift that's due, unless it's canceled or the crew has no workers.
 spec fn is_crews_day(entry: Entry, plan: Plan, crew: Size, due: Duty?) -> Bool {
   duty = due else return entry is :off
-  if plan.is_shut_during(duty) {
+  if plan.is_called_off(duty) {
     entry is :absent(:shut_down(canceled))
       and canceled.duty == duty
       and plan.is_first_shut_at(duty, canceled.at)

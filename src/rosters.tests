@@ -1,7 +1,7 @@
 import ./dates
 import ./limits { Minute }
 import ./plan_reader
-import ./plans { Stoppage }
+import ./plans { Stoppage, StoppageKind }
 import ./schedules { Entry }
 import ./samples { all_days, factory_with, is_allowed, strip }
 import ./stories { EventOffset, Offset, Story }
@@ -149,7 +149,7 @@ test "each shift that's due is either worked by a whole crew or listed" (story: 
     for row in pattern.cycle.chunks(pattern.width) {
       shift = row[column] else continue
       duty = patterns.duty_on(plan.shifts, shift, plan.clocks, day) else continue
-      if not samples.is_shut_during(plan, duty) { due.push(shift) }
+      if samples.what_is_left(plan, duty) is not none { due.push(shift) }
     }
 
     var accounted = roster.gaps.filter(gap => gap.duty.day == day).map(gap => gap.duty.shift)
@@ -179,11 +179,12 @@ test "crews go through the pattern, and each gap says who is missing" (story: St
       pattern = plan.patterns[seats.changeover.pattern]
       shift =
         samples.walk(pattern, Place { row, column: seats.column }, days + 1)[days] else continue
-      duty = patterns.duty_on(plan.shifts, shift, plan.clocks, day) else continue
+      whole = patterns.duty_on(plan.shifts, shift, plan.clocks, day) else continue
+      left = samples.what_is_left(plan, whole)
+      (duty, is_shut) = (left else whole, left is none)
       members = List
         .filled_by(plan.workers.size, worker => Size(worker))
         .filter(worker => seated == plan.workers[worker].crew_on(day))
-      is_shut = samples.is_shut_during(plan, duty)
       if seated is some(crew) {
         resting.retain(other => other != crew)
         expect match roster.crews[crew].on(day) {
@@ -220,7 +221,7 @@ test "later changeovers, transfers and dates don't change earlier days" (
   story: Story,
   last: Offset,
 ) {
-  // Shutdowns stay, since the last night may run into one. The next test is about them.
+  // Stoppages stay, since the last night may run into one. The next test is about them.
   plan = story.plan()
   shortened = Story { ..story, events: story.events.filter(event => event.at <= last) }.plan(last)
   earlier = Plan { ..shortened, stoppages: plan.stoppages }
@@ -246,28 +247,53 @@ fn past_at(plan: Plan, roster: Roster, now: Minute) -> Past {
   }
 }
 
-type ShutdownLength = Int where 1 <= it <= 3 * dates.minutes_per_day
+type StoppageLength = Int where 1 <= it <= 3 * dates.minutes_per_day
 
-test "a shutdown changes nothing that's over by the time that it starts" (
-  story: Story,
-  at: EventOffset,
-  clock: dates.ClockTime,
-  length: ShutdownLength,
-) {
-  plan = story.plan()
-  roster = build(plan)
-
-  // Try any time at all, and then 00:01 and 04:00 on the dates when people change shifts.
-  var starts: List<Minute> = [dates.minute_at(plan.clocks, plan.period.first + at, clock)]
+// Returns any time at all, and then 00:01 and 04:00 on the dates when people change shifts.
+fn times_to_try(story: Story, plan: Plan, at: EventOffset, clock: dates.ClockTime) -> List<Minute> {
+  var times: List<Minute> = [dates.minute_at(plan.clocks, plan.period.first + at, clock)]
   for event in story.events {
     for early in [1, 4 * 60] {
-      starts.push_unique(dates.minute_at(plan.clocks, plan.period.first + event.at, early))
+      times.push_unique(dates.minute_at(plan.clocks, plan.period.first + event.at, early))
     }
   }
 
-  for start in starts {
-    added = Stoppage { kind: :shutdown, start, end: start + length, reason: "" }
-    changed = Plan { ..plan, stoppages: plan.stoppages + [added] }
-    expect past_at(changed, build(changed), start) == past_at(plan, roster, start)
+  times
+}
+
+test "a shutdown or a breakdown changes nothing that's over by the time that it starts" (
+  story: Story,
+  at: EventOffset,
+  clock: dates.ClockTime,
+  length: StoppageLength,
+) {
+  plan = story.plan()
+  roster = build(plan)
+  for start in times_to_try(story, plan, at, clock) {
+    for kind in StoppageKind.all {
+      added = Stoppage { kind, start, end: start + length, reason: "" }
+      changed = Plan { ..plan, stoppages: plan.stoppages + [added] }
+      expect past_at(changed, build(changed), start) == past_at(plan, roster, start)
+    }
+  }
+}
+
+test "a breakdown takes from nobody a minute that they worked before it" (
+  story: Story,
+  at: EventOffset,
+  clock: dates.ClockTime,
+  length: StoppageLength,
+) {
+  plan = story.plan()
+  roster = build(plan)
+  for start in times_to_try(story, plan, at, clock) {
+    added = Stoppage { kind: :breakdown, start, end: start + length, reason: "" }
+    changed = build(Plan { ..plan, stoppages: plan.stoppages + [added] })
+    for worker, schedule in roster.workers {
+      for duty in schedule.diary.duties.filter(duty => duty.start < start) {
+        expect changed.workers[worker].on(duty.day) is :work(kept)
+          and (kept.shift, kept.start, kept.end) == (duty.shift, duty.start, min(duty.end, start))
+      }
+    }
   }
 }

@@ -31,8 +31,20 @@ pub const factory = """
 
 pub fn factory_with(lines: [Str]) -> Plan { plan_reader.read_plan("{factory}\n{lines.join("\n")}") }
 
-pub fn is_shut_during(plan: Plan, duty: Duty) -> Bool {
-  plan.stoppages.any(stoppage => max(stoppage.start, duty.start) < min(stoppage.end, duty.end))
+// Returns what the breakdowns leave of a shift, or none if it's canceled, in the README's words.
+pub fn what_is_left(plan: Plan, due: Duty) -> Duty? {
+  var left = due
+  for breakdown in plan.stoppages.filter(stoppage => stoppage.kind is :breakdown) {
+    if breakdown.start <= due.start < breakdown.end { return none }
+    if due.start < breakdown.start < left.end { left = Duty { ..due, end: breakdown.start } }
+  }
+
+  shutdowns = plan.stoppages.filter(stoppage => stoppage.kind is :shutdown)
+  if shutdowns.any(shutdown => max(shutdown.start, left.start) < min(shutdown.end, left.end)) {
+    return none
+  }
+
+  left
 }
 
 // The limits once more, in the words of the README.

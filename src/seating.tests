@@ -182,8 +182,8 @@ fn shifts_lost(
     var of_crew = roster.crews[crew].diary, own = roster.workers[index].diary
     for days, due in walk(plan.patterns[changeover.pattern], place, days_judged) {
       shift = due else continue
-      duty = patterns.duty_on(plan.shifts, shift, plan.clocks, changeover.day + days) else continue
-      if samples.is_shut_during(plan, duty) { continue }
+      whole = patterns.duty_on(plan.shifts, shift, plan.clocks, changeover.day + days) else continue
+      duty = samples.what_is_left(plan, whole) else continue
       if of_crew.offer(duty) is not none or own.offer(duty) is not none { lost += 1 }
     }
   }
@@ -237,7 +237,7 @@ test "no other seating loses fewer shifts, or as few with more days as expected"
     chosen = seatings[index]
     changeover = chosen.changeover
 
-    // The choice knows only of the shutdowns that have started.
+    // The choice knows only of the stoppages that have started.
     plan = samples.as_known_at(whole_plan, dates.minute_at(whole_plan.clocks, changeover.day, 0))
     eve = plans.Period { first: plan.changeovers[0].day, last: changeover.day - 1 }
     before = rosters.build(Plan { ..plan, period: eve })

@@ -87,11 +87,12 @@ table Crews | names: Str {
   dea       | "DEACB"
 }
 
-// The hours of its date that a shutdown takes. A watch is over by dawn, and a night isn't.
+// The hours of its date that a stoppage takes. A watch is over by dawn, and a night isn't.
 table Closure    | start: Str | end: Str {
   all_day        | "00:00"    | ""
   midnight       | "00:00"    | "00:30"
   small_hours    | "00:30"    | "01:00"
+  mid_watch      | "03:00"    | "03:30"
   dawn           | "04:00"    | "05:00"
   from_afternoon | "15:00"    | ""
 }
@@ -103,6 +104,7 @@ pub data Event {
   changeover: (Cycle, Turn, Crews)?,
   transfers: List<(Person, CrewIndex)>,
   shutdown: Closure?,
+  breakdown: Closure?,
 }
 
 pub data Story {
@@ -137,11 +139,12 @@ pub fn Story.plan(self, last: Offset = 27) -> Plan {
       transfers["{date} {person.name}"] = "{"ABCDE"[crew..crew + 1]}"
     }
 
-    // Santiago skips its first hour, and a shutdown that takes no time is refused.
-    if event.shutdown is some(closure) {
+    // Santiago skips its first hour, and a stoppage that takes no time is refused.
+    for (keyword, wanted) in [("shutdown", event.shutdown), ("breakdown", event.breakdown)] {
+      closure = wanted else continue
       skips_it = @setting is :no_midnight and "{date}" == "2027-09-05"
       end = if skips_it and closure is :midnight | :small_hours { "01:30" } else { closure.end }
-      lines.push("shutdown {date} {closure.start} to {date} {end} Repairs")
+      lines.push("{keyword} {date} {closure.start} to {date} {end} Repairs")
     }
   }
 
