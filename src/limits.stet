@@ -7,8 +7,19 @@ pub type Day = Int where 0 <= it <= 3_000_000
 pub type Minute = Int where 0 <= it <= 5_000_000_000
 
 // One shift on one date. It belongs to the date on which it starts.
-pub data Duty { day: Day, shift: Size, start: Minute, end: Minute, is_night: Bool }
-  where start < end
+pub data Duty {
+  day: Day,
+  shift: Size,
+  start: Minute,
+  end: Minute,
+  is_night: Bool,
+  uncut_end: Minute? = none,  // when it would have ended, if a breakdown cut it short
+} where start < end
+
+// Returns the shift as it looked at `now`, when nobody knew of a later breakdown.
+pub fn Duty.as_known_at(self, now: Minute) -> Duty {
+  if @uncut_end is some(end) and now < @end { Duty { ..self, end, uncut_end: none } } else { self }
+}
 
 // Every length of time is in real minutes.
 pub data Limits {

@@ -62,8 +62,36 @@ pub data Plan {
   stoppages: List<Stoppage>,
 } where every i in 1..changeovers.size { changeovers[i - 1].day < changeovers[i].day }
 
-// A shutdown cancels every shift that would be running during any part of it. Returns the start of
-// the first one that cancels `duty`. Nothing that's decided before then may depend on it.
+// Returns the part of the shift `whole` that comes before any breakdown that starts during it.
+pub fn Plan.cut_short(self, whole: Duty) -> Duty {
+  // Only its end moves, and only to the start of a breakdown.
+  claim result == whole
+    or (result == Duty { ..whole, end: result.end, uncut_end: whole.end }
+      and result.end < whole.end
+      and @has_breakdown_at(result.end))
+
+  // Nobody works on through a breakdown, and one that comes partway through cancels nothing.
+  claim every minute: Minute {
+    if result.start < minute < result.end { not @has_breakdown_at(minute) }
+  }
+
+  claim @is_shut_during(result) == @is_called_off(result)
+
+  cuts = @stoppages.filter_map(stoppage => {
+    is_during = whole.start < stoppage.start < whole.end
+    if stoppage.kind is :breakdown and is_during { stoppage.start } else { none }
+  })
+
+  end = cuts.min() else return whole
+  Duty { ..whole, end, uncut_end: whole.end }
+}
+
+spec fn Plan.has_breakdown_at(self, minute: Minute) -> Bool {
+  any stoppage in @stoppages { stoppage.kind is :breakdown and stoppage.start == minute }
+}
+
+// Once a shift has been cut short, a stoppage of either kind cancels it by overlapping what's left.
+// Returns the start of the first that does. Nothing that's decided before then may depend on it.
 pub fn Plan.canceled_at(self, duty: Duty) -> Minute? {
   claim (result is not none) == @is_shut_during(duty)
   claim if result is some(at) { @is_first_shut_at(duty, at) }

@@ -40,6 +40,20 @@ test "uncovered shifts are listed in order of time, with who is missing and why"
   ]
 }
 
+test "a cut shift stays on the list, with its real end" {
+  plan = factory_with([
+    "period 2027-03-03 to 2027-03-03",
+    "changeover 2027-03-01 three A B",
+    "transfer 2027-03-03 Bo to A",
+    "breakdown 2027-03-03 09:15 to 2027-03-03 10:00",
+    "breakdown 2027-03-03 14:01 to 2027-03-03 15:00",
+  ])
+  expect uncovered(plan, rosters.build(plan)).lines()[1..] == [
+    "2027-03-03,Early,2027-03-03 06:00,2027-03-03 09:15,A,short-handed,2,Bo,bridging day after a transfer",
+    "2027-03-03,Late,2027-03-03 14:00,2027-03-03 14:01,,uncovered,0,,no crew has this row of the pattern",
+  ]
+}
+
 test "a name can't become a spreadsheet formula" {
   expect hours_of_ann([
     "period 2027-03-01 to 2027-03-01",

@@ -37,14 +37,14 @@ spec fn follows_on(roster: Roster, plan: Plan, seats: Seating, day: Day) -> Bool
     and workers_follow_crews(roster, plan, day)
 }
 
-// The shift that the pattern has on `day` for the crew that entered at `row`.
+// The shift that the pattern has on `day` for the crew that entered at `row`, up to any breakdown.
 spec fn due_on(plan: Plan, seats: Seating, row: Int, day: Day) -> Duty? {
   claim if result is some(duty) { duty.day == day }
 
   pattern = try plan.patterns.get(seats.changeover.pattern)
   position = row * pattern.width + seats.column + (day - seats.changeover.day)
   shift = try (try pattern.cycle.get(position % pattern.cycle.size))
-  patterns.duty_on(plan.shifts, shift, plan.clocks, day)
+  plan.cut_short(try patterns.duty_on(plan.shifts, shift, plan.clocks, day))
 }
 
 // The row's crew, if it has one, gets the shift that's due, and a shift that's short is listed.

@@ -149,7 +149,8 @@ fn Roster.add_day(edit self, plan: Plan, seats: Seating, day: Day) {
 
     place = Place { row, column: seats.column }
     shift = pattern.shift_after(place, day - seats.changeover.day) else continue
-    duty = patterns.duty_on(plan.shifts, shift, plan.clocks, day) else continue
+    whole = patterns.duty_on(plan.shifts, shift, plan.clocks, day) else continue
+    duty = plan.cut_short(whole)
     prove due_on(plan, seats, row, day) == duty
     prove if seated is some(crew) {
       every done in 0..row { seats.crews_by_row[done] != crew }
@@ -162,6 +163,7 @@ fn Roster.add_day(edit self, plan: Plan, seats: Seating, day: Day) {
 // Cancels or staffs one row's shift. `members` has each crew's workers on its date.
 fn Roster.add_shift(edit self, plan: Plan, members: [List<Size>], seated: Size?, duty: Duty) {
   proved require is_held_to(self, plan) and workers_follow_crews(self, plan, duty.day)
+  proved require plan.is_shut_during(duty) == plan.is_called_off(duty)
   proved require members.size == plan.crews.size
   proved require every crew, own in members { plan.are_members(own, crew, duty.day) }
   proved require every crew, schedule in @crews {

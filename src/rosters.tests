@@ -77,6 +77,48 @@ test "a canceled night saves a bridging day, unless that shift is over before th
   expect worker_strips(plan)[0] == expected
 }
 
+test "the first breakdown cuts a shift short, and a shutdown cancels only what's left" {
+  // This is about Tuesday's night, from 22:00 to 06:00.
+  (lines, minutes) = each(
+    ("breakdown 2027-03-03 06:00", 480),
+    ("breakdown 2027-03-03 05:59", 479),
+    ("breakdown 2027-03-03", 120),
+    ("breakdown 2027-03-02 22:01 to 2027-03-02 22:02", 1),
+    ("breakdown 2027-03-02 22:00 to 2027-03-02 22:01", 0),
+    ("breakdown 2027-03-02 21:00 to 2027-03-02 22:01", 0),
+    ("breakdown 2027-03-02 21:00 to 2027-03-02 22:00", 480),
+    ("breakdown 2027-03-03 04:00\nbreakdown 2027-03-02 23:00 to 2027-03-02 23:05", 60),
+    ("breakdown 2027-03-03 04:00\nbreakdown 2027-03-02", 0),
+    ("breakdown 2027-03-03 04:00\nshutdown 2027-03-03 04:00", 360),
+    ("breakdown 2027-03-03 04:00\nshutdown 2027-03-03 03:59", 0),
+  )
+  plan = factory_with(["period 2027-03-02 to 2027-03-02", "changeover 2027-03-01 three A B", lines])
+  night_worker = build(plan).workers[2]
+  expect night_worker.minutes_in(plan.period) == minutes
+  expect strip(plan, night_worker) == if minutes > 0 { "N" } else { "x" }
+}
+
+test "a cut night counts toward the limit on nights, however short it is" {
+  (time, expected) = each(("22:01", "NNNNb--"), ("22:00", "xNNNN--"))
+  plan = plan_reader.read_plan("""
+    zone Europe/Berlin
+    period 2027-03-01 to 2027-03-07
+    limit rest 11h
+    limit shifts 6
+    limit nights 4
+    night N 22:00-06:00 Night
+    pattern nights
+    row N N N N - - -
+    row - N N N N - -
+    crew A: Ann
+    crew B: Bo
+    changeover 2027-03-01 nights A B
+    transfer 2027-03-05 Ann to B
+    breakdown 2027-03-01 {time}
+    """)
+  expect worker_strips(plan)[0] == expected
+}
+
 test "a row with no crew, or with an empty one, is uncovered" {
   plan =
     factory_with(["period 2027-03-01 to 2027-03-01", "crew D:", "changeover 2027-03-01 three A D"])
@@ -228,19 +270,25 @@ test "later changeovers, transfers and dates don't change earlier days" (
   expect build(plan).workers.map(each => strip(earlier, each)) == worker_strips(earlier)
 }
 
+fn is_over(plan: Plan, duty: Duty, now: Minute) -> Bool {
+  (duty.uncut_end else duty.end) <= now
+    or plan.stoppages.any(each => each.kind is :breakdown and duty.start < each.start <= now)
+}
+
 // What's over by some instant, and the entries of each changeover whose date has begun.
 data Past { entries: List<List<Entry>>, gaps: List<Gap>, seatings: List<Seating> }
 
+// A shift that `roster` cuts short at `now` counts only if `plan` would have ended it anyway.
 fn past_at(plan: Plan, roster: Roster, now: Minute) -> Past {
   Past {
     entries: (roster.crews + roster.workers).map(schedule => {
       all_days(plan).map(day => schedule.on(day)).filter(entry => match entry {
-        :work(duty) => duty.end <= now
-        :absent(:bridging(bridge)) => bridge.missed.end <= now
+        :work(duty) => is_over(plan, duty, now)
+        :absent(:bridging(bridge)) => is_over(plan, bridge.missed, now)
         else => false
       })
     }),
-    gaps: roster.gaps.filter(gap => gap.duty.end <= now),
+    gaps: roster.gaps.filter(gap => is_over(plan, gap.duty, now)),
     seatings: roster.seatings.filter(
       seats => dates.minute_at(plan.clocks, seats.changeover.day, 0) < now
     ),
@@ -273,7 +321,7 @@ test "a shutdown or a breakdown changes nothing that's over by the time that it 
     for kind in StoppageKind.all {
       added = Stoppage { kind, start, end: start + length, reason: "" }
       changed = Plan { ..plan, stoppages: plan.stoppages + [added] }
-      expect past_at(changed, build(changed), start) == past_at(plan, roster, start)
+      expect past_at(plan, build(changed), start) == past_at(plan, roster, start)
     }
   }
 }

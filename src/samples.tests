@@ -36,7 +36,9 @@ pub fn what_is_left(plan: Plan, due: Duty) -> Duty? {
   var left = due
   for breakdown in plan.stoppages.filter(stoppage => stoppage.kind is :breakdown) {
     if breakdown.start <= due.start < breakdown.end { return none }
-    if due.start < breakdown.start < left.end { left = Duty { ..due, end: breakdown.start } }
+    if due.start < breakdown.start < left.end {
+      left = Duty { ..due, end: breakdown.start, uncut_end: due.end }
+    }
   }
 
   shutdowns = plan.stoppages.filter(stoppage => stoppage.kind is :shutdown)

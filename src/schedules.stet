@@ -12,7 +12,7 @@ pub fn Bridge.explanation(self, shifts: [Shift]) -> Text {
   "in place of {shifts[@missed.shift].name}, which would mean {@breach.reason}"
 }
 
-// A shift that's canceled by the shutdown that starts at `at`.
+// A shift that's canceled by the stoppage that starts at `at`.
 pub data Cancellation { duty: Duty, at: Minute } where at < duty.end
 
 // Why a shift that was due isn't worked.
@@ -131,13 +131,16 @@ pub fn Schedule.cancel(edit self, canceled: Cancellation) -> Bool {
   true
 }
 
-// A night that runs into a shutdown never gets into the diary, but it counts until that starts.
+// A night that runs into a shutdown never gets into the diary, but it counts until that starts. One
+// that's cut short counts to its usual end until the breakdown starts.
 pub fn Schedule.fatigue_at(self, now: Minute) -> Fatigue {
-  if @last_canceled is some(canceled) and now < canceled.at {
-    return @diary.fatigue.after(@diary.limits, canceled.duty)
+  fatigue = if @last_canceled is some(canceled) and now < canceled.at {
+    @diary.fatigue.after(@diary.limits, canceled.duty)
+  } else {
+    @diary.fatigue
   }
 
-  @diary.fatigue
+  Fatigue { ..fatigue, last: fatigue.last.map(duty => duty.as_known_at(now)) }
 }
 
 pub fn Schedule.on(self, day: Day) -> Entry {

@@ -37,7 +37,7 @@ pub fn as_written(plan: Plan, changeover: Changeover) -> Seating {
   }
 }
 
-// A choice is made at 00:00 on the changeover's date, and knows of no shutdown that starts later.
+// A choice is made at 00:00 on the changeover's date, and knows of no stoppage that starts later.
 fn chosen_at(plan: Plan, changeover: Changeover) -> Minute {
   dates.minute_at(plan.clocks, changeover.day, 0)
 }
@@ -120,8 +120,8 @@ fn best_in_column(
   (Seating { changeover, column, crews_by_row }, total)
 }
 
-// Puts dates to the shifts that are due from the changeover on, leaving out any in a shutdown that
-// has started by the time of the choice.
+// Puts dates to the shifts that are due from the changeover on, leaving out any in a stoppage that
+// has started by the time of the choice. Only a later breakdown could cut one of these short.
 fn open_duties(plan: Plan, changeover: Changeover, due: [Size?]) -> List<Duty> {
   now = chosen_at(plan, changeover)
   var duties = List<Duty>()

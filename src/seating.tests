@@ -71,6 +71,19 @@ test "a night that's canceled after midnight still counts in that date's choice"
   ])[0] == expected
 }
 
+test "a night that's cut short after midnight counts to its usual end in that date's choice" {
+  // Sent home by 03:00, the crew could work the lates. But at 00:00 only the first is known of.
+  (time, expected) = each(("00:00", "NNLLL--"), ("00:01", "NN---LL"))
+  expect crew_strips([
+    first_week,
+    "pattern nights\nrow N N N N N - -",
+    "pattern threes\nrow L L L - - -",
+    "changeover 2027-03-01 nights A",
+    "changeover 2027-03-03 threes A",
+    "breakdown 2027-03-03 {time} to 2027-03-03 01:00",
+  ])[0] == expected
+}
+
 test "a night that wouldn't have been worked doesn't count in the choice, canceled or not" {
   // Tuesday's night would be Cy's sixth shift in a row, whether or not it's the crew's too.
   crew = each("A", "C")
