@@ -266,3 +266,96 @@ test "the night crew keep what they worked before a power cut, and Bo his rest" 
       and file.contains("DTSTART:20270302T210000Z\r\nDTEND:20270303T043000Z")
   })
 }
+
+// Expects the plan's summary to be `week_heading`, and then the lines in `rest`.
+fn expect_summary(plan: Str, rest: [Str]) {
+  with_tool(() => {
+    write_file("plan", plan)
+    expect run_command("plan") == CommandResult { stdout: "{week_heading}\n{rest.join("\n")}\n" }
+  })
+}
+
+test "rest counts from the minute at which people were sent home" with scenarios {
+  // Bo's late starts eleven hours after 03:00.
+  bridge = "  2027-03-03 Bo, in place of Late, which would mean too little rest"
+  (time, bridges, short) =
+    each(("03:00", "No bridging days are needed.", 0), ("03:01", "Bridging days\n{bridge}", 1))
+  expect_summary(
+    week_with([
+      "pattern usual\nrow L L L L L - -\nrow N N N N N - -",
+      "transfer 2027-03-03 Bo to A",
+      "breakdown 2027-03-03 {time} to 2027-03-03 06:00",
+    ]),
+    ["", bridges, "", "Shifts uncovered: 0. Short-handed: {short}."],
+  )
+}
+
+test "a shift of one minute counts toward the shifts in a row" with scenarios {
+  plan = week_with([
+    "pattern usual\nrow E E E E E - -\nrow - - - L L L -\nrow - - L - - - -",
+    "transfer 2027-03-06 Ann to B",
+    "breakdown 2027-03-03 06:01 to 2027-03-03 14:30 Fire alarm",
+  ])
+  expect_summary(plan.replace("limit shifts 6", "limit shifts 5"), [
+    "  row 3 has no crew",
+    "",
+    "Bridging days",
+    "  2027-03-06 Ann, in place of Late, which would mean too many shifts in a row",
+    "",
+    "Shifts uncovered: 0. Short-handed: 1.",
+  ])
+}
+
+test "a shutdown for repairs leaves the hour that was worked before the breakdown" with scenarios {
+  expect_summary(
+    week_with([
+      "pattern usual\nrow E E E E E - -\nrow N N N N N - -\nrow - N - - - - -",
+      "transfer 2027-03-03 Bo to A",
+      "breakdown 2027-03-02 23:00 to 2027-03-02 23:30 Burst pipe",
+      "shutdown 2027-03-03 00:00 to 2027-03-03 06:00 Repairs",
+    ]),
+    [
+      "  row 3 has no crew",
+      "",
+      "Bridging days",
+      "  2027-03-03 Bo, in place of Early, which would mean too little rest",
+      "",
+      "Shifts uncovered: 1. Short-handed: 1.",
+    ],
+  )
+}
+
+test "entries allow for the rest that a breakdown gave the evening before" with scenarios {
+  expect_summary(
+    week_with([
+      "shift D 07:00-19:00 Day",
+      "pattern usual\nrow D D D D D - -\nrow L L L L L - -",
+      "pattern mornings\nrow D D D D D - -\nrow E E E E E - -",
+      "changeover 2027-03-03 mornings A B",
+      "breakdown 2027-03-02 20:00 to 2027-03-02 21:00",
+    ]),
+    [
+      "2027-03-03 changeover to mornings",
+      "  crew B enters at row 1, day 3",
+      "  crew A enters at row 2, day 3",
+      "",
+      "No bridging days are needed.",
+      "",
+      "Shifts uncovered: 0. Short-handed: 0.",
+    ],
+  )
+}
+
+test "a breakdown that takes no time is refused" with scenarios {
+  with_tool(() => {
+    lines: List<Str> = [
+      "pattern usual\nrow E -\nrow - E",
+      "breakdown 2027-03-03 05:30 to 2027-03-03 05:30",
+    ]
+    write_file("plan", week_with(lines))
+    expect run_command("plan") == CommandResult {
+      exit_code: 1,
+      stderr: "shiftcal: line 14: the breakdown has to end after it starts\n",
+    }
+  })
+}
