@@ -1,6 +1,7 @@
 // These read the finished files back, and compare them with each other and with the roster.
 import csv
 import zone
+import ./patterns
 import ./rosters
 import ./samples { cell_texts, chart_rows }
 import ./schedules { Entry }
@@ -15,7 +16,8 @@ fn on_chart(plan: Plan, chart: Str, month: Period, name: Str) -> List<Sighting> 
   var found = List<Sighting>()
   for column, day in month.days() {
     for cells in rows {
-      shift = plan.shifts.first_where(each => each.code == cells[column + 1]) else continue
+      code = cells[column + 1].trim_suffix("*")
+      shift = plan.shifts.first_where(each => each.code == code) else continue
       found.push((dates.date_of(day).day, shift.name))
     }
   }
@@ -119,7 +121,10 @@ test "every total of hours is the real length of that month's events" (story: St
 
 fn chart_mark(plan: Plan, entry: Entry) -> Text {
   match entry {
-    :work(duty) => plan.shifts[duty.shift].code
+    :work(duty) => {
+      whole = patterns.duty_on(plan.shifts, duty.shift, plan.clocks, duty.day)
+      plan.shifts[duty.shift].code + if whole?.end == duty.end { "" } else { "*" }
+    }
     :absent(:bridging(_)) => "◇"
     :absent(:shut_down(_)) => "×"
     :off => ""

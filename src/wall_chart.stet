@@ -10,6 +10,7 @@ import ./schedules { Entry }
 // These aren't letters or digits, so no shift's code can be mistaken for one.
 const bridge_mark = "◇"
 const shutdown_mark = "×"
+const cut_mark = "*"
 
 pub fn render(plan: Plan, roster: Roster, month: Period) -> Text {
   headings = month.days().map(day => heading(plan, day))
@@ -70,7 +71,8 @@ fn cell(plan: Plan, entry: Entry) -> Html {
     :off => ""
   }
 
-  "<td class=\"{pages.class_of(entry)}\">{mark}</td>"
+  is_cut = entry is :work(duty) and duty.uncut_end is not none
+  "<td class=\"{pages.class_of(entry)}\">{mark}{if is_cut { cut_mark } else { "" }}</td>"
 }
 
 fn elsewhere(crew: Str) -> Html { "<td class=\"elsewhere\">→{crew}</td>" }
@@ -93,6 +95,7 @@ fn key(plan: Plan) -> Html {
     )
   }
 
+  items.push(key_item("cut", cut_mark, "Cut short by a breakdown"))
   items.push(key_item("bridge", bridge_mark, "Bridging day off"))
   items.push(key_item("shut", shutdown_mark, "Canceled by a shutdown"))
   items.push(key_item("elsewhere", "→", "With another crew"))

@@ -27,6 +27,28 @@ test "a transferred worker is under both crews, and gaps are at the foot" {
   ]
 }
 
+test "a cut shift has a star in crews' and workers' rows, which the key explains" {
+  chart = chart_of([
+    "period 2027-03-02 to 2027-03-04",
+    "changeover 2027-03-01 three A B",
+    "breakdown 2027-03-03 05:30 to 2027-03-03 06:30",
+    "breakdown 2027-03-04 15:00 to 2027-03-04 16:00",
+  ])
+  expect chart_rows(chart).map(cells => cells.join("|")) == [
+    "Crew A|E|×|E|",
+    "Ann|E|×|E|16:00",
+    "Al|E|×|E|16:00",
+    "Crew B|N*|N|N|",
+    "Bo|N*|N|N|23:30",
+    "Bea|N*|N|N|23:30",
+    "Crew C||||",
+    "Cy||||0:00",
+    "Uncovered|L|L|L|",
+    "Short-handed||||",
+  ]
+  expect chart.contains(">*</span> Cut short by a breakdown</li>")
+}
+
 test "the Hours column has real minutes, whatever a shift's length and the clocks do" {
   (weekend, expected) = each(
     ("2027-03-20 to 2027-03-21", "Ann|N|S|12:20"),
