@@ -1,6 +1,7 @@
 #!/usr/bin/env python3
 """Runs the built program on a large plan, and audits its files with Python's own time zones."""
 import csv, os, random, re, subprocess, sys
+from bisect import bisect
 from collections import Counter
 from datetime import date, datetime, time, timedelta, timezone
 from zoneinfo import ZoneInfo
@@ -39,9 +40,16 @@ def write_plan():
             closed.add(day + timedelta(2))
         day += timedelta(rng.randint(3, 40))
 
+    # Each breakdown lasts an hour, and none is in the hours that the clocks skip or repeat.
+    breakdowns = [instant(FIRST + timedelta(days), rng.randint(3, 22)) + rng.choice([0, 0.5]) * HOUR
+                  for days in range(0, (LAST - FIRST).days, 9)]
+    for start in breakdowns:
+        times = [f"{at.astimezone(ZONE):%F %R}" for at in (start, start + HOUR)]
+        lines.append(f"breakdown {' to '.join(times)}")
+
     with open("plan", "w") as plan:
         plan.write("\n".join(lines + [f"shutdown {day}" for day in closed]))
-    return closed
+    return closed, breakdowns
 
 
 def read(name):
@@ -60,14 +68,14 @@ def calendar_shifts(worker):
 
 
 def read_charts():
-    """Returns each worker's (date, code) pairs, and (worker, month, hours) for each row."""
+    """Returns each worker's (date, mark) pairs, and (worker, month, hours) for each row."""
     charted, hours = {f"w{worker}": [] for worker in range(WORKERS)}, []
     for name in os.listdir("out/charts"):
         year, month = int(name[:4]), int(name[5:7])
         for worker, row in re.findall(r'"worker"><th class="name">(\w+)(.*)', read(f"charts/{name}")):
             marks = re.findall(r"<td[^>]*>([^<]*)", row)
             charted[worker] += [(date(year, month, day), mark)
-                                for day, mark in enumerate(marks, 1) if mark in SHIFTS]
+                                for day, mark in enumerate(marks, 1) if mark.rstrip("*") in SHIFTS]
             hours.append((worker, name[:7], marks[-1]))
     return charted, hours
 
@@ -87,22 +95,27 @@ def check_limits(worker, shifts):
         assert len(run) <= 6 and sum(shift[1] in "NM" for shift in run) <= 4, (worker, run)
 
 
-closed = write_plan()
+closed, breakdowns = write_plan()
 subprocess.run([os.environ["PROGRAM"], "plan", "out"], check=True, stdout=subprocess.DEVNULL)
 
 charted_shifts, charted_hours = read_charts()
 minutes, lengths = Counter(), set()
 for worker, charted in charted_shifts.items():
     shifts = calendar_shifts(worker)
-    assert [shift[:2] for shift in shifts] == sorted(charted), worker
+    assert len(shifts) == len(charted), worker
     check_limits(worker, shifts)
-    for day, code, start, end in shifts:
+    for (day, code, start, end), on_chart in zip(shifts, sorted(charted)):
         from_hour, to_hour = SHIFTS[code]
-        end_day = day + timedelta(to_hour < from_hour)
-        assert (start, end) == (instant(day, from_hour), instant(end_day, to_hour)), (worker, day)
-        assert day not in closed and end_day not in closed, (worker, day)
+        usual_end = instant(day + timedelta(to_hour < from_hour), to_hour)
+
+        # The first breakdown that isn't over by the shift's start ends it, if it comes in time.
+        at = bisect(breakdowns, start - HOUR)
+        real_end = min([usual_end] + breakdowns[at:at + 1])
+        assert instant(day, from_hour) == start < end == real_end, (worker, day)
+        assert on_chart == (day, code if end == usual_end else code + "*"), (worker, day)
+        assert day not in closed and end.astimezone(ZONE).date() not in closed, (worker, day)
         minutes[worker, f"{day:%Y-%m}"] += (end - start).seconds // 60
-        lengths.add((end - start) // HOUR)
+        lengths.add((end - start) // HOUR if end == usual_end else "cut")
 
 totals = list(csv.DictReader(read("hours.csv").splitlines()))
 assert len(totals) == WORKERS * YEARS * 12
@@ -113,6 +126,6 @@ assert len(charted_hours) >= len(totals)
 for worker, month, hours in charted_hours:
     assert hours == "%d:%02d" % divmod(minutes[worker, month], 60), (worker, month, hours)
 
-# The audit shows little unless the plan had bridging days and both kinds of clock change.
+# The audit shows little unless the plan had bridging days, cut shifts and both kinds of clock change.
 assert any(int(row["bridging days"]) for row in totals)
-assert lengths & {7, 11} and lengths & {9, 13}, lengths
+assert "cut" in lengths and lengths & {7, 11} and lengths & {9, 13}, lengths
