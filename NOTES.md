@@ -1,11 +1,6 @@
 # Notes
 
 ## Open questions about the spec
-- **Should the part of a shift that was worked before a breakdown count?** It doesn't now, since a
-  shutdown cancels the whole shift. Say Bo is on a night until 06:00, moves to the earlies that morning,
-  and so has a bridging day. Adding a breakdown from 05:30 to 05:45 takes the night's 7.5 hours off his
-  total and gives him the 06:00 early, after 30 minutes of real rest. That's right only if the night
-  was called off beforehand. A second kind of shutdown could cut shifts short and keep rules 1 and 5.
 - **Should the shifts that a crew expected count beyond 28 days?** They don't now. So with six weeks
   of earlies and then six of lates, a changeover to the same pattern in the second week puts the crews
   back to the first, and their lates start a week later. Looking further would change the entries at
@@ -13,15 +8,17 @@
 
 ## Rules that must always hold
 1. Nobody gets less rest than the limits allow, even across a changeover, a transfer or a clock change.
-2. Nobody works more shifts or nights in a row than the limits allow.
+   Rest after a cut shift counts from its real end.
+2. Nobody works more shifts or nights in a row than the limits allow, counting cut shifts.
 3. Nobody loses a shift to a bridging day unless they or their crew need it.
 4. My calendar and the wall chart agree, shift for shift.
-5. My hours are the minutes that I really work, including on nights when the clocks change.
-6. Every shift that the pattern calls for is worked by its whole crew, falls in a shutdown, or is on
-   the list of uncovered shifts.
+5. My hours are the minutes that I really work, including on nights when the clocks change. Every
+   minute worked before a breakdown is in my hours and on my calendar.
+6. Every shift that the pattern calls for is worked by its whole crew up to any breakdown, is canceled
+   by a shutdown or a breakdown, or is on the list of uncovered shifts.
 7. Adding a changeover or a transfer, or extending the period, never changes the days before it.
-8. Adding or removing a shutdown never changes a shift, a bridging day or an uncovered shift that
-   would be over by the time that the shutdown starts.
+8. Adding or removing a breakdown or a shutdown never changes a shift, a bridging day or an uncovered
+   shift that would anyway be over by its start.
 
 ## Other rules that a user would notice
 - A night that crosses the end of a month counts in full toward the month in which it starts, so that
@@ -31,8 +28,8 @@
   their own, for a factory that pays them.
 - People start rested at the first changeover. To carry history forward, keep the earlier changeovers
   in the plan and move only the period.
-- A bridging day replaces the first shift that would break a limit. No shift is moved or shortened,
-  and nobody is called in to cover it.
+- A bridging day replaces the first shift that would break a limit. No shift is moved or shortened
+  to avoid one, and nobody is called in to cover it.
 - A crew has its own record of shifts. When that needs a bridging day, the whole crew is off, even if
   all its workers are rested and have just joined. Giving them a crew with a new name avoids that. A
   crew with no workers works no shifts.
@@ -45,11 +42,14 @@
 - A time that the clocks skip means the instant of their jump, and a time that they show twice means
   the first. A shift that's skipped entirely doesn't take place, and one whose start is pushed past
   midnight keeps its date.
-- Patterns keep turning through a shutdown, and a canceled shift isn't listed as uncovered.
+- Patterns keep turning through a shutdown or a breakdown, and a canceled shift isn't listed as uncovered.
 - A night that runs into a shutdown is canceled whole and adds no minutes. But if that shutdown starts
   after 00:00 on a changeover's date, the entries are chosen as if it hadn't canceled the night.
-- The check on a shutdown's reason goes by the shape of its words. It refuses `5-year inspection`, and
-  takes `1400` or `all week` as part of the reason. The wall chart's notes show the span that was read.
+- A breakdown with no time starts at 00:00, so it cuts the night before short at midnight.
+- The wall chart's rows of uncovered and short-handed shifts have no stars.
+- The check on a shutdown's or a breakdown's reason goes by the shape of its words. It refuses
+  `5-year inspection`, and takes `1400` or `all week` as part of the reason. The wall chart's notes
+  show the span that was read.
 - A worker who is under two crews on one wall chart has their whole month's hours in both rows.
 - Workers' names must differ by more than case or what stands between their words, since they name
   files. So `Ann-Marie` and `ann marie` are the same worker, and `Annmarie` is another.

@@ -53,6 +53,7 @@ A plan is a text file. Its lines may be in any order, except that rows follow th
     changeover 2027-03-17 three-shift A B C
     transfer 2027-03-24 Bea Kranz to A
     shutdown 2027-03-26 06:00 to 2027-03-29 Easter
+    breakdown 2027-04-07 05:30 to 2027-04-07 05:45 Power cut
 
 - **period** gives the dates to write out. A shift belongs to the date on which it starts.
 - **night** declares a shift to which the limits on nights apply.
@@ -65,15 +66,26 @@ A plan is a text file. Its lines may be in any order, except that rows follow th
   a row with no crew is uncovered. The first changeover says where things stand: its crews take the
   rows in the order written. At later ones the program chooses the entries that lose the fewest
   workers' shifts to bridging in the next 28 days, and among those, the ones that keep crews longest
-  on the shifts that they expected in those days. The choice takes a shutdown into account only if
-  it starts at or before 00:00 on the changeover's date, and then in full, to its end. One that
-  starts later, even on that date, plays no part, and nor do the transfers and changeovers of later
-  dates. That can cost a bridging day that foresight would have saved.
-- **shutdown** cancels every shift that overlaps it, including a night that runs into it. The times,
-  the `to` part and the reason are optional, and a date with no time is closed all day. The rest
-  that it gives counts toward later shifts and changeovers, so it can save a later bridging day. It
-  never changes a shift, a bridging day or an uncovered shift that's over by the time that it starts.
-  A reason is refused if a word in it looks like a date or a time, such as `29.3.` or `2pm`.
+  on the shifts that they expected in those days.
+  The choice takes a shutdown or a breakdown into account only if it starts at or before 00:00 on
+  the changeover's date, and then in full, to its end. One that starts later, even on that date,
+  plays no part, and nor do the transfers and changeovers of later dates. That can cost a bridging
+  day that foresight would have saved.
+- **shutdown** is for work that's called off beforehand, so that nobody comes in. It cancels every
+  shift that overlaps it, including the whole of a night that runs into it. The times, the `to` part
+  and the reason are optional, and a date with no time is closed all day. A reason is refused if a
+  word in it looks like a date or a time, such as `29.3.` or `2pm`.
+- **breakdown** is for when people had come in and are sent home. Use it and not a shutdown for a
+  power cut, or the hours that they had worked are lost and count as rest. It's written like a shutdown.
+  - A shift that's under way is cut short at the first breakdown's start, and nobody comes back to it.
+    It counts as a shift, and as a night if it is one, however short. The hours, the rest after it, the
+    calendars and the list of uncovered shifts go by its real end, and the wall chart has it as `N*`.
+  - A shift that would start at the breakdown's start or during it is canceled, as if by a shutdown.
+  - A shutdown cancels a cut shift only if it overlaps the part that's left.
+
+The rest that a shutdown or a breakdown gives counts toward later shifts and changeovers, so it can
+save a later bridging day. Neither changes a shift, a bridging day or an uncovered shift that would
+anyway be over by the time that it starts.
 
 | Limit | Meaning |
 |-|-|
@@ -86,10 +98,9 @@ A plan is a text file. Its lines may be in any order, except that rows follow th
 ## What's proved, and what's only tested
 
 The proofs start from a plan that has been read, and end at the roster from which the files are
-written. They take each shift's real start and end as given, and hold whichever entries are chosen.
-They're about runs that finish, and don't rule out a crash. They count a canceled shift as rest from
-start to end, so if a breakdown came partway through it, the part that was worked is in neither the
-limits nor the hours.
+written. They take each shift's real start and usual end as given, and hold whichever entries are
+chosen. They're about runs that finish, and don't rule out a crash. They count a canceled shift as
+rest from start to end, and a cut shift as a shift that ends where it was cut.
 
 Proved, for every crew and worker, from the first changeover to the end of the period:
 - Any two shifts are at least the plan's rest apart, and a night is at least the rest after nights
@@ -97,13 +108,15 @@ Proved, for every crew and worker, from the first changeover to the end of the p
 - There are never more shifts or nights between days off than the plan allows, and never more
   working dates in a row than the limit on shifts.
 - A crew follows the pattern from where it entered. It works each shift that's due or has a bridging
-  day in its place, unless a shutdown cancels that shift or the crew has no workers. It works no other.
+  day in its place, unless that shift is canceled or the crew has no workers. It works no other.
 - A worker works each shift that their crew of that date works, or has a bridging day in its place.
   On any other date they have just what their crew has.
 - A bridging day is given only if that shift would break a limit for the crew or for the worker.
   The one exception is a shift that was over while an earlier date's would still have been running:
   the limits allowed that earlier shift, and the shutdown that canceled it hadn't yet started.
-- A shift is canceled only if a shutdown overlaps it, and nobody has a shift that overlaps one.
+- A shift is cut short at the first breakdown that starts partway through it, and nowhere else.
+- A shift is canceled only if it starts during a breakdown, or a shutdown overlaps what's left of it.
+  Nobody has a shift that overlaps either.
 - Each shift that's due in the period and isn't canceled is worked by the whole of a crew that has
   workers, or is on the list of uncovered shifts, with its crew and exactly the workers who miss it.
 - The lookup by date that charts and calendars use finds exactly these shifts and absences.
@@ -119,12 +132,14 @@ Only tested:
 - Turning clock times into real minutes. Shifts near a clock change are compared with a
   minute-by-minute count in nine zones.
 - The choice of entries. On random plans it's compared with every other seating, for the shifts lost
-  in 28 days and then for the days kept as expected, given the shutdowns that have started.
-  Also that rows of whole weeks start on Monday, and that the first changeover is taken as written.
+  in 28 days and then for the days kept as expected, given the shutdowns and breakdowns that have
+  started. Also that rows of whole weeks start on Monday, and that the first changeover is taken as
+  written.
 - That the list of uncovered shifts has nothing extra, has the right head counts and reasons, and
   lists a shift twice if two rows with no crew both call for it. Also which limit a bridging day names.
-- That later changeovers and transfers leave earlier days alone, and that a shutdown leaves alone
-  whatever is over by its start.
+- That later changeovers and transfers leave earlier days alone, and that a shutdown or a breakdown
+  leaves alone whatever would anyway be over by its start. Also that adding a breakdown takes from
+  nobody a shift that they had begun.
 - That the exception above is made whenever it applies, but not for a night on which the worker's
   crew would have been bridged.
 - Writing the files. On random plans, the charts, both calendars, every total of hours, the list of
