@@ -359,3 +359,35 @@ test "a breakdown that takes no time is refused" with scenarios {
     }
   })
 }
+
+test "naming the same six-week pattern again doesn't delay the lates" with scenarios {
+  plan = week_with([
+    "pattern usual",
+    "row {"E E E E E - - ".repeat(6)}",
+    "row {"L L L L L - - ".repeat(6)}",
+    "changeover 2027-03-08 usual A B",
+  ])
+  with_tool(() => {
+    write_file("plan", plan.replace("to 2027-03-07", "to 2027-04-30"))
+    expect run_command("plan out") == CommandResult {
+      stdout: """
+        Shift plan, 2027-03-01 to 2027-04-30
+
+        2027-03-01 changeover to usual
+          crew A enters at row 1, day 1
+          crew B enters at row 2, day 1
+        2027-03-08 changeover to usual
+          crew A enters at row 1, day 8
+          crew B enters at row 2, day 8
+
+        No bridging days are needed.
+
+        Shifts uncovered: 0. Short-handed: 0.
+
+        """,
+    }
+
+    calendar = read_file("out/calendars/ann.html") else panic("the run writes Ann's calendar")
+    expect calendar.cut_text(" <b>Late").0.ends_with("<div>12</div>")
+  })
+}
