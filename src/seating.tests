@@ -173,6 +173,7 @@ test "the first changeover starts in the first week of a longer row" {
 // The rest is a model of the choice, from the README. It tries every seating.
 
 const days_judged = 28
+const days_judged_in_a_tie = 364
 
 // Rows of whole weeks start on a Monday, as day 4 was.
 fn columns_allowed(pattern: Pattern, day: Day) -> List<Int> {
@@ -204,26 +205,28 @@ fn shifts_lost(
   lost
 }
 
-// Counts the days before `place` first differs from what the old pattern had ahead for the crew.
+// Counts the days before `place` first differs from what the old pattern had ahead for the crew, up
+// to `most`.
 fn days_kept(
   plan: Plan,
   earlier: Seating,
   changeover: Changeover,
   crew: Size,
   place: Place,
+  most: Size,
 ) -> Int {
   row = earlier.crews_by_row.find(crew) else return 0
   expected = walk(
     plan.patterns[earlier.changeover.pattern],
     Place { row, column: earlier.column },
-    changeover.day + days_judged - earlier.changeover.day,
-  ).last_items(days_judged)
-  due = walk(plan.patterns[changeover.pattern], place, days_judged)
-  for day in 0..days_judged {
+    changeover.day + most - earlier.changeover.day,
+  ).last_items(most)
+  due = walk(plan.patterns[changeover.pattern], place, most)
+  for day in 0..most {
     if due[day] != expected[day] { return day }
   }
 
-  days_judged
+  most
 }
 
 // Returns every way to give each of the crews its own row.
@@ -243,8 +246,7 @@ fn ways_to_seat(crews: Size, rows: Size) -> List<List<Size>> {
   ways
 }
 
-test "no other seating loses fewer shifts, or as few with more days as expected" (story: Story) {
-  whole_plan = story.plan()
+fn expect_best_seatings(whole_plan: Plan) {
   seatings = rosters.build(whole_plan).seatings
   for index in 1..seatings.size {
     chosen = seatings[index]
@@ -259,27 +261,86 @@ test "no other seating loses fewer shifts, or as few with more days as expected"
     })
 
     pattern = plan.patterns[changeover.pattern]
-    var scores = Map<(Size, List<Size>), (Int, Int)>()
+    var scores = Map<(Size, List<Size>), (Int, Int, Int, Int)>()
     for column in columns_allowed(pattern, changeover.day) {
       by_crew = changeover.crews.map(crew => List.filled_by(pattern.row_count(), row => {
         place = Place { row, column }
         (
           shifts_lost(plan, before, changeover, crew, place),
-          days_kept(plan, seatings[index - 1], changeover, crew, place),
+          days_kept(plan, seatings[index - 1], changeover, crew, place, days_judged),
+          days_kept(plan, seatings[index - 1], changeover, crew, place, days_judged_in_a_tie),
         )
       }))
 
       for rows in ways_to_seat(changeover.crews.size, pattern.row_count()) {
-        var lost = 0, kept = 0
+        var lost = 0, kept = 0, kept_in_a_tie = 0
         for at, row in rows {
           lost += by_crew[at][row].0
           kept += by_crew[at][row].1
+          kept_in_a_tie += by_crew[at][row].2
         }
 
-        scores[(column, rows)] = (lost, -kept)
+        scores[(column, rows)] = (lost, -kept, -kept_in_a_tie, column)
       }
     }
 
     expect scores.get((chosen.column, chosen_rows)) == scores.values().min()
   }
+}
+
+test "no other seating loses fewer shifts, or as few with more days as expected" (story: Story) {
+  expect_best_seatings(story.plan())
+}
+
+// A pattern that stays on one shift for weeks at a time, and repeats within a year.
+data SlowPattern { rows: RowCount, blocks: Blocks }
+
+type RowCount = Int where 1 <= it <= 4
+type Blocks = List<(Week, Weeks)> where 1 <= it.size <= 5
+type Weeks = Int where 0 <= it <= 5
+type DaysLater = Int where 1 <= it <= 100
+
+table Week | days: Str {
+  earlies  | "E E E E E - -"
+  lates    | "L L L L L - -"
+  nights   | "N N N N N - -"
+}
+
+// Each block has four weeks more than it says, so that 28 days can't tell its first weeks apart.
+fn SlowPattern.lines(self, name: Str) -> Text {
+  var weeks = @blocks.flat_map(((week, extra)) => List.filled(4 + extra, week))
+  weeks.grow_to(weeks.size.round_up(@rows), :earlies)
+  rows = weeks.chunks(weeks.size / @rows).map(row => "row {row.map(week => week.days).join(" ")}")
+  "pattern {name}\n{rows.join("\n")}"
+}
+
+// Names as many of the crews as there are rows for.
+fn SlowPattern.changeover(self, name: Str, days_later: Int, crews: [Str]) -> Text {
+  first = dates.parse_day("2027-03-01") else panic("that's a date")
+  "changeover {dates.date_of(first + days_later)} {name} {crews.first_items(@rows).join(" ")}"
+}
+
+test "naming a slow pattern again changes nobody's shifts" (slow: SlowPattern, later: DaysLater) {
+  crews: List<Str> = ["A", "B", "C"]
+  lines = [
+    "period 2027-03-01 to 2028-06-30",
+    slow.lines("slow"),
+    slow.changeover("slow", 0, crews),
+  ].join("\n")
+  again = slow.changeover("slow", later, crews.first_items(slow.rows).reversed())
+  expect crew_strips([lines, again]) == crew_strips([lines])
+}
+
+test "no other seating is better between slow patterns" (
+  first: SlowPattern,
+  second: SlowPattern,
+  later: DaysLater,
+) {
+  expect_best_seatings(factory_with([
+    "period 2027-03-01 to 2027-06-30",
+    first.lines("first"),
+    second.lines("second"),
+    first.changeover("first", 0, ["A", "B", "C"]),
+    second.changeover("second", later, ["C", "A", "B"]),
+  ]))
 }
