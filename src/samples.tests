@@ -89,6 +89,23 @@ pub fn walk(pattern: Pattern, start: Place, days: Size) -> List<Size?> {
   shifts
 }
 
+// Returns every way to give each of the crews its own row.
+pub fn ways_to_seat(crews: Size, rows: Size) -> List<List<Size>> {
+  var ways: List<List<Size>> = [[]]
+  for _ in 0..crews {
+    var longer = List<List<Size>>()
+    for way in ways {
+      for row in 0..rows {
+        if not way.has(row) { longer.push(way + [row]) }
+      }
+    }
+
+    ways = longer
+  }
+
+  ways
+}
+
 // Leaves out the stoppages that start after `now`.
 pub fn as_known_at(plan: Plan, now: Minute) -> Plan {
   Plan { ..plan, stoppages: plan.stoppages.filter(stoppage => stoppage.start <= now) }

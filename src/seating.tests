@@ -2,7 +2,7 @@ import ./limits { Day }
 import ./patterns { Pattern }
 import ./plans
 import ./rosters
-import ./samples { factory_with, strip, walk }
+import ./samples { factory_with, strip, walk, ways_to_seat }
 import ./stories { Story }
 
 fn crew_strips(lines: [Str]) -> List<Text> {
@@ -227,23 +227,6 @@ fn days_kept(
   }
 
   most
-}
-
-// Returns every way to give each of the crews its own row.
-fn ways_to_seat(crews: Size, rows: Size) -> List<List<Size>> {
-  var ways: List<List<Size>> = [[]]
-  for _ in 0..crews {
-    var longer = List<List<Size>>()
-    for way in ways {
-      for row in 0..rows {
-        if not way.has(row) { longer.push(way + [row]) }
-      }
-    }
-
-    ways = longer
-  }
-
-  ways
 }
 
 fn expect_best_seatings(whole_plan: Plan) {
