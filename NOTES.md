@@ -1,10 +1,7 @@
 # Notes
 
 ## Open questions about the spec
-- **Should the shifts that a crew expected count beyond 28 days?** They don't now. So with six weeks
-  of earlies and then six of lates, a changeover to the same pattern in the second week puts the crews
-  back to the first, and their lates start a week later. Looking further would change the entries at
-  past changeovers in such plans.
+None.
 
 ## Rules that must always hold
 1. Nobody gets less rest than the limits allow, even across a changeover, a transfer or a clock change.
@@ -36,7 +33,7 @@
 - A bridging day stays when its shift lay inside a night that's canceled afterward (rule 8). It counts
   as needed (rule 3), since they were on that night at the time.
 - A crew's days as expected run until the first that differs, and the crews' counts are added up,
-  whatever their sizes. If entries still tie, the earliest day of the row wins.
+  whatever their sizes. Crews that tie in every count get their rows in a fixed but arbitrary order.
 - Rest is measured in real minutes, so the spring clock change can call for a bridging day in a
   pattern that otherwise just meets a limit.
 - A time that the clocks skip means the instant of their jump, and a time that they show twice means

@@ -66,7 +66,8 @@ A plan is a text file. Its lines may be in any order, except that rows follow th
   a row with no crew is uncovered. The first changeover says where things stand: its crews take the
   rows in the order written. At later ones the program chooses the entries that lose the fewest
   workers' shifts to bridging in the next 28 days, and among those, the ones that keep crews longest
-  on the shifts that they expected in those days.
+  on the shifts that they expected in those days. If entries still tie, the days as expected are
+  counted again over 364 days, and only then does the earliest day of the row win.
   The choice takes a shutdown or a breakdown into account only if it starts at or before 00:00 on
   the changeover's date, and then in full, to its end. One that starts later, even on that date,
   plays no part, and nor do the transfers and changeovers of later dates. That can cost a bridging
@@ -132,9 +133,9 @@ Only tested:
 - Turning clock times into real minutes. Shifts near a clock change are compared with a
   minute-by-minute count in nine zones.
 - The choice of entries. On random plans it's compared with every other seating, for the shifts lost
-  in 28 days and then for the days kept as expected, given the shutdowns and breakdowns that have
-  started. Also that rows of whole weeks start on Monday, and that the first changeover is taken as
-  written.
+  in 28 days, the days kept as expected in 28 and then in 364, and the day of the row, given the
+  shutdowns and breakdowns that have started. Also that rows of whole weeks start on Monday, and that
+  the first changeover is taken as written.
 - That the list of uncovered shifts has nothing extra, has the right head counts and reasons, and
   lists a shift twice if two rows with no crew both call for it. Also which limit a bridging day names.
 - That later changeovers and transfers leave earlier days alone, and that a shutdown or a breakdown
@@ -150,4 +151,5 @@ Only tested:
   folder or a link in its way changes nothing.
 
 The random plans have seven zones, six sets of limits, patterns of one to five rows of up to three
-weeks, up to five crews, and up to eight weeks of history before a period of four.
+weeks, up to five crews, and up to eight weeks of history before a period of four. Ties between
+entries are also tried on patterns of up to 48 weeks.

@@ -43,6 +43,15 @@ pub fn cheapest(rows: Size, crews: Size, costs: [Int]) -> List<Size?> {
   holders
 }
 
+pub fn total_cost(holders: [Size?], crews: Size, costs: [Int]) -> Int {
+  var total = 0
+  for row, holder in holders {
+    if holder is some(crew) { total += costs[row * crews + crew] }
+  }
+
+  total
+}
+
 // In a tie it takes a free row, which ends the search sooner.
 fn take_nearest(edit untried: List<Size>, totals: [Int], holders: [Size?]) -> Size {
   at = untried.find_min_by(row => (totals[row], holders[row] is not none))

@@ -1,15 +1,19 @@
 // Chooses where each crew enters a pattern at a changeover. A poor choice costs bridging days, but
 // can't break a limit, since every shift still has to get into a Diary.
 import graph
+import ./assignment
 import ./dates
 import ./limits { Duty, Fatigue, Limits, Minute }
-import ./patterns { Place }
+import ./patterns { Pattern, Place }
 import ./plans { Changeover, Plan }
 import ./schedules { Schedule }
 
 // How far ahead a choice is judged. It doesn't stop at the next changeover or at the end of the
 // period, so that adding to a plan doesn't move the shifts that people have already been given.
 const days_ahead = 28
+
+// How far ahead the days as expected are counted again, to choose among seatings that tie.
+const days_in_a_tie = 364
 
 // Where the crews are on the date of the changeover: all in one column, and each in its own row.
 pub data Seating { changeover: Changeover, column: Size, crews_by_row: List<Size?> }
@@ -50,7 +54,8 @@ data Arrival {
 }
 
 // Returns the seating that loses the fewest workers' shifts to bridging. Among those, it takes the
-// one that keeps the crews longest on the shifts that they were expecting.
+// one that keeps the crews longest on the shifts that they were expecting, first in `days_ahead`
+// and then in `days_in_a_tie`. If that still leaves several columns, it takes the earliest.
 pub fn choose(
   plan: Plan,
   changeover: Changeover,
@@ -80,7 +85,7 @@ fn expected_shifts(plan: Plan, previous: Seating, crew: Size, next: Changeover) 
   pattern = plan.patterns[previous.changeover.pattern]
   place = Place { row, column: previous.column }
   elapsed = next.day - previous.changeover.day
-  List.filled_by(days_ahead, days => pattern.shift_after(place, elapsed + days))
+  List.filled_by(days_in_a_tie, days => pattern.shift_after(place, elapsed + days))
 }
 
 // Returns the cheapest way to give each crew its own row, and what it costs.
@@ -95,28 +100,35 @@ fn best_in_column(
   pattern = plan.patterns[changeover.pattern]
   row_count = pattern.row_count()
 
-  // One lost shift outweighs any difference in what all the crews expected.
+  // One lost shift outweighs any difference in what all the crews expected, and one day of that
+  // outweighs any difference in the second count.
   lost_shift_cost = days_ahead * arrivals.size + 1
-  var costs = List<u32>()
+  first_count_weight = days_in_a_tie * arrivals.size + 1
+  var near_costs = List<u32>(), costs = List<Int>()
   for row in 0..row_count {
-    due = List.filled_by(days_ahead, days => pattern.shift_after(Place { row, column }, days))
+    place = Place { row, column }
+    due = List.filled_by(days_ahead, days => pattern.shift_after(place, days))
     duties = open_duties(plan, changeover, due)
     for arrival in arrivals {
-      cost = arrival.lost_shifts(plan.limits, duties) * lost_shift_cost
+      kept = arrival.days_as_expected(pattern, place)
+      near_cost = arrival.lost_shifts(plan.limits, duties) * lost_shift_cost
         + days_ahead
-        - arrival.days_as_expected(due)
-      costs.push(
-        u32.of(cost) else panic("a crew's size times the number of crews is under 5 million")
+        - min(kept, days_ahead)
+      near_costs.push(
+        u32.of(near_cost) else panic("a crew's size times the number of crews is under 5 million")
       )
+      costs.push(near_cost * first_count_weight + days_in_a_tie - kept)
     }
   }
 
-  var crews_by_row = List<Size?>(), total = 0
-  for row, chosen in graph.min_cost_assignment(row_count, arrivals.size, costs) {
-    crews_by_row.push(chosen.map(arrival => changeover.crews[arrival]))
-    if chosen is some(arrival) { total += costs[row * arrivals.size + arrival] }
-  }
-
+  // The two solvers break ties differently. People have been given the first one's rows, so those
+  // stand unless the second count finds better.
+  near: List<Size?> = graph.min_cost_assignment(row_count, arrivals.size, near_costs)
+    .map(chosen => chosen.map(arrival => Size(arrival)))
+  far = assignment.cheapest(row_count, arrivals.size, costs)
+  total = assignment.total_cost(far, arrivals.size, costs)
+  best = if total < assignment.total_cost(near, arrivals.size, costs) { far } else { near }
+  crews_by_row = best.map(chosen => chosen.map(arrival => changeover.crews[arrival]))
   (Seating { changeover, column, crews_by_row }, total)
 }
 
@@ -150,8 +162,8 @@ fn workable(at_first: Fatigue, agreed: Limits, duties: [Duty]) -> List<Duty> {
   worked
 }
 
-fn Arrival.days_as_expected(self, due: [Size?]) -> Size {
+fn Arrival.days_as_expected(self, pattern: Pattern, place: Place) -> Size {
   var days = 0
-  while days < @expected.size and @expected[days] == due[days] { days += 1 }
+  while days < @expected.size and @expected[days] == pattern.shift_after(place, days) { days += 1 }
   days
 }

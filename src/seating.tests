@@ -135,6 +135,50 @@ test "a crew keeps the shift that it expected on the 28th day, in either row" {
   ])[0] == "L"
 }
 
+test "a tie is broken by the shift expected on the 364th day, and not by that on the 365th" {
+  (days_before, is_counted) = each((363, true), (364, false))
+  weeks = "- ".repeat(days_before)
+  rest = " -".repeat(370 - days_before)
+  rows_taken = ["E", "L"].map(expected => {
+    plan = factory_with([
+      first_week,
+      "pattern old\nrow - - - - - - - {weeks}{expected}{rest}",
+      "pattern new\nrow {weeks}E{rest}",
+      "row {weeks}L{rest}",
+      "changeover 2027-02-22 old A",
+      "changeover 2027-03-01 new A",
+    ])
+    rosters.build(plan).seatings[1].crews_by_row.find(0)
+  })
+
+  expect if is_counted { rows_taken == [0, 1] } else { rows_taken[0] == rows_taken[1] }
+}
+
+test "crews that tie in every count get the rows that earlier versions gave them" {
+  // The order is arbitrary, but a plan's history is worked out again at every run.
+  expect crew_strips([
+    "period 2027-03-08 to 2027-03-14",
+    "changeover 2027-03-01 earlies A",
+    "changeover 2027-03-08 three A B C",
+  ]) == ["EEEEE--", "LLLLL--", "NNNNN--"]
+}
+
+test "a lost shift is still weighed rightly among a hundred crews" {
+  // Either X or Y loses Wednesday's early after Tuesday's late, and X's cost needs 33 bits.
+  others = List.filled_by(98, crew => "c{crew}")
+  plan = factory_with([
+    "period 2027-03-03 to 2027-03-03",
+    "crew X: {List.filled_by(43, worker => "x{worker}").join(", ")}",
+    "crew Y: {List.filled_by(42, worker => "y{worker}").join(", ")}",
+    others.map(crew => "crew {crew}:").join("\n"),
+    "pattern lates\nrow L L L L L - -\nrow L L L L L - -",
+    "pattern many\nrow L L L L L - -{"\nrow E E E E E - -".repeat(99)}",
+    "changeover 2027-03-01 lates X Y",
+    "changeover 2027-03-03 many Y X {others.join(" ")}",
+  ])
+  expect rosters.build(plan).crews[3..5].map(crew => strip(plan, crew)) == ["L", "b"]
+}
+
 test "one lost shift outweighs what all the crews expected" {
   // Staying as they are would keep both crews' 28 days, and cost Cy the early on March 28.
   strips = crew_strips([
