@@ -1,21 +1,28 @@
 # Notes
 
 ## Open questions about the spec
-None.
+- Should a cover line be judged on the rest that a stoppage gave, even if that rewrites the past? It
+  matters only if the worker's own shift that date lay wholly inside their night before, and the night
+  was canceled or cut after that shift was over. The ticket would accept the cover, in place of a
+  bridging day that's already past, and rule 8 forbids that. For now rule 8 wins, and it's refused.
 
 ## Rules that must always hold
-1. Nobody gets less rest than the limits allow, even across a changeover, a transfer or a clock change.
-   Rest after a cut shift counts from its real end.
-2. Nobody works more shifts or nights in a row than the limits allow, counting cut shifts.
+1. Nobody gets less rest than the limits allow, even across a changeover, a transfer or a clock change,
+   and counting cover. Rest after a cut shift counts from its real end.
+2. Nobody works more shifts or nights in a row than the limits allow, counting cut shifts and cover.
 3. Nobody loses a shift to a bridging day unless they or their crew need it.
 4. My calendar and the wall chart agree, shift for shift.
 5. My hours are the minutes that I really work, including on nights when the clocks change. Every
    minute worked before a breakdown is in my hours and on my calendar.
 6. Every shift that the pattern calls for is worked by its whole crew up to any breakdown, is canceled
-   by a shutdown or a breakdown, or is on the list of uncovered shifts.
+   by a shutdown or a breakdown, has a stand-in for each open place, or is on the list of uncovered shifts.
 7. Adding a changeover or a transfer, or extending the period, never changes the days before it.
 8. Adding or removing a breakdown or a shutdown never changes a shift, a bridging day or an uncovered
    shift that would anyway be over by its start.
+9. Nobody has a shift that starts on a date of their leave or sickness.
+10. My leave, sickness or cover never changes my earlier dates, or anybody else's shifts and bridging
+    days. Crews' entries and crews' own records are worked out as if those lines weren't there.
+11. The wall chart doesn't tell leave from sickness.
 
 ## Other rules that a user would notice
 - A night that crosses the end of a month counts in full toward the month in which it starts, so that
@@ -26,7 +33,7 @@ None.
 - People start rested at the first changeover. To carry history forward, keep the earlier changeovers
   in the plan and move only the period.
 - A bridging day replaces the first shift that would break a limit. No shift is moved or shortened
-  to avoid one, and nobody is called in to cover it.
+  to avoid one, and nobody is called in to cover it without a cover line.
 - A crew has its own record of shifts. When that needs a bridging day, the whole crew is off, even if
   all its workers are rested and have just joined. Giving them a crew with a new name avoids that. A
   crew with no workers works no shifts.
@@ -38,11 +45,24 @@ None.
   pattern that otherwise just meets a limit.
 - A time that the clocks skip means the instant of their jump, and a time that they show twice means
   the first. A shift that's skipped entirely doesn't take place, and one whose start is pushed past
-  midnight keeps its date.
+  midnight keeps its date, for leave and sickness too.
 - Patterns keep turning through a shutdown or a breakdown, and a canceled shift isn't listed as uncovered.
 - A night that runs into a shutdown is canceled whole and adds no minutes. But if that shutdown starts
   after 00:00 on a changeover's date, the entries are chosen as if it hadn't canceled the night.
 - A breakdown with no time starts at 00:00, so it cuts the night before short at midnight.
+- A night that starts on the eve of leave or sickness is worked to its end.
+- Leave and sickness count as rest from their first date. So a bridging day that their rest makes
+  needless becomes a leave day or a sick day, or after them a shift.
+- A crew doesn't work a shift that's canceled or that it has a bridging day for, so its own workers'
+  cover lines for that shift aren't `already on it`. One who is rested can stand in for their own crew.
+- Cover for a shift that the clocks skip entirely, or before the first changeover, is `no such shift`.
+- Canceled cover shows as any canceled shift does, and the worker is still `covering` in the list of
+  uncovered shifts if that left their crew short.
+- The list of uncovered shifts names all of the crew who are missing, even if some have stand-ins. It
+  blames cover for a bridging day that the worker wouldn't have without their cover lines, and
+  otherwise a transfer.
+- For `--who`, a later cover shift that would be refused is a lost shift, and a leave day or a sick
+  day that would become a bridging day isn't.
 - The wall chart's rows of uncovered and short-handed shifts have no stars.
 - The check on a shutdown's or a breakdown's reason goes by the shape of its words. It refuses
   `5-year inspection`, and takes `1400` or `all week` as part of the reason. The wall chart's notes
