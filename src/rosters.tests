@@ -1,5 +1,6 @@
 import ./dates
 import ./limits { Minute }
+import ./patterns { Place }
 import ./plan_reader
 import ./plans { Stoppage, StoppageKind }
 import ./schedules { Entry }

@@ -157,6 +157,9 @@ pub fn Schedule.on(self, day: Day) -> Entry {
   if @absences.get(day) is some(absence) { :absent(absence) } else { :off }
 }
 
+// This is much quicker than `on`, since most dates have no absence.
+pub fn Schedule.is_absent(self, day: Day) -> Bool { @absences.has(day) }
+
 pub fn Schedule.duties_in(self, period: Period) -> [Duty] {
   claim result == @diary.duties.filter(duty => period.first <= duty.day <= period.last)
 

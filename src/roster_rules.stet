@@ -1,201 +1,0 @@
-// What a roster has to say, given its plan and where the crews entered each pattern. None of this
-// runs. rosters.stet is proved to meet it.
-part of rosters
-
-// Every crew and every worker has a diary, and it's held to the plan's own limits.
-spec fn is_held_to(roster: Roster, plan: Plan) -> Bool {
-  roster.crews.size == plan.crews.size
-    and roster.workers.size == plan.workers.size
-    and (every crew in roster.crews { crew.is_for_crew and crew.diary.limits == plan.limits })
-    and (every own in roster.workers { not own.is_for_crew and own.diary.limits == plan.limits })
-}
-
-// Whether the changeover at `index` has a seating, and that's followed on each of its dates.
-spec fn follows_changeover(roster: Roster, plan: Plan, index: Int) -> Bool {
-  0 <= index < min(roster.seatings.size, plan.changeovers.size)
-    and roster.seatings[index].is_for(plan, plan.changeovers[index])
-    and every day: Day {
-      if is_in_force(plan, index, day) { follows_on(roster, plan, roster.seatings[index], day) }
-    }
-}
-
-spec fn is_in_force(plan: Plan, index: Int, day: Day) -> Bool {
-  plan.changeovers.get(index) is some(changeover)
-    and changeover.day <= day <= plan.period.last
-    and if plan.changeovers.get(index + 1) is some(next) { day < next.day }
-}
-
-// Crews with a row follow it, the others are off, and workers follow their crews.
-spec fn follows_on(roster: Roster, plan: Plan, seats: Seating, day: Day) -> Bool {
-  opaque
-  (every row, seated in seats.crews_by_row {
-    follows_row(roster, plan, seated, due_on(plan, seats, row, day), day)
-  })
-    and (every crew, schedule in roster.crews {
-      if not seats.crews_by_row.any(seated => seated == crew) { schedule.entry(day) is :off }
-    })
-    and workers_follow_crews(roster, plan, day)
-}
-
-// The shift that the pattern has on `day` for the crew that entered at `row`, up to any breakdown.
-spec fn due_on(plan: Plan, seats: Seating, row: Int, day: Day) -> Duty? {
-  claim if result is some(duty) { duty.day == day }
-
-  pattern = try plan.patterns.get(seats.changeover.pattern)
-  position = row * pattern.width + seats.column + (day - seats.changeover.day)
-  shift = try (try pattern.cycle.get(position % pattern.cycle.size))
-  plan.cut_short(try patterns.duty_on(plan.shifts, shift, plan.clocks, day))
-}
-
-// The row's crew, if it has one, gets the shift that's due, and a shift that's short is listed.
-spec fn follows_row(roster: Roster, plan: Plan, seated: Size?, due: Duty?, day: Day) -> Bool {
-  opaque
-  (if seated is some(crew) {
-    if crew < roster.crews.size { is_crews_day(roster.crews[crew].entry(day), plan, crew, due) }
-  })
-    and if due is some(duty)
-        and plan.period.first <= day <= plan.period.last
-        and not plan.is_called_off(duty) {
-          is_fully_worked(roster, plan, seated, duty)
-            or any gap in roster.gaps { describes(gap, roster, plan, seated, duty) }
-        }
-}
-
-// A crew is offered the shift that's due, unless it's canceled or the crew has no workers.
-spec fn is_crews_day(entry: Entry, plan: Plan, crew: Size, due: Duty?) -> Bool {
-  duty = due else return entry is :off
-  if plan.is_called_off(duty) {
-    entry is :absent(:shut_down(canceled))
-      and canceled.duty == duty
-      and plan.is_first_shut_at(duty, canceled.at)
-  } else if has_workers(plan, crew, duty.day) {
-    was_offered(entry, duty, true)
-  } else {
-    entry is :off
-  }
-}
-
-spec fn workers_follow_crews(roster: Roster, plan: Plan, day: Day) -> Bool {
-  every index, worker in plan.workers {
-    index < roster.workers.size
-      and worker.crew_on(day) < roster.crews.size
-      and follows_crew(
-        roster.workers[index].entry(day),
-        roster.crews[worker.crew_on(day)].entry(day),
-      )
-  }
-}
-
-// A worker is offered each shift that their crew works, and shares its other days.
-spec fn follows_crew(own: Entry, of_crew: Entry) -> Bool {
-  if of_crew is :work(duty) { was_offered(own, duty, false) } else { own == of_crew }
-}
-
-spec fn is_fully_worked(roster: Roster, plan: Plan, seated: Size?, duty: Duty) -> Bool {
-  has_workers(plan, seated, duty.day)
-    and every index in 0..plan.workers.size { not misses(roster, plan, index, seated, duty) }
-}
-
-spec fn describes(gap: Gap, roster: Roster, plan: Plan, seated: Size?, duty: Duty) -> Bool {
-  gap.duty == duty and gap.crew == seated and every index: Size {
-    gap.missing.has(index) == misses(roster, plan, index, seated, duty)
-  }
-}
-
-spec fn has_workers(plan: Plan, seated: Size?, day: Day) -> Bool {
-  any worker in plan.workers { seated == worker.crew_on(day) }
-}
-
-// Whether the worker at `index` is in the crew, and doesn't work its shift.
-spec fn misses(roster: Roster, plan: Plan, index: Int, seated: Size?, duty: Duty) -> Bool {
-  0 <= index < min(plan.workers.size, roster.workers.size)
-    and seated == plan.workers[index].crew_on(duty.day)
-    and roster.workers[index].entry(duty.day) != :work(duty)
-}
-
-spec fn is_blank_on(roster: Roster, day: Day) -> Bool {
-  (every schedule in roster.crews { schedule.entry(day) is :off })
-    and every schedule in roster.workers { schedule.entry(day) is :off }
-}
-
-// The rest is only for the proof.
-
-// Whether `roster` says all that `earlier` did about `day`.
-spec fn is_same_on(roster: Roster, earlier: Roster, day: Day) -> Bool {
-  roster.crews.size == earlier.crews.size
-    and roster.workers.size == earlier.workers.size
-    and (every crew, schedule in roster.crews {
-      schedule.entry(day) == earlier.crews[crew].entry(day)
-    })
-    and (every index, own in roster.workers { own.entry(day) == earlier.workers[index].entry(day) })
-    and earlier.gaps.is_prefix_of(roster.gaps)
-}
-
-proof fn still_follows(roster: Roster, earlier: Roster, plan: Plan, seats: Seating, day: Day) {
-  about is_same_on(roster, earlier, day), follows_on(earlier, plan, seats, day)
-
-  require is_same_on(roster, earlier, day), follows_on(earlier, plan, seats, day)
-
-  claim follows_on(roster, plan, seats, day)
-}
-
-// Whether `day` is as it was in `earlier`, except for the crew `seated` and its workers.
-spec fn changes_only(roster: Roster, earlier: Roster, plan: Plan, seated: Size?, day: Day) -> Bool {
-  is_held_to(roster, plan)
-    and is_held_to(earlier, plan)
-    and (every crew, schedule in roster.crews {
-      seated == crew or schedule.entry(day) == earlier.crews[crew].entry(day)
-    })
-    and (every index, own in roster.workers {
-      seated == plan.workers[index].crew_on(day)
-        or own.entry(day) == earlier.workers[index].entry(day)
-    })
-    and earlier.gaps.is_prefix_of(roster.gaps)
-}
-
-proof fn other_rows_still_follow(
-  roster: Roster,
-  earlier: Roster,
-  plan: Plan,
-  changed: Size?,
-  seated: Size?,
-  due: Duty?,
-  day: Day,
-) {
-  about changes_only(roster, earlier, plan, changed, day),
-    follows_row(earlier, plan, seated, due, day)
-
-  require changes_only(roster, earlier, plan, changed, day),
-    follows_row(earlier, plan, seated, due, day)
-  require seated is none or seated != changed
-  require if due is some(duty) { duty.day == day }
-
-  claim follows_row(roster, plan, seated, due, day)
-}
-
-proof fn is_open_for_work(roster: Roster, plan: Plan, seats: Seating, worker: Int, duty: Duty) {
-  require is_held_to(roster, plan), follows_on(roster, plan, seats, duty.day)
-  require 0 <= worker < roster.workers.size, roster.workers[worker].entry(duty.day) == :work(duty)
-  claim not plan.is_shut_during(duty)
-
-  prove roster.crews[plan.workers[worker].crew_on(duty.day)].entry(duty.day) == :work(duty)
-}
-
-proof fn nobody_works_while_shut(roster: Roster, plan: Plan) {
-  require is_held_to(roster, plan)
-  require every index in 0..roster.seatings.size { follows_changeover(roster, plan, index) }
-  require every day: Day {
-    is_blank_on(roster, day)
-      or any index in 0..roster.seatings.size { is_in_force(plan, index, day) }
-  }
-
-  claim every worker, schedule in roster.workers {
-    every duty in schedule.diary.duties { not plan.is_shut_during(duty) }
-  } by {
-    prove every index, seats in roster.seatings {
-      if is_in_force(plan, index, duty.day) { not plan.is_shut_during(duty) }
-    } by {
-      is_open_for_work(roster, plan, seats, worker, duty)
-    }
-  }
-}
