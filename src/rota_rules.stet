@@ -82,11 +82,6 @@ spec fn workers_follow_crews(rota: Rota, plan: Plan, day: Day) -> Bool {
   }
 }
 
-// A worker is offered each shift that their crew works, and shares its other days.
-spec fn follows_crew(own: Entry, of_crew: Entry) -> Bool {
-  if of_crew is :work(duty) { was_offered(own, duty, false) } else { own == of_crew }
-}
-
 spec fn describes(listed: Due, plan: Plan, seated: Size?, duty: Duty) -> Bool {
   listed.duty == duty
     and listed.crew == seated

@@ -1,10 +1,10 @@
 // Works through a plan a date at a time, and decides each crew's entries and shifts.
 part rota_rules
 
-import ./limits { Day, Duty }
+import ./limits { Day, Duty, Minute }
 import ./patterns { Place }
 import ./plans { Plan }
-import ./schedules { Cancellation, Entry, Schedule, was_offered }
+import ./schedules { Cancellation, Entry, Schedule, follows_crew, was_offered }
 import ./seating { Seating }
 
 // A shift that the pattern calls for and that isn't canceled, with its crew's workers on that date.
@@ -164,16 +164,9 @@ fn Rota.add_shift(edit self, plan: Plan, members: [List<Size>], seated: Size?, d
   claim every other: Day { other == duty.day or is_same_on(self, old self, other) }
   claim changes_only(self, old self, plan, seated, duty.day)
 
-  if plan.canceled_at(duty) is some(at) {
-    if seated is some(crew) {
-      @cancel_shift(crew, members[crew], Cancellation { duty, at })
-    }
-
-    return
-  }
-
-  if seated is some(crew) { @staff_shift(crew, members[crew], duty) }
-  if plan.period.has(duty.day) {
+  canceled_at = plan.canceled_at(duty)
+  if seated is some(crew) { @staff_shift(crew, members[crew], duty, canceled_at) }
+  if canceled_at is none and plan.period.has(duty.day) {
     due = Due { duty, crew: seated, members: if seated is some(crew) { members[crew] } else { [] } }
     prove describes(due, plan, seated, duty)
     @due.push(due)
@@ -202,68 +195,38 @@ spec fn Rota.fills(self, earlier: Rota, crew: Size, members: [Size], day: Day) -
     }
 }
 
-// Offers the shift to the crew, and if the crew may work it, to each member, whose own past may
-// differ from the crew's after a transfer.
-fn Rota.staff_shift(edit self, crew: Size, members: [Size], duty: Duty) {
+// Cancels the shift or offers it to the crew, and has each member follow.
+fn Rota.staff_shift(edit self, crew: Size, members: [Size], duty: Duty, canceled_at: Minute?) {
   proved require crew < @crews.size and @crews[crew].is_for_crew
   proved require every member in members {
     member < @workers.size and not @workers[member].is_for_crew
   }
 
-  claim if members.is_empty() {
+  claim if members.is_empty() and canceled_at is none {
     identical(self, old self)
   } else {
     @fills(old self, crew, members, duty.day)
-      and was_offered(@crews[crew].entry(duty.day), duty, true)
+  }
+
+  claim if canceled_at is some(at) {
+    @crews[crew].entry(duty.day) is :absent(:shut_down(canceled))
+      and canceled.duty == duty
+      and canceled.at == at
+  } else {
+    members.is_empty() or was_offered(@crews[crew].entry(duty.day), duty, true)
   }
 
   claim every member in members {
     follows_crew(@workers[member].entry(duty.day), @crews[crew].entry(duty.day))
   }
 
-  if members.is_empty() { return }
-  if @crews[crew].offer(duty) is some(bridge) {
-    for at, worker in members {
-      invariant @fills(old self, crew, members[..at], duty.day)
-      invariant @crews[crew].entry(duty.day) == :absent(:bridging(bridge))
-      invariant every member in members[..at] {
-        @workers[member].entry(duty.day) == :absent(:bridging(bridge))
-      }
-
-      @workers[worker].excuse(:bridging(bridge))
-    }
-
-    return
+  if canceled_at is some(at) {
+    was_on = not members.is_empty() and @crews[crew].diary.would_allow(duty)
+    @crews[crew].cancel(Cancellation { duty, at, was_on })
+  } else if not members.is_empty() {
+    @crews[crew].offer(duty)
   }
 
-  for at, worker in members {
-    invariant @fills(old self, crew, members[..at], duty.day)
-
-    _ = @workers[worker].offer(duty)
-  }
-}
-
-// As in `staff_shift`, a member would have worked the shift only if their crew would have.
-fn Rota.cancel_shift(edit self, crew: Size, members: [Size], canceled: Cancellation) {
-  proved require crew < @crews.size and every member in members { member < @workers.size }
-
-  claim @fills(old self, crew, members, canceled.duty.day)
-  claim @crews[crew].entry(canceled.duty.day) == :absent(:shut_down(canceled))
-  claim every member in members {
-    @workers[member].entry(canceled.duty.day) == :absent(:shut_down(canceled))
-  }
-
-  if members.is_empty() { return @crews[crew].excuse(:shut_down(canceled)) }
-  was_due = @crews[crew].cancel(canceled)
-  for at, worker in members {
-    invariant every member in members[..at] {
-      @workers[member].entry(canceled.duty.day) == :absent(:shut_down(canceled))
-    }
-
-    if was_due {
-      _ = @workers[worker].cancel(canceled)
-    } else {
-      @workers[worker].excuse(:shut_down(canceled))
-    }
-  }
+  of_crew = @crews[crew].on(duty.day)
+  for worker in members { @workers[worker].follow(of_crew, duty.day) }
 }

@@ -13,7 +13,11 @@ pub fn Bridge.explanation(self, shifts: [Shift]) -> Text {
 }
 
 // A shift that's canceled by the stoppage that starts at `at`.
-pub data Cancellation { duty: Duty, at: Minute } where at < duty.end
+pub data Cancellation {
+  duty: Duty,
+  at: Minute,
+  was_on: Bool,  // false if its crew had no workers, or would have had a bridging day
+} where at < duty.end
 
 // Why a shift that was due isn't worked.
 pub type Absence = bridging(Bridge) | shut_down(Cancellation)
@@ -89,27 +93,24 @@ pub fn Schedule.new(limits: Limits, is_for_crew: Bool) -> Schedule {
   Schedule { diary: Diary(limits), is_for_crew }
 }
 
-// Works `duty` if the limits allow it, and otherwise takes a bridging day, which it returns.
-pub fn Schedule.offer(edit self, duty: Duty) -> Bridge? {
+// Works `duty` if the limits allow it, and otherwise takes a bridging day.
+pub fn Schedule.offer(edit self, duty: Duty) {
   require @next_day <= duty.day
 
   claim @fills(old self, duty.day)
   claim was_offered(@entry(duty.day), duty, @is_for_crew)
-  claim @entry(duty.day)
-    == if result is some(bridge) { :absent(:bridging(bridge)) } else { :work(duty) }
 
   @next_day = duty.day + 1
 
   // If it's over before a shutdown cancels the night before, they were on that night at the time.
   is_during_night = @last_canceled is some(canceled) and duty.end <= canceled.at
-  breach = if is_during_night { Breach.rest } else { try @diary.offer(duty) }
-  bridge = Bridge { missed: duty, breach, is_for_crew: @is_for_crew }
-  @absences[duty.day] = :bridging(bridge)
-  bridge
+  found = if is_during_night { Breach.rest } else { @diary.offer(duty) }
+  breach = found else return
+  @absences[duty.day] = :bridging(Bridge { missed: duty, breach, is_for_crew: @is_for_crew })
 }
 
 // Records an absence that doesn't depend on this schedule's own past.
-pub fn Schedule.excuse(edit self, absence: Absence) {
+fn Schedule.excuse(edit self, absence: Absence) {
   require @next_day <= absence.day()
   require if absence is :bridging(bridge) { bridge.is_for_crew and not @is_for_crew }
 
@@ -120,15 +121,43 @@ pub fn Schedule.excuse(edit self, absence: Absence) {
   @absences[absence.day()] = absence
 }
 
-// Records that a shift is canceled, and returns whether the limits would have allowed it.
-pub fn Schedule.cancel(edit self, canceled: Cancellation) -> Bool {
+pub fn Schedule.cancel(edit self, canceled: Cancellation) {
   claim @fills(old self, canceled.duty.day)
   claim @entry(canceled.duty.day) == :absent(:shut_down(canceled))
 
   @excuse(:shut_down(canceled))
-  if not @diary.would_allow(canceled.duty) { return false }
-  @last_canceled = canceled
-  true
+  if canceled.was_on and @diary.would_allow(canceled.duty) { @last_canceled = canceled }
+}
+
+// Fills in a worker's date from their crew's. Their own past may differ after a transfer.
+pub fn Schedule.follow(edit self, of_crew: Entry, day: Day) {
+  proved require not @is_for_crew and is_a_crews(of_crew, day)
+  require @next_day <= day
+
+  claim @fills(old self, day)
+  claim follows_crew(@entry(day), of_crew)
+
+  match of_crew {
+    :work(duty) => @offer(duty)
+    :absent(:shut_down(canceled)) => @cancel(canceled)
+    :absent(absence) => @excuse(absence)
+    :off => @next_day = day + 1
+  }
+}
+
+// Whether a crew could have `entry` on `day`.
+pub spec fn is_a_crews(entry: Entry, day: Day) -> Bool {
+  match entry {
+    :work(duty) => duty.day == day
+    :absent(:bridging(bridge)) => bridge.missed.day == day and bridge.is_for_crew
+    :absent(:shut_down(canceled)) => canceled.duty.day == day
+    :off => true
+  }
+}
+
+// A worker is offered each shift that their crew works, and shares its other days.
+pub spec fn follows_crew(own: Entry, of_crew: Entry) -> Bool {
+  if of_crew is :work(duty) { was_offered(own, duty, false) } else { own == of_crew }
 }
 
 // A night that runs into a shutdown never gets into the diary, but it counts until that starts. One
