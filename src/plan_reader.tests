@@ -197,6 +197,8 @@ const full = """
   transfer 2027-03-09 Bo to B
   shutdown 2027-03-26 06:00 to 2027-03-29
   breakdown 2027-03-03 05:30 to 2027-03-03 05:45
+  leave 2027-03-10 to 2027-03-12 Bo
+  sick 2027-03-11 Bo
   """
 
 test "a remark at the end of any line is refused, or changes nobody's name or shifts" {

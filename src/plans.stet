@@ -25,11 +25,16 @@ pub data Changeover { day: Day, pattern: Size, crews: List<Size> }
 
 pub data Transfer { day: Day, crew: Size }
 
+pub type AwayKind = leave | sickness
+
+pub data Away { kind: AwayKind, span: Period }
+
 pub data Worker {
   name: Text,
   file_stem: Text,  // no two workers have the same one
   first_crew: Size,
   transfers: List<Transfer> = [],
+  away: List<Away> = [],  // in any order, and the spans may overlap
 } where every i in 1..transfers.size { transfers[i - 1].day < transfers[i].day }
 
 pub fn Worker.crew_on(self, day: Day) -> Size {
@@ -42,6 +47,22 @@ pub fn Worker.crew_on(self, day: Day) -> Size {
   }
 
   @transfers.last_where(transfer => transfer.day <= day)?.crew else @first_crew
+}
+
+pub fn Worker.away_on(self, day: Day) -> AwayKind? {
+  claim (result is not none) == @is_away_on(day)
+
+  // Sickness beats leave.
+  claim (result == :sickness) == any away in @away {
+    away.kind is :sickness and away.span.first <= day <= away.span.last
+  }
+
+  if @away.any(away => away.kind is :sickness and away.span.has(day)) { return :sickness }
+  if @away.any(away => away.span.has(day)) { :leave } else { none }
+}
+
+pub spec fn Worker.is_away_on(self, day: Day) -> Bool {
+  any away in @away { away.span.first <= day <= away.span.last }
 }
 
 // A shutdown is work that's called off beforehand. At a breakdown, people are sent home.

@@ -1,6 +1,6 @@
-// Reads a plan's crews, their workers and the transfers between them.
+// Reads a plan's crews, their workers, and the lines that are about one worker.
 import unicode
-import ./plans { Transfer, Worker }
+import ./plans { Away, AwayKind, Period, Transfer, Worker }
 import ./statements { Statement }
 
 // Most file systems allow 255 bytes, and the rest is for the extension and a temporary name.
@@ -19,7 +19,12 @@ pub fn read_staff(lines: [Statement]) -> Staff {
   }
 
   for line in lines {
-    if line.keyword is :transfer { staff.add_transfer(line) }
+    match line.keyword {
+      :transfer => staff.add_transfer(line)
+      :leave => staff.add_away(line, :leave)
+      :sick => staff.add_away(line, :sickness)
+      else => {}
+    }
   }
 
   staff
@@ -27,6 +32,10 @@ pub fn read_staff(lines: [Statement]) -> Staff {
 
 pub fn Staff.crew_named(self, line: Statement, name: Str) -> Size {
   @crews.find_where(crew => crew == name) else fail line.mistake("there's no crew {name}")
+}
+
+fn Staff.worker_named(self, line: Statement, name: Str) -> Size {
+  @workers_by_stem.get(file_stem(name)) else fail line.mistake("no crew has '{name}'")
 }
 
 // A long crew can be spread over several lines with the same name.
@@ -68,7 +77,7 @@ fn Staff.add_transfer(edit self, line: Statement) {
   if count < 4 or line.words[count - 2] != "to" { fail line.misshapen() }
   day = line.day(line.words[0])
   name = line.words[1..count - 2].join(" ")
-  index = @workers_by_stem.get(file_stem(name)) else fail line.mistake("no crew has '{name}'")
+  index = @worker_named(line, name)
   crew = @crew_named(line, line.words[count - 1])
 
   edit transfers = @workers[index].transfers
@@ -77,6 +86,21 @@ fn Staff.add_transfer(edit self, line: Statement) {
   }
 
   transfers.insert(transfers.partition_point(each => each.day < day), Transfer { day, crew })
+}
+
+fn Staff.add_away(edit self, line: Statement, kind: AwayKind) {
+  // A name may begin with To, so the word only starts a span if a number follows it.
+  (from, to, name_at) = match line.words {
+    [from, "to", to, ..] if to.bytes.first() is some('0'..='9') => (from, to, 3)
+    [only, ..] => (only, only, 1)
+    [] => fail line.misshapen()
+  }
+
+  if line.words.size == name_at { fail line.misshapen() }
+  (first, last) = (line.day(from), line.day(to))
+  if last < first { fail line.mistake("the {kind.name} ends before it starts") }
+  index = @worker_named(line, line.words[name_at..].join(" "))
+  @workers[index].away.push(Away { kind, span: Period { first, last } })
 }
 
 // Names with the same stem are the same worker. It ignores case, as some file systems do.

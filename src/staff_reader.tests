@@ -33,6 +33,40 @@ test "explains mistakes in crews and transfers" {
     == "'Ann' already has a transfer on 2027-03-01"
 }
 
+test "both ends of a span count, spans may overlap, and sickness beats leave" {
+  lines: List<Str> = [
+    "leave 1973-01-02 to 1973-01-05 Ann Berg",
+    "sick 1973-01-03 ann-berg",
+    "sick 1973-01-05 to 1973-01-06 ANN BERG",
+    "leave 1973-01-04 to 1973-01-04 Ann Berg",
+    "crew A: Ann Berg",
+  ]
+  staff = read_staff(statements.split(each(lines, lines.reversed()).join("\n")))
+
+  new_year = 1096  // 1973-01-01
+  expect List.filled_by(7, days => staff.workers[0].away_on(new_year + days))
+    == [none, :leave, :sickness, :leave, :sickness, :sickness, none]
+}
+
+test "a name may begin with To" {
+  span = each("1973-01-01", "1973-01-01 to 1973-01-01")
+  staff = read_staff(statements.split("crew A: Lam, To Lam\nleave {span} to lam"))
+  expect staff.workers.map(worker => worker.away_on(1096)) == [none, :leave]
+}
+
+test "explains mistakes in leave and sickness" {
+  (word, noun) = each(("leave", "leave"), ("sick", "sickness"))
+  for rest in ["", "2027-03-01", "2027-03-01 to 2027-03-02"] {
+    expect mistake_in("crew A: Ann\n{word} {rest}") == "expected '{word} DATE [to DATE] WORKER'"
+  }
+
+  expect mistake_in("crew A: Ann\n{word} 2027-03-01 Bo") == "no crew has 'Bo'"
+  expect mistake_in("crew A: Ann\n{word} 2027-03-01 to Ann") == "no crew has 'to Ann'"
+  expect mistake_in("crew A: Ann\n{word} 2027-03-01 to 2.3. Ann").starts_with("'2.3.' isn't a date")
+  expect mistake_in("crew A: Ann\n{word} 2027-03-02 to 2027-03-01 Ann")
+    == "the {noun} ends before it starts"
+}
+
 test "a remark isn't a worker, but a name may have a number" {
   expect mistake_in("crew C:  # to be hired")
     == "'# to be hired' looks like a comment, which needs a line of its own"

@@ -20,6 +20,8 @@ pub table Keyword | form: Str {
   transfer        | "transfer DATE WORKER to CREW"
   shutdown        | "shutdown DATE [HH:MM] [to DATE [HH:MM]] [REASON]"
   breakdown       | "breakdown DATE [HH:MM] [to DATE [HH:MM]] [REASON]"
+  leave           | "leave DATE [to DATE] WORKER"
+  sick            | "sick DATE [to DATE] WORKER"
 }
 
 // `words` are those after the keyword.
