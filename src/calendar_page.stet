@@ -41,6 +41,7 @@ fn cell(plan: Plan, worker: Worker, schedule: Schedule, day: Day) -> Html {
     }
     :absent(:bridging(_)) => "<b>Bridging day off</b>"
     :absent(:shut_down(_)) => "Shutdown"
+    :absent(:away(kind, _)) => "<b>{kind.day_name}</b>"
     :off => ""
   }
 

@@ -127,6 +127,7 @@ fn chart_mark(plan: Plan, entry: Entry) -> Text {
     }
     :absent(:bridging(_)) => "◇"
     :absent(:shut_down(_)) => "×"
+    :absent(:away(_, _)) => "△"
     :off => ""
   }
 }
@@ -193,6 +194,11 @@ test "both calendars and the totals have each worker's days, crews and times" (s
         :absent(:shut_down(_)) => {
           cells.push("{date.day} Shutdown")
           events.push("{date} Shutdown")
+        }
+        :absent(:away(kind, _)) => {
+          name = if kind is :leave { "Leave day" } else { "Sick day" }
+          cells.push("{date.day} {name}")
+          events.push("{date} {name}")
         }
         :off => cells.push("{date.day} ")
       }

@@ -25,7 +25,10 @@ pub data Changeover { day: Day, pattern: Size, crews: List<Size> }
 
 pub data Transfer { day: Day, crew: Size }
 
-pub type AwayKind = leave | sickness
+pub table AwayKind | day_name: Str {
+  leave            | "Leave day"
+  sickness         | "Sick day"
+}
 
 pub data Away { kind: AwayKind, span: Period }
 

@@ -2,11 +2,12 @@
 import csv
 import ./dates { date_of }
 import ./plans { Plan }
-import ./rosters { Gap, Roster }
+import ./rosters { Cause, Roster }
 
 pub fn hours(plan: Plan, roster: Roster) -> Text {
   var sheet = new_sheet([
     "month", "from", "to", "worker", "shifts", "nights", "bridging days", "minutes", "hours",
+    "leave days", "sick days",
   ])
   for month in plan.period.months() {
     for worker, schedule in roster.workers {
@@ -22,6 +23,8 @@ pub fn hours(plan: Plan, roster: Roster) -> Text {
         "{schedule.bridges(month).size}",
         "{minutes}",
         dates.hours_text(minutes),
+        "{schedule.days_away(:leave, month)}",
+        "{schedule.days_away(:sickness, month)}",
       ])
     }
   }
@@ -42,19 +45,20 @@ pub fn uncovered(plan: Plan, roster: Roster) -> Text {
       if gap.is_uncovered() { "uncovered" } else { "short-handed" },
       "{gap.working}",
       gap.missing.map(worker => plan.workers[worker].name).join(", "),
-      reason(gap),
+      gap.causes.map(reason).join("; "),
     ])
   }
 
   finish(edit sheet)
 }
 
-fn reason(gap: Gap) -> Text {
-  match gap.cause {
+fn reason(cause: Cause) -> Text {
+  match cause {
     :no_crew => "no crew has this row of the pattern"
     :empty_crew => "the crew has no workers"
     :crew_bridging(breach) => "bridging day for the crew, to avoid {breach.reason}"
     :workers_bridging => "bridging day after a transfer"
+    :away(kind) => kind.name
   }
 }
 

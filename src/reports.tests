@@ -8,9 +8,9 @@ fn hours_of_ann(lines: [Str]) -> List<Text> {
 test "the spring night has seven hours, and the autumn night nine" {
   nights = "changeover 2027-03-01 weekend-nights A"
   expect hours_of_ann(["period 2027-03-27 to 2027-03-27", nights])
-    == ["2027-03,2027-03-27,2027-03-27,Ann,1,1,0,420,7:00"]
+    == ["2027-03,2027-03-27,2027-03-27,Ann,1,1,0,420,7:00,0,0"]
   expect hours_of_ann(["period 2027-10-30 to 2027-10-30", nights])
-    == ["2027-10,2027-10-30,2027-10-30,Ann,1,1,0,540,9:00"]
+    == ["2027-10,2027-10-30,2027-10-30,Ann,1,1,0,540,9:00,0,0"]
 }
 
 test "a night that crosses the end of a month counts once, and a bridging day adds nothing" {
@@ -20,9 +20,39 @@ test "a night that crosses the end of a month counts once, and a bridging day ad
     "changeover 2027-04-05 earlies A",
   ])
     == [
-      "2027-03,2027-03-29,2027-03-31,Ann,1,1,0,480,8:00",
-      "2027-04,2027-04-01,2027-04-06,Ann,5,4,1,2400,40:00",
+      "2027-03,2027-03-29,2027-03-31,Ann,1,1,0,480,8:00,0,0",
+      "2027-04,2027-04-01,2027-04-06,Ann,5,4,1,2400,40:00,0,0",
     ]
+}
+
+test "leave days and sick days count the shifts that they replace, and add no minutes" {
+  expect hours_of_ann([
+    "period 2027-03-29 to 2027-04-06",
+    "changeover 2027-03-29 earlies A",
+    "leave 2027-03-30 to 2027-04-05 Ann",
+    "sick 2027-04-02 to 2027-04-04 Ann",
+  ])
+    == [
+      "2027-03,2027-03-29,2027-03-31,Ann,1,0,0,480,8:00,2,0",
+      "2027-04,2027-04-01,2027-04-06,Ann,1,0,0,480,8:00,2,1",
+    ]
+}
+
+// Returns the uncovered list's columns from the crew on.
+fn gaps_on_wednesday(lines: [Str]) -> List<Text> {
+  plan = factory_with(["period 2027-03-03 to 2027-03-03"] + lines)
+  csv.rows(uncovered(plan, rosters.build(plan)), ',')[1..].map(row => row[4..].join("|"))
+}
+
+test "the reason gives each cause once" {
+  expect gaps_on_wednesday([
+    "changeover 2027-03-01 two A B",
+    "crew A: Amy, Abe",
+    "transfer 2027-03-03 Bo to A",
+    "leave 2027-03-03 Ann",
+    "sick 2027-03-03 Al",
+    "leave 2027-03-03 Amy",
+  ]) == ["A|short-handed|1|Ann, Al, Bo, Amy|leave; sickness; bridging day after a transfer"]
 }
 
 test "uncovered shifts are listed in order of time, with who is missing and why" {

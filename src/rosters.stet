@@ -1,6 +1,7 @@
 // Who works each shift, and which shifts are short. All the files are written from this.
+import ./attendance
 import ./limits { Breach, Duty }
-import ./plans { Plan }
+import ./plans { AwayKind, Plan }
 import ./rotas { Due }
 import ./schedules { Schedule }
 import ./seating { Seating }
@@ -9,15 +10,15 @@ import ./seating { Seating }
 pub data Gap {
   duty: Duty,
   crew: Size?,
-  cause: Cause,
+  causes: List<Cause>,
   working: Size = 0,
-  missing: List<Size> = [],  // the workers who have a bridging day
+  missing: List<Size> = [],  // the crew's workers who don't work it
 }
 
 // Otherwise it's only short-handed.
 pub fn Gap.is_uncovered(self) -> Bool { @working == 0 }
 
-pub type Cause = no_crew | empty_crew | crew_bridging(Breach) | workers_bridging
+pub type Cause = no_crew | empty_crew | crew_bridging(Breach) | workers_bridging | away(AwayKind)
 
 // The schedules go back to the first changeover, and are in the order of the plan's lists. The gaps
 // are only those in the plan's period.
@@ -29,9 +30,14 @@ pub data Roster {
 }
 
 pub fn build(plan: Plan) -> Roster {
-  rota = rotas.build(plan)
-  gaps = rota.due.filter_map(due => gap_in(due, rota.crews, rota.workers))
-  Roster { crews: rota.crews, workers: rota.workers, seatings: rota.seatings, gaps }
+  var rota = rotas.build(plan)
+  var workers = replace(edit rota.workers, [])
+  for index, worker in plan.workers {
+    if not worker.away.is_empty() { workers[index] = attendance.of(plan, rota, worker) }
+  }
+
+  gaps = rota.due.filter_map(due => gap_in(due, rota.crews, workers))
+  Roster { crews: rota.crews, workers, seatings: rota.seatings, gaps }
 }
 
 fn gap_in(due: Due, crews: [Schedule], workers: [Schedule]) -> Gap? {
@@ -54,14 +60,25 @@ fn gap_in(due: Due, crews: [Schedule], workers: [Schedule]) -> Gap? {
   }
 
   duty = due.duty
-  crew = due.crew else return Gap { duty, crew: none, cause: :no_crew }
-  if due.members.is_empty() { return Gap { duty, crew, cause: :empty_crew } }
+  crew = due.crew else return Gap { duty, crew: none, causes: [:no_crew] }
+  if due.members.is_empty() { return Gap { duty, crew, causes: [:empty_crew] } }
   missing = due.members.filter(worker => workers[worker].is_absent(duty.day))
   if missing.is_empty() { return none }
-  cause: Cause = match crews[crew].on(duty.day) {
-    :absent(:bridging(bridge)) => :crew_bridging(bridge.breach)
-    else => :workers_bridging
+
+  var causes = List<Cause>()
+  if crews[crew].on(duty.day) is :absent(:bridging(bridge)) {
+    causes.push(:crew_bridging(bridge.breach))
   }
 
-  Gap { duty, crew, cause, working: due.members.size - missing.size, missing }
+  for worker in missing {
+    match workers[worker].on(duty.day) {
+      :absent(:bridging(bridge)) => if not bridge.is_for_crew {
+        causes.push_unique(:workers_bridging)
+      }
+      :absent(:away(kind, _)) => causes.push_unique(:away(kind))
+      else => panic("nothing else keeps a worker from a shift that's due")
+    }
+  }
+
+  Gap { duty, crew, causes, working: due.members.size - missing.size, missing }
 }

@@ -26,7 +26,8 @@ test "a crew is bridged across a changeover, by shifts from before the period to
     "changeover 2027-03-08 earlies A",
   ])
   expect worker_strips(plan)[..2] == ["bEEEE--", "bEEEE--"]
-  expect build(plan).gaps is [Gap { cause: :crew_bridging(:rest), working: 0, missing: [0, 1], .. }]
+  expect build(plan).gaps
+    is [Gap { causes: [:crew_bridging(:rest)], working: 0, missing: [0, 1], .. }]
 }
 
 test "a crew is bridged for its own record, even if all its workers are rested" {
@@ -39,13 +40,13 @@ test "a crew is bridged for its own record, even if all its workers are rested" 
     "transfer 2027-03-08 Cy to A",
   ])
   expect worker_strips(plan)[4] == "bEEEE--"
-  expect build(plan).gaps is [Gap { cause: :crew_bridging(:rest), missing: [4], .. }]
+  expect build(plan).gaps is [Gap { causes: [:crew_bridging(:rest)], missing: [4], .. }]
 }
 
 test "a transferred worker is bridged, and their new crew works on" {
   plan = factory_with([fortnight, "changeover 2027-03-01 two A B", "transfer 2027-03-03 Bo to A"])
   expect worker_strips(plan)[1..4] == ["EEEEE--LLLLL--", "LLbEE--LLLLL--", "LLLLL--EEEEE--"]
-  expect build(plan).gaps is [Gap { cause: :workers_bridging, working: 2, missing: [2], .. }]
+  expect build(plan).gaps is [Gap { causes: [:workers_bridging], working: 2, missing: [2], .. }]
 }
 
 test "a shutdown cancels the night that runs into it, and the pattern keeps turning" {
@@ -123,7 +124,7 @@ test "a cut night counts toward the limit on nights, however short it is" {
 test "a row with no crew, or with an empty one, is uncovered" {
   plan =
     factory_with(["period 2027-03-01 to 2027-03-01", "crew D:", "changeover 2027-03-01 three A D"])
-  expect build(plan).gaps.map(gap => gap.cause) == [:empty_crew, :no_crew]
+  expect build(plan).gaps.map(gap => gap.causes) == [[:empty_crew], [:no_crew]]
 }
 
 test "the hour that the clocks skip isn't rest" {
@@ -232,6 +233,7 @@ test "crews go through the pattern, and each gap says who is missing" (story: St
         resting.retain(other => other != crew)
         expect match roster.crews[crew].on(day) {
           :absent(:shut_down(_)) => is_shut
+          :absent(:away(_, _)) => false
           :off => not is_shut and members.is_empty()
           :work(due) | :absent(:bridging(schedules.Bridge { missed: due, .. })) =>
             due == duty and not is_shut and not members.is_empty()
@@ -257,7 +259,7 @@ test "a short-handed shift counts all who are missing" {
     "transfer 2027-03-03 Bo to A",
     "transfer 2027-03-03 Bea to A",
   ])
-  expect build(plan).gaps[0] is Gap { cause: :workers_bridging, working: 2, missing: [2, 3], .. }
+  expect build(plan).gaps[0] is Gap { causes: [:workers_bridging], working: 2, missing: [2, 3], .. }
 }
 
 test "later changeovers, transfers and dates don't change earlier days" (

@@ -78,7 +78,11 @@ spec fn workers_follow_crews(rota: Rota, plan: Plan, day: Day) -> Bool {
   every index, worker in plan.workers {
     index < rota.workers.size
       and worker.crew_on(day) < rota.crews.size
-      and follows_crew(rota.workers[index].entry(day), rota.crews[worker.crew_on(day)].entry(day))
+      and follows_crew(
+        rota.workers[index].entry(day),
+        rota.crews[worker.crew_on(day)].entry(day),
+        none,
+      )
   }
 }
 

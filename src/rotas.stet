@@ -1,4 +1,5 @@
-// Works through a plan a date at a time, and decides each crew's entries and shifts.
+// Works through a plan a date at a time, and decides each crew's entries and shifts. It
+// doesn't look at leave, sickness or cover.
 part rota_rules
 
 import ./limits { Day, Duty, Minute }
@@ -217,7 +218,7 @@ fn Rota.staff_shift(edit self, crew: Size, members: [Size], duty: Duty, canceled
   }
 
   claim every member in members {
-    follows_crew(@workers[member].entry(duty.day), @crews[crew].entry(duty.day))
+    follows_crew(@workers[member].entry(duty.day), @crews[crew].entry(duty.day), none)
   }
 
   if canceled_at is some(at) {

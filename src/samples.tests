@@ -111,7 +111,8 @@ pub fn as_known_at(plan: Plan, now: Minute) -> Plan {
   Plan { ..plan, stoppages: plan.stoppages.filter(stoppage => stoppage.start <= now) }
 }
 
-// Shows each date of the period as a shift's code, b for bridging, x for a shutdown or - for off.
+// Shows each date of the period as a shift's code, b for bridging, x for a shutdown, l for leave, s
+// for sickness or - for off.
 pub fn strip(plan: Plan, schedule: Schedule) -> Text {
   var codes = ""
   for day in plan.period.first..=plan.period.last {
@@ -119,6 +120,8 @@ pub fn strip(plan: Plan, schedule: Schedule) -> Text {
       :work(duty) => plan.shifts[duty.shift].code
       :absent(:bridging(_)) => "b"
       :absent(:shut_down(_)) => "x"
+      :absent(:away(:leave, _)) => "l"
+      :absent(:away(:sickness, _)) => "s"
       :off => "-"
     })
   }

@@ -3,7 +3,7 @@
 import ./diary { Diary }
 import ./limits { Breach, Day, Duty, Fatigue, Limits, Minute }
 import ./patterns { Shift }
-import ./plans { Period }
+import ./plans { AwayKind, Period }
 
 // A day off that takes the place of the shift `missed`.
 pub data Bridge { missed: Duty, breach: Breach, is_for_crew: Bool }
@@ -20,12 +20,13 @@ pub data Cancellation {
 } where at < duty.end
 
 // Why a shift that was due isn't worked.
-pub type Absence = bridging(Bridge) | shut_down(Cancellation)
+pub type Absence = bridging(Bridge) | shut_down(Cancellation) | away(AwayKind, missed: Duty)
 
 fn Absence.day(self) -> Day {
   match self {
     :bridging(bridge) => bridge.missed.day
     :shut_down(canceled) => canceled.duty.day
+    :away(_, missed) => missed.day
   }
 }
 
@@ -93,6 +94,17 @@ pub fn Schedule.new(limits: Limits, is_for_crew: Bool) -> Schedule {
   Schedule { diary: Diary(limits), is_for_crew }
 }
 
+// If `duty` is over before a shutdown cancels the night before, they were on that night at the
+// time.
+fn Schedule.is_during_night(self, duty: Duty) -> Bool {
+  @last_canceled is some(canceled) and duty.end <= canceled.at
+}
+
+// Returns the limit that working `duty` next would break.
+fn Schedule.breach(self, duty: Duty) -> Breach? {
+  if @is_during_night(duty) { :rest } else { @diary.fatigue.breach(@diary.limits, duty) }
+}
+
 // Works `duty` if the limits allow it, and otherwise takes a bridging day.
 pub fn Schedule.offer(edit self, duty: Duty) {
   require @next_day <= duty.day
@@ -101,10 +113,7 @@ pub fn Schedule.offer(edit self, duty: Duty) {
   claim was_offered(@entry(duty.day), duty, @is_for_crew)
 
   @next_day = duty.day + 1
-
-  // If it's over before a shutdown cancels the night before, they were on that night at the time.
-  is_during_night = @last_canceled is some(canceled) and duty.end <= canceled.at
-  found = if is_during_night { Breach.rest } else { @diary.offer(duty) }
+  found = if @is_during_night(duty) { Breach.rest } else { @diary.offer(duty) }
   breach = found else return
   @absences[duty.day] = :bridging(Bridge { missed: duty, breach, is_for_crew: @is_for_crew })
 }
@@ -130,16 +139,17 @@ pub fn Schedule.cancel(edit self, canceled: Cancellation) {
 }
 
 // Fills in a worker's date from their crew's. Their own past may differ after a transfer.
-pub fn Schedule.follow(edit self, of_crew: Entry, day: Day) {
+pub fn Schedule.follow(edit self, of_crew: Entry, day: Day, away: AwayKind? = none) {
   proved require not @is_for_crew and is_a_crews(of_crew, day)
   require @next_day <= day
 
   claim @fills(old self, day)
-  claim follows_crew(@entry(day), of_crew)
+  claim follows_crew(@entry(day), of_crew, away)
 
   match of_crew {
+    :work(duty) if away is some(kind) and @breach(duty) is none => @excuse(:away(kind, duty))
     :work(duty) => @offer(duty)
-    :absent(:shut_down(canceled)) => @cancel(canceled)
+    :absent(:shut_down(canceled)) if away is none => @cancel(canceled)
     :absent(absence) => @excuse(absence)
     :off => @next_day = day + 1
   }
@@ -151,13 +161,17 @@ pub spec fn is_a_crews(entry: Entry, day: Day) -> Bool {
     :work(duty) => duty.day == day
     :absent(:bridging(bridge)) => bridge.missed.day == day and bridge.is_for_crew
     :absent(:shut_down(canceled)) => canceled.duty.day == day
+    :absent(:away(_, _)) => false
     :off => true
   }
 }
 
-// A worker is offered each shift that their crew works, and shares its other days.
-pub spec fn follows_crew(own: Entry, of_crew: Entry) -> Bool {
-  if of_crew is :work(duty) { was_offered(own, duty, false) } else { own == of_crew }
+// A worker is offered each shift that their crew works, and shares its other days. If they're away,
+// that takes the place of the shift, but not of a bridging day.
+pub spec fn follows_crew(own: Entry, of_crew: Entry, away: AwayKind?) -> Bool {
+  :work(duty) = of_crew else return own == of_crew
+  kind = away else return was_offered(own, duty, false)
+  own == :absent(:away(kind, duty)) or (own is :absent(_) and was_offered(own, duty, false))
 }
 
 // A night that runs into a shutdown never gets into the diary, but it counts until that starts. One
@@ -210,4 +224,9 @@ pub fn Schedule.bridges(self, period: Period) -> List<Bridge> {
   @absences.filter_map((day, absence) => {
     if absence is :bridging(bridge) and period.has(day) { bridge } else { none }
   })
+}
+
+// Counts the shifts that leave, or sickness, took the place of.
+pub fn Schedule.days_away(self, kind: AwayKind, period: Period) -> Int {
+  @absences.count((day, absence) => absence is :away(why, _) and why == kind and period.has(day))
 }

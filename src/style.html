@@ -31,6 +31,7 @@
   .night { background: #34427a; color: #fff; }
   .bridge { background: #fff1e3; color: #9a3f00; box-shadow: inset 0 0 0 2px #d9680f; }
   .shut { background: #d3d7dc; }
+  .away { background: #e3f3f0; color: #0f5c52; }
   .elsewhere { color: #68717c; font-size: .75em; overflow: hidden; white-space: nowrap; }
   .gap { background: #b3261e; color: #fff; font-weight: 700; }
 </style>

@@ -49,6 +49,18 @@ test "a cut shift has a star in crews' and workers' rows, which the key explains
   expect chart.contains(">*</span> Cut short by a breakdown</li>")
 }
 
+test "leave and sickness look alike, even in the page's source, and not in the crew's row" {
+  charts = ["leave", "sick"].map(word => chart_of([
+    "period 2027-03-04 to 2027-03-06",
+    "changeover 2027-03-01 earlies A",
+    "{word} 2027-03-05 to 2027-03-06 Ann",
+  ]))
+  expect charts[0] == charts[1]
+  expect chart_rows(charts[0])[..3].map(cells => cells.join("|"))
+    == ["Crew A|E|E||", "Ann|E|△||8:00", "Al|E|E||16:00"]
+  expect charts[0].contains(">△</span> Away</li>")
+}
+
 test "the Hours column has real minutes, whatever a shift's length and the clocks do" {
   (weekend, expected) = each(
     ("2027-03-20 to 2027-03-21", "Ann|N|S|12:20"),
