@@ -17,7 +17,7 @@ pub fn read_plan(text: Str) -> Plan {
   shifts = read_shifts(lines)
   agreed = read_limits(lines, shifts)
   cycles = read_patterns(lines, shifts, agreed)
-  staff = staff_reader.read_staff(lines)
+  staff = staff_reader.read_staff(lines, shifts)
   changeovers = read_changeovers(lines, period, cycles, staff)
   stoppages = read_stoppages(lines, clocks)
   Plan {

@@ -199,6 +199,7 @@ const full = """
   breakdown 2027-03-03 05:30 to 2027-03-03 05:45
   leave 2027-03-10 to 2027-03-12 Bo
   sick 2027-03-11 Bo
+  cover 2027-03-12 E Cy
   """
 
 test "a remark at the end of any line is refused, or changes nobody's name or shifts" {

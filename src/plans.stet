@@ -37,7 +37,8 @@ pub data Worker {
   file_stem: Text,  // no two workers have the same one
   first_crew: Size,
   transfers: List<Transfer> = [],
-  away: List<Away> = [],  // in any order, and the spans may overlap
+  away: List<Away> = [],           // in any order, and the spans may overlap
+  covers: Map<Day, Size> = Map(),  // the shift that each of their cover lines asks for
 } where every i in 1..transfers.size { transfers[i - 1].day < transfers[i].day }
 
 pub fn Worker.crew_on(self, day: Day) -> Size {

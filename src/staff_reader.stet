@@ -1,5 +1,6 @@
 // Reads a plan's crews, their workers, and the lines that are about one worker.
 import unicode
+import ./patterns { Shift }
 import ./plans { Away, AwayKind, Period, Transfer, Worker }
 import ./statements { Statement }
 
@@ -12,7 +13,7 @@ pub type Staff {
   workers_by_stem: Map<Text, Size> = Map(),
 }
 
-pub fn read_staff(lines: [Statement]) -> Staff {
+pub fn read_staff(lines: [Statement], shifts: [Shift]) -> Staff {
   var staff = Staff {}
   for line in lines {
     if line.keyword is :crew { staff.add_crew(line) }
@@ -23,6 +24,7 @@ pub fn read_staff(lines: [Statement]) -> Staff {
       :transfer => staff.add_transfer(line)
       :leave => staff.add_away(line, :leave)
       :sick => staff.add_away(line, :sickness)
+      :cover => staff.add_cover(line, shifts)
       else => {}
     }
   }
@@ -101,6 +103,22 @@ fn Staff.add_away(edit self, line: Statement, kind: AwayKind) {
   if last < first { fail line.mistake("the {kind.name} ends before it starts") }
   index = @worker_named(line, line.words[name_at..].join(" "))
   @workers[index].away.push(Away { kind, span: Period { first, last } })
+}
+
+fn Staff.add_cover(edit self, line: Statement, shifts: [Shift]) {
+  [date, code, _, ..] = line.words else fail line.misshapen()
+  day = line.day(date)
+  shift =
+    shifts.find_where(each => each.code == code) else fail line.mistake("there's no shift {code}")
+  name = line.words[2..].join(" ")
+  index = @worker_named(line, name)
+
+  edit covers = @workers[index].covers
+  if covers.has(day) {
+    fail line.mistake("'{name}' already has a cover line on {date}")
+  }
+
+  covers[day] = shift
 }
 
 // Names with the same stem are the same worker. It ignores case, as some file systems do.

@@ -1,16 +1,21 @@
+fn staff_in(text: Str) -> Staff {
+  early = Shift { code: "E", name: "Early", start: 6 * 60, end: 14 * 60, is_night: false }
+  read_staff(statements.split(text), [early, Shift { ..early, code: "F" }])
+}
+
 fn mistake_in(text: Str) -> Text {
-  _ = read_staff(statements.split(text)) catch e { return e.message }
+  _ = staff_in(text) catch e { return e.message }
   "no mistake"
 }
 
 test "a worker is in the crew of their latest transfer, whatever the order of the lines" {
-  staff = read_staff(statements.split("""
+  staff = staff_in("""
     transfer 1973-01-04 ann berg to A
     transfer 1973-01-02 Ann Berg to B
     crew A: Ann  Berg,
     crew B:
     crew A: Bo
-    """))
+    """)
   expect staff.crews == ["A", "B"]
   expect staff.workers.map(worker => worker.name) == ["Ann Berg", "Bo"]
 
@@ -41,7 +46,7 @@ test "both ends of a span count, spans may overlap, and sickness beats leave" {
     "leave 1973-01-04 to 1973-01-04 Ann Berg",
     "crew A: Ann Berg",
   ]
-  staff = read_staff(statements.split(each(lines, lines.reversed()).join("\n")))
+  staff = staff_in(each(lines, lines.reversed()).join("\n"))
 
   new_year = 1096  // 1973-01-01
   expect List.filled_by(7, days => staff.workers[0].away_on(new_year + days))
@@ -50,7 +55,7 @@ test "both ends of a span count, spans may overlap, and sickness beats leave" {
 
 test "a name may begin with To" {
   span = each("1973-01-01", "1973-01-01 to 1973-01-01")
-  staff = read_staff(statements.split("crew A: Lam, To Lam\nleave {span} to lam"))
+  staff = staff_in("crew A: Lam, To Lam\nleave {span} to lam")
   expect staff.workers.map(worker => worker.away_on(1096)) == [none, :leave]
 }
 
@@ -67,10 +72,23 @@ test "explains mistakes in leave and sickness" {
     == "the {noun} ends before it starts"
 }
 
+test "a worker may have one cover line for each date" {
+  crew = "crew A: Ann Berg, Bo"
+  staff = staff_in("cover 1973-01-02 F ann berg\ncover 1973-01-01 E Ann Berg\n{crew}")
+  expect staff.workers.map(worker => worker.covers) == [Map.of_pairs([(1096, 0), (1097, 1)]), Map()]
+
+  expect mistake_in(
+    "{crew}\ncover 2027-03-01 E Ann Berg\ncover 2027-03-01 {each("E", "F")} ann berg"
+  ) == "'ann berg' already has a cover line on 2027-03-01"
+  expect mistake_in("{crew}\ncover 2027-03-01 e Bo") == "there's no shift e"
+  expect mistake_in("{crew}\ncover 2027-03-01 E Cy") == "no crew has 'Cy'"
+  expect mistake_in("{crew}\ncover 2027-03-01 Bo") == "expected 'cover DATE CODE WORKER'"
+}
+
 test "a remark isn't a worker, but a name may have a number" {
   expect mistake_in("crew C:  # to be hired")
     == "'# to be hired' looks like a comment, which needs a line of its own"
-  expect read_staff(statements.split("crew C: Temp #1, #1042")).workers.map(worker => worker.name)
+  expect staff_in("crew C: Temp #1, #1042").workers.map(worker => worker.name)
     == ["Temp #1", "#1042"]
 }
 

@@ -22,6 +22,7 @@ pub table Keyword | form: Str {
   breakdown       | "breakdown DATE [HH:MM] [to DATE [HH:MM]] [REASON]"
   leave           | "leave DATE [to DATE] WORKER"
   sick            | "sick DATE [to DATE] WORKER"
+  cover           | "cover DATE CODE WORKER"
 }
 
 // `words` are those after the keyword.
