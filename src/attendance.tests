@@ -6,11 +6,15 @@ const first_week = "period 2027-03-01 to 2027-03-07"
 // Ann and Al are on the earlies, Bo and Bea on the lates, and Cy is stood down.
 const two_shifts = "changeover 2027-03-01 two A B"
 
-fn strip_of(name: Str, lines: [Str]) -> Text {
+// Returns the worker's dates in the period, and what came of their cover lines.
+fn dates_of(name: Str, lines: [Str]) -> (Text, List<Outcome>) {
   plan = factory_with(lines)
   index = plan.workers.find_where(worker => worker.name == name) else panic("there's a {name}")
-  strip(plan, rosters.build(plan).workers[index])
+  roster = rosters.build(plan)
+  (strip(plan, roster.workers[index]), roster.outcomes[index].values())
 }
+
+fn strip_of(name: Str, lines: [Str]) -> Text { dates_of(name, lines).0 }
 
 test "leave replaces shifts, and leaves days off, bridging days and canceled shifts" {
   expect strip_of("Bo", [
@@ -57,4 +61,68 @@ test "someone who was away wasn't on the night that's canceled" {
     "shutdown 2027-03-03 04:00 to 2027-03-03 05:00",
     "leave 2027-03-02 Ann",
   ]) == "NxKKK--"
+}
+
+test "cover is refused for the first reason that applies, and then changes nothing" {
+  (lines, expected) = each(
+    ("cover 2027-03-03 N Bo\nleave 2027-03-03 Bo", Outcome.no_such_shift),
+    ("cover 2027-03-06 L Bo", Outcome.no_such_shift),
+    ("cover 2027-03-03 L Bo\nsick 2027-03-03 Bo", Outcome.absent),
+    ("cover 2027-03-03 E Bo\nleave 2027-03-03 Bo", Outcome.absent),
+    ("cover 2027-03-03 E Bo\ntransfer 2027-03-03 Bo to A", Outcome.already_on_it),
+    ("cover 2027-03-03 E Bo", Outcome.breaks(:rest)),
+    ("cover 2027-03-03 E Bo\nshutdown 2027-03-03 06:00 to 2027-03-03 07:00", Outcome.breaks(:rest)),
+  )
+  without = strip_of("Bo", [first_week, two_shifts, "#{lines}"])
+  expect dates_of("Bo", [first_week, two_shifts, lines]) == (without, [expected])
+}
+
+test "cover counts in the limits, even from before the period" {
+  expect strip_of("Ann", ["period 2027-03-03 to 2027-03-07", two_shifts, "cover 2027-03-02 L Ann"])
+    == "bEE--"
+}
+
+test "cover can take the place of a bridging day, and a row needs no crew to be covered" {
+  expect strip_of("Bo", [
+    first_week,
+    "changeover 2027-03-01 three A B",
+    "transfer 2027-03-03 Bo to A",
+    "cover 2027-03-03 N Bo",
+    "cover 2027-03-04 N Bo",
+  ]) == "NN+N+Nb--"
+  expect strip_of("Cy", [first_week, "changeover 2027-03-01 two A", "cover 2027-03-02 L Cy"])
+    == "-+L-----"
+}
+
+test "cover replaces the worker's own shift even if it's canceled or cut" {
+  (stoppage, expected) = each(
+    ("shutdown 2027-03-02 21:00 to 2027-03-02 22:00", ("ExEEE--", Outcome.canceled)),
+    ("breakdown 2027-03-02 14:00 to 2027-03-02 15:00", ("ExEEE--", Outcome.canceled)),
+    ("breakdown 2027-03-02 19:00 to 2027-03-02 20:00", ("E+LEEE--", Outcome.accepted)),
+    ("breakdown 2027-03-02 19:01 to 2027-03-02 20:00", ("E+LbEE--", Outcome.accepted)),
+    ("shutdown 2027-03-02 06:00 to 2027-03-02 14:00", ("E+LbEE--", Outcome.accepted)),
+  )
+  expect dates_of("Ann", [first_week, two_shifts, "cover 2027-03-02 L Ann", stoppage])
+    == (expected.0, [expected.1])
+}
+
+test "a crew doesn't work a shift that it's bridged for, so a rested worker can cover it" {
+  expect strip_of("Cy", [
+    "period 2027-03-08 to 2027-03-09",
+    "changeover 2027-03-01 weekend-nights A",
+    "changeover 2027-03-08 earlies A",
+    "transfer 2027-03-08 Cy to A",
+    "cover 2027-03-08 E Cy",
+  ]) == "+EE"
+}
+
+test "a shift that the clocks skip can't be covered" {
+  expect dates_of("Cy", [
+    "period 2027-03-27 to 2027-03-28",
+    "shift C 02:00-02:50 Check",
+    "pattern checks\nrow - - - - - C C",
+    "changeover 2027-03-27 checks A",
+    "cover 2027-03-27 C Cy",
+    "cover 2027-03-28 C Cy",
+  ]) == ("+C-", [:accepted, :no_such_shift])
 }

@@ -14,6 +14,7 @@ pub data Duty {
   end: Minute,
   is_night: Bool,
   uncut_end: Minute? = none,  // when it would have ended, if a breakdown cut it short
+  is_cover: Bool = false,     // whether it's a stand-in's, and not a crew's
 } where start < end
 
 // Returns the shift as it looked at `now`, when nobody knew of a later breakdown.

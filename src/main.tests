@@ -391,3 +391,73 @@ test "naming the same six-week pattern again doesn't delay the lates" with scena
     expect calendar.cut_text(" <b>Late").0.ends_with("<div>12</div>")
   })
 }
+
+// One week on earlies and lates, with `lines` for its crews and what happens.
+fn two_shift_week(lines: [Str]) -> Text {
+  week_with(["pattern usual\nrow E E E E E - -\nrow L L L L L - -"] + lines)
+    .replace("crew A: Ann\ncrew B: Bo, Bea\n", "")
+}
+
+test "the summary says why cover is refused" with scenarios {
+  expect_summary(
+    two_shift_week([
+      "crew A: Ann, Ali",
+      "crew B: Bo, Bea",
+      "sick 2027-03-03 to 2027-03-06 Ann",
+      "cover 2027-03-03 E Bo",
+      "cover 2027-03-03 E Ali",
+      "cover 2027-03-04 E Ann",
+      "cover 2027-03-06 E Ann",
+    ]),
+    [
+      "",
+      "No bridging days are needed.",
+      "",
+      "Cover",
+      "  2027-03-03 Ali, Early: refused, already on it",
+      "  2027-03-03 Bo, Early: refused, too little rest",
+      "  2027-03-04 Ann, Early: refused, absent",
+      "  2027-03-06 Ann, Early: refused, no such shift",
+      "",
+      "Shifts uncovered: 0. Short-handed: 3.",
+    ],
+  )
+}
+
+test "cover that's cut is accepted, and cover that's canceled says so" with scenarios {
+  expect_summary(
+    two_shift_week([
+      "crew A: Ann, Ali",
+      "crew B: Bo",
+      "cover 2027-03-02 L Ann",
+      "breakdown 2027-03-02 19:00 to 2027-03-02 20:00 Power cut",
+      "cover 2027-03-04 L Ali",
+      "shutdown 2027-03-04 14:00 to 2027-03-04 22:00 Repairs",
+    ]),
+    [
+      "",
+      "No bridging days are needed.",
+      "",
+      "Cover",
+      "  2027-03-02 Ann, Late: accepted",
+      "  2027-03-04 Ali, Late: canceled",
+      "",
+      "Shifts uncovered: 0. Short-handed: 2.",
+    ],
+  )
+}
+
+test "two cover lines for one worker and date are a mistake" with scenarios {
+  with_tool(() => {
+    lines: List<Str> = [
+      "crew A: Ann Berg\ncrew B: Bo",
+      "cover 2027-03-02 L Ann Berg",
+      "cover 2027-03-02 E ann berg",
+    ]
+    write_file("plan", two_shift_week(lines))
+    expect run_command("plan") == CommandResult {
+      exit_code: 1,
+      stderr: "shiftcal: line 15: 'ann berg' already has a cover line on 2027-03-02\n",
+    }
+  })
+}

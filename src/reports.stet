@@ -59,6 +59,7 @@ fn reason(cause: Cause) -> Text {
     :crew_bridging(breach) => "bridging day for the crew, to avoid {breach.reason}"
     :workers_bridging => "bridging day after a transfer"
     :away(kind) => kind.name
+    :covering => "covering"
   }
 }
 

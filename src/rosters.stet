@@ -1,6 +1,6 @@
 // Who works each shift, and which shifts are short. All the files are written from this.
-import ./attendance
-import ./limits { Breach, Duty }
+import ./attendance { Outcome }
+import ./limits { Breach, Day, Duty }
 import ./plans { AwayKind, Plan }
 import ./rotas { Due }
 import ./schedules { Schedule }
@@ -18,7 +18,13 @@ pub data Gap {
 // Otherwise it's only short-handed.
 pub fn Gap.is_uncovered(self) -> Bool { @working == 0 }
 
-pub type Cause = no_crew | empty_crew | crew_bridging(Breach) | workers_bridging | away(AwayKind)
+pub type Cause =
+  | no_crew
+  | empty_crew
+  | crew_bridging(Breach)
+  | workers_bridging
+  | away(AwayKind)
+  | covering
 
 // The schedules go back to the first changeover, and are in the order of the plan's lists. The gaps
 // are only those in the plan's period.
@@ -26,24 +32,30 @@ pub data Roster {
   crews: List<Schedule>,
   workers: List<Schedule>,
   seatings: List<Seating>,
+  outcomes: List<Map<Day, Outcome>>,  // of each worker's cover lines
   gaps: List<Gap>,
 }
 
 pub fn build(plan: Plan) -> Roster {
   var rota = rotas.build(plan)
   var workers = replace(edit rota.workers, [])
+  var outcomes = List.filled(workers.size, Map<Day, Outcome>())
   for index, worker in plan.workers {
-    if not worker.away.is_empty() { workers[index] = attendance.of(plan, rota, worker) }
+    if worker.away.is_empty() and worker.covers.is_empty() { continue }
+    own = attendance.of(plan, rota, worker)
+    workers[index] = own.schedule
+    outcomes[index] = own.outcomes
   }
 
-  gaps = rota.due.filter_map(due => gap_in(due, rota.crews, workers))
-  Roster { crews: rota.crews, workers, seatings: rota.seatings, gaps }
+  gaps = rota.due.filter_map(due => gap_in(plan, due, rota.crews, workers))
+  Roster { crews: rota.crews, workers, seatings: rota.seatings, outcomes, gaps }
 }
 
-fn gap_in(due: Due, crews: [Schedule], workers: [Schedule]) -> Gap? {
+fn gap_in(plan: Plan, due: Due, crews: [Schedule], workers: [Schedule]) -> Gap? {
   proved require every member in due.members {
     workers[member].is_absent(due.duty.day)
-      == (workers[member].entry(due.duty.day) != :work(due.duty))
+      or plan.workers[member].covers.has(due.duty.day)
+      or workers[member].entry(due.duty.day) == :work(due.duty)
   }
 
   // A shift is listed unless a whole crew works it, with exactly the workers who miss it.
@@ -62,7 +74,11 @@ fn gap_in(due: Due, crews: [Schedule], workers: [Schedule]) -> Gap? {
   duty = due.duty
   crew = due.crew else return Gap { duty, crew: none, causes: [:no_crew] }
   if due.members.is_empty() { return Gap { duty, crew, causes: [:empty_crew] } }
-  missing = due.members.filter(worker => workers[worker].is_absent(duty.day))
+  missing = due.members.filter(worker => {
+    may_miss = workers[worker].is_absent(duty.day) or plan.workers[worker].covers.has(duty.day)
+    may_miss and workers[worker].on(duty.day) != :work(duty)
+  })
+
   if missing.is_empty() { return none }
 
   var causes = List<Cause>()
@@ -76,7 +92,8 @@ fn gap_in(due: Due, crews: [Schedule], workers: [Schedule]) -> Gap? {
         causes.push_unique(:workers_bridging)
       }
       :absent(:away(kind, _)) => causes.push_unique(:away(kind))
-      else => panic("nothing else keeps a worker from a shift that's due")
+      :work(_) | :absent(:shut_down(_)) => causes.push_unique(:covering)
+      :off => panic("a worker has something on each date that their crew is due")
     }
   }
 

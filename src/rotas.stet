@@ -84,6 +84,20 @@ pub fn build(plan: Plan) -> Rota {
   rota
 }
 
+// Returns a stand-in's shift, up to any breakdown, or none if no row has that shift on `day`.
+pub fn Rota.cover_duty(self, plan: Plan, shift: Size, day: Day) -> Duty? {
+  seats = try @seatings.last_where(each => each.changeover.day <= day)
+  pattern = plan.patterns[seats.changeover.pattern]
+  for row in 0..seats.crews_by_row.size {
+    place = Place { row, column: seats.column }
+    if pattern.shift_after(place, day - seats.changeover.day) != shift { continue }
+    whole = try patterns.duty_on(plan.shifts, shift, plan.clocks, day)
+    return plan.cut_short(Duty { ..whole, is_cover: true })
+  }
+
+  none
+}
+
 // Fills in the dates from the changeover until `end`.
 fn Rota.add_days(edit self, plan: Plan, seats: Seating, end: Int) {
   proved require is_held_to(self, plan)

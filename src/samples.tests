@@ -112,12 +112,12 @@ pub fn as_known_at(plan: Plan, now: Minute) -> Plan {
 }
 
 // Shows each date of the period as a shift's code, b for bridging, x for a shutdown, l for leave, s
-// for sickness or - for off.
+// for sickness or - for off. Cover has a + before its code.
 pub fn strip(plan: Plan, schedule: Schedule) -> Text {
   var codes = ""
   for day in plan.period.first..=plan.period.last {
     codes.add(match schedule.on(day) {
-      :work(duty) => plan.shifts[duty.shift].code
+      :work(duty) => "{if duty.is_cover { "+" } else { "" }}{plan.shifts[duty.shift].code}"
       :absent(:bridging(_)) => "b"
       :absent(:shut_down(_)) => "x"
       :absent(:away(:leave, _)) => "l"

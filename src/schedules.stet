@@ -155,6 +155,21 @@ pub fn Schedule.follow(edit self, of_crew: Entry, day: Day, away: AwayKind? = no
   }
 }
 
+// Takes `duty` in place of what the worker's crew has, even if it's canceled. If it would break a
+// limit, this changes nothing and returns that limit.
+pub fn Schedule.cover(edit self, duty: Duty, canceled_at: Minute?) -> Breach? {
+  require @next_day <= duty.day
+
+  if @breach(duty) is some(breach) { return breach }
+  if canceled_at is some(at) {
+    @cancel(Cancellation { duty, at, was_on: true })
+  } else {
+    @offer(duty)
+  }
+
+  none
+}
+
 // Whether a crew could have `entry` on `day`.
 pub spec fn is_a_crews(entry: Entry, day: Day) -> Bool {
   match entry {

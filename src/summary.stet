@@ -1,5 +1,7 @@
 // Tells the supervisor what was decided.
+import ./attendance { Outcome }
 import ./dates { date_of }
+import ./limits { Day }
 import ./plans { Plan }
 import ./rosters { Roster }
 import ./schedules { Bridge }
@@ -11,7 +13,7 @@ pub fn text(plan: Plan, roster: Roster) -> Text {
   [
     heading,
     changeovers,
-    list_bridges(plan, roster),
+    list_bridges(plan, roster) + list_cover(plan, roster),
     count_gaps(roster) + list_idle(plan, roster),
   ].join("\n")
 }
@@ -58,6 +60,32 @@ fn list_bridges(plan: Plan, roster: Roster) -> Text {
   }
 
   lines
+}
+
+fn list_cover(plan: Plan, roster: Roster) -> Text {
+  var found = List<(Day, Text)>()
+  for index, worker in plan.workers {
+    for day, shift in worker.covers {
+      if not plan.period.has(day) { continue }
+      outcome = describe_outcome(roster.outcomes[index][day])
+      found.push((day, "  {date_of(day)} {worker.name}, {plan.shifts[shift].name}: {outcome}\n"))
+    }
+  }
+
+  if found.is_empty() { return "" }
+  found.sort_by(((day, _)) => day)
+  "\nCover\n{found.map(((_, line)) => line).join("")}"
+}
+
+fn describe_outcome(outcome: Outcome) -> Text {
+  match outcome {
+    :accepted => "accepted"
+    :canceled => "canceled"
+    :no_such_shift => "refused, no such shift"
+    :absent => "refused, absent"
+    :already_on_it => "refused, already on it"
+    :breaks(breach) => "refused, {breach.reason}"
+  }
 }
 
 fn count_gaps(roster: Roster) -> Text {
