@@ -41,6 +41,6 @@ fn try_cover(
   if of_crew is :work(own) and own.shift == duty.shift { return :already_on_it }
 
   canceled_at = plan.canceled_at(duty)
-  if schedule.cover(duty, canceled_at) is some(breach) { return :breaks(breach) }
+  if schedule.cover(duty, canceled_at, of_crew) is some(breach) { return :breaks(breach) }
   if canceled_at is none { :accepted } else { :canceled }
 }

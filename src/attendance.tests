@@ -126,3 +126,24 @@ test "a shift that the clocks skip can't be covered" {
     "cover 2027-03-28 C Cy",
   ]) == ("+C-", [:accepted, :no_such_shift])
 }
+
+test "a stoppage doesn't put cover in the place of a bridging day that's already over" {
+  // Ann's kiln watch on Wednesday would end at 04:00, while she's still on Tuesday's night.
+  (stoppage, expected) = each(
+    ("", "NNbKK--"),
+    ("shutdown 2027-03-03 04:00 to 2027-03-03 05:00", "NxbKK--"),
+    ("breakdown 2027-03-03 04:00 to 2027-03-03 05:00", "NNbKK--"),
+    ("shutdown 2027-03-03 03:59 to 2027-03-03 05:00", "Nx+SbK--"),
+    ("breakdown 2027-03-03 03:59 to 2027-03-03 05:00", "NN+SbK--"),
+  )
+  expect strip_of("Ann", [
+    first_week,
+    "shift K 01:00-04:00 Kiln watch",
+    "shift S 16:00-20:00 Short",
+    "pattern all\nrow N N N N N - -\nrow K K K K K - -\nrow S S S S S - -",
+    "changeover 2027-03-01 all A B",
+    "transfer 2027-03-03 Ann to B",
+    "cover 2027-03-03 S Ann",
+    stoppage,
+  ]) == expected
+}

@@ -157,10 +157,18 @@ pub fn Schedule.follow(edit self, of_crew: Entry, day: Day, away: AwayKind? = no
 
 // Takes `duty` in place of what the worker's crew has, even if it's canceled. If it would break a
 // limit, this changes nothing and returns that limit.
-pub fn Schedule.cover(edit self, duty: Duty, canceled_at: Minute?) -> Breach? {
+pub fn Schedule.cover(edit self, duty: Duty, canceled_at: Minute?, of_crew: Entry) -> Breach? {
   require @next_day <= duty.day
 
   if @breach(duty) is some(breach) { return breach }
+
+  // A stoppage that comes after their own shift is over mustn't change what they had in its place.
+  // So it doesn't make room for cover by canceling or cutting the night before.
+  if of_crew is :work(own) | :absent(:bridging(Bridge { missed: own, .. })) {
+    last_minute = (own.uncut_end else own.end) - 1
+    if @fatigue_at(last_minute).breach(@diary.limits, duty) is some(breach) { return breach }
+  }
+
   if canceled_at is some(at) {
     @cancel(Cancellation { duty, at, was_on: true })
   } else {
