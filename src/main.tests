@@ -461,3 +461,110 @@ test "two cover lines for one worker and date are a mistake" with scenarios {
     }
   })
 }
+
+const ray_is_stood_down = "  crew R is stood down, with 1 worker still in it"
+
+test "a stand-in takes a shift off the list, and only the period's cover is shown" with scenarios {
+  expect_summary(
+    two_shift_week([
+      "crew A: Ann Berg, Ali",
+      "crew B: Bo, Bea",
+      "crew R: Ray",
+      "leave 2027-03-01 to 2027-03-03 Ann Berg",
+      "sick 2027-03-03 Ali",
+      "leave 2027-03-05 to 2027-03-12 Bo",
+      "sick 2027-03-05 Bea",
+      "cover 2027-03-03 E Ray",
+      "cover 2027-03-01 E Ray",
+      "cover 2027-03-08 E Ray",
+    ]),
+    [
+      ray_is_stood_down,
+      "",
+      "No bridging days are needed.",
+      "",
+      "Cover",
+      "  2027-03-01 Ray, Early: accepted",
+      "  2027-03-03 Ray, Early: accepted",
+      "",
+      "Shifts uncovered: 1. Short-handed: 2.",
+    ],
+  )
+}
+
+test "two cover lines make a swap, and the bridging day after it stays in leave" with scenarios {
+  expect_summary(
+    two_shift_week([
+      "crew A: Ann",
+      "crew B: Bo",
+      "cover 2027-03-01 E Bo",
+      "cover 2027-03-01 L Ann",
+      "leave 2027-03-02 to 2027-03-03 Ann",
+    ]),
+    [
+      "",
+      "Bridging days",
+      "  2027-03-02 Ann, in place of Early, which would mean too little rest",
+      "",
+      "Cover",
+      "  2027-03-01 Ann, Late: accepted",
+      "  2027-03-01 Bo, Early: accepted",
+      "",
+      "Shifts uncovered: 2. Short-handed: 0.",
+    ],
+  )
+}
+
+test "one stand-in fills one place, and a day of leave ends a run of shifts" with scenarios {
+  plan = week_with([
+    "pattern usual\nrow E E E E E - -\nrow - - - E E E -",
+    "crew A: Ali, Amy",
+    "crew R: Ray",
+    "leave 2027-03-04 Ann",
+    "sick 2027-03-04 to 2027-03-06 Bo",
+    "cover 2027-03-04 E Ray",
+    "cover 2027-03-06 E Ali",
+    "cover 2027-03-06 E Ann",
+  ])
+  expect_summary(plan.replace("limit shifts 6", "limit shifts 5").replace("Bo, Bea", "Bo"), [
+    ray_is_stood_down,
+    "",
+    "No bridging days are needed.",
+    "",
+    "Cover",
+    "  2027-03-04 Ray, Early: accepted",
+    "  2027-03-06 Ann, Early: accepted",
+    "  2027-03-06 Ali, Early: refused, too many shifts in a row",
+    "",
+    "Shifts uncovered: 2. Short-handed: 0.",
+    "No shifts in this period for: Bo",
+  ])
+}
+
+test "cover doesn't move a crew's entry" with scenarios {
+  plan = two_shift_week(["crew A: Ann", "changeover 2027-03-03 usual A", "cover 2027-03-02 L Ann"])
+  with_tool(() => {
+    write_file("plan", plan.replace("usual A B", "usual A"))
+    expect run_command("plan") == CommandResult {
+      stdout: """
+        Shift plan, 2027-03-01 to 2027-03-07
+
+        2027-03-01 changeover to usual
+          crew A enters at row 1, day 1
+          row 2 has no crew
+        2027-03-03 changeover to usual
+          crew A enters at row 1, day 3
+          row 2 has no crew
+
+        Bridging days
+          2027-03-03 Ann, in place of Early, which would mean too little rest
+
+        Cover
+          2027-03-02 Ann, Late: accepted
+
+        Shifts uncovered: 6. Short-handed: 0.
+
+        """,
+    }
+  })
+}

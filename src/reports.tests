@@ -55,6 +55,44 @@ test "the reason gives each cause once" {
   ]) == ["A|short-handed|1|Ann, Al, Bo, Amy|leave; sickness; bridging day after a transfer"]
 }
 
+test "stand-ins fill places in the order of the list, and count as working" {
+  (helpers, expected) = each(
+    (0, "A|uncovered|0|Ann, Al|leave; sickness\n|uncovered|0||no crew has this row of the pattern"),
+    (
+      1,
+      "A|short-handed|1|Ann, Al|leave; sickness\n|uncovered|0||no crew has this row of the pattern",
+    ),
+    (2, "|uncovered|0||no crew has this row of the pattern"),
+    (3, ""),
+    (4, ""),
+  )
+  expect gaps_on_wednesday([
+    "pattern doubled\nrow E E E E E - -\nrow E E E E E - -",
+    "changeover 2027-03-01 doubled A",
+    "crew R: r0, r1, r2, r3",
+    "leave 2027-03-03 Ann",
+    "sick 2027-03-03 Al",
+    List.filled_by(helpers, number => "cover 2027-03-03 E r{number}").join("\n"),
+  ]).join("\n") == expected
+}
+
+test "a stand-in leaves a place on their own shift, even if the cover is canceled" {
+  expect gaps_on_wednesday([
+    "changeover 2027-03-01 two A B",
+    "cover 2027-03-03 L Ann",
+    each("", "shutdown 2027-03-03 14:00"),
+  ]) == ["A|short-handed|1|Ann|covering"]
+}
+
+test "someone who stands in for their own crew fills one place, and isn't missing" {
+  expect gaps_on_wednesday([
+    "changeover 2027-03-01 two B A",
+    "changeover 2027-03-03 earlies A",
+    "transfer 2027-03-03 Cy to A",
+    "cover 2027-03-03 E Cy",
+  ]) == ["A|short-handed|1|Ann, Al|bridging day for the crew, to avoid too little rest"]
+}
+
 test "uncovered shifts are listed in order of time, with who is missing and why" {
   plan = factory_with([
     "period 2027-03-03 to 2027-03-03",

@@ -2,17 +2,17 @@
 import ./attendance { Outcome }
 import ./limits { Breach, Day, Duty }
 import ./plans { AwayKind, Plan }
-import ./rotas { Due }
+import ./rotas { Due, Rota }
 import ./schedules { Schedule }
 import ./seating { Seating }
 
-// A shift that the pattern calls for, and that isn't worked by a whole crew.
+// A shift that the pattern calls for, and that still has an open place.
 pub data Gap {
   duty: Duty,
   crew: Size?,
   causes: List<Cause>,
-  working: Size = 0,
-  missing: List<Size> = [],  // the crew's workers who don't work it
+  working: Size,        // with stand-ins
+  missing: List<Size>,  // the crew's workers who don't work it
 }
 
 // Otherwise it's only short-handed.
@@ -47,55 +47,93 @@ pub fn build(plan: Plan) -> Roster {
     outcomes[index] = own.outcomes
   }
 
-  gaps = rota.due.filter_map(due => gap_in(plan, due, rota.crews, workers))
+  gaps = find_gaps(plan, rota, workers, stand_ins(plan, outcomes))
   Roster { crews: rota.crews, workers, seatings: rota.seatings, outcomes, gaps }
 }
 
-fn gap_in(plan: Plan, due: Due, crews: [Schedule], workers: [Schedule]) -> Gap? {
-  proved require every member in due.members {
-    workers[member].is_absent(due.duty.day)
-      or plan.workers[member].covers.has(due.duty.day)
-      or workers[member].entry(due.duty.day) == :work(due.duty)
-  }
-
-  // A shift is listed unless a whole crew works it, with exactly the workers who miss it.
-  claim if result is some(gap) {
-    gap.duty == due.duty and gap.crew == due.crew and every index: Size {
-      gap.missing.has(index)
-        == (due.crew is not none
-          and due.members.has(index)
-          and workers[index].entry(due.duty.day) != :work(due.duty))
+// Returns who works cover on each date and shift.
+fn stand_ins(plan: Plan, outcomes: [Map<Day, Outcome>]) -> Map<(Day, Size), List<Size>> {
+  var found = Map<(Day, Size), List<Size>>()
+  for index, worker in plan.workers {
+    for day, outcome in outcomes[index] {
+      if outcome is :accepted {
+        found.get_or_insert((day, worker.covers[day]), []).push(index)
+      }
     }
-  } else {
-    not due.members.is_empty()
-      and every member in due.members { workers[member].entry(due.duty.day) == :work(due.duty) }
   }
 
-  duty = due.duty
-  crew = due.crew else return Gap { duty, crew: none, causes: [:no_crew] }
-  if due.members.is_empty() { return Gap { duty, crew, causes: [:empty_crew] } }
-  missing = due.members.filter(worker => {
-    may_miss = workers[worker].is_absent(duty.day) or plan.workers[worker].covers.has(duty.day)
-    may_miss and workers[worker].on(duty.day) != :work(duty)
-  })
+  found
+}
 
-  if missing.is_empty() { return none }
+// Rows that have the same shift get its stand-ins in turn, in the order in which they're listed.
+fn find_gaps(
+  plan: Plan,
+  rota: Rota,
+  workers: [Schedule],
+  take spare: Map<(Day, Size), List<Size>>,
+) -> List<Gap> {
+  var gaps = List<Gap>()
+  for due in rota.due {
+    missing = missing_from(plan, due, workers)
+    places = if due.members.is_empty() { 1 } else { missing.size }
+    var placed = List<Size>()
+    if edit spare.get((due.duty.day, due.duty.shift)) is some(waiting) {
+      placed = copy waiting.first_items(places)
+      waiting.remove_range(0, placed.size)
+    }
+
+    if placed.size == places { continue }
+
+    // Someone who's rested can stand in for their own crew on its bridging day.
+    still_missing = missing.filter(worker => not placed.has(worker))
+    gaps.push(Gap {
+      duty: due.duty,
+      crew: due.crew,
+      causes: causes_of(due, still_missing, rota.crews, workers),
+      working: due.members.size - missing.size + placed.size,
+      missing: still_missing,
+    })
+  }
+
+  gaps
+}
+
+// Returns the members who don't work the shift with their crew.
+fn missing_from(plan: Plan, due: Due, workers: [Schedule]) -> List<Size> {
+  spec day = due.duty.day
+  proved require every member in due.members {
+    workers[member].is_absent(day)
+      or plan.workers[member].covers.has(day)
+      or workers[member].entry(day) == :work(due.duty)
+  }
+
+  claim result == due.members.filter(member => workers[member].entry(day) != :work(due.duty))
+
+  due.members.filter(member => {
+    may_miss =
+      workers[member].is_absent(due.duty.day) or plan.workers[member].covers.has(due.duty.day)
+    may_miss and workers[member].on(due.duty.day) != :work(due.duty)
+  })
+}
+
+fn causes_of(due: Due, missing: [Size], crews: [Schedule], workers: [Schedule]) -> List<Cause> {
+  crew = due.crew else return [:no_crew]
+  if due.members.is_empty() { return [:empty_crew] }
 
   var causes = List<Cause>()
-  if crews[crew].on(duty.day) is :absent(:bridging(bridge)) {
+  if crews[crew].on(due.duty.day) is :absent(:bridging(bridge)) {
     causes.push(:crew_bridging(bridge.breach))
   }
 
   for worker in missing {
-    match workers[worker].on(duty.day) {
-      :absent(:bridging(bridge)) => if not bridge.is_for_crew {
-        causes.push_unique(:workers_bridging)
-      }
-      :absent(:away(kind, _)) => causes.push_unique(:away(kind))
-      :work(_) | :absent(:shut_down(_)) => causes.push_unique(:covering)
+    causes.push_unique(match workers[worker].on(due.duty.day) {
+      :absent(:bridging(bridge)) if bridge.is_for_crew => :crew_bridging(bridge.breach)
+      :absent(:bridging(_)) => :workers_bridging
+      :absent(:away(kind, _)) => :away(kind)
+      :work(_) | :absent(:shut_down(_)) => :covering
       :off => panic("a worker has something on each date that their crew is due")
-    }
+    })
   }
 
-  Gap { duty, crew, causes, working: due.members.size - missing.size, missing }
+  causes
 }
