@@ -57,7 +57,8 @@ fn reason(cause: Cause) -> Text {
     :no_crew => "no crew has this row of the pattern"
     :empty_crew => "the crew has no workers"
     :crew_bridging(breach) => "bridging day for the crew, to avoid {breach.reason}"
-    :workers_bridging => "bridging day after a transfer"
+    :bridging_after_transfer => "bridging day after a transfer"
+    :bridging_after_cover => "bridging day after cover"
     :away(kind) => kind.name
     :covering => "covering"
   }

@@ -93,6 +93,31 @@ test "someone who stands in for their own crew fills one place, and isn't missin
   ]) == ["A|short-handed|1|Ann, Al|bridging day for the crew, to avoid too little rest"]
 }
 
+test "a transfer is blamed only for a bridging day that they'd have without their cover" {
+  (lines, cause) = each(
+    ("transfer 2027-03-03 Bo to A\ncover 2027-03-01 E Bo", "a transfer"),
+    ("transfer 2027-03-03 Bo to A\ncover 2027-03-02 N Bo", "a transfer"),
+    ("transfer 2027-03-01 Bo to A\ncover 2027-03-02 L Bo", "cover"),
+    ("transfer 2027-03-01 Bo to C\ntransfer 2027-03-03 Bo to A\ncover 2027-03-02 L Bo", "cover"),
+    ("transfer 2027-03-01 Bo to A\ncover 2027-03-02 L Bo\nleave 2027-03-03 Bo", "cover"),
+  )
+  expect gaps_on_wednesday(["changeover 2027-03-01 two A B", lines])
+    == ["A|short-handed|2|Bo|bridging day after {cause}"]
+}
+
+test "cover is blamed for a bridging day that comes days later" {
+  // Bo's Sunday makes Friday his sixth shift in a row.
+  plan = factory_with([
+    "period 2027-03-12 to 2027-03-12",
+    "pattern sundays\nrow - - - - - - E",
+    "changeover 2027-03-01 sundays A",
+    "changeover 2027-03-08 earlies B",
+    "cover 2027-03-07 E Bo",
+  ])
+  expect rosters.build(plan).gaps.map(gap => (gap.missing, gap.causes))
+    == [([2], [:bridging_after_cover])]
+}
+
 test "uncovered shifts are listed in order of time, with who is missing and why" {
   plan = factory_with([
     "period 2027-03-03 to 2027-03-03",

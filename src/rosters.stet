@@ -22,7 +22,8 @@ pub type Cause =
   | no_crew
   | empty_crew
   | crew_bridging(Breach)
-  | workers_bridging
+  | bridging_after_transfer
+  | bridging_after_cover
   | away(AwayKind)
   | covering
 
@@ -47,7 +48,7 @@ pub fn build(plan: Plan) -> Roster {
     outcomes[index] = own.outcomes
   }
 
-  gaps = find_gaps(plan, rota, workers, stand_ins(plan, outcomes))
+  gaps = find_gaps(plan, rota, workers, outcomes)
   Roster { crews: rota.crews, workers, seatings: rota.seatings, outcomes, gaps }
 }
 
@@ -70,9 +71,10 @@ fn find_gaps(
   plan: Plan,
   rota: Rota,
   workers: [Schedule],
-  take spare: Map<(Day, Size), List<Size>>,
+  outcomes: [Map<Day, Outcome>],
 ) -> List<Gap> {
-  var gaps = List<Gap>()
+  after_cover = bridged_by_cover(plan, rota, workers)
+  var spare = stand_ins(plan, outcomes), gaps = List<Gap>()
   for due in rota.due {
     missing = missing_from(plan, due, workers)
     places = if due.members.is_empty() { 1 } else { missing.size }
@@ -89,7 +91,7 @@ fn find_gaps(
     gaps.push(Gap {
       duty: due.duty,
       crew: due.crew,
-      causes: causes_of(due, still_missing, rota.crews, workers),
+      causes: causes_of(due, still_missing, rota.crews, workers, after_cover),
       working: due.members.size - missing.size + placed.size,
       missing: still_missing,
     })
@@ -116,7 +118,30 @@ fn missing_from(plan: Plan, due: Due, workers: [Schedule]) -> List<Size> {
   })
 }
 
-fn causes_of(due: Due, missing: [Size], crews: [Schedule], workers: [Schedule]) -> List<Cause> {
+// Returns the workers' bridging days that they wouldn't have without their cover lines.
+fn bridged_by_cover(plan: Plan, rota: Rota, workers: [Schedule]) -> Set<(Day, Size)> {
+  var found = Set<(Day, Size)>()
+  for index, worker in plan.workers {
+    if worker.covers.is_empty() { continue }
+    var never_covers = copy worker
+    never_covers.covers.clear()
+    without = attendance.of(plan, rota, never_covers).schedule
+    for bridge in workers[index].bridges(plan.period) {
+      day = bridge.missed.day
+      if without.on(day) is not :absent(:bridging(_)) { found.add((day, index)) }
+    }
+  }
+
+  found
+}
+
+fn causes_of(
+  due: Due,
+  missing: [Size],
+  crews: [Schedule],
+  workers: [Schedule],
+  after_cover: Set<(Day, Size)>,
+) -> List<Cause> {
   crew = due.crew else return [:no_crew]
   if due.members.is_empty() { return [:empty_crew] }
 
@@ -128,7 +153,8 @@ fn causes_of(due: Due, missing: [Size], crews: [Schedule], workers: [Schedule]) 
   for worker in missing {
     causes.push_unique(match workers[worker].on(due.duty.day) {
       :absent(:bridging(bridge)) if bridge.is_for_crew => :crew_bridging(bridge.breach)
-      :absent(:bridging(_)) => :workers_bridging
+      :absent(:bridging(_)) if after_cover.has((due.duty.day, worker)) => :bridging_after_cover
+      :absent(:bridging(_)) => :bridging_after_transfer
       :absent(:away(kind, _)) => :away(kind)
       :work(_) | :absent(:shut_down(_)) => :covering
       :off => panic("a worker has something on each date that their crew is due")

@@ -46,7 +46,8 @@ test "a crew is bridged for its own record, even if all its workers are rested" 
 test "a transferred worker is bridged, and their new crew works on" {
   plan = factory_with([fortnight, "changeover 2027-03-01 two A B", "transfer 2027-03-03 Bo to A"])
   expect worker_strips(plan)[1..4] == ["EEEEE--LLLLL--", "LLbEE--LLLLL--", "LLLLL--EEEEE--"]
-  expect build(plan).gaps is [Gap { causes: [:workers_bridging], working: 2, missing: [2], .. }]
+  expect build(plan).gaps
+    is [Gap { causes: [:bridging_after_transfer], working: 2, missing: [2], .. }]
 }
 
 test "a shutdown cancels the night that runs into it, and the pattern keeps turning" {
@@ -259,7 +260,8 @@ test "a short-handed shift counts all who are missing" {
     "transfer 2027-03-03 Bo to A",
     "transfer 2027-03-03 Bea to A",
   ])
-  expect build(plan).gaps[0] is Gap { causes: [:workers_bridging], working: 2, missing: [2, 3], .. }
+  expect build(plan).gaps[0]
+    is Gap { causes: [:bridging_after_transfer], working: 2, missing: [2, 3], .. }
 }
 
 test "later changeovers, transfers and dates don't change earlier days" (
