@@ -21,10 +21,7 @@ pub fn render(plan: Plan, worker: Worker, schedule: Schedule, now: Moment) -> Te
           [
             "DTSTART:{zone.format(utc_format, dates.moment_of(duty.start))}",
             "DTEND:{zone.format(utc_format, dates.moment_of(duty.end))}",
-            text_line(
-              "SUMMARY",
-              "{plan.shifts[duty.shift].name} (crew {plan.crews[worker.crew_on(day)]})",
-            ),
+            text_line("SUMMARY", "{plan.shifts[duty.shift].name} ({plan.role_in(worker, duty)})"),
           ],
         )
       )

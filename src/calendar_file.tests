@@ -39,6 +39,26 @@ test "the autumn night is nine hours long in UTC" {
 
 expect calendar_of(4).contains("SUMMARY:No shifts through 2027-10-31")
 
+test "leave, sickness and cover are shown as such" {
+  plan = factory_with([
+    "period 2027-03-01 to 2027-03-03",
+    "changeover 2027-03-01 two A B",
+    "leave 2027-03-01 to 2027-03-02 Ann",
+    "sick 2027-03-02 Ann",
+    "cover 2027-03-03 L Ann",
+  ])
+  file = render(plan, plan.workers[0], rosters.build(plan).workers[0], Moment.epoch())
+  expect file.lines().filter(line => line.starts_with("DTSTART") or line.starts_with("SUMMARY"))
+    == [
+      "DTSTART;VALUE=DATE:20270301",
+      "SUMMARY:Leave day",
+      "DTSTART;VALUE=DATE:20270302",
+      "SUMMARY:Sick day",
+      "DTSTART:20270303T130000Z",
+      "SUMMARY:Late (cover)",
+    ]
+}
+
 test "folded lines are short, and unfold to the original" (plain: u8, wide: u8) {
   line = "x".repeat(plain) + "語".repeat(wide)
   folded = fold(line)

@@ -36,8 +36,8 @@ fn cell(plan: Plan, worker: Worker, schedule: Schedule, day: Day) -> Html {
     :work(duty) => {
       times = [duty.start, duty.end].map(minute => dates.format(plan.clocks, "%R", minute))
       length = dates.hours_text(duty.end - duty.start)
-      crew = plan.crews[worker.crew_on(day)]
-      "<b>{plan.shifts[duty.shift].name}</b> {times.join("–")}<br>crew {crew}, {length} h"
+      role = plan.role_in(worker, duty)
+      "<b>{plan.shifts[duty.shift].name}</b> {times.join("–")}<br>{role}, {length} h"
     }
     :absent(:bridging(_)) => "<b>Bridging day off</b>"
     :absent(:shut_down(_)) => "Shutdown"

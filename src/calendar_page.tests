@@ -20,3 +20,16 @@ test "each date is under its weekday, with its shift's real length" {
     "30 Shutdown",
   ]
 }
+
+test "leave, sickness and cover are shown as such" {
+  plan = factory_with([
+    "period 2027-03-01 to 2027-03-03",
+    "changeover 2027-03-01 two A B",
+    "leave 2027-03-01 to 2027-03-02 Ann",
+    "sick 2027-03-02 Ann",
+    "cover 2027-03-03 L Ann",
+  ])
+  page = render(plan, plan.workers[0], rosters.build(plan).workers[0])
+  expect page.lines().filter(line => line.starts_with("<td class")).flat_map(cell_texts)
+    == ["1 Leave day", "2 Sick day", "3 Late 14:00–22:00cover, 8:00 h"]
+}

@@ -153,6 +153,11 @@ spec fn overlaps(stoppage: Stoppage, duty: Duty) -> Bool {
   max(stoppage.start, duty.start) < min(stoppage.end, duty.end)
 }
 
+// Returns what a worker's calendars say beside a shift, such as "crew A".
+pub fn Plan.role_in(self, worker: Worker, duty: Duty) -> Text {
+  if duty.is_cover { "cover" } else { "crew {@crews[worker.crew_on(duty.day)]}" }
+}
+
 // Returns the workers that each crew has on `day`.
 pub fn Plan.members_on(self, day: Day) -> List<List<Size>> {
   claim result.size == @crews.size

@@ -7,7 +7,7 @@ import ./rosters { Cause, Roster }
 pub fn hours(plan: Plan, roster: Roster) -> Text {
   var sheet = new_sheet([
     "month", "from", "to", "worker", "shifts", "nights", "bridging days", "minutes", "hours",
-    "leave days", "sick days",
+    "leave days", "sick days", "cover shifts",
   ])
   for month in plan.period.months() {
     for worker, schedule in roster.workers {
@@ -25,6 +25,7 @@ pub fn hours(plan: Plan, roster: Roster) -> Text {
         dates.hours_text(minutes),
         "{schedule.days_away(:leave, month)}",
         "{schedule.days_away(:sickness, month)}",
+        "{duties.count(duty => duty.is_cover)}",
       ])
     }
   }

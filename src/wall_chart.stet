@@ -12,6 +12,7 @@ const bridge_mark = "◇"
 const shutdown_mark = "×"
 const away_mark = "△"  // Everyone reads the chart, so leave and sickness look alike.
 const cut_mark = "*"
+const cover_mark = "+"
 
 pub fn render(plan: Plan, roster: Roster, month: Period) -> Text {
   headings = month.days().map(day => heading(plan, day))
@@ -65,16 +66,19 @@ fn row(class: Str, name: Str, cells: List<Html>, total: Str) -> Html {
 }
 
 fn cell(plan: Plan, entry: Entry) -> Html {
-  mark: Str = match entry {
-    :work(duty) => plan.shifts[duty.shift].code
+  mark: Text = match entry {
+    :work(duty) => {
+      before = if duty.is_cover { cover_mark } else { "" }
+      after = if duty.uncut_end is not none { cut_mark } else { "" }
+      "{before}{plan.shifts[duty.shift].code}{after}"
+    }
     :absent(:bridging(_)) => bridge_mark
     :absent(:shut_down(_)) => shutdown_mark
     :absent(:away(_, _)) => away_mark
     :off => ""
   }
 
-  is_cut = entry is :work(duty) and duty.uncut_end is not none
-  "<td class=\"{pages.class_of(entry)}\">{mark}{if is_cut { cut_mark } else { "" }}</td>"
+  "<td class=\"{pages.class_of(entry)}\">{mark}</td>"
 }
 
 fn elsewhere(crew: Str) -> Html { "<td class=\"elsewhere\">→{crew}</td>" }
@@ -97,6 +101,7 @@ fn key(plan: Plan) -> Html {
     )
   }
 
+  items.push(key_item("cover", cover_mark, "Cover"))
   items.push(key_item("cut", cut_mark, "Cut short by a breakdown"))
   items.push(key_item("bridge", bridge_mark, "Bridging day off"))
   items.push(key_item("shut", shutdown_mark, "Canceled by a shutdown"))

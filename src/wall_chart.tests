@@ -61,6 +61,21 @@ test "leave and sickness look alike, even in the page's source, and not in the c
   expect charts[0].contains(">△</span> Away</li>")
 }
 
+test "cover has a plus in the worker's own row, and a star too if it's cut" {
+  chart = chart_of([
+    "period 2027-03-01 to 2027-03-03",
+    "changeover 2027-03-01 two A B",
+    "cover 2027-03-01 E Bo",
+    "cover 2027-03-02 E Bo",
+    "breakdown 2027-03-02 07:00 to 2027-03-02 08:00",
+    "cover 2027-03-03 E Bo",
+    "shutdown 2027-03-03 07:00 to 2027-03-03 08:00",
+  ])
+  expect chart_rows(chart)[3..6].map(cells => cells.join("|"))
+    == ["Crew B|L|L|L|", "Bo|+E|+E*|×|9:00", "Bea|L|L|L|24:00"]
+  expect chart.contains(">+</span> Cover</li>")
+}
+
 test "the Hours column has real minutes, whatever a shift's length and the clocks do" {
   (weekend, expected) = each(
     ("2027-03-20 to 2027-03-21", "Ann|N|S|12:20"),
