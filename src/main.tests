@@ -568,3 +568,42 @@ test "cover doesn't move a crew's entry" with scenarios {
     }
   })
 }
+
+test "--who prints only who is free, and looks past the end of the period" with scenarios {
+  plan = week_with([
+    "pattern usual\nrow L L L L L - -\nrow E E E E E - -\nrow - - - - - - L",
+    "crew C: Cy, Cat",
+    "crew R: Ray, Rita",
+    "sick 2027-03-07 Cy",
+    "leave 2027-03-08 Ali",
+    "leave 2027-03-06 to 2027-03-07 Bea",
+    "cover 2027-03-07 E Rita",
+  ])
+  with_tool(() => {
+    write_file(
+      "plan",
+      plan.replace("usual A B", "usual A B C").replace("crew A: Ann", "crew A: Ann, Ali"),
+    )
+    expect run_command("plan --who L --on 2027-03-07")
+      == CommandResult { stdout: "Ali, crew A\nBo, crew B\nRay, crew R\n" }
+    expect run_command("--on 2027-03-07 --who E plan")
+      == CommandResult { stdout: "Nobody is free.\n" }
+  })
+}
+
+test "--who needs a known code, a date in the period, both options and no folder" with scenarios {
+  (options, message) = each(
+    ("--who X --on 2027-03-03", "the plan has no shift X"),
+    ("--who E --on 2027-02-28", "outside the plan's period"),
+    ("--who E --on 2027-03-06", "outside the plan's period"),
+    ("--who E --on 3.3.", "isn't a date"),
+    ("--who E", "go together"),
+    ("--on 2027-03-03", "go together"),
+    ("out --who E --on 2027-03-03", "takes no folder"),
+  )
+  with_tool(() => {
+    result = run_command("plan {options}")
+    expect result.exit_code == 2 and result.stdout == "" and result.stderr.contains(message)
+    expect read_file("out/hours.csv") is none
+  })
+}

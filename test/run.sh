@@ -21,6 +21,9 @@ expect_text() {
 expect_exit 0 "$PROGRAM" "$(dirname "$0")/../examples/oakfield.plan"
 expect_text out '2027-03-17 changeover to three-shift'
 
+expect_exit 0 "$PROGRAM" --who E --on 2027-03-09 "$(dirname "$0")/../examples/oakfield.plan"
+expect_text out 'Cy Okafor, crew C'
+
 echo 'zone Mars/Olympus' > wrong.plan
 expect_exit 1 "$PROGRAM" wrong.plan
 expect_text err 'line 1'
