@@ -1,5 +1,7 @@
 import ./dates
+import ./rosters
 import ./samples { factory_with }
+import ./stories { Offset, Story }
 
 fn who(code: Str, date: Str, lines: [Str]) -> Text {
   plan = factory_with(["period {date} to {date}"] + lines)
@@ -63,4 +65,34 @@ test "a shift that would be lost on the 28th day counts, and one on the 29th doe
 
 test "it looks ahead of the last date that a plan can have" {
   expect who("L", "9998-12-31", ["changeover 9998-12-28 three A B"]) == "Cy, crew C\n"
+}
+
+test "those who are free are those for whom a cover line would work out" (
+  story: Story,
+  at: Offset,
+  row: u8,
+) {
+  plan = story.plan()
+  day = plan.period.first + (story.events.first().map(event => max(event.at, 0)) else at)
+  ahead = Plan { ..plan, period: Period { first: plan.period.first, last: plan.period.last + 40 } }
+  roster = rosters.build(ahead)
+  rows = samples.rows_on(plan, roster.seatings, day)
+  shift = if rows.is_empty() { 0 } else { rows[Int(row) % rows.size].1.shift }
+
+  var expected = ""
+  for index, worker in plan.workers {
+    now = roster.workers[index]
+    if now.on(day) is :work(_) or worker.covers.has(day) { continue }
+    var asked = copy ahead
+    asked.workers[index].covers[day] = shift
+    then = rosters.build(asked).workers[index]
+    later = Period { first: day + 1, last: day + 28 }
+    if then.on(day) is :work(duty)
+        and duty.shift == shift
+        and now.duties_in(later).all(kept => then.duties_in(later).has(kept)) {
+      expected.add("{worker.name}, crew {plan.crews[worker.crew_on(day)]}\n")
+    }
+  }
+
+  expect text(plan, shift, day) == if expected.is_empty() { "Nobody is free.\n" } else { expected }
 }

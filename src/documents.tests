@@ -16,7 +16,7 @@ fn on_chart(plan: Plan, chart: Str, month: Period, name: Str) -> List<Sighting> 
   var found = List<Sighting>()
   for column, day in month.days() {
     for cells in rows {
-      code = cells[column + 1].trim_suffix("*")
+      code = cells[column + 1].trim_prefix("+").trim_suffix("*")
       shift = plan.shifts.first_where(each => each.code == code) else continue
       found.push((dates.date_of(day).day, shift.name))
     }
@@ -26,7 +26,7 @@ fn on_chart(plan: Plan, chart: Str, month: Period, name: Str) -> List<Sighting> 
 }
 
 fn on_page(page: Str) -> List<Sighting> {
-  page.lines().filter(line => line.contains("<br>crew")).map(line => {
+  page.lines().filter(line => line.contains("<br>")).map(line => {
     (day, _) = cell_texts(line)[0].cut(' ')
     (day.to_int() else panic("a cell starts with its day"), copy between(line, "<b>", "</b>"))
   })
@@ -123,7 +123,8 @@ fn chart_mark(plan: Plan, entry: Entry) -> Text {
   match entry {
     :work(duty) => {
       whole = patterns.duty_on(plan.shifts, duty.shift, plan.clocks, duty.day)
-      plan.shifts[duty.shift].code + if whole?.end == duty.end { "" } else { "*" }
+      star = if whole?.end == duty.end { "" } else { "*" }
+      "{if duty.is_cover { "+" } else { "" }}{plan.shifts[duty.shift].code}{star}"
     }
     :absent(:bridging(_)) => "◇"
     :absent(:shut_down(_)) => "×"
@@ -183,8 +184,9 @@ test "both calendars and the totals have each worker's days, crews and times" (s
           (from, to) =
             (dates.format(plan.clocks, "%R", duty.start), dates.format(plan.clocks, "%R", duty.end))
           length = dates.hours_text(duty.end - duty.start)
-          cells.push("{date.day} {name} {from}–{to}crew {crew}, {length} h")
-          events.push("{date} {name} (crew {crew})")
+          role = if roster.outcomes[index].get(day) == :accepted { "cover" } else { "crew {crew}" }
+          cells.push("{date.day} {name} {from}–{to}{role}, {length} h")
+          events.push("{date} {name} ({role})")
         }
         :absent(:bridging(bridge)) => {
           cells.push("{date.day} Bridging day off")
@@ -218,14 +220,17 @@ test "both calendars and the totals have each worker's days, crews and times" (s
       "{between(event, "UID:", "-{worker.file_stem}@")} {title}"
     }) == events
 
-    expect totals.filter(row => row[3] == worker.name).map(row => row[..7].join(","))
+    expect totals.filter(row => row[3] == worker.name).map(row => (row[..7] + row[9..]).join(","))
       == plan.period.months().map(month => {
         entries = month.days().map(day => schedule.on(day))
         shifts = entries.count(entry => entry is :work(_))
         nights = entries.count(entry => entry is :work(duty) and plan.shifts[duty.shift].is_night)
         bridges = entries.count(entry => entry is :absent(:bridging(_)))
+        leave = entries.count(entry => entry is :absent(:away(:leave, _)))
+        sick = entries.count(entry => entry is :absent(:away(:sickness, _)))
+        cover = month.days().count(day => roster.outcomes[index].get(day) == :accepted)
         span = "{dates.date_of(month.first)},{dates.date_of(month.last)}"
-        "{month_of(month.first)},{span},{worker.name},{shifts},{nights},{bridges}"
+        "{month_of(month.first)},{span},{worker.name},{shifts},{nights},{bridges},{leave},{sick},{cover}"
       })
   }
 }
@@ -247,12 +252,43 @@ test "the list of uncovered shifts and the summary leave nothing out" (story: St
 
   // The summary names a crew that's bridged as a whole, and otherwise each worker.
   var bridged = List<Text>()
-  for row in rows {
-    if row[8].starts_with("bridging day for the crew") {
-      bridged.push("  {row[0]} crew {row[4]}")
-    } else if not row[7].is_empty() {
-      bridged.append(row[7].split_text(", ").map(name => "  {row[0]} {name}"))
+  for day in plan.period.days() {
+    for crew, schedule in roster.crews {
+      if schedule.on(day) is :absent(:bridging(_)) {
+        bridged.push("  {dates.date_of(day)} crew {plan.crews[crew]}")
+      }
     }
+
+    for index, worker in plan.workers {
+      if roster.workers[index].on(day) is :absent(:bridging(_))
+          and roster.crews[worker.crew_on(day)].on(day) is :work(_) {
+        bridged.push("  {dates.date_of(day)} {worker.name}")
+      }
+    }
+  }
+
+  for row in rows {
+    reasons = row[8].split_text("; ").list()
+    expect reasons.any(reason => reason.starts_with("bridging day for the crew"))
+      == bridged.has("  {row[0]} crew {row[4]}")
+
+    day = dates.parse_day(row[0]) else panic("that's a date")
+    var wanted = Set<Text>()
+    for index, worker in plan.workers {
+      if not row[7].split_text(", ").has(worker.name) { continue }
+      if roster.outcomes[index].get(day) is some(:accepted | :canceled) { wanted.add("covering") }
+      if roster.workers[index].on(day) is :absent(:away(kind, _)) { wanted.add(kind.name) }
+      if bridged.has("  {row[0]} {worker.name}") {
+        var never_covers = copy plan
+        never_covers.workers[index].covers.clear()
+        is_anyway = worker.covers.is_empty()
+          or rosters.build(never_covers).workers[index].on(day) is :absent(:bridging(_))
+        wanted.add("bridging day after {if is_anyway { "a transfer" } else { "cover" }}")
+      }
+    }
+
+    about_workers = reasons.filter(reason => not reason.contains("crew"))
+    expect about_workers.map(reason => copy reason).sorted() == wanted.keys().sorted()
   }
 
   text = summary.text(plan, roster)

@@ -2,7 +2,7 @@ import ./dates
 import ./limits { Minute }
 import ./patterns { Place }
 import ./plan_reader
-import ./plans { Stoppage, StoppageKind }
+import ./plans { Stoppage, StoppageKind, Worker }
 import ./schedules { Entry }
 import ./samples { all_days, factory_with, is_allowed, strip }
 import ./stories { EventOffset, Offset, Story }
@@ -147,24 +147,97 @@ fn was_on_a_night(plan: Plan, duty: Duty, whose: fn(Roster) -> Schedule) -> Bool
   whose(then).on(duty.day - 1) is :work(night) and duty.end < night.end
 }
 
-test "workers work their crew's shifts, except those that would break a limit" (story: Story) {
+// Whether the worker at `index` may work `duty`, after their shifts on earlier dates.
+fn may_work(plan: Plan, roster: Roster, index: Size, duty: Duty) -> Bool {
+  schedule = roster.workers[index]
+  is_allowed(plan.limits, schedule.diary.duties.filter(each => each.day < duty.day) + [duty])
+    and not (schedule.on(duty.day - 1) is :absent(:shut_down(_))
+      and was_on_a_night(plan, duty, then => then.workers[index]))
+}
+
+fn is_away(worker: Worker, kind: AwayKind, day: Day) -> Bool {
+  worker.away.any(away => away.kind == kind and away.span.days().has(day))
+}
+
+// What should come of a cover line, in the ticket's words.
+fn expected_outcome(plan: Plan, roster: Roster, index: Size, day: Day) -> Text {
+  worker = plan.workers[index]
+  rows = samples.rows_on(plan, roster.seatings, day)
+  (_, whole) =
+    rows.first_where(((_, duty)) => duty.shift == worker.covers[day]) else return "no such shift"
+  if AwayKind.all.any(kind => is_away(worker, kind, day)) { return "absent" }
+  of_crew = roster.crews[worker.crew_on(day)].on(day)
+  if of_crew is :work(own) and own.shift == whole.shift { return "already on it" }
+
+  // The limits hold now, and held when their own shift was over, whatever stopped work afterward.
+  if not may_work(plan, roster, index, plan.cut_short(whole)) { return "limit" }
+  if of_crew is :work(own) | :absent(:bridging(schedules.Bridge { missed: own, .. })) {
+    then = samples.as_known_at(plan, (own.uncut_end else own.end) - 1)
+    if not may_work(then, build(then), index, then.cut_short(whole)) { return "limit" }
+  }
+
+  if samples.what_is_left(plan, whole) is none { "canceled" } else { "accepted" }
+}
+
+test "workers work their cover or their crew's shifts, unless away or over a limit" (story: Story) {
   plan = story.plan()
   roster = build(plan)
   for index, worker in plan.workers {
-    var worked = List<Duty>()
     for day in all_days(plan) {
       own = roster.workers[index].on(day)
+      if worker.covers.get(day) is some(shift) {
+        outcome = roster.outcomes[index][day]
+        expect expected_outcome(plan, roster, index, day) == match outcome {
+          :accepted => "accepted"
+          :canceled => "canceled"
+          :no_such_shift => "no such shift"
+          :absent => "absent"
+          :already_on_it => "already on it"
+          :breaks(_) => "limit"
+        }
+
+        if outcome is :accepted | :canceled {
+          whole = patterns.duty_on(plan.shifts, shift, plan.clocks, day) else panic("it's due")
+          expect match samples.what_is_left(plan, Duty { ..whole, is_cover: true }) {
+            some(left) => own == :work(left)
+            none => own is :absent(:shut_down(canceled)) and canceled.duty.shift == shift
+          }
+
+          continue
+        }
+      }
+
       match roster.crews[worker.crew_on(day)].on(day) {
-        :work(duty) if own == :work(duty) => {
-          worked.push(duty)
-          expect is_allowed(plan.limits, worked)
-        }
-        :work(duty) => {
+        :work(duty) if not may_work(plan, roster, index, duty) =>
           expect own is :absent(:bridging(bridge)) and bridge.missed == duty
-          expect not is_allowed(plan.limits, worked + [duty])
-            or was_on_a_night(plan, duty, then => then.workers[index])
-        }
+        :work(duty) if is_away(worker, :sickness, day) =>
+          expect own == :absent(:away(:sickness, duty))
+        :work(duty) if is_away(worker, :leave, day) => expect own == :absent(:away(:leave, duty))
         other => expect own == other
+      }
+    }
+  }
+}
+
+test "my leave, sickness or cover changes no earlier date, and nobody else's" (story: Story) {
+  plan = story.plan()
+  roster = build(plan)
+  plain = build(samples.without_own_lines(plan))
+  expect roster.seatings == plain.seatings
+  days = all_days(plan)
+  for crew, schedule in roster.crews {
+    expect days.all(day => schedule.on(day) == plain.crews[crew].on(day))
+  }
+
+  // Takes away one worker's lines from some date on.
+  for index, worker in plan.workers {
+    for from in (worker.away.map(away => away.span.first) + worker.covers.keys()).last_items(2) {
+      var fewer = copy plan
+      fewer.workers[index].away.retain(away => away.span.first < from)
+      fewer.workers[index].covers.retain((day, _) => day < from)
+      for other, schedule in build(fewer).workers {
+        kept = days.filter(day => other != index or day < from)
+        expect kept.all(day => schedule.on(day) == roster.workers[other].on(day))
       }
     }
   }
@@ -183,7 +256,9 @@ test "a crew is bridged only when it would break a limit" (story: Story) {
 }
 
 test "each shift that's due is either worked by a whole crew or listed" (story: Story) {
-  plan = story.plan()
+  // The next test has stand-ins.
+  var plan = story.plan()
+  for edit worker in plan.workers { worker.covers.clear() }
   roster = build(plan)
   for day in plan.period.first..=plan.period.last {
     seats =
@@ -218,6 +293,7 @@ test "crews go through the pattern, and each gap says who is missing" (story: St
   for day in all_days(plan) {
     seats =
       roster.seatings.last_where(each => each.changeover.day <= day) else panic("there's a first")
+    var unplaced = List.filled_by(plan.workers.size, worker => Size(worker))
     var resting = Set.of(List.filled_by(plan.crews.size, crew => crew))
     for row, seated in seats.crews_by_row {
       days = day - seats.changeover.day
@@ -242,8 +318,18 @@ test "crews go through the pattern, and each gap says who is missing" (story: St
       }
 
       missing = members.filter(worker => roster.workers[worker].on(day) != :work(duty))
-      if plan.period.has(day) and not is_shut and (members.is_empty() or not missing.is_empty()) {
-        gaps.push((duty, seated, members.size - missing.size, missing))
+      var open = if members.is_empty() { 1 } else { missing.size }, placed = List<Size>()
+      for worker in unplaced {
+        if open > 0 and roster.workers[worker].on(day) == :work(Duty { ..duty, is_cover: true }) {
+          placed.push(worker)
+          open -= 1
+        }
+      }
+
+      unplaced.retain(worker => not placed.has(worker))
+      if plan.period.has(day) and not is_shut and open > 0 {
+        working = members.size - missing.size + placed.size
+        gaps.push((duty, seated, working, missing.filter(worker => not placed.has(worker))))
       }
     }
 

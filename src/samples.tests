@@ -4,6 +4,7 @@ import ./patterns { Pattern, Place }
 import ./plan_reader
 import ./plans { Plan }
 import ./schedules { Schedule }
+import ./seating { Seating }
 
 // A factory with no dates. March 1, 2027 is a Monday, and its clocks go forward on March 28.
 pub const factory = """
@@ -109,6 +110,28 @@ pub fn ways_to_seat(crews: Size, rows: Size) -> List<List<Size>> {
 // Leaves out the stoppages that start after `now`.
 pub fn as_known_at(plan: Plan, now: Minute) -> Plan {
   Plan { ..plan, stoppages: plan.stoppages.filter(stoppage => stoppage.start <= now) }
+}
+
+// Leaves out all leave, sickness and cover.
+pub fn without_own_lines(plan: Plan) -> Plan {
+  Plan {
+    ..plan,
+    workers: plan.workers.map(worker => plans.Worker { ..worker, away: [], covers: Map() }),
+  }
+}
+
+// Returns each row's crew, and its shift on `day` as it would be with no stoppage.
+pub fn rows_on(plan: Plan, seatings: [Seating], day: Day) -> List<(Size?, Duty)> {
+  seats = seatings.last_where(each => each.changeover.day <= day) else return []
+  days = day - seats.changeover.day
+  pattern = plan.patterns[seats.changeover.pattern]
+  var rows = List<(Size?, Duty)>()
+  for row, seated in seats.crews_by_row {
+    shift = walk(pattern, Place { row, column: seats.column }, days + 1)[days] else continue
+    rows.push((seated, patterns.duty_on(plan.shifts, shift, plan.clocks, day) else continue))
+  }
+
+  rows
 }
 
 // Shows each date of the period as a shift's code, b for bridging, x for a shutdown, l for leave, s

@@ -282,7 +282,7 @@ fn expect_best_seatings(whole_plan: Plan) {
     // The choice knows only of the stoppages that have started.
     plan = samples.as_known_at(whole_plan, dates.minute_at(whole_plan.clocks, changeover.day, 0))
     eve = plans.Period { first: plan.changeovers[0].day, last: changeover.day - 1 }
-    before = rosters.build(Plan { ..plan, period: eve })
+    before = rosters.build(Plan { ..samples.without_own_lines(plan), period: eve })
     chosen_rows: List<Size> = changeover.crews.map(crew => {
       chosen.crews_by_row.find_where(seated => seated == crew) else panic("every crew has a row")
     })

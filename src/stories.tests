@@ -3,7 +3,7 @@ import ./dates { date_of }
 import ./limits { Day, Limits }
 import ./patterns { Pattern, Shift }
 import ./plan_reader
-import ./plans { Plan }
+import ./plans { AwayKind, Plan }
 
 // Days from the start of the period.
 pub type Offset = Int where 0 <= it < 28
@@ -12,6 +12,7 @@ pub type EventOffset = Int where -10 <= it < 28
 type History = Int where 0 <= it <= 56
 type CrewIndex = Int where 0 <= it < 5
 type Turn = Int where 0 <= it < 7
+type FewDays = Int where 0 <= it < 4
 
 // Each period crosses the end of a month, and all but the last have a clock change.
 table Setting   | zone: Str             | start: Str {
@@ -98,13 +99,16 @@ table Closure    | start: Str | end: Str {
 }
 
 // Transfers are hardest on the date of a changeover, so one event can have both. A turn moves all
-// of a pattern's shifts that many days earlier.
+// of a pattern's shifts that many days earlier. Time away lasts a few days more, and cover is a
+// few days later, for one of the shifts that the pattern has on some date.
 pub data Event {
   at: EventOffset,
   changeover: (Cycle, Turn, Crews)?,
   transfers: List<(Person, CrewIndex)>,
   shutdown: Closure?,
   breakdown: Closure?,
+  away: List<(Person, AwayKind, FewDays)>,
+  covers: List<(Person, FewDays, u8)>,
 }
 
 pub data Story {
@@ -126,8 +130,9 @@ pub fn Story.plan(self, last: Offset = 27) -> Plan {
     shifts_and_crews,
   ]
 
-  // A plan may have only one changeover on a date, and one transfer for each worker.
+  // A plan may have only one changeover on a date, and one transfer and cover for each worker.
   var changeovers = Map<Day, (Cycle, Turn, Crews)>(), transfers = Map<Text, Text>()
+  var covers = Map<(Day, Person), u8>()
   changeovers[start - @history] = (@first, 0, :abc)
   for event in @events {
     date = date_of(start + event.at)
@@ -137,6 +142,15 @@ pub fn Story.plan(self, last: Offset = 27) -> Plan {
 
     for (person, crew) in event.transfers {
       transfers["{date} {person.name}"] = "{"ABCDE"[crew..crew + 1]}"
+    }
+
+    for (person, kind, days) in event.away {
+      keyword = if kind is :leave { "leave" } else { "sick" }
+      lines.push("{keyword} {date} to {date_of(start + event.at + days)} {person.name}")
+    }
+
+    for (person, days, choice) in event.covers {
+      covers[(start + event.at + days, person)] = choice
     }
 
     // Santiago skips its first hour, and a stoppage that takes no time is refused.
@@ -149,6 +163,12 @@ pub fn Story.plan(self, last: Offset = 27) -> Plan {
   }
 
   for who, crew in transfers { lines.push("transfer {who} to {crew}") }
+  for (day, person), choice in covers {
+    since = changeovers.keys().filter(each => each <= day).max() else start - @history
+    kinds = Set.of(changeovers[since].0.rows.char_list().filter(c => c is 'A'..='Z')).keys()
+    lines.push("cover {date_of(day)} {kinds[Int(choice) % kinds.size]} {person.name}")
+  }
+
   for day, (cycle, turn, crews) in changeovers {
     rows = cycle.turned(turn)
     lines.push("pattern p{day}")
