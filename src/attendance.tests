@@ -147,3 +147,16 @@ test "a stoppage doesn't put cover in the place of a bridging day that's already
     stoppage,
   ]) == expected
 }
+
+test "a stand-in was on a night until it was canceled, as its crew was" {
+  (stoppage, expected) =
+    each(("", "K+NbKK--"), ("shutdown 2027-03-03 04:00 to 2027-03-03 05:00", "KxbKK--"))
+  expect strip_of("Bo", [
+    first_week,
+    "shift K 01:00-04:00 Kiln watch",
+    "pattern both\nrow N N N N N - -\nrow K K K K K - -",
+    "changeover 2027-03-01 both A B",
+    "cover 2027-03-02 N Bo",
+    stoppage,
+  ]) == expected
+}

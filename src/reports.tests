@@ -121,6 +121,18 @@ test "a transfer is blamed only for a bridging day that they'd have without thei
     == ["A|short-handed|2|Bo|bridging day after {cause}"]
 }
 
+test "cover is blamed if leave would have given the rest that a transfer needs" {
+  plan = factory_with([
+    "period 2027-03-04 to 2027-03-04",
+    "limit rest-after-nights 48h",
+    "changeover 2027-03-01 three A B C",
+    "leave 2027-03-02 Bo",
+    "transfer 2027-03-03 Bo to A",
+    "cover 2027-03-03 N Bo",
+  ])
+  expect rosters.build(plan).gaps.map(gap => gap.causes) == [[:bridging_after_cover]]
+}
+
 test "cover is blamed for a bridging day that comes days later" {
   // Bo's Sunday makes Friday his sixth shift in a row.
   plan = factory_with([

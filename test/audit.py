@@ -47,9 +47,19 @@ def write_plan():
         times = [f"{at.astimezone(ZONE):%F %R}" for at in (start, start + HOUR)]
         lines.append(f"breakdown {' to '.join(times)}")
 
+    away, days = set(), (LAST - FIRST).days
+    for worker in range(WORKERS):
+        for word in ["leave", "sick"] * 2 * YEARS:
+            start = rng.randrange(days)
+            span = [FIRST + timedelta(start + more) for more in range(rng.randint(1, 9))]
+            lines.append(f"{word} {span[0]} to {span[-1]} w{worker}")
+            away.update((f"w{worker}", day) for day in span)
+        for start in rng.sample(range(days), 12 * YEARS):
+            lines.append(f"cover {FIRST + timedelta(start)} {rng.choice(list(SHIFTS))} w{worker}")
+
     with open("plan", "w") as plan:
         plan.write("\n".join(lines + [f"shutdown {day}" for day in closed]))
-    return closed, breakdowns
+    return closed, breakdowns, away
 
 
 def read(name):
@@ -75,7 +85,7 @@ def read_charts():
         for worker, row in re.findall(r'"worker"><th class="name">(\w+)(.*)', read(f"charts/{name}")):
             marks = re.findall(r"<td[^>]*>([^<]*)", row)
             charted[worker] += [(date(year, month, day), mark)
-                                for day, mark in enumerate(marks, 1) if mark.rstrip("*") in SHIFTS]
+                                for day, mark in enumerate(marks, 1) if mark.strip("+*") in SHIFTS]
             hours.append((worker, name[:7], marks[-1]))
     return charted, hours
 
@@ -95,11 +105,15 @@ def check_limits(worker, shifts):
         assert len(run) <= 6 and sum(shift[1] in "NM" for shift in run) <= 4, (worker, run)
 
 
-closed, breakdowns = write_plan()
-subprocess.run([os.environ["PROGRAM"], "plan", "out"], check=True, stdout=subprocess.DEVNULL)
+def shiftcal(*args):
+    return subprocess.check_output([os.environ["PROGRAM"], "plan", *args], text=True)
+
+
+closed, breakdowns, away = write_plan()
+accepted = set(re.findall(r"  (\S+) (\w+), (\w): accepted", shiftcal("out")))
 
 charted_shifts, charted_hours = read_charts()
-minutes, lengths = Counter(), set()
+minutes, covers, lengths = Counter(), Counter(), set()
 for worker, charted in charted_shifts.items():
     shifts = calendar_shifts(worker)
     assert len(shifts) == len(charted), worker
@@ -112,20 +126,32 @@ for worker, charted in charted_shifts.items():
         at = bisect(breakdowns, start - HOUR)
         real_end = min([usual_end] + breakdowns[at:at + 1])
         assert instant(day, from_hour) == start < end == real_end, (worker, day)
-        assert on_chart == (day, code if end == usual_end else code + "*"), (worker, day)
+        is_cover = (str(day), worker, code) in accepted
+        assert on_chart == (day, "+" * is_cover + code + "*" * (end != usual_end)), (worker, day)
+        assert (worker, day) not in away, (worker, day)
         assert day not in closed and end.astimezone(ZONE).date() not in closed, (worker, day)
         minutes[worker, f"{day:%Y-%m}"] += (end - start).seconds // 60
+        covers[worker, f"{day:%Y-%m}"] += is_cover
         lengths.add((end - start) // HOUR if end == usual_end else "cut")
 
 totals = list(csv.DictReader(read("hours.csv").splitlines()))
 assert len(totals) == WORKERS * YEARS * 12
 for row in totals:
     assert int(row["minutes"]) == minutes[row["worker"], row["month"]], row
+    assert int(row["cover shifts"]) == covers[row["worker"], row["month"]], row
+assert sum(covers.values()) == len(accepted)
 
 assert len(charted_hours) >= len(totals)
 for worker, month, hours in charted_hours:
     assert hours == "%d:%02d" % divmod(minutes[worker, month], 60), (worker, month, hours)
 
-# The audit shows little unless the plan had bridging days, cut shifts and both kinds of clock change.
-assert any(int(row["bridging days"]) for row in totals)
+# Whoever is said to be free for the last shift that was covered has no shift and isn't away.
+day, _, code = max(accepted)
+for worker in re.findall(r"(\w+), crew", shiftcal("--who", code, "--on", day)):
+    assert all(str(worked) != day for worked, _ in charted_shifts[worker]), worker
+    assert (worker, date.fromisoformat(day)) not in away, worker
+
+# The audit shows little unless the plan had all of these, cut shifts and both kinds of clock change.
+for column in ["bridging days", "leave days", "sick days", "cover shifts"]:
+    assert any(int(row[column]) for row in totals), column
 assert "cut" in lengths and lengths & {7, 11} and lengths & {9, 13}, lengths
