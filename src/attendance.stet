@@ -2,8 +2,8 @@
 // lines can't change a crew's record or anybody else's.
 import ./limits { Breach, Day, Duty }
 import ./plans { Plan, Worker }
-import ./rotas { Rota }
-import ./schedules { Entry, Schedule }
+import ./rotas { Rota, is_cover_for }
+import ./schedules { Entry, Schedule, follows_crew }
 
 // What came of a cover line. The last four are refusals, in the order in which they're tried.
 pub type Outcome = accepted | canceled | no_such_shift | absent | already_on_it | breaks(Breach)
@@ -11,8 +11,28 @@ pub type Outcome = accepted | canceled | no_such_shift | absent | already_on_it 
 pub data Attendance { schedule: Schedule, outcomes: Map<Day, Outcome> = Map() }
 
 pub fn of(plan: Plan, rota: Rota, worker: Worker) -> Attendance {
+  proved require every crew in rota.crews { crew.is_for_crew }
+
+  claim result.schedule.diary.limits == plan.limits and not result.schedule.is_for_crew
+  claim every day: Day {
+    if plan.is_planned(day) {
+      attends(plan, rota.crews, worker, day, result.schedule.entry(day), result.outcomes.get(day))
+    } else {
+      result.schedule.entry(day) is :off and not result.outcomes.has(day)
+    }
+  }
+
   var schedule = Schedule(plan.limits, is_for_crew: false), outcomes = Map<Day, Outcome>()
   for day in plan.changeovers[0].day..plan.period.last + 1 {
+    invariant schedule.diary.limits == plan.limits and not schedule.is_for_crew
+    invariant every other: Day {
+      if plan.is_planned(other) and other < day {
+        attends(plan, rota.crews, worker, other, schedule.entry(other), outcomes.get(other))
+      } else {
+        schedule.entry(other) is :off and not outcomes.has(other)
+      }
+    }
+
     of_crew = rota.crews[worker.crew_on(day)].on(day)
     away = worker.away_on(day)
     if worker.covers.get(day) is some(shift) {
@@ -43,4 +63,35 @@ fn try_cover(
   canceled_at = plan.canceled_at(duty)
   if schedule.cover(duty, canceled_at, of_crew) is some(breach) { return :breaks(breach) }
   if canceled_at is none { :accepted } else { :canceled }
+}
+
+// Whether `own` and `outcome` are right for the worker on `day`. Cover that isn't refused takes the
+// date, and otherwise they follow their crew.
+pub spec fn attends(
+  plan: Plan,
+  crews: [Schedule],
+  worker: Worker,
+  day: Day,
+  own: Entry,
+  outcome: Outcome?,
+) -> Bool {
+  opaque
+  crew = crews.get(worker.crew_on(day)) else return false
+  if outcome is some(:accepted | :canceled) {
+    shift = worker.covers.get(day) else return false
+    not worker.is_away_on(day)
+      and not (crew.entry(day) is :work(usual) and usual.shift == shift)
+      and match own {
+        :work(duty) => outcome == :accepted
+          and is_cover_for(duty, plan, shift, day)
+          and not plan.is_shut_during(duty)
+        :absent(:shut_down(canceled)) => outcome == :canceled
+          and is_cover_for(canceled.duty, plan, shift, day)
+          and plan.is_called_off(canceled.duty)
+        else => false
+      }
+  } else {
+    (outcome is not none) == worker.covers.has(day)
+      and follows_crew(own, crew.entry(day), worker.away_on(day))
+  }
 }

@@ -18,6 +18,8 @@ pub fn text(plan: Plan, shift: Size, day: Day) -> Text {
 
 // Tries the cover line, and compares their shifts in the period with those that they have now.
 fn is_free(plan: Plan, rota: Rota, worker: Worker, shift: Size, day: Day) -> Bool {
+  proved require every crew in rota.crews { crew.is_for_crew }
+
   if worker.covers.has(day) { return false }
   now = attendance.of(plan, rota, worker).schedule
   if now.on(day) is :work(_) { return false }

@@ -48,13 +48,14 @@ pub fn Diary.offer(edit self, duty: Duty) -> Breach? {
   breach
 }
 
-pub fn Diary.would_allow(self, duty: Duty) -> Bool {
+// Returns the limit that `offer` would say is in the way.
+pub fn Diary.breach(self, duty: Duty) -> Breach? {
   require if @duties.last() is some(last) { last.day < duty.day }
 
-  claim result == keeps_limits(@limits, @duties + [duty])
-  claim result == @allowed(duty)
+  claim (result is none) == keeps_limits(@limits, @duties + [duty])
+  claim (result is none) == @allowed(duty)
 
-  @fatigue.breach(@limits, duty) is none
+  @fatigue.breach(@limits, duty)
 }
 
 // Whether `duty` keeps the limits, given the shifts of earlier dates.

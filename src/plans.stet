@@ -87,6 +87,11 @@ pub data Plan {
   stoppages: List<Stoppage>,
 } where every i in 1..changeovers.size { changeovers[i - 1].day < changeovers[i].day }
 
+// Whether `day` is from the first changeover to the end of the period.
+pub spec fn Plan.is_planned(self, day: Day) -> Bool {
+  @changeovers.first() is some(first) and first.day <= day <= @period.last
+}
+
 // Returns the part of the shift `whole` that comes before any breakdown that starts during it.
 pub fn Plan.cut_short(self, whole: Duty) -> Duty {
   // Only its end moves, and only to the start of a breakdown.

@@ -1,7 +1,9 @@
 // Who works each shift, and which shifts are short. All the files are written from this.
-import ./attendance { Outcome }
+part roster_rules
+
+import ./attendance { Outcome, attends }
 import ./limits { Breach, Day, Duty }
-import ./plans { AwayKind, Plan }
+import ./plans { AwayKind, Plan, Worker }
 import ./rotas { Due, Rota }
 import ./schedules { Schedule }
 import ./seating { Seating }
@@ -10,7 +12,7 @@ import ./seating { Seating }
 pub data Gap {
   duty: Duty,
   crew: Size?,
-  causes: List<Cause>,
+  causes: List<Cause> = [],
   working: Size,        // with stand-ins
   missing: List<Size>,  // the crew's workers who don't work it
 }
@@ -38,27 +40,68 @@ pub data Roster {
 }
 
 pub fn build(plan: Plan) -> Roster {
+  // The crews' entries and records are the rota's.
+  claim identical(result.crews, rotas.build(plan).crews)
+  claim result.seatings == rotas.build(plan).seatings
+
+  claim all_attend(plan, result.crews, result.workers, result.outcomes)
+  claim every due in rotas.build(plan).due { is_accounted_for(due, result.workers, result.gaps) }
+
+  // Nobody is told to come in while they're away, or while the factory is shut.
+  claim every index, schedule in result.workers {
+    every duty in schedule.diary.duties {
+      not plan.workers[index].is_away_on(duty.day) and not plan.is_shut_during(duty)
+    }
+  }
+
   var rota = rotas.build(plan)
   var workers = replace(edit rota.workers, [])
+  spec usual = workers
   var outcomes = List.filled(workers.size, Map<Day, Outcome>())
   for index, worker in plan.workers {
+    invariant workers.size == plan.workers.size and outcomes.size == workers.size
+    invariant every done in 0..index {
+      has_right_dates(plan, rota.crews, plan.workers[done], workers[done], outcomes[done])
+    }
+
+    invariant every later in index..workers.size {
+      identical(workers[later], usual[later]) and outcomes[later].is_empty()
+    }
+
     if worker.away.is_empty() and worker.covers.is_empty() { continue }
     own = attendance.of(plan, rota, worker)
     workers[index] = own.schedule
     outcomes[index] = own.outcomes
   }
 
-  gaps = find_gaps(plan, rota, workers, outcomes)
+  gaps = find_gaps(plan, rota, workers)
   Roster { crews: rota.crews, workers, seatings: rota.seatings, outcomes, gaps }
 }
 
-// Returns who works cover on each date and shift.
-fn stand_ins(plan: Plan, outcomes: [Map<Day, Outcome>]) -> Map<(Day, Size), List<Size>> {
-  var found = Map<(Day, Size), List<Size>>()
+// Who works cover on each date and shift.
+type StandIns = Map<(Day, Size), List<Size>>
+
+fn stand_ins(plan: Plan, workers: [Schedule]) -> StandIns {
+  proved require workers.size == plan.workers.size
+
+  claim are_real(result, workers)
+
+  var found: StandIns = Map()
   for index, worker in plan.workers {
-    for day, outcome in outcomes[index] {
-      if outcome is :accepted {
-        found.get_or_insert((day, worker.covers[day]), []).push(index)
+    invariant are_real(found, workers[..index])
+
+    for day, _ in worker.covers {
+      invariant every (other, shift), listed in found {
+        are_stand_ins(
+          listed,
+          workers[..if _rest.has(other) { index } else { index + 1 }],
+          other,
+          shift,
+        )
+      }
+
+      if workers[index].on(day) is :work(duty) and duty.is_cover {
+        found.get_or_insert((day, duty.shift), []).push(index)
       }
     }
   }
@@ -67,49 +110,63 @@ fn stand_ins(plan: Plan, outcomes: [Map<Day, Outcome>]) -> Map<(Day, Size), List
 }
 
 // Rows that have the same shift get its stand-ins in turn, in the order in which they're listed.
-fn find_gaps(
-  plan: Plan,
-  rota: Rota,
-  workers: [Schedule],
-  outcomes: [Map<Day, Outcome>],
-) -> List<Gap> {
+fn find_gaps(plan: Plan, rota: Rota, workers: [Schedule]) -> List<Gap> {
+  proved require every crew in rota.crews { crew.is_for_crew }
+  proved require workers.size == plan.workers.size
+  proved require every due in rota.due { is_missed_only_for_a_reason(plan, due, workers) }
+
+  claim every due in rota.due { is_accounted_for(due, workers, result) }
+
   after_cover = bridged_by_cover(plan, rota, workers)
-  var spare = stand_ins(plan, outcomes), gaps = List<Gap>()
-  for due in rota.due {
-    missing = missing_from(plan, due, workers)
-    places = if due.members.is_empty() { 1 } else { missing.size }
-    var placed = List<Size>()
-    if edit spare.get((due.duty.day, due.duty.shift)) is some(waiting) {
-      placed = copy waiting.first_items(places)
-      waiting.remove_range(0, placed.size)
-    }
+  var spare = stand_ins(plan, workers), gaps = List<Gap>()
+  for at, due in rota.due {
+    invariant are_real(spare, workers)
+    invariant every done in rota.due[..at] { is_accounted_for(done, workers, gaps) }
 
-    if placed.size == places { continue }
-
-    // Someone who's rested can stand in for their own crew on its bridging day.
-    still_missing = missing.filter(worker => not placed.has(worker))
-    gaps.push(Gap {
-      duty: due.duty,
-      crew: due.crew,
-      causes: causes_of(due, still_missing, rota.crews, workers, after_cover),
-      working: due.members.size - missing.size + placed.size,
-      missing: still_missing,
-    })
+    gap = gap_in(plan, due, workers, edit spare) else continue
+    causes = causes_of(due, gap.missing, rota.crews, workers, after_cover)
+    listed = Gap { ..gap, causes }
+    prove describes(listed, due, workers)
+    gaps.push(listed)
   }
 
   gaps
 }
 
-// Returns the members who don't work the shift with their crew.
-fn missing_from(plan: Plan, due: Due, workers: [Schedule]) -> List<Size> {
-  spec day = due.duty.day
-  proved require every member in due.members {
-    workers[member].is_absent(day)
-      or plan.workers[member].covers.has(day)
-      or workers[member].entry(day) == :work(due.duty)
+// Fills the shift's open places from the stand-ins who are `spare`, and returns none if that's all.
+fn gap_in(plan: Plan, due: Due, workers: [Schedule], edit spare: StandIns) -> Gap? {
+  proved require is_missed_only_for_a_reason(plan, due, workers) and are_real(spare, workers)
+
+  claim are_real(spare, workers)
+  claim if result is some(gap) {
+    describes(gap, due, workers)
+  } else {
+    is_fully_staffed(due, workers)
   }
 
-  claim result == due.members.filter(member => workers[member].entry(day) != :work(due.duty))
+  missing = missing_from(plan, due, workers)
+  places = if due.members.is_empty() { 1 } else { missing.size }
+  var placed = List<Size>()
+  if edit spare.get((due.duty.day, due.duty.shift)) is some(waiting) {
+    placed = copy waiting.first_items(places)
+    waiting.remove_range(0, placed.size)
+  }
+
+  if placed.size == places { return none }
+  Gap {
+    duty: due.duty,
+    crew: due.crew,
+    working: due.members.size - missing.size + placed.size,
+    // Someone who's rested can stand in for their own crew on its bridging day.
+    missing: missing.filter(worker => not placed.has(worker)),
+  }
+}
+
+// Returns the members who don't work the shift with their crew.
+fn missing_from(plan: Plan, due: Due, workers: [Schedule]) -> List<Size> {
+  proved require is_missed_only_for_a_reason(plan, due, workers)
+
+  claim result == due.members.filter(member => misses(workers, member, due.duty))
 
   due.members.filter(member => {
     may_miss =
@@ -120,6 +177,8 @@ fn missing_from(plan: Plan, due: Due, workers: [Schedule]) -> List<Size> {
 
 // Returns the workers' bridging days that they wouldn't have without their cover lines.
 fn bridged_by_cover(plan: Plan, rota: Rota, workers: [Schedule]) -> Set<(Day, Size)> {
+  proved require every crew in rota.crews { crew.is_for_crew }
+
   var found = Set<(Day, Size)>()
   for index, worker in plan.workers {
     if worker.covers.is_empty() { continue }

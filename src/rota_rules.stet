@@ -47,6 +47,15 @@ spec fn due_on(plan: Plan, seats: Seating, row: Int, day: Day) -> Duty? {
   plan.cut_short(try patterns.duty_on(plan.shifts, shift, plan.clocks, day))
 }
 
+// Whether `duty` is a stand-in's turn at that shift on that date, up to any breakdown.
+pub spec fn is_cover_for(duty: Duty, plan: Plan, shift: Size, day: Day) -> Bool {
+  duty.day == day
+    and duty.shift == shift
+    and duty.is_cover
+    and patterns.duty_on(plan.shifts, shift, plan.clocks, day) is some(whole)
+    and duty == plan.cut_short(Duty { ..whole, is_cover: true })
+}
+
 // The row's crew, if it has one, gets the shift that's due, and the shift is listed.
 spec fn follows_row(rota: Rota, plan: Plan, seated: Size?, due: Duty?, day: Day) -> Bool {
   opaque
@@ -98,6 +107,38 @@ spec fn describes(listed: Due, plan: Plan, seated: Size?, duty: Duty) -> Bool {
 
 spec fn has_workers(plan: Plan, seated: Size?, day: Day) -> Bool {
   any worker in plan.workers { seated == worker.crew_on(day) }
+}
+
+// What holds of every date, whichever changeover is in force. Workers' own lines build on this.
+spec fn hangs_together(plan: Plan, crews: [Schedule], workers: [Schedule], due: [Due]) -> Bool {
+  opaque
+  (every schedule in crews {
+    every day: Day {
+      if schedule.entry(day) is :work(duty) { not duty.is_cover and not plan.is_shut_during(duty) }
+    }
+  })
+    and (every index, worker in plan.workers {
+      every day: Day {
+        if index < workers.size and worker.crew_on(day) < crews.size {
+          follows_crew(workers[index].entry(day), crews[worker.crew_on(day)].entry(day), none)
+        }
+      }
+    })
+    and every listed in due { was_put_to_its_crew(plan, crews, listed) }
+}
+
+spec fn was_put_to_its_crew(plan: Plan, crews: [Schedule], listed: Due) -> Bool {
+  every member in listed.members {
+    member < plan.workers.size
+      and listed.crew is some(crew)
+      and crew == plan.workers[member].crew_on(listed.duty.day)
+      and crew < crews.size
+      and was_offered(crews[crew].entry(listed.duty.day), listed.duty, true)
+  }
+}
+
+spec fn has_known_crews(plan: Plan, day: Day) -> Bool {
+  every worker in plan.workers { worker.crew_on(day) < plan.crews.size }
 }
 
 spec fn is_blank_on(rota: Rota, day: Day) -> Bool {
@@ -158,30 +199,4 @@ proof fn other_rows_still_follow(
   require if due is some(duty) { duty.day == day }
 
   claim follows_row(rota, plan, seated, due, day)
-}
-
-proof fn is_open_for_work(rota: Rota, plan: Plan, seats: Seating, worker: Int, duty: Duty) {
-  require is_held_to(rota, plan), follows_on(rota, plan, seats, duty.day)
-  require 0 <= worker < rota.workers.size, rota.workers[worker].entry(duty.day) == :work(duty)
-  claim not plan.is_shut_during(duty)
-
-  prove rota.crews[plan.workers[worker].crew_on(duty.day)].entry(duty.day) == :work(duty)
-}
-
-proof fn nobody_works_while_shut(rota: Rota, plan: Plan) {
-  require is_held_to(rota, plan)
-  require every index in 0..rota.seatings.size { follows_changeover(rota, plan, index) }
-  require every day: Day {
-    is_blank_on(rota, day) or any index in 0..rota.seatings.size { is_in_force(plan, index, day) }
-  }
-
-  claim every worker, schedule in rota.workers {
-    every duty in schedule.diary.duties { not plan.is_shut_during(duty) }
-  } by {
-    prove every index, seats in rota.seatings {
-      if is_in_force(plan, index, duty.day) { not plan.is_shut_during(duty) }
-    } by {
-      is_open_for_work(rota, plan, seats, worker, duty)
-    }
-  }
 }

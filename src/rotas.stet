@@ -35,10 +35,11 @@ pub fn build(plan: Plan) -> Rota {
     }
   }
 
-  // Nobody is told to come in while the factory is shut.
-  claim every schedule in result.workers {
-    every duty in schedule.diary.duties { not plan.is_shut_during(duty) }
+  claim every day: Day {
+    if plan.is_planned(day) { has_known_crews(plan, day) }
   }
+
+  claim hangs_together(plan, result.crews, result.workers, result.due)
 
   var rota = Rota {
     crews: List.filled(plan.crews.size, Schedule(plan.limits, is_for_crew: true)),
@@ -47,10 +48,17 @@ pub fn build(plan: Plan) -> Rota {
 
   for index, changeover in plan.changeovers {
     invariant is_held_to(rota, plan)
+    invariant hangs_together(plan, rota.crews, rota.workers, rota.due)
     invariant rota.seatings.size == index
     invariant every done in 0..index { follows_changeover(rota, plan, done) }
     invariant every day: Day {
       if not (any done in 0..index { is_in_force(plan, done, day) }) { is_blank_on(rota, day) }
+    }
+
+    invariant every day: Day {
+      if plan.is_planned(day) and plan.changeovers[index..].all(later => day < later.day) {
+        has_known_crews(plan, day)
+      }
     }
 
     if changeover.day > plan.period.last { break }
@@ -63,6 +71,10 @@ pub fn build(plan: Plan) -> Rota {
     end = min(plan.changeovers.get(index + 1)?.day else Int.max_value(), plan.period.last + 1)
     spec before = rota
     rota.add_days(plan, seats, end)
+    prove every day: Day {
+      if changeover.day <= day < end { has_known_crews(plan, day) }
+    }
+
     spec filled = rota
     rota.seatings.push(seats)
 
@@ -80,12 +92,15 @@ pub fn build(plan: Plan) -> Rota {
     prove follows_changeover(rota, plan, index)
   }
 
-  proof nobody_works_while_shut(rota, plan)
   rota
 }
 
 // Returns a stand-in's shift, up to any breakdown, or none if no row has that shift on `day`.
 pub fn Rota.cover_duty(self, plan: Plan, shift: Size, day: Day) -> Duty? {
+  claim if result is some(duty) {
+    is_cover_for(duty, plan, shift, day) and plan.is_shut_during(duty) == plan.is_called_off(duty)
+  }
+
   seats = try @seatings.last_where(each => each.changeover.day <= day)
   pattern = plan.patterns[seats.changeover.pattern]
   for row in 0..seats.crews_by_row.size {
@@ -100,11 +115,13 @@ pub fn Rota.cover_duty(self, plan: Plan, shift: Size, day: Day) -> Duty? {
 
 // Fills in the dates from the changeover until `end`.
 fn Rota.add_days(edit self, plan: Plan, seats: Seating, end: Int) {
+  proved require hangs_together(plan, @crews, @workers, @due)
   proved require is_held_to(self, plan)
   proved require every day: Day {
     if seats.changeover.day <= day { is_blank_on(self, day) }
   }
 
+  claim hangs_together(plan, @crews, @workers, @due)
   claim is_held_to(self, plan) and @seatings == old @seatings
   claim every day: Day {
     if seats.changeover.day <= day < end {
@@ -115,6 +132,8 @@ fn Rota.add_days(edit self, plan: Plan, seats: Seating, end: Int) {
   }
 
   for day in seats.changeover.day..end {
+    invariant hangs_together(plan, @crews, @workers, @due)
+
     // The dates so far are done, and no other has been touched.
     invariant every other: Day {
       if seats.changeover.day <= other < day {
@@ -129,9 +148,11 @@ fn Rota.add_days(edit self, plan: Plan, seats: Seating, end: Int) {
 }
 
 fn Rota.add_day(edit self, plan: Plan, seats: Seating, day: Day) {
+  proved require hangs_together(plan, @crews, @workers, @due)
   proved require is_held_to(self, plan) and is_blank_on(self, day)
   proved require seats.changeover.day <= day
 
+  claim hangs_together(plan, @crews, @workers, @due)
   claim is_held_to(self, plan) and @seatings == old @seatings
   claim follows_on(self, plan, seats, day)
   claim every other: Day { other == day or is_same_on(self, old self, other) }
@@ -139,6 +160,7 @@ fn Rota.add_day(edit self, plan: Plan, seats: Seating, day: Day) {
   pattern = plan.patterns[seats.changeover.pattern]
   members = plan.members_on(day)
   for row, seated in seats.crews_by_row {
+    invariant hangs_together(plan, @crews, @workers, @due)
     invariant is_held_to(self, plan) and @seatings == old @seatings
     invariant every other: Day { other == day or is_same_on(self, old self, other) }
     invariant workers_follow_crews(self, plan, day)
@@ -165,14 +187,16 @@ fn Rota.add_day(edit self, plan: Plan, seats: Seating, day: Day) {
 
 // Cancels or staffs one row's shift. `members` has each crew's workers on its date.
 fn Rota.add_shift(edit self, plan: Plan, members: [List<Size>], seated: Size?, duty: Duty) {
+  proved require hangs_together(plan, @crews, @workers, @due)
   proved require is_held_to(self, plan) and workers_follow_crews(self, plan, duty.day)
-  proved require plan.is_shut_during(duty) == plan.is_called_off(duty)
+  proved require plan.is_shut_during(duty) == plan.is_called_off(duty) and not duty.is_cover
   proved require members.size == plan.crews.size
   proved require every crew, own in members { plan.are_members(own, crew, duty.day) }
   proved require every crew, schedule in @crews {
     if seated == crew { schedule.entry(duty.day) is :off }
   }
 
+  claim hangs_together(plan, @crews, @workers, @due)
   claim is_held_to(self, plan) and @seatings == old @seatings
   claim workers_follow_crews(self, plan, duty.day)
   claim follows_row(self, plan, seated, duty, duty.day)
@@ -236,7 +260,7 @@ fn Rota.staff_shift(edit self, crew: Size, members: [Size], duty: Duty, canceled
   }
 
   if canceled_at is some(at) {
-    was_on = not members.is_empty() and @crews[crew].diary.would_allow(duty)
+    was_on = not members.is_empty() and @crews[crew].diary.breach(duty) is none
     @crews[crew].cancel(Cancellation { duty, at, was_on })
   } else if not members.is_empty() {
     @crews[crew].offer(duty)

@@ -46,6 +46,13 @@ pub type Schedule {
       not @diary.allowed(bridge.missed) or was_on_a_night(@diary, @absences, bridge.missed)
     }
   }
+  // Leave and sickness replace only a worker's shift, and only one that the limits allowed.
+  claim every _, absence in @absences {
+    if absence is :away(_, missed) { not @is_for_crew and @diary.allowed(missed) }
+  }
+  claim every _, absence in @absences {
+    if @is_for_crew and absence is :bridging(bridge) { bridge.is_for_crew }
+  }
   claim every duty in @diary.duties { duty.day < @next_day }
   claim every day, absence in @absences { day == absence.day() and day < @next_day }
   claim if @last_canceled is some(canceled) {
@@ -102,7 +109,7 @@ fn Schedule.is_during_night(self, duty: Duty) -> Bool {
 
 // Returns the limit that working `duty` next would break.
 fn Schedule.breach(self, duty: Duty) -> Breach? {
-  if @is_during_night(duty) { :rest } else { @diary.fatigue.breach(@diary.limits, duty) }
+  if @is_during_night(duty) { :rest } else { @diary.breach(duty) }
 }
 
 // Works `duty` if the limits allow it, and otherwise takes a bridging day.
@@ -118,10 +125,11 @@ pub fn Schedule.offer(edit self, duty: Duty) {
   @absences[duty.day] = :bridging(Bridge { missed: duty, breach, is_for_crew: @is_for_crew })
 }
 
-// Records an absence that doesn't depend on this schedule's own past.
+// Records an absence other than a bridging day of this schedule's own.
 fn Schedule.excuse(edit self, absence: Absence) {
   require @next_day <= absence.day()
   require if absence is :bridging(bridge) { bridge.is_for_crew and not @is_for_crew }
+  proved require if absence is :away(_, missed) { not @is_for_crew and @diary.allowed(missed) }
 
   claim @fills(old self, absence.day())
   claim @entry(absence.day()) == :absent(absence)
@@ -135,7 +143,7 @@ pub fn Schedule.cancel(edit self, canceled: Cancellation) {
   claim @entry(canceled.duty.day) == :absent(:shut_down(canceled))
 
   @excuse(:shut_down(canceled))
-  if canceled.was_on and @diary.would_allow(canceled.duty) { @last_canceled = canceled }
+  if canceled.was_on and @diary.breach(canceled.duty) is none { @last_canceled = canceled }
 }
 
 // Fills in a worker's date from their crew's. Their own past may differ after a transfer.
@@ -160,6 +168,12 @@ pub fn Schedule.follow(edit self, of_crew: Entry, day: Day, away: AwayKind? = no
 pub fn Schedule.cover(edit self, duty: Duty, canceled_at: Minute?, of_crew: Entry) -> Breach? {
   require @next_day <= duty.day
 
+  claim if result is none {
+    @fills(old self, duty.day) and is_taken_or_canceled(@entry(duty.day), duty, canceled_at)
+  } else {
+    identical(self, old self)
+  }
+
   if @breach(duty) is some(breach) { return breach }
 
   // A stoppage that comes after their own shift is over mustn't change what they had in its place.
@@ -176,6 +190,11 @@ pub fn Schedule.cover(edit self, duty: Duty, canceled_at: Minute?, of_crew: Entr
   }
 
   none
+}
+
+spec fn is_taken_or_canceled(entry: Entry, duty: Duty, canceled_at: Minute?) -> Bool {
+  if canceled_at is none { return entry == :work(duty) }
+  entry is :absent(:shut_down(canceled)) and canceled.duty == duty
 }
 
 // Whether a crew could have `entry` on `day`.
@@ -211,6 +230,7 @@ pub fn Schedule.fatigue_at(self, now: Minute) -> Fatigue {
 
 pub fn Schedule.on(self, day: Day) -> Entry {
   claim result == @entry(day)
+  claim if @is_for_crew { is_a_crews(result, day) }
 
   // It shows no shift that isn't in the diary, and hides none that is.
   claim if result is :work(duty) { duty.day == day and @diary.duties.has(duty) }
@@ -224,7 +244,11 @@ pub fn Schedule.on(self, day: Day) -> Entry {
 }
 
 // This is much quicker than `on`, since most dates have no absence.
-pub fn Schedule.is_absent(self, day: Day) -> Bool { @absences.has(day) }
+pub fn Schedule.is_absent(self, day: Day) -> Bool {
+  claim if @entry(day) is :absent(_) { result }
+
+  @absences.has(day)
+}
 
 pub fn Schedule.duties_in(self, period: Period) -> [Duty] {
   claim result == @diary.duties.filter(duty => period.first <= duty.day <= period.last)
