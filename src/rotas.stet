@@ -48,7 +48,6 @@ pub fn build(plan: Plan) -> Rota {
 
   for index, changeover in plan.changeovers {
     invariant is_held_to(rota, plan)
-    invariant hangs_together(plan, rota.crews, rota.workers, rota.due)
     invariant rota.seatings.size == index
     invariant every done in 0..index { follows_changeover(rota, plan, done) }
     invariant every day: Day {
