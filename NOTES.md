@@ -54,13 +54,14 @@
 - Leave and sickness count as rest from their first date. So a bridging day that their rest makes
   needless becomes a leave day or a sick day, or after them a shift.
 - A crew doesn't work a shift that's canceled or that it has a bridging day for, so its own workers'
-  cover lines for that shift aren't `already on it`. One who is rested can stand in for their own crew.
+  cover lines for that shift aren't `already on it`. One who is rested can stand in for their own crew,
+  and then fills one place like any other stand-in.
 - Cover for a shift that the clocks skip entirely, or before the first changeover, is `no such shift`.
 - Canceled cover shows as any canceled shift does, and the worker is still `covering` in the list of
   uncovered shifts if that left their crew short.
 - The list of uncovered shifts names all of the crew who are missing, even if some have stand-ins. It
   blames cover for a bridging day that the worker wouldn't have without their cover lines, and
-  otherwise a transfer.
+  otherwise a transfer. Causes are separated by semicolons.
 - For `--who`, a later cover shift that would be refused is a lost shift, and a leave day or a sick
   day that would become a bridging day isn't.
 - The wall chart's rows of uncovered and short-handed shifts have no stars.

@@ -1,19 +1,21 @@
 # shiftcal
 
 Expands crews' rotation patterns into wall charts and personal calendars. At each change of pattern
-it chooses where each crew enters the new cycle, and gives a bridging day off to any crew or
-transferred worker who would otherwise break the agreed limits on work and rest.
+it chooses where each crew enters the new cycle, and gives a bridging day off to any crew or worker
+who would otherwise break the agreed limits on work and rest. It also takes in leave and sickness,
+and checks that a stand-in is rested.
 
     stet release -o out/shiftcal
     out/shiftcal examples/oakfield.plan         # prints the entries and bridging days that it chose
     out/shiftcal examples/oakfield.plan rota    # also writes these files in rota/
+    out/shiftcal examples/oakfield.plan --who E --on 2027-03-09    # prints who is free to cover
 
 | File | What it has |
 |-|-|
 | `charts/2027-03.html` | A wall chart for each month, with a row for each crew and each worker |
 | `calendars/ann-berg.html` | A worker's calendar, to print |
 | `calendars/ann-berg.ics` | The same for a phone. Subscribe to it, or clear the old events before importing it again |
-| `hours.csv` | Each worker's shifts, bridging days and real minutes for each month |
+| `hours.csv` | Each worker's shifts, bridging days, real minutes, leave days, sick days and cover shifts for each month |
 | `uncovered.csv` | Each shift that nobody works or that's short-handed, with who is missing and why |
 
 A run replaces the files of the last run in that folder, and touches no others. It exits with 0 even
@@ -54,6 +56,9 @@ A plan is a text file. Its lines may be in any order, except that rows follow th
     transfer 2027-03-24 Bea Kranz to A
     shutdown 2027-03-26 06:00 to 2027-03-29 Easter
     breakdown 2027-04-07 05:30 to 2027-04-07 05:45 Power cut
+    leave 2027-03-08 to 2027-03-12 Ann Berg
+    sick 2027-03-09 Ali Demir
+    cover 2027-03-09 L Cy Okafor
 
 - **period** gives the dates to write out. A shift belongs to the date on which it starts.
 - **night** declares a shift to which the limits on nights apply.
@@ -83,10 +88,28 @@ A plan is a text file. Its lines may be in any order, except that rows follow th
     calendars and the list of uncovered shifts go by its real end, and the wall chart has it as `N*`.
   - A shift that would start at the breakdown's start or during it is canceled, as if by a shutdown.
   - A shutdown cancels a cut shift only if it overlaps the part that's left.
+- **leave** and **sick** replace each shift that starts on those dates and that the worker would
+  otherwise work. Days off, bridging days and canceled shifts stay what they are, and the time counts
+  as rest. The `to` part is optional, and both ends count. Spans may overlap, and sickness beats leave.
+  The wall chart shows both as `△`. The calendars, the hours and the uncovered list tell them apart.
+- **cover** gives a worker that shift on that date, in place of whatever they had, even if it's then
+  canceled or cut. So two lines make a swap. A worker can have one for each date. It counts in the
+  limits and the totals, so it can cost a later bridging day. The wall chart has it as `+E`, and the
+  summary says whether it was accepted, canceled or refused. It's refused, and changes nothing, for
+  the first of these that applies:
+  1. `no such shift`: no row of the pattern has it that date.
+  2. `absent`: the date is in their leave or sickness.
+  3. `already on it`: their crew works that shift.
+  4. It would break a limit, given their shifts on earlier dates. NOTES.md has one rare exception.
 
 The rest that a shutdown or a breakdown gives counts toward later shifts and changeovers, so it can
 save a later bridging day. Neither changes a shift, a bridging day or an uncovered shift that would
 anyway be over by the time that it starts.
+
+A shift has an open place for each of its crew who's missing, or one if it has no crew or no workers.
+Each stand-in fills one, in the order of the uncovered list, and a shift leaves that list when all
+are filled. Spare cover is still worked. Crews' entries and crews' own records are worked out as if
+there were no leave, sickness or cover.
 
 | Limit | Meaning |
 |-|-|
@@ -96,12 +119,20 @@ anyway be over by the time that it starts.
 | `limit rest-after-nights 48h` | The least rest between a night shift and one that isn't |
 | `limit day-off 35h` | A day off is a date on which no shift starts. With this limit, it also has to lie between shifts that are this far apart |
 
+## Whom to ring
+
+`--who CODE --on DATE` prints who is free to cover that shift, with their crew of that date, or
+`Nobody is free.` They're free if they have no shift and no cover line that date, would work this one
+with a cover line, and would lose no shift by it in the next 28 days, even past the period's end. The
+date has to be in the period, and no folder can be given.
+
 ## What's proved, and what's only tested
 
 The proofs start from a plan that has been read, and end at the roster from which the files are
 written. They take each shift's real start and usual end as given, and hold whichever entries are
 chosen. They're about runs that finish, and don't rule out a crash. They count a canceled shift as
-rest from start to end, and a cut shift as a shift that ends where it was cut.
+rest from start to end, a cut shift as a shift that ends where it was cut, and cover as any other
+shift.
 
 Proved, for every crew and worker, from the first changeover to the end of the period:
 - Any two shifts are at least the plan's rest apart, and a night is at least the rest after nights
@@ -110,8 +141,12 @@ Proved, for every crew and worker, from the first changeover to the end of the p
   working dates in a row than the limit on shifts.
 - A crew follows the pattern from where it entered. It works each shift that's due or has a bridging
   day in its place, unless that shift is canceled or the crew has no workers. It works no other.
-- A worker works each shift that their crew of that date works, or has a bridging day in its place.
-  On any other date they have just what their crew has.
+- Cover that isn't refused takes a worker's date, with the shift that its line names. It's never on
+  a date when they're away or their crew works that shift.
+- Otherwise a worker works each shift that their crew of that date works, or has a bridging day, a
+  leave day or a sick day in its place. On any other date they have just what their crew has.
+- Nobody has a shift on a date of their leave or sickness. Those replace only a shift that the limits
+  allowed, on their own dates, and sickness beats leave.
 - A bridging day is given only if that shift would break a limit for the crew or for the worker.
   The one exception is a shift that was over while an earlier date's would still have been running:
   the limits allowed that earlier shift, and the shutdown that canceled it hadn't yet started.
@@ -119,7 +154,8 @@ Proved, for every crew and worker, from the first changeover to the end of the p
 - A shift is canceled only if it starts during a breakdown, or a shutdown overlaps what's left of it.
   Nobody has a shift that overlaps either.
 - Each shift that's due in the period and isn't canceled is worked by the whole of a crew that has
-  workers, or is on the list of uncovered shifts, with its crew and exactly the workers who miss it.
+  workers, has at least as many stand-ins as open places, or is on the list of uncovered shifts. The
+  list has its crew and exactly the workers who miss it, apart from any who stand in on that shift.
 - The lookup by date that charts and calendars use finds exactly these shifts and absences.
 - The minutes totaled for a span of dates are the sum of the lengths of the shifts that start in it.
 
@@ -136,6 +172,11 @@ Only tested:
   in 28 days, the days kept as expected in 28 and then in 364, and the day of the row, given the
   shutdowns and breakdowns that have started. Also that rows of whole weeks start on Monday, and that
   the first changeover is taken as written.
+- That cover is refused exactly when the four reasons say, and which it gives. Also that a stand-in
+  fills only one place when two rows have the same shift, and who is free for `--who`. On random plans
+  these are compared with plain models.
+- That leave, sickness and cover change no crew's entries or record, no earlier date and nobody else's
+  dates, and that the wall chart doesn't tell leave from sickness.
 - That the list of uncovered shifts has nothing extra, has the right head counts and reasons, and
   lists a shift twice if two rows with no crew both call for it. Also which limit a bridging day names.
 - That later changeovers and transfers leave earlier days alone, and that a shutdown or a breakdown
@@ -151,5 +192,5 @@ Only tested:
   folder or a link in its way changes nothing.
 
 The random plans have seven zones, six sets of limits, patterns of one to five rows of up to three
-weeks, up to five crews, and up to eight weeks of history before a period of four. Ties between
-entries are also tried on patterns of up to 48 weeks.
+weeks, up to five crews with leave, sickness and cover, and up to eight weeks of history before a
+period of four. Ties between entries are also tried on patterns of up to 48 weeks.
