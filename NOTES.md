@@ -1,14 +1,13 @@
 # Notes
 
 ## Open questions about the spec
-- Should a cover line be judged on the rest that a stoppage gave, even if that rewrites the past? It
-  matters only if the worker's own shift that date lay wholly inside their night before, and the night
-  was canceled or cut after that shift was over. The ticket would accept the cover, in place of a
-  bridging day that's already past, and rule 8 forbids that. For now rule 8 wins, and it's refused.
+- What should give way when overtime leaves too little rest before the worker's next shift? The ticket
+  doesn't say, and has no refusal for it. For now the overtime is worked and rule 1 holds, so that
+  shift becomes a bridging day, or is refused if it's cover.
 
 ## Rules that must always hold
 1. Nobody gets less rest than the limits allow, even across a changeover, a transfer or a clock change,
-   and counting cover. Rest after a cut shift counts from its real end.
+   and counting cover. Rest counts from a shift's real end, whether it's cut short or has overtime.
 2. Nobody works more shifts or nights in a row than the limits allow, counting cut shifts and cover.
 3. Nobody loses a shift to a bridging day unless they or their crew need it.
 4. My calendar and the wall chart agree, shift for shift.
@@ -20,9 +19,15 @@
 8. Adding or removing a breakdown or a shutdown never changes a shift, a bridging day or an uncovered
    shift that would anyway be over by its start.
 9. Nobody has a shift that starts on a date of their leave or sickness.
-10. My leave, sickness or cover never changes my earlier dates, or anybody else's shifts and bridging
-    days. Crews' entries and crews' own records are worked out as if those lines weren't there.
+10. My leave, sickness, cover or overtime never changes my earlier dates, or anybody else's shifts,
+    hours and bridging days. Crews' entries and crews' own records are worked out as if those lines
+    weren't there.
 11. The wall chart doesn't tell leave from sickness.
+12. Cover never takes the place of a bridging day that's already past. If the worker's own shift was
+    over before a stoppage canceled or cut their night before, or ended the overtime after it, cover
+    on that date is judged without the rest that the stoppage gave.
+13. My hours, my calendars and the wall chart show the same overtime.
+14. Overtime is no extra shift, and fills no open place. Nobody works it during a stoppage.
 
 ## Other rules that a user would notice
 - A night that crosses the end of a month counts in full toward the month in which it starts, so that
@@ -60,10 +65,14 @@
 - Canceled cover shows as any canceled shift does, and the worker is still `covering` in the list of
   uncovered shifts if that left their crew short.
 - The list of uncovered shifts names all of the crew who are missing, even if some have stand-ins. It
-  blames cover for a bridging day that the worker wouldn't have without their cover lines, and
-  otherwise a transfer. Causes are separated by semicolons.
+  blames overtime for a bridging day that the worker wouldn't have without their overtime lines, then
+  cover if they wouldn't have it without their cover lines too, and otherwise a transfer. Causes are
+  separated by semicolons.
+- Overtime doesn't make a shift a night, however late it runs. It may run into a date of leave or
+  sickness, as a night may.
 - For `--who`, a later cover shift that would be refused is a lost shift, and a leave day or a sick
-  day that would become a bridging day isn't.
+  day that would become a bridging day isn't. An overtime line for that date counts as worked after
+  the cover.
 - The wall chart's rows of uncovered and short-handed shifts have no stars.
 - The check on a shutdown's or a breakdown's reason goes by the shape of its words. It refuses
   `5-year inspection`, and takes `1400` or `all week` as part of the reason. The wall chart's notes
