@@ -6,6 +6,11 @@ pub type Day = Int where 0 <= it <= 3_000_000
 // An instant, as the number of real minutes since 1970-01-01 00:00 UTC.
 pub type Minute = Int where 0 <= it <= 5_000_000_000
 
+pub const max_overtime = 8 * 60
+
+// How many minutes someone stays on after a shift.
+pub type Overtime = u16 where it <= max_overtime
+
 // One shift on one date. It belongs to the date on which it starts.
 pub data Duty {
   day: Day,

@@ -607,3 +607,29 @@ test "--who needs a known code, a date in the period, both options and no folder
     expect read_file("out/hours.csv") is none
   })
 }
+
+// The week of the overtime ticket's cases. `lines` start at line 14.
+fn overtime_week(lines: [Str]) -> Text {
+  two_shift_week(["crew A: Ann Berg, Ali", "crew B: Bo, Bea", lines.join("\n")])
+}
+
+test "a second overtime line, a wrong length and an unknown worker are mistakes" with scenarios {
+  (first, second, message) = each(
+    (
+      "overtime 2027-03-02 1h Ann Berg",
+      "overtime 2027-03-02 30m ann berg",
+      "'ann berg' already has an overtime line on 2027-03-02",
+    ),
+    (
+      "overtime 2027-03-05 1h Ali",
+      "overtime 2027-03-05 8h1m Bo",
+      "'8h1m' isn't a length from 1m to 8h, such as 45m or 1h30m",
+    ),
+    ("overtime 2027-03-02 1h Ali", "overtime 2027-03-02 1h Cy", "no crew has 'Cy'"),
+  )
+  with_tool(() => {
+    write_file("plan", overtime_week([first, second]))
+    expect run_command("plan")
+      == CommandResult { exit_code: 1, stderr: "shiftcal: line 15: {message}\n" }
+  })
+}

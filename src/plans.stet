@@ -1,7 +1,7 @@
 // What the supervisors describe. Its parts refer to each other by index.
 import zone { Zone }
 import ./dates
-import ./limits { Day, Duty, Limits, Minute }
+import ./limits { Day, Duty, Limits, Minute, Overtime }
 import ./patterns { Pattern, Shift }
 
 // The dates from `first` to `last`, including both.
@@ -39,6 +39,7 @@ pub data Worker {
   transfers: List<Transfer> = [],
   away: List<Away> = [],           // in any order, and the spans may overlap
   covers: Map<Day, Size> = Map(),  // the shift that each of their cover lines asks for
+  overtime: Map<Day, Overtime> = Map(),
 } where every i in 1..transfers.size { transfers[i - 1].day < transfers[i].day }
 
 pub fn Worker.crew_on(self, day: Day) -> Size {

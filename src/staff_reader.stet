@@ -25,6 +25,7 @@ pub fn read_staff(lines: [Statement], shifts: [Shift]) -> Staff {
       :leave => staff.add_away(line, :leave)
       :sick => staff.add_away(line, :sickness)
       :cover => staff.add_cover(line, shifts)
+      :overtime => staff.add_overtime(line)
       else => {}
     }
   }
@@ -119,6 +120,20 @@ fn Staff.add_cover(edit self, line: Statement, shifts: [Shift]) {
   }
 
   covers[day] = shift
+}
+
+fn Staff.add_overtime(edit self, line: Statement) {
+  [date, length, _, ..] = line.words else fail line.misshapen()
+  (day, minutes) = (line.day(date), line.overtime(length))
+  name = line.words[2..].join(" ")
+  index = @worker_named(line, name)
+
+  edit overtime = @workers[index].overtime
+  if overtime.has(day) {
+    fail line.mistake("'{name}' already has an overtime line on {date}")
+  }
+
+  overtime[day] = minutes
 }
 
 // Names with the same stem are the same worker. It ignores case, as some file systems do.

@@ -85,6 +85,27 @@ test "a worker may have one cover line for each date" {
   expect mistake_in("{crew}\ncover 2027-03-01 Bo") == "expected 'cover DATE CODE WORKER'"
 }
 
+test "overtime lasts from one minute to eight hours" {
+  (length, minutes) = each(("1m", 1), ("45m", 45), ("1h30m", 90), ("90m", 90), ("8h", 480))
+  staff = staff_in("overtime 1973-01-01 {length} ann berg\ncrew A: Ann Berg, Bo")
+  expect staff.workers.map(worker => worker.overtime.keys()) == [[1096], []]
+  expect Int(staff.workers[0].overtime[1096]) == minutes
+}
+
+test "explains mistakes in overtime" {
+  crew = "crew A: Ann Berg, Bo"
+  for length in ["0m", "0h", "8h1m", "481m", "65537m", "2", "1h30", "1.5h", "-1h", "1:30", "Ann"] {
+    expect mistake_in("{crew}\novertime 2027-03-01 {length} Bo")
+      == "'{length}' isn't a length from 1m to 8h, such as 45m or 1h30m"
+  }
+
+  expect mistake_in("{crew}\novertime 2027-03-01 1h Ann Berg\novertime 2027-03-01 1h ann berg")
+    == "'ann berg' already has an overtime line on 2027-03-01"
+  expect mistake_in("{crew}\novertime 2027-03-01 1h Cy") == "no crew has 'Cy'"
+  expect mistake_in("{crew}\novertime 1.3. 1h Bo").starts_with("'1.3.' isn't a date")
+  expect mistake_in("{crew}\novertime 2027-03-01 Bo") == "expected 'overtime DATE LENGTH WORKER'"
+}
+
 test "a remark isn't a worker, but a name may have a number" {
   expect mistake_in("crew C:  # to be hired")
     == "'# to be hired' looks like a comment, which needs a line of its own"

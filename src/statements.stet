@@ -1,7 +1,7 @@
 // Splits a plan file into statements, one for each line, and reads the values in them.
 import unicode
 import ./dates { ClockTime }
-import ./limits { Day }
+import ./limits { Day, Overtime }
 
 // Something wrong with a plan. It has no line if what's wrong is that a line is missing.
 pub data Mistake { line: Size?, message: Text }
@@ -23,6 +23,7 @@ pub table Keyword | form: Str {
   leave           | "leave DATE [to DATE] WORKER"
   sick            | "sick DATE [to DATE] WORKER"
   cover           | "cover DATE CODE WORKER"
+  overtime        | "overtime DATE LENGTH WORKER"
 }
 
 // `words` are those after the keyword.
@@ -89,6 +90,14 @@ pub fn Statement.count(self, word: Str) -> Size {
 // Reads a length of time such as 11h, 10h30m or 45m, as minutes.
 pub fn Statement.minutes(self, word: Str) -> Size {
   parse_minutes(word) else fail @mistake("'{word}' isn't a length of time such as 11h or 10h30m")
+}
+
+pub fn Statement.overtime(self, word: Str) -> Overtime {
+  if parse_minutes(word) is some(minutes) and 1 <= minutes <= limits.max_overtime {
+    return u16(minutes)
+  }
+
+  fail @mistake("'{word}' isn't a length from 1m to 8h, such as 45m or 1h30m")
 }
 
 fn parse_minutes(word: Str) -> Size? {
