@@ -1,5 +1,5 @@
-// One worker's dates, with their leave, sickness and cover. This only reads the rota, so those
-// lines can't change a crew's record or anybody else's.
+// One worker's dates, with their leave, sickness, cover and overtime. This only reads the rota, so
+// those lines can't change a crew's record or anybody else's.
 import ./limits { Breach, Day, Duty }
 import ./plans { Plan, Worker }
 import ./rotas { Rota, is_cover_for }
@@ -36,16 +36,25 @@ pub fn of(plan: Plan, rota: Rota, worker: Worker) -> Attendance {
     of_crew = rota.crews[worker.crew_on(day)].on(day)
     away = worker.away_on(day)
     if worker.covers.get(day) is some(shift) {
-      wanted = rota.cover_duty(plan, shift, day)
+      wanted = rota.cover_duty(plan, shift, day).map(duty => with_overtime(plan, worker, duty))
       outcome = try_cover(edit schedule, plan, wanted, of_crew, is_away: away is not none)
       outcomes[day] = outcome
       if outcome is :accepted | :canceled { continue }
     }
 
-    schedule.follow(of_crew, day, away)
+    schedule.follow(offered(plan, worker, of_crew), day, away)
   }
 
   Attendance { schedule, outcomes }
+}
+
+// Returns the crew's date as it's put to the worker, with their own overtime.
+fn offered(plan: Plan, worker: Worker, of_crew: Entry) -> Entry {
+  if of_crew is :work(duty) { :work(with_overtime(plan, worker, duty)) } else { of_crew }
+}
+
+fn with_overtime(plan: Plan, worker: Worker, duty: Duty) -> Duty {
+  if worker.overtime.get(duty.day) is some(asked) { plan.stay_on(duty, asked) } else { duty }
 }
 
 // Fills in the date with the shift `wanted`, unless that's refused.

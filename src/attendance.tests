@@ -160,3 +160,75 @@ test "a stand-in was on a night until it was canceled, as its crew was" {
     stoppage,
   ]) == expected
 }
+
+test "rest counts from the end of overtime, even from before the period" {
+  (lines, expected) = each(
+    ("overtime 2027-03-02 5h Ann", "E»EEE--"),
+    ("overtime 2027-03-02 5h1m Ann", "E»bEE--"),
+    ("overtime 2027-03-01 5h1m Ann", "bEEE--"),
+    ("overtime 2027-03-02 8h Ann\nshutdown 2027-03-02 19:00 to 2027-03-02 19:01", "E»EEE--"),
+    ("overtime 2027-03-02 8h Ann\nbreakdown 2027-03-02 19:01 to 2027-03-02 19:02", "E»bEE--"),
+    ("overtime 2027-03-02 8h Ann\novertime 2027-03-03 8h Ann", "E»bEE--"),
+    ("overtime 2027-03-02 8h Ann\ncover 2027-03-03 L Ann", "E»+LbE--"),
+    ("overtime 2027-03-02 8h Al", "EEEE--"),
+  )
+  expect strip_of("Ann", ["period 2027-03-02 to 2027-03-07", two_shifts, lines]) == expected
+}
+
+test "cover is refused if overtime leaves too little rest before it" {
+  (length, expected) =
+    each(("5h", ("L»+L-----", Outcome.accepted)), ("5h1m", ("L»------", Outcome.breaks(:rest))))
+  expect dates_of("Bo", [
+    first_week,
+    two_shifts,
+    "transfer 2027-03-02 Bo to C",
+    "overtime 2027-03-01 {length} Bo",
+    "cover 2027-03-02 L Bo",
+  ]) == (expected.0, [expected.1])
+}
+
+test "the rest after nights and a day off count from the end of overtime too" {
+  (limit, length, expected) = each(
+    ("rest-after-nights 47h", "1h", "N»--E"),
+    ("rest-after-nights 47h", "1h1m", "N»--b"),
+    ("day-off 47h", "1h", "N»--E"),
+    ("day-off 47h", "1h1m", "N»--b"),
+  )
+  expect strip_of("Ann", [
+    "period 2027-03-05 to 2027-03-08",
+    "limit {limit}",
+    "pattern nights\nrow N N N N N - -",
+    "changeover 2027-03-01 nights A",
+    "changeover 2027-03-08 earlies A",
+    "overtime 2027-03-05 {length} Ann",
+  ]) == expected
+}
+
+test "a stoppage of either kind ends overtime, and leaves the shift whole" {
+  (from, minutes) = each(("14:00", 0), ("14:01", 1), ("15:59", 119), ("16:00", 120), ("16:01", 120))
+  plan = factory_with([
+    "period 2027-03-01 to 2027-03-01",
+    two_shifts,
+    "overtime 2027-03-01 2h Ann",
+    "{each("shutdown", "breakdown")} 2027-03-01 {from} to 2027-03-01 16:30",
+    "breakdown 2027-03-01 16:15",
+  ])
+  ann = rosters.build(plan).workers[0]
+  expect ann.on(plan.period.first) is :work(Duty { uncut_end: none, .. })
+  expect ann.minutes_in(plan.period) == 480 + minutes
+}
+
+test "overtime is no extra shift, and fills no open place" {
+  plan = factory_with([
+    first_week,
+    two_shifts,
+    "overtime 2027-03-01 1h Ann",
+    "overtime 2027-03-05 8h Ann",
+    "cover 2027-03-05 N Ann",
+    "sick 2027-03-05 Bo",
+  ])
+  roster = rosters.build(plan)
+  expect [roster.crews[0], roster.workers[0]].map(each => strip(plan, each))
+    == ["EEEEE--", "E»EEEE»--"]
+  expect roster.gaps.map(gap => (gap.working, gap.missing)) == [(1, [2])]
+}

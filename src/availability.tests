@@ -96,3 +96,14 @@ test "those who are free are those for whom a cover line would work out" (
 
   expect text(plan, shift, day) == if expected.is_empty() { "Nobody is free.\n" } else { expected }
 }
+
+test "overtime counts in who is free, whether it's the day before or would follow the cover" {
+  (lines, expected) = each(
+    ("cover 2027-03-02 L Cy\novertime 2027-03-02 5h Cy", "Cy, crew C\n"),
+    ("cover 2027-03-02 L Cy\novertime 2027-03-02 5h1m Cy", "Nobody is free.\n"),
+    ("cover 2027-03-04 L Cy\novertime 2027-03-03 5h Cy", "Cy, crew C\n"),
+    ("cover 2027-03-04 L Cy\novertime 2027-03-03 5h1m Cy", "Nobody is free.\n"),
+    ("cover 2027-03-04 L Cy\novertime 2027-03-04 8h Cy", "Cy, crew C\n"),
+  )
+  expect who("L", wednesday, [earlies_and_nights, lines]) == expected
+}

@@ -16,11 +16,14 @@ pub data Duty {
   day: Day,
   shift: Size,
   start: Minute,
-  end: Minute,
+  end: Minute,  // after any overtime, so that the limits and the hours count that too
   is_night: Bool,
   uncut_end: Minute? = none,  // when it would have ended, if a breakdown cut it short
   is_cover: Bool = false,     // whether it's a stand-in's, and not a crew's
-} where start < end
+  overtime: Overtime = 0,     // how many of its last minutes are overtime
+} where start < end - overtime
+
+pub fn Duty.without_overtime(self) -> Duty { Duty { ..self, end: @end - @overtime, overtime: 0 } }
 
 // Returns the shift as it looked at `now`, when nobody knew of a later breakdown.
 pub fn Duty.as_known_at(self, now: Minute) -> Duty {

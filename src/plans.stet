@@ -134,6 +134,14 @@ pub fn Plan.canceled_at(self, duty: Duty) -> Minute? {
     .min()
 }
 
+// Returns `duty` with the overtime that's asked for, up to the first stoppage. So a shift that's
+// cut short or canceled gets none.
+pub fn Plan.stay_on(self, duty: Duty, asked: Overtime) -> Duty {
+  whole = Duty { ..duty, end: duty.end + asked }
+  end = max(@canceled_at(whole) else whole.end, duty.end)
+  Duty { ..duty, end, overtime: u16(end - duty.end) }
+}
+
 pub spec fn Plan.is_shut_during(self, duty: Duty) -> Bool {
   any stoppage in @stoppages { overlaps(stoppage, duty) }
 }

@@ -68,7 +68,10 @@ pub fn build(plan: Plan) -> Roster {
       identical(workers[later], usual[later]) and outcomes[later].is_empty()
     }
 
-    if worker.away.is_empty() and worker.covers.is_empty() { continue }
+    if worker.away.is_empty() and worker.covers.is_empty() and worker.overtime.is_empty() {
+      continue
+    }
+
     own = attendance.of(plan, rota, worker)
     workers[index] = own.schedule
     outcomes[index] = own.outcomes
@@ -168,7 +171,7 @@ fn missing_from(plan: Plan, due: Due, workers: [Schedule]) -> List<Size> {
   due.members.filter(member => {
     may_miss =
       workers[member].is_absent(due.duty.day) or plan.workers[member].covers.has(due.duty.day)
-    may_miss and workers[member].on(due.duty.day) != :work(due.duty)
+    may_miss and not workers[member].on(due.duty.day).works(due.duty)
   })
 }
 

@@ -1,5 +1,5 @@
 // Works through a plan a date at a time, and decides each crew's entries and shifts. It
-// doesn't look at leave, sickness or cover.
+// doesn't look at leave, sickness, cover or overtime.
 part rota_rules
 
 import ./limits { Day, Duty, Minute }

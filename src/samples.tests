@@ -135,12 +135,15 @@ pub fn rows_on(plan: Plan, seatings: [Seating], day: Day) -> List<(Size?, Duty)>
 }
 
 // Shows each date of the period as a shift's code, b for bridging, x for a shutdown, l for leave, s
-// for sickness or - for off. Cover has a + before its code.
+// for sickness or - for off. Cover has a + before its code, and overtime a » after it.
 pub fn strip(plan: Plan, schedule: Schedule) -> Text {
   var codes = ""
   for day in plan.period.first..=plan.period.last {
     codes.add(match schedule.on(day) {
-      :work(duty) => "{if duty.is_cover { "+" } else { "" }}{plan.shifts[duty.shift].code}"
+      :work(duty) => {
+        after = if duty.overtime > 0 { "»" } else { "" }
+        "{if duty.is_cover { "+" } else { "" }}{plan.shifts[duty.shift].code}{after}"
+      }
       :absent(:bridging(_)) => "b"
       :absent(:shut_down(_)) => "x"
       :absent(:away(:leave, _)) => "l"

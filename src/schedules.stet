@@ -32,6 +32,11 @@ fn Absence.day(self) -> Day {
 
 pub type Entry = work(Duty) | absent(Absence) | off
 
+// Whether this is a turn at `duty`, with or without overtime after it.
+pub fn Entry.works(self, duty: Duty) -> Bool {
+  self is :work(own) and own.without_overtime() == duty
+}
+
 // Dates are filled in order, and one that's filled never changes.
 pub type Schedule {
   pub readonly diary: Diary,
