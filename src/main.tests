@@ -633,3 +633,142 @@ test "a second overtime line, a wrong length and an unknown worker are mistakes"
       == CommandResult { exit_code: 1, stderr: "shiftcal: line 15: {message}\n" }
   })
 }
+
+test "the summary lists the period's overtime by date, and then by worker" with scenarios {
+  expect_summary(
+    overtime_week([
+      "overtime 2027-03-05 8h Ali",
+      "overtime 2027-03-02 45m Bo",
+      "overtime 2027-03-02 1m Ali",
+      "overtime 2027-03-02 1h30m ann berg",
+      "overtime 2027-03-05 2h Bea",
+      "overtime 2027-03-08 1h Ali",
+    ]),
+    [
+      "",
+      "No bridging days are needed.",
+      "",
+      "Overtime",
+      "  2027-03-02 Ann Berg: until 15:30",
+      "  2027-03-02 Ali: until 14:01",
+      "  2027-03-02 Bo: until 22:45",
+      "  2027-03-05 Ali: until 22:00",
+      "  2027-03-05 Bea: until 00:00",
+      "",
+      "Shifts uncovered: 0. Short-handed: 0.",
+    ],
+  )
+}
+
+test "overtime is refused on a sick day, a canceled shift and a day off" with scenarios {
+  expect_summary(
+    overtime_week([
+      "sick 2027-03-03 Bo",
+      "shutdown 2027-03-04 00:00 to 2027-03-05 00:00",
+      "overtime 2027-03-03 2h Ann Berg",
+      "overtime 2027-03-03 1h Bo",
+      "overtime 2027-03-04 1h Ali",
+      "overtime 2027-03-06 1h Bea",
+    ]),
+    [
+      "",
+      "No bridging days are needed.",
+      "",
+      "Overtime",
+      "  2027-03-03 Ann Berg: until 16:00",
+      "  2027-03-03 Bo: refused, no shift",
+      "  2027-03-04 Ali: refused, no shift",
+      "  2027-03-06 Bea: refused, no shift",
+      "",
+      "Shifts uncovered: 0. Short-handed: 1.",
+    ],
+  )
+}
+
+test "overtime follows cover, or their own shift if the cover is refused" with scenarios {
+  expect_summary(
+    overtime_week([
+      "leave 2027-03-05 Bea",
+      "cover 2027-03-05 L Ali",
+      "cover 2027-03-05 N Ann Berg",
+      "overtime 2027-03-05 1h Ali",
+      "overtime 2027-03-05 1h Ann Berg",
+    ]),
+    [
+      "",
+      "No bridging days are needed.",
+      "",
+      "Cover",
+      "  2027-03-05 Ann Berg, Night: refused, no such shift",
+      "  2027-03-05 Ali, Late: accepted",
+      "",
+      "Overtime",
+      "  2027-03-05 Ann Berg: until 15:00",
+      "  2027-03-05 Ali: until 23:00",
+      "",
+      "Shifts uncovered: 0. Short-handed: 1.",
+    ],
+  )
+}
+
+test "a stoppage ends overtime, or stops it from starting" with scenarios {
+  expect_summary(
+    overtime_week([
+      "breakdown 2027-03-01 15:00 to 2027-03-01 15:10",
+      "overtime 2027-03-01 2h Ann Berg",
+      "overtime 2027-03-01 30m Ali",
+      "overtime 2027-03-01 1h Bo",
+      "shutdown 2027-03-03 22:00 to 2027-03-04 06:00",
+      "overtime 2027-03-03 1h Bea",
+      "shutdown 2027-03-05 23:00 to 2027-03-08 00:00",
+      "overtime 2027-03-05 3h Bo",
+    ]),
+    [
+      "",
+      "No bridging days are needed.",
+      "",
+      "Overtime",
+      "  2027-03-01 Ann Berg: until 15:00",
+      "  2027-03-01 Ali: until 14:30",
+      "  2027-03-01 Bo: refused, stopped",
+      "  2027-03-03 Bea: refused, stopped",
+      "  2027-03-05 Bo: until 23:00",
+      "",
+      "Shifts uncovered: 0. Short-handed: 0.",
+    ],
+  )
+}
+
+test "overtime is in real time when the clocks change" with scenarios {
+  plan = week_with([
+    "pattern usual\nrow - - - L L L -\nrow - - - N N N -",
+    "overtime 2027-03-27 5h Ann",
+    "overtime 2027-03-27 2h Bo",
+    "overtime 2027-03-25 30m Bo",
+  ])
+  with_tool(() => {
+    write_file(
+      "plan",
+      plan.replace("03-01", "03-22").replace("03-07", "03-27").replace(", Bea", ""),
+    )
+    expect run_command("plan") == CommandResult {
+      stdout: """
+        Shift plan, 2027-03-22 to 2027-03-27
+
+        2027-03-22 changeover to usual
+          crew A enters at row 1, day 1
+          crew B enters at row 2, day 1
+
+        No bridging days are needed.
+
+        Overtime
+          2027-03-25 Bo: until 06:30
+          2027-03-27 Ann: until 04:00
+          2027-03-27 Bo: until 08:00
+
+        Shifts uncovered: 0. Short-handed: 0.
+
+        """,
+    }
+  })
+}

@@ -4,7 +4,7 @@ import ./dates { date_of }
 import ./limits { Day }
 import ./plans { Plan }
 import ./rosters { Roster }
-import ./schedules { Bridge }
+import ./schedules { Bridge, Entry }
 import ./seating { Seating }
 
 pub fn text(plan: Plan, roster: Roster) -> Text {
@@ -13,7 +13,7 @@ pub fn text(plan: Plan, roster: Roster) -> Text {
   [
     heading,
     changeovers,
-    list_bridges(plan, roster) + list_cover(plan, roster),
+    list_bridges(plan, roster) + list_cover(plan, roster) + list_overtime(plan, roster),
     count_gaps(roster) + list_idle(plan, roster),
   ].join("\n")
 }
@@ -72,9 +72,7 @@ fn list_cover(plan: Plan, roster: Roster) -> Text {
     }
   }
 
-  if found.is_empty() { return "" }
-  found.sort_by(((day, _)) => day)
-  "\nCover\n{found.map(((_, line)) => line).join("")}"
+  dated_section("Cover", found)
 }
 
 fn describe_outcome(outcome: Outcome) -> Text {
@@ -86,6 +84,35 @@ fn describe_outcome(outcome: Outcome) -> Text {
     :already_on_it => "refused, already on it"
     :breaks(breach) => "refused, {breach.reason}"
   }
+}
+
+fn list_overtime(plan: Plan, roster: Roster) -> Text {
+  var found = List<(Day, Text)>()
+  for index, worker in plan.workers {
+    for day, _ in worker.overtime {
+      if not plan.period.has(day) { continue }
+      outcome = describe_overtime(plan, roster.workers[index].on(day))
+      found.push((day, "  {date_of(day)} {worker.name}: {outcome}\n"))
+    }
+  }
+
+  dated_section("Overtime", found)
+}
+
+// `entry` is the worker's on the date of an overtime line.
+fn describe_overtime(plan: Plan, entry: Entry) -> Text {
+  match entry {
+    :work(duty) if duty.overtime > 0 => "until {dates.format(plan.clocks, "%R", duty.end)}"
+    :work(_) => "refused, stopped"
+    :absent(_) | :off => "refused, no shift"
+  }
+}
+
+// Lines of one date stay in the order given. A section with no lines is left out.
+fn dated_section(heading: Str, take lines: List<(Day, Text)>) -> Text {
+  if lines.is_empty() { return "" }
+  lines.sort_by(((day, _)) => day)
+  "\n{heading}\n{lines.map(((_, line)) => line).join("")}"
 }
 
 fn count_gaps(roster: Roster) -> Text {
