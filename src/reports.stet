@@ -60,6 +60,7 @@ fn reason(cause: Cause) -> Text {
     :crew_bridging(breach) => "bridging day for the crew, to avoid {breach.reason}"
     :bridging_after_transfer => "bridging day after a transfer"
     :bridging_after_cover => "bridging day after cover"
+    :bridging_after_overtime => "bridging day after overtime"
     :away(kind) => kind.name
     :covering => "covering"
   }

@@ -121,6 +121,17 @@ test "a transfer is blamed only for a bridging day that they'd have without thei
     == ["A|short-handed|2|Bo|bridging day after {cause}"]
 }
 
+test "overtime is blamed only for a bridging day that they wouldn't have without it" {
+  (lines, cause) = each(
+    ("transfer 2027-03-01 Bo to A", "overtime"),
+    ("transfer 2027-03-01 Bo to C\ntransfer 2027-03-03 Bo to A\ncover 2027-03-02 E Bo", "overtime"),
+    ("transfer 2027-03-01 Bo to A\ncover 2027-03-02 L Bo", "cover"),
+    ("transfer 2027-03-03 Bo to A", "a transfer"),
+  )
+  expect gaps_on_wednesday(["changeover 2027-03-01 two A B", "overtime 2027-03-02 6h Bo", lines])
+    == ["A|short-handed|2|Bo|bridging day after {cause}"]
+}
+
 test "cover is blamed if leave would have given the rest that a transfer needs" {
   plan = factory_with([
     "period 2027-03-04 to 2027-03-04",

@@ -26,6 +26,7 @@ pub type Cause =
   | crew_bridging(Breach)
   | bridging_after_transfer
   | bridging_after_cover
+  | bridging_after_overtime
   | away(AwayKind)
   | covering
 
@@ -120,13 +121,13 @@ fn find_gaps(plan: Plan, rota: Rota, workers: [Schedule]) -> List<Gap> {
 
   claim every due in rota.due { is_accounted_for(due, workers, result) }
 
-  after_cover = bridged_by_cover(plan, rota, workers)
+  blamed = blame_own_lines(plan, rota, workers)
   var spare = stand_ins(plan, workers), gaps = List<Gap>()
   for at, due in rota.due {
     invariant every done in rota.due[..at] { is_accounted_for(done, workers, gaps) }
 
     gap = gap_in(plan, due, workers, edit spare) else continue
-    causes = causes_of(due, gap.missing, rota.crews, workers, after_cover)
+    causes = causes_of(due, gap.missing, rota.crews, workers, blamed)
     gaps.push(Gap { ..gap, causes })
   }
 
@@ -175,23 +176,36 @@ fn missing_from(plan: Plan, due: Due, workers: [Schedule]) -> List<Size> {
   })
 }
 
-// Returns the workers' bridging days that they wouldn't have without their cover lines.
-fn bridged_by_cover(plan: Plan, rota: Rota, workers: [Schedule]) -> Set<(Day, Size)> {
+// The cause of each worker's bridging days that they wouldn't have without their own lines.
+type Blame = Map<(Day, Size), Cause>
+
+// Takes away a worker's overtime, and then their cover too, to see which bridging days go with
+// each.
+fn blame_own_lines(plan: Plan, rota: Rota, workers: [Schedule]) -> Blame {
   proved require every crew in rota.crews { crew.is_for_crew }
 
-  var found = Set<(Day, Size)>()
+  var blamed: Blame = Map()
   for index, worker in plan.workers {
-    if worker.covers.is_empty() { continue }
-    var never_covers = copy worker
-    never_covers.covers.clear()
-    without = attendance.of(plan, rota, never_covers).schedule
-    for bridge in workers[index].bridges(plan.period) {
-      day = bridge.missed.day
-      if without.on(day) is not :absent(:bridging(_)) { found.add((day, index)) }
+    var trials = List<(Cause, Worker)>()
+    if not worker.overtime.is_empty() {
+      trials.push((:bridging_after_overtime, Worker { ..worker, overtime: Map() }))
+    }
+
+    if not worker.covers.is_empty() {
+      trials.push((:bridging_after_cover, Worker { ..worker, overtime: Map(), covers: Map() }))
+    }
+
+    for (cause, with_fewer_lines) in trials {
+      without = attendance.of(plan, rota, with_fewer_lines).schedule
+      for bridge in workers[index].bridges(plan.period) {
+        day = bridge.missed.day
+        if without.on(day) is :absent(:bridging(_)) or blamed.has((day, index)) { continue }
+        blamed[(day, index)] = cause
+      }
     }
   }
 
-  found
+  blamed
 }
 
 fn causes_of(
@@ -199,7 +213,7 @@ fn causes_of(
   missing: [Size],
   crews: [Schedule],
   workers: [Schedule],
-  after_cover: Set<(Day, Size)>,
+  blamed: Blame,
 ) -> List<Cause> {
   crew = due.crew else return [:no_crew]
   if due.members.is_empty() { return [:empty_crew] }
@@ -212,8 +226,7 @@ fn causes_of(
   for worker in missing {
     causes.push_unique(match workers[worker].on(due.duty.day) {
       :absent(:bridging(bridge)) if bridge.is_for_crew => :crew_bridging(bridge.breach)
-      :absent(:bridging(_)) if after_cover.has((due.duty.day, worker)) => :bridging_after_cover
-      :absent(:bridging(_)) => :bridging_after_transfer
+      :absent(:bridging(_)) => blamed.get((due.duty.day, worker)) else :bridging_after_transfer
       :absent(:away(kind, _)) => :away(kind)
       :work(_) | :absent(:shut_down(_)) => :covering
       :off => panic("a worker has something on each date that their crew is due")
