@@ -3,7 +3,7 @@
 import ./limits { Breach, Day, Duty }
 import ./plans { Plan, Worker }
 import ./rotas { Rota, is_cover_for }
-import ./schedules { Entry, Schedule, follows_crew }
+import ./schedules { Cancellation, Entry, Schedule, follows_crew }
 
 // What came of a cover line. The last four are refusals, in the order in which they're tried.
 pub type Outcome = accepted | canceled | no_such_shift | absent | already_on_it | breaks(Breach)
@@ -50,7 +50,16 @@ pub fn of(plan: Plan, rota: Rota, worker: Worker) -> Attendance {
 
 // Returns the crew's date as it's put to the worker, with their own overtime.
 fn offered(plan: Plan, worker: Worker, of_crew: Entry) -> Entry {
-  if of_crew is :work(duty) { :work(with_overtime(plan, worker, duty)) } else { of_crew }
+  match of_crew {
+    :work(duty) => :work(with_overtime(plan, worker, duty))
+
+    // Until the shift was canceled, they were expected to stay on after it.
+    :absent(:shut_down(canceled)) => :absent(:shut_down(Cancellation {
+      ..canceled,
+      duty: with_overtime(plan, worker, canceled.duty),
+    }))
+    else => of_crew
+  }
 }
 
 fn with_overtime(plan: Plan, worker: Worker, duty: Duty) -> Duty {

@@ -232,3 +232,27 @@ test "overtime is no extra shift, and fills no open place" {
     == ["EEEEE--", "E»EEEE»--"]
   expect roster.gaps.map(gap => (gap.working, gap.missing)) == [(1, [2])]
 }
+
+test "a stoppage doesn't put cover in the place of a past bridging day by ending overtime" {
+  // Ann's kiln watch on Wednesday would end at 04:00. Only her overtime is too close to the cover.
+  (stoppage, expected) = each(
+    ("", "NN»bKK--"),
+    ("shutdown 2027-03-03 06:30 to 2027-03-03 07:00", "NN»bKK--"),
+    ("shutdown 2027-03-03 06:00 to 2027-03-03 07:00", "NNbKK--"),
+    ("shutdown 2027-03-03 04:00 to 2027-03-03 05:00", "NxbKK--"),
+    ("breakdown 2027-03-03 04:00 to 2027-03-03 05:00", "NNbKK--"),
+    ("shutdown 2027-03-03 03:59 to 2027-03-03 05:00", "Nx+SbK--"),
+    ("breakdown 2027-03-03 03:59 to 2027-03-03 05:00", "NN+SbK--"),
+  )
+  expect strip_of("Ann", [
+    first_week,
+    "shift K 01:00-04:00 Kiln watch",
+    "shift S 18:00-20:00 Short",
+    "pattern all\nrow N N N N N - -\nrow K K K K K - -\nrow S S S S S - -",
+    "changeover 2027-03-01 all A B",
+    "transfer 2027-03-03 Ann to B",
+    "overtime 2027-03-02 2h Ann",
+    "cover 2027-03-03 S Ann",
+    stoppage,
+  ]) == expected
+}

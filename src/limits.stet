@@ -18,16 +18,21 @@ pub data Duty {
   start: Minute,
   end: Minute,  // after any overtime, so that the limits and the hours count that too
   is_night: Bool,
-  uncut_end: Minute? = none,  // when it would have ended, if a breakdown cut it short
-  is_cover: Bool = false,     // whether it's a stand-in's, and not a crew's
-  overtime: Overtime = 0,     // how many of its last minutes are overtime
+  uncut_end: Minute? = none,     // when it would have ended, if a breakdown cut it short
+  is_cover: Bool = false,        // whether it's a stand-in's, and not a crew's
+  overtime: Overtime = 0,        // how many of its last minutes are overtime
+  overtime_asked: Overtime = 0,  // more than that if a stoppage ended it or kept it from starting
 } where start < end - overtime
 
-pub fn Duty.without_overtime(self) -> Duty { Duty { ..self, end: @end - @overtime, overtime: 0 } }
+pub fn Duty.without_overtime(self) -> Duty {
+  Duty { ..self, end: @end - @overtime, overtime: 0, overtime_asked: 0 }
+}
 
-// Returns the shift as it looked at `now`, when nobody knew of a later breakdown.
+// Returns the shift as it looked at `now`, when nobody knew of a later stoppage.
 pub fn Duty.as_known_at(self, now: Minute) -> Duty {
-  if @uncut_end is some(end) and now < @end { Duty { ..self, end, uncut_end: none } } else { self }
+  if @end <= now { return self }
+  usual_end = @uncut_end else (@end - @overtime)
+  Duty { ..self, end: usual_end + @overtime_asked, uncut_end: none, overtime: @overtime_asked }
 }
 
 // Every length of time is in real minutes.

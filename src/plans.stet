@@ -139,7 +139,7 @@ pub fn Plan.canceled_at(self, duty: Duty) -> Minute? {
 pub fn Plan.stay_on(self, duty: Duty, asked: Overtime) -> Duty {
   whole = Duty { ..duty, end: duty.end + asked }
   end = max(@canceled_at(whole) else whole.end, duty.end)
-  Duty { ..duty, end, overtime: u16(end - duty.end) }
+  Duty { ..duty, end, overtime: u16(end - duty.end), overtime_asked: asked }
 }
 
 pub spec fn Plan.is_shut_during(self, duty: Duty) -> Bool {

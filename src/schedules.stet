@@ -182,7 +182,8 @@ pub fn Schedule.cover(edit self, duty: Duty, canceled_at: Minute?, of_crew: Entr
   if @breach(duty) is some(breach) { return breach }
 
   // A stoppage that comes after their own shift is over mustn't change what they had in its place.
-  // So it doesn't make room for cover by canceling or cutting the night before.
+  // So it doesn't make room for cover by canceling or cutting the night before, or ending its
+  // overtime.
   if of_crew is :work(own) | :absent(:bridging(Bridge { missed: own, .. })) {
     last_minute = (own.uncut_end else own.end) - 1
     if @fatigue_at(last_minute).breach(@diary.limits, duty) is some(breach) { return breach }
@@ -222,7 +223,8 @@ pub spec fn follows_crew(own: Entry, of_crew: Entry, away: AwayKind?) -> Bool {
 }
 
 // A night that runs into a shutdown never gets into the diary, but it counts until that starts. One
-// that's cut short counts to its usual end until the breakdown starts.
+// that's cut short counts to its usual end until the breakdown starts. Until then, so does all the
+// overtime that was asked for.
 pub fn Schedule.fatigue_at(self, now: Minute) -> Fatigue {
   fatigue = if @last_canceled is some(canceled) and now < canceled.at {
     @diary.fatigue.after(@diary.limits, canceled.duty)
