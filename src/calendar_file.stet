@@ -1,7 +1,7 @@
 // One worker's calendar as an iCalendar file (RFC 5545), for a phone or a mail program.
 import zone
 import ./dates { date_of }
-import ./limits { Day }
+import ./limits { Day, Duty }
 import ./plans { Plan, Worker }
 import ./schedules { Schedule }
 
@@ -21,7 +21,7 @@ pub fn render(plan: Plan, worker: Worker, schedule: Schedule, now: Moment) -> Te
           [
             "DTSTART:{zone.format(utc_format, dates.moment_of(duty.start))}",
             "DTEND:{zone.format(utc_format, dates.moment_of(duty.end))}",
-            text_line("SUMMARY", "{plan.shifts[duty.shift].name} ({plan.role_in(worker, duty)})"),
+            text_line("SUMMARY", title_of(plan, worker, duty)),
           ],
         )
       )
@@ -54,6 +54,10 @@ pub fn render(plan: Plan, worker: Worker, schedule: Schedule, now: Moment) -> Te
 
   lines.push("END:VCALENDAR")
   lines.map(line => fold(line)).join("")
+}
+
+fn title_of(plan: Plan, worker: Worker, duty: Duty) -> Text {
+  "{plan.shifts[duty.shift].name} ({plan.role_in(worker, duty)}){duty.remark()}"
 }
 
 fn all_day(day: Day, summary: Str) -> List<Text> {

@@ -59,6 +59,27 @@ test "leave, sickness and cover are shown as such" {
     ]
 }
 
+test "a shift with overtime has its later end, and says so" {
+  plan = factory_with([
+    "period 2027-03-01 to 2027-03-03",
+    "changeover 2027-03-01 two A B",
+    "overtime 2027-03-01 1h30m Ann",
+    "overtime 2027-03-02 1h Ann",
+    "shutdown 2027-03-02 14:00",
+    "cover 2027-03-03 L Ann",
+    "overtime 2027-03-03 3h Ann",
+  ])
+  file = render(plan, plan.workers[0], rosters.build(plan).workers[0], Moment.epoch())
+  expect file.lines().filter(line => line.starts_with("DTEND") or line.starts_with("SUMMARY")) == [
+    "DTEND:20270301T143000Z",
+    "SUMMARY:Early (crew A) with overtime",
+    "DTEND:20270302T130000Z",
+    "SUMMARY:Early (crew A)",
+    "DTEND:20270304T000000Z",
+    "SUMMARY:Late (cover) with overtime",
+  ]
+}
+
 test "folded lines are short, and unfold to the original" (plain: u8, wide: u8) {
   line = "x".repeat(plain) + "語".repeat(wide)
   folded = fold(line)

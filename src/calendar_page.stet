@@ -37,7 +37,7 @@ fn cell(plan: Plan, worker: Worker, schedule: Schedule, day: Day) -> Html {
       times = [duty.start, duty.end].map(minute => dates.format(plan.clocks, "%R", minute))
       length = dates.hours_text(duty.end - duty.start)
       role = plan.role_in(worker, duty)
-      "<b>{plan.shifts[duty.shift].name}</b> {times.join("–")}<br>{role}, {length} h"
+      "<b>{plan.shifts[duty.shift].name}</b> {times.join("–")}<br>{role}, {length} h{duty.remark()}"
     }
     :absent(:bridging(_)) => "<b>Bridging day off</b>"
     :absent(:shut_down(_)) => "Shutdown"

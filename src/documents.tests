@@ -119,6 +119,13 @@ test "every total of hours is the real length of that month's events" (story: St
   }
 }
 
+// Returns how long after the shift's usual end they leave.
+fn overtime_in(plan: Plan, entry: Entry) -> Int {
+  :work(duty) = entry else return 0
+  whole = patterns.duty_on(plan.shifts, duty.shift, plan.clocks, duty.day) else panic("it's worked")
+  max(duty.end - whole.end, 0)
+}
+
 fn chart_mark(plan: Plan, entry: Entry) -> Text {
   match entry {
     :work(duty) => {
@@ -229,8 +236,9 @@ test "both calendars and the totals have each worker's days, crews and times" (s
         leave = entries.count(entry => entry is :absent(:away(:leave, _)))
         sick = entries.count(entry => entry is :absent(:away(:sickness, _)))
         cover = month.days().count(day => roster.outcomes[index].get(day) == :accepted)
+        overtime = entries.sum(entry => overtime_in(plan, entry))
         span = "{dates.date_of(month.first)},{dates.date_of(month.last)}"
-        "{month_of(month.first)},{span},{worker.name},{shifts},{nights},{bridges},{leave},{sick},{cover}"
+        "{month_of(month.first)},{span},{worker.name},{shifts},{nights},{bridges},{leave},{sick},{cover},{overtime}"
       })
   }
 }

@@ -28,6 +28,11 @@ pub fn Duty.without_overtime(self) -> Duty {
   Duty { ..self, end: @end - @overtime, overtime: 0, overtime_asked: 0 }
 }
 
+// Returns what a worker's calendars add to the words about this shift.
+pub fn Duty.remark(self) -> Str {
+  if @overtime > 0 { " with overtime" } else { "" }
+}
+
 // Returns the shift as it looked at `now`, when nobody knew of a later stoppage.
 pub fn Duty.as_known_at(self, now: Minute) -> Duty {
   if @end <= now { return self }

@@ -7,7 +7,7 @@ import ./rosters { Cause, Roster }
 pub fn hours(plan: Plan, roster: Roster) -> Text {
   var sheet = new_sheet([
     "month", "from", "to", "worker", "shifts", "nights", "bridging days", "minutes", "hours",
-    "leave days", "sick days", "cover shifts",
+    "leave days", "sick days", "cover shifts", "overtime minutes",
   ])
   for month in plan.period.months() {
     for worker, schedule in roster.workers {
@@ -26,6 +26,7 @@ pub fn hours(plan: Plan, roster: Roster) -> Text {
         "{schedule.days_away(:leave, month)}",
         "{schedule.days_away(:sickness, month)}",
         "{duties.count(duty => duty.is_cover)}",
+        "{duties.sum(duty => Int(duty.overtime))}",
       ])
     }
   }

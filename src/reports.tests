@@ -8,9 +8,9 @@ fn hours_of_ann(lines: [Str]) -> List<Text> {
 test "the spring night has seven hours, and the autumn night nine" {
   nights = "changeover 2027-03-01 weekend-nights A"
   expect hours_of_ann(["period 2027-03-27 to 2027-03-27", nights])
-    == ["2027-03,2027-03-27,2027-03-27,Ann,1,1,0,420,7:00,0,0,0"]
+    == ["2027-03,2027-03-27,2027-03-27,Ann,1,1,0,420,7:00,0,0,0,0"]
   expect hours_of_ann(["period 2027-10-30 to 2027-10-30", nights])
-    == ["2027-10,2027-10-30,2027-10-30,Ann,1,1,0,540,9:00,0,0,0"]
+    == ["2027-10,2027-10-30,2027-10-30,Ann,1,1,0,540,9:00,0,0,0,0"]
 }
 
 test "a night that crosses the end of a month counts once, and a bridging day adds nothing" {
@@ -20,8 +20,8 @@ test "a night that crosses the end of a month counts once, and a bridging day ad
     "changeover 2027-04-05 earlies A",
   ])
     == [
-      "2027-03,2027-03-29,2027-03-31,Ann,1,1,0,480,8:00,0,0,0",
-      "2027-04,2027-04-01,2027-04-06,Ann,5,4,1,2400,40:00,0,0,0",
+      "2027-03,2027-03-29,2027-03-31,Ann,1,1,0,480,8:00,0,0,0,0",
+      "2027-04,2027-04-01,2027-04-06,Ann,5,4,1,2400,40:00,0,0,0,0",
     ]
 }
 
@@ -33,8 +33,8 @@ test "leave days and sick days count the shifts that they replace, and add no mi
     "sick 2027-04-02 to 2027-04-04 Ann",
   ])
     == [
-      "2027-03,2027-03-29,2027-03-31,Ann,1,0,0,480,8:00,2,0,0",
-      "2027-04,2027-04-01,2027-04-06,Ann,1,0,0,480,8:00,2,1,0",
+      "2027-03,2027-03-29,2027-03-31,Ann,1,0,0,480,8:00,2,0,0,0",
+      "2027-04,2027-04-01,2027-04-06,Ann,1,0,0,480,8:00,2,1,0,0",
     ]
 }
 
@@ -50,8 +50,27 @@ test "cover counts in the totals if it's worked, and not if it's canceled or ref
     "shutdown 2027-03-05",
   ])
   rows = hours(plan, rosters.build(plan)).lines()
-  expect rows[0].ends_with(",minutes,hours,leave days,sick days,cover shifts")
-  expect rows[5] == "2027-03,2027-03-01,2027-03-07,Cy,2,1,0,540,9:00,0,0,2"
+  expect rows[0].ends_with(",minutes,hours,leave days,sick days,cover shifts,overtime minutes")
+  expect rows[5] == "2027-03,2027-03-01,2027-03-07,Cy,2,1,0,540,9:00,0,0,2,0"
+}
+
+test "overtime counts in the hours, toward its shift's date, and only as far as it's worked" {
+  expect hours_of_ann([
+    "period 2027-03-31 to 2027-04-03",
+    "pattern lates\nrow L L L L L - -",
+    "changeover 2027-03-29 lates A",
+    "overtime 2027-03-30 1h Ann",
+    "overtime 2027-03-31 2h30m Ann",
+    "overtime 2027-04-01 2h Ann",
+    "shutdown 2027-04-01 22:45 to 2027-04-01 23:00",
+    "overtime 2027-04-02 1h Ann",
+    "breakdown 2027-04-02 21:00",
+    "overtime 2027-04-03 1h Ann",
+  ])
+    == [
+      "2027-03,2027-03-31,2027-03-31,Ann,1,0,0,630,10:30,0,0,0,150",
+      "2027-04,2027-04-01,2027-04-03,Ann,2,0,0,945,15:45,0,0,0,45",
+    ]
 }
 
 // Returns the uncovered list's columns from the crew on.

@@ -13,6 +13,7 @@ const shutdown_mark = "×"
 const away_mark = "△"  // Everyone reads the chart, so leave and sickness look alike.
 const cut_mark = "*"
 const cover_mark = "+"
+const overtime_mark = "»"
 
 pub fn render(plan: Plan, roster: Roster, month: Period) -> Text {
   headings = month.days().map(day => heading(plan, day))
@@ -69,8 +70,9 @@ fn cell(plan: Plan, entry: Entry) -> Html {
   mark: Text = match entry {
     :work(duty) => {
       before = if duty.is_cover { cover_mark } else { "" }
-      after = if duty.uncut_end is not none { cut_mark } else { "" }
-      "{before}{plan.shifts[duty.shift].code}{after}"
+      cut = if duty.uncut_end is not none { cut_mark } else { "" }
+      overtime = if duty.overtime > 0 { overtime_mark } else { "" }
+      "{before}{plan.shifts[duty.shift].code}{cut}{overtime}"
     }
     :absent(:bridging(_)) => bridge_mark
     :absent(:shut_down(_)) => shutdown_mark
@@ -102,6 +104,7 @@ fn key(plan: Plan) -> Html {
   }
 
   items.push(key_item("cover", cover_mark, "Cover"))
+  items.push(key_item("overtime", overtime_mark, "Overtime"))
   items.push(key_item("cut", cut_mark, "Cut short by a breakdown"))
   items.push(key_item("bridge", bridge_mark, "Bridging day off"))
   items.push(key_item("shut", shutdown_mark, "Canceled by a shutdown"))

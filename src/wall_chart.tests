@@ -76,6 +76,24 @@ test "cover has a plus in the worker's own row, and a star too if it's cut" {
   expect chart.contains(">+</span> Cover</li>")
 }
 
+test "overtime that's worked is marked in the worker's own row, and is in their hours" {
+  chart = chart_of([
+    "period 2027-03-01 to 2027-03-04",
+    "changeover 2027-03-01 two A B",
+    "cover 2027-03-01 E Bo",
+    "overtime 2027-03-01 1h Bo",
+    "overtime 2027-03-02 2h Bo",
+    "breakdown 2027-03-02 22:30 to 2027-03-02 23:00",
+    "overtime 2027-03-03 1h Bo",
+    "shutdown 2027-03-03 22:00 to 2027-03-03 23:00",
+    "overtime 2027-03-04 1h Bo",
+    "breakdown 2027-03-04 21:00",
+  ])
+  expect chart_rows(chart)[3..6].map(cells => cells.join("|"))
+    == ["Crew B|L|L|L|L*|", "Bo|+E»|L»|L|L*|32:30", "Bea|L|L|L|L*|31:00"]
+  expect chart.contains(">»</span> Overtime</li>")
+}
+
 test "the Hours column has real minutes, whatever a shift's length and the clocks do" {
   (weekend, expected) = each(
     ("2027-03-20 to 2027-03-21", "Ann|N|S|12:20"),
