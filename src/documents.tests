@@ -16,7 +16,7 @@ fn on_chart(plan: Plan, chart: Str, month: Period, name: Str) -> List<Sighting> 
   var found = List<Sighting>()
   for column, day in month.days() {
     for cells in rows {
-      code = cells[column + 1].trim_prefix("+").trim_suffix("*")
+      code = cells[column + 1].trim_prefix("+").trim_suffix("*").trim_suffix("»")
       shift = plan.shifts.first_where(each => each.code == code) else continue
       found.push((dates.date_of(day).day, shift.name))
     }
@@ -130,13 +130,60 @@ fn chart_mark(plan: Plan, entry: Entry) -> Text {
   match entry {
     :work(duty) => {
       whole = patterns.duty_on(plan.shifts, duty.shift, plan.clocks, duty.day)
-      star = if whole?.end == duty.end { "" } else { "*" }
-      "{if duty.is_cover { "+" } else { "" }}{plan.shifts[duty.shift].code}{star}"
+      after = if whole?.end == duty.end {
+        ""
+      } else if overtime_in(plan, entry) > 0 {
+        "»"
+      } else {
+        "*"
+      }
+
+      "{if duty.is_cover { "+" } else { "" }}{plan.shifts[duty.shift].code}{after}"
     }
     :absent(:bridging(_)) => "◇"
     :absent(:shut_down(_)) => "×"
     :absent(:away(_, _)) => "△"
     :off => ""
+  }
+}
+
+test "the summary, the hours, both calendars and the charts show the same overtime" (story: Story) {
+  plan = story.plan()
+  roster = rosters.build(plan)
+  files = files_of(plan, roster)
+  listed = summary.text(plan, roster).lines().filter(line => line.contains(": until "))
+  for worker in plan.workers {
+    file = files["calendars/{worker.file_stem}.ics"].replace("\r\n ", "")
+    var stays = List<(Int, Int)>(), lines = List<Text>(), cells = List<Text>()
+    for event in file.split_text("BEGIN:VEVENT").filter(each => each.contains("overtime")) {
+      day = dates.parse_day(between(event, "UID:", "-{worker.file_stem}@"))
+        else panic("it's a date")
+      shift = plan.shifts.find_where(each => each.name == between(event, "SUMMARY:", " ("))
+      usual = patterns.duty_on(plan.shifts, shift else panic("it's a shift"), plan.clocks, day)
+      end = moment_after(event, "DTEND:").seconds() / 60
+      clock = dates.format(plan.clocks, "%R", end)
+      stays.push((day, end - (usual?.end else panic("it's worked"))))
+      lines.push("  {dates.date_of(day)} {worker.name}: until {clock}")
+      cells.push("{dates.date_of(day).day} {clock}")
+    }
+
+    expect listed.filter(line => line.contains(" {worker.name}: ")).map(line => copy line) == lines
+    expect files["calendars/{worker.file_stem}.html"].lines()
+        .filter(line => line.contains("overtime"))
+        .map(line => "{between(line, "<div>", "</div>")} {between(line, "–", "<br>")}")
+      == cells
+
+    for month in plan.period.months() {
+      name = month_of(month.first)
+      in_month = stays.filter(((day, _)) => month.has(day))
+      rows = chart_rows(files["charts/{name}.html"]).filter(row => row[0] == worker.name)
+      expect month.days().filter(day => rows.any(row => row[day - month.first + 1].ends_with("»")))
+        == in_month.map(((day, _)) => day)
+      expect sheet_rows(files["hours.csv"])
+          .filter(row => row[0] == name and row[3] == worker.name)
+          .map(row => row[12].to_int())
+        == [in_month.sum(((_, minutes)) => minutes)]
+    }
   }
 }
 
@@ -192,8 +239,9 @@ test "both calendars and the totals have each worker's days, crews and times" (s
             (dates.format(plan.clocks, "%R", duty.start), dates.format(plan.clocks, "%R", duty.end))
           length = dates.hours_text(duty.end - duty.start)
           role = if roster.outcomes[index].get(day) == :accepted { "cover" } else { "crew {crew}" }
-          cells.push("{date.day} {name} {from}–{to}{role}, {length} h")
-          events.push("{date} {name} ({role})")
+          remark = if overtime_in(plan, :work(duty)) > 0 { " with overtime" } else { "" }
+          cells.push("{date.day} {name} {from}–{to}{role}, {length} h{remark}")
+          events.push("{date} {name} ({role}){remark}")
         }
         :absent(:bridging(bridge)) => {
           cells.push("{date.day} Bridging day off")
@@ -243,6 +291,16 @@ test "both calendars and the totals have each worker's days, crews and times" (s
   }
 }
 
+// Takes away the worker's overtime and then their cover, until they aren't bridged on `day`.
+fn blame_for(plan: Plan, index: Size, day: Int) -> Text {
+  var fewer = copy plan
+  fewer.workers[index].overtime.clear()
+  if rosters.build(fewer).workers[index].on(day) is not :absent(:bridging(_)) { return "overtime" }
+  fewer.workers[index].covers.clear()
+  if rosters.build(fewer).workers[index].on(day) is not :absent(:bridging(_)) { return "cover" }
+  "a transfer"
+}
+
 test "the list of uncovered shifts and the summary leave nothing out" (story: Story) {
   plan = story.plan()
   roster = rosters.build(plan)
@@ -287,11 +345,7 @@ test "the list of uncovered shifts and the summary leave nothing out" (story: St
       if roster.outcomes[index].get(day) is some(:accepted | :canceled) { wanted.add("covering") }
       if roster.workers[index].on(day) is :absent(:away(kind, _)) { wanted.add(kind.name) }
       if bridged.has("  {row[0]} {worker.name}") {
-        var never_covers = copy plan
-        never_covers.workers[index].covers.clear()
-        is_anyway = worker.covers.is_empty()
-          or rosters.build(never_covers).workers[index].on(day) is :absent(:bridging(_))
-        wanted.add("bridging day after {if is_anyway { "a transfer" } else { "cover" }}")
+        wanted.add("bridging day after {blame_for(plan, index, day)}")
       }
     }
 

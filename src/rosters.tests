@@ -4,7 +4,7 @@ import ./patterns { Place }
 import ./plan_reader
 import ./plans { Stoppage, StoppageKind, Worker }
 import ./schedules { Entry }
-import ./samples { all_days, factory_with, is_allowed, strip }
+import ./samples { all_days, factory_with, is_allowed, stayed_on, strip }
 import ./stories { EventOffset, Offset, Story }
 
 const fortnight = "period 2027-03-01 to 2027-03-14"
@@ -199,7 +199,7 @@ test "workers work their cover or their crew's shifts, unless away or over a lim
         if outcome is :accepted | :canceled {
           whole = patterns.duty_on(plan.shifts, shift, plan.clocks, day) else panic("it's due")
           expect match samples.what_is_left(plan, Duty { ..whole, is_cover: true }) {
-            some(left) => own == :work(left)
+            some(left) => own == :work(stayed_on(plan, worker, left))
             none => own is :absent(:shut_down(canceled)) and canceled.duty.shift == shift
           }
 
@@ -208,18 +208,29 @@ test "workers work their cover or their crew's shifts, unless away or over a lim
       }
 
       match roster.crews[worker.crew_on(day)].on(day) {
-        :work(duty) if not may_work(plan, roster, index, duty) =>
-          expect own is :absent(:bridging(bridge)) and bridge.missed == duty
-        :work(duty) if is_away(worker, :sickness, day) =>
-          expect own == :absent(:away(:sickness, duty))
-        :work(duty) if is_away(worker, :leave, day) => expect own == :absent(:away(:leave, duty))
+        :work(usual) => {
+          duty = stayed_on(plan, worker, usual)
+          if not may_work(plan, roster, index, duty) {
+            expect own is :absent(:bridging(bridge)) and bridge.missed == duty
+          } else if is_away(worker, :sickness, day) {
+            expect own == :absent(:away(:sickness, duty))
+          } else if is_away(worker, :leave, day) {
+            expect own == :absent(:away(:leave, duty))
+          } else {
+            expect own == :work(duty)
+          }
+        }
+        :absent(:shut_down(canceled)) => {
+          duty = Duty { ..canceled.duty, overtime_asked: worker.overtime.get(day) else 0 }
+          expect own == :absent(:shut_down(schedules.Cancellation { ..canceled, duty }))
+        }
         other => expect own == other
       }
     }
   }
 }
 
-test "my leave, sickness or cover changes no earlier date, and nobody else's" (story: Story) {
+test "my own lines change no earlier date, and nobody else's" (story: Story) {
   plan = story.plan()
   roster = build(plan)
   plain = build(samples.without_own_lines(plan))
@@ -231,10 +242,12 @@ test "my leave, sickness or cover changes no earlier date, and nobody else's" (s
 
   // Takes away one worker's lines from some date on.
   for index, worker in plan.workers {
-    for from in (worker.away.map(away => away.span.first) + worker.covers.keys()).last_items(2) {
+    starts = worker.away.map(away => away.span.first) + worker.covers.keys()
+    for from in starts.last_items(2) + worker.overtime.keys().last_items(1) {
       var fewer = copy plan
       fewer.workers[index].away.retain(away => away.span.first < from)
       fewer.workers[index].covers.retain((day, _) => day < from)
+      fewer.workers[index].overtime.retain((day, _) => day < from)
       for other, schedule in build(fewer).workers {
         kept = days.filter(day => other != index or day < from)
         expect kept.all(day => schedule.on(day) == roster.workers[other].on(day))
@@ -253,6 +266,11 @@ test "a crew is bridged only when it would break a limit" (story: Story) {
         or was_on_a_night(plan, bridge.missed, then => then.crews[crew])
     }
   }
+}
+
+// Returns the shift that's worked on `day`, up to its own end.
+fn turn_on(schedule: Schedule, day: Day) -> Duty? {
+  if schedule.on(day) is :work(duty) { duty.without_overtime() } else { none }
 }
 
 test "each shift that's due is either worked by a whole crew or listed" (story: Story) {
@@ -274,8 +292,8 @@ test "each shift that's due is either worked by a whole crew or listed" (story: 
 
     var accounted = roster.gaps.filter(gap => gap.duty.day == day).map(gap => gap.duty.shift)
     for members in plan.members_on(day) {
-      entries = members.map(worker => roster.workers[worker].on(day))
-      if entries.first() is some(:work(duty)) and entries.all(entry => entry == :work(duty)) {
+      turns = members.map(worker => turn_on(roster.workers[worker], day))
+      if turns.first() is some(some(duty)) and turns.all(turn => turn == duty) {
         accounted.push(duty.shift)
       }
     }
@@ -317,10 +335,10 @@ test "crews go through the pattern, and each gap says who is missing" (story: St
         }
       }
 
-      missing = members.filter(worker => roster.workers[worker].on(day) != :work(duty))
+      missing = members.filter(worker => turn_on(roster.workers[worker], day) != duty)
       var open = if members.is_empty() { 1 } else { missing.size }, placed = List<Size>()
       for worker in unplaced {
-        if open > 0 and roster.workers[worker].on(day) == :work(Duty { ..duty, is_cover: true }) {
+        if open > 0 and turn_on(roster.workers[worker], day) == Duty { ..duty, is_cover: true } {
           placed.push(worker)
           open -= 1
         }
@@ -357,13 +375,28 @@ test "later changeovers, transfers and dates don't change earlier days" (
   // Stoppages stay, since the last night may run into one. The next test is about them.
   plan = story.plan()
   shortened = Story { ..story, events: story.events.filter(event => event.at <= last) }.plan(last)
-  earlier = Plan { ..shortened, stoppages: plan.stoppages }
+  var earlier = Plan { ..shortened, stoppages: plan.stoppages }
+
+  // An event that's left out may have had overtime on its eve, which is one of the earlier days.
+  for index, worker in plan.workers {
+    earlier.workers[index].overtime = worker.overtime
+    earlier.workers[index].overtime.retain((day, _) => day <= shortened.period.last)
+  }
+
   expect build(plan).workers.map(each => strip(earlier, each)) == worker_strips(earlier)
 }
 
 fn is_over(plan: Plan, duty: Duty, now: Minute) -> Bool {
   (duty.uncut_end else duty.end) <= now
     or plan.stoppages.any(each => each.kind is :breakdown and duty.start < each.start <= now)
+}
+
+// Returns the shift if it's over by `now`, with the overtime that had been worked by then.
+fn over_by(plan: Plan, duty: Duty, now: Minute) -> Duty? {
+  shift = duty.without_overtime()
+  if not is_over(plan, shift, now) { return none }
+  end = min(duty.end, now)
+  Duty { ..duty, end, overtime: u16(end - shift.end) }
 }
 
 // What's over by some instant, and the entries of each changeover whose date has begun.
@@ -373,10 +406,11 @@ data Past { entries: List<List<Entry>>, gaps: List<Gap>, seatings: List<Seating>
 fn past_at(plan: Plan, roster: Roster, now: Minute) -> Past {
   Past {
     entries: (roster.crews + roster.workers).map(schedule => {
-      all_days(plan).map(day => schedule.on(day)).filter(entry => match entry {
-        :work(duty) => is_over(plan, duty, now)
-        :absent(:bridging(bridge)) => is_over(plan, bridge.missed, now)
-        else => false
+      all_days(plan).filter_map(day => match schedule.on(day) {
+        :work(duty) => over_by(plan, duty, now).map(over => Entry.work(over))
+        :absent(:bridging(bridge)) => over_by(plan, bridge.missed, now)
+          .map(missed => Entry.absent(:bridging(schedules.Bridge { ..bridge, missed })))
+        else => none
       })
     }),
     gaps: roster.gaps.filter(gap => is_over(plan, gap.duty, now)),

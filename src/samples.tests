@@ -50,6 +50,17 @@ pub fn what_is_left(plan: Plan, due: Duty) -> Duty? {
   left
 }
 
+// Has the worker stay on after `duty` a minute at a time, until they're done or work has stopped.
+pub fn stayed_on(plan: Plan, worker: plans.Worker, duty: Duty) -> Duty {
+  asked = worker.overtime.get(duty.day) else return duty
+  var longer = Duty { ..duty, overtime_asked: asked }
+  while longer.overtime < asked and not plan.stoppages.any(each => each.start == longer.end) {
+    longer = Duty { ..longer, end: longer.end + 1, overtime: longer.overtime + 1 }
+  }
+
+  longer
+}
+
 // The limits once more, in the words of the README.
 pub fn is_allowed(agreed: Limits, duties: [Duty]) -> Bool {
   var run = List<Duty>()
@@ -112,11 +123,16 @@ pub fn as_known_at(plan: Plan, now: Minute) -> Plan {
   Plan { ..plan, stoppages: plan.stoppages.filter(stoppage => stoppage.start <= now) }
 }
 
-// Leaves out all leave, sickness and cover.
+// Leaves out all leave, sickness, cover and overtime.
 pub fn without_own_lines(plan: Plan) -> Plan {
   Plan {
     ..plan,
-    workers: plan.workers.map(worker => plans.Worker { ..worker, away: [], covers: Map() }),
+    workers: plan.workers.map(worker => plans.Worker {
+      ..worker,
+      away: [],
+      covers: Map(),
+      overtime: Map(),
+    }),
   }
 }
 

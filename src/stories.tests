@@ -13,6 +13,7 @@ type History = Int where 0 <= it <= 56
 type CrewIndex = Int where 0 <= it < 5
 type Turn = Int where 0 <= it < 7
 type FewDays = Int where 0 <= it < 4
+type Stay = Int where 1 <= it <= 480
 
 // Each period crosses the end of a month, and all but the last have a clock change.
 table Setting   | zone: Str             | start: Str {
@@ -100,7 +101,8 @@ table Closure    | start: Str | end: Str {
 
 // Transfers are hardest on the date of a changeover, so one event can have both. A turn moves all
 // of a pattern's shifts that many days earlier. Time away lasts a few days more, and cover is a
-// few days later, for one of the shifts that the pattern has on some date.
+// few days later, for one of the shifts that the pattern has on some date. Overtime starts from
+// the eve, so that it runs into the event. Those who transfer or cover may stay on that eve too.
 pub data Event {
   at: EventOffset,
   changeover: (Cycle, Turn, Crews)?,
@@ -109,6 +111,8 @@ pub data Event {
   breakdown: Closure?,
   away: List<(Person, AwayKind, FewDays)>,
   covers: List<(Person, FewDays, u8)>,
+  overtime: List<(Person, FewDays, Stay)>,
+  stay_on_eve: Stay?,
 }
 
 pub data Story {
@@ -130,9 +134,9 @@ pub fn Story.plan(self, last: Offset = 27) -> Plan {
     shifts_and_crews,
   ]
 
-  // A plan may have only one changeover on a date, and one transfer and cover for each worker.
+  // A plan may have only one changeover on a date, and one line of each other kind for a worker.
   var changeovers = Map<Day, (Cycle, Turn, Crews)>(), transfers = Map<Text, Text>()
-  var covers = Map<(Day, Person), u8>()
+  var covers = Map<(Day, Person), u8>(), overtime = Map<(Day, Person), Stay>()
   changeovers[start - @history] = (@first, 0, :abc)
   for event in @events {
     date = date_of(start + event.at)
@@ -153,6 +157,17 @@ pub fn Story.plan(self, last: Offset = 27) -> Plan {
       covers[(start + event.at + days, person)] = choice
     }
 
+    for (person, days, stay) in event.overtime {
+      overtime[(start + event.at + days - 1, person)] = stay
+    }
+
+    if event.stay_on_eve is some(stay) {
+      for (person, _) in event.transfers { overtime[(start + event.at - 1, person)] = stay }
+      for (person, days, _) in event.covers {
+        overtime[(start + event.at + days - 1, person)] = stay
+      }
+    }
+
     // Santiago skips its first hour, and a stoppage that takes no time is refused.
     for (keyword, wanted) in [("shutdown", event.shutdown), ("breakdown", event.breakdown)] {
       closure = wanted else continue
@@ -167,6 +182,10 @@ pub fn Story.plan(self, last: Offset = 27) -> Plan {
     since = changeovers.keys().filter(each => each <= day).max() else start - @history
     kinds = Set.of(changeovers[since].0.rows.char_list().filter(c => c is 'A'..='Z')).keys()
     lines.push("cover {date_of(day)} {kinds[Int(choice) % kinds.size]} {person.name}")
+  }
+
+  for (day, person), stay in overtime {
+    lines.push("overtime {date_of(day)} {stay}m {person.name}")
   }
 
   for day, (cycle, turn, crews) in changeovers {
