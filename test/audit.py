@@ -1,7 +1,7 @@
 #!/usr/bin/env python3
 """Runs the built program on a large plan, and audits its files with Python's own time zones."""
 import csv, os, random, re, subprocess, sys
-from bisect import bisect
+from bisect import bisect, bisect_left
 from collections import Counter
 from datetime import date, datetime, time, timedelta, timezone
 from zoneinfo import ZoneInfo
@@ -47,7 +47,7 @@ def write_plan():
         times = [f"{at.astimezone(ZONE):%F %R}" for at in (start, start + HOUR)]
         lines.append(f"breakdown {' to '.join(times)}")
 
-    away, days = set(), (LAST - FIRST).days
+    away, overtime, days = set(), {}, (LAST - FIRST).days
     for worker in range(WORKERS):
         for word in ["leave", "sick"] * 2 * YEARS:
             start = rng.randrange(days)
@@ -56,10 +56,14 @@ def write_plan():
             away.update((f"w{worker}", day) for day in span)
         for start in rng.sample(range(days), 12 * YEARS):
             lines.append(f"cover {FIRST + timedelta(start)} {rng.choice(list(SHIFTS))} w{worker}")
+        for start in rng.sample(range(days), 12 * YEARS):
+            day, length = FIRST + timedelta(start), rng.randint(1, 480)
+            lines.append(f"overtime {day} {length // 60}h{length % 60}m w{worker}")
+            overtime[f"w{worker}", day] = timedelta(minutes=length)
 
     with open("plan", "w") as plan:
         plan.write("\n".join(lines + [f"shutdown {day}" for day in closed]))
-    return closed, breakdowns, away
+    return closed, breakdowns, away, overtime
 
 
 def read(name):
@@ -85,7 +89,7 @@ def read_charts():
         for worker, row in re.findall(r'"worker"><th class="name">(\w+)(.*)', read(f"charts/{name}")):
             marks = re.findall(r"<td[^>]*>([^<]*)", row)
             charted[worker] += [(date(year, month, day), mark)
-                                for day, mark in enumerate(marks, 1) if mark.strip("+*") in SHIFTS]
+                                for day, mark in enumerate(marks, 1) if mark.strip("+*»") in SHIFTS]
             hours.append((worker, name[:7], marks[-1]))
     return charted, hours
 
@@ -109,11 +113,14 @@ def shiftcal(*args):
     return subprocess.check_output([os.environ["PROGRAM"], "plan", *args], text=True)
 
 
-closed, breakdowns, away = write_plan()
-accepted = set(re.findall(r"  (\S+) (\w+), (\w): accepted", shiftcal("out")))
+closed, breakdowns, away, overtime = write_plan()
+stoppages = sorted(breakdowns + [instant(day, 0) for day in closed])
+summary = shiftcal("out")
+accepted = set(re.findall(r"  (\S+) (\w+), (\w): accepted", summary))
 
 charted_shifts, charted_hours = read_charts()
-minutes, covers, lengths = Counter(), Counter(), set()
+minutes, covers, stayed, lengths = Counter(), Counter(), Counter(), set()
+outcomes = {(worker, str(day)): "refused, no shift" for worker, day in overtime}
 for worker, charted in charted_shifts.items():
     shifts = calendar_shifts(worker)
     assert len(shifts) == len(charted), worker
@@ -125,20 +132,34 @@ for worker, charted in charted_shifts.items():
         # The first breakdown that isn't over by the shift's start ends it, if it comes in time.
         at = bisect(breakdowns, start - HOUR)
         real_end = min([usual_end] + breakdowns[at:at + 1])
-        assert instant(day, from_hour) == start < end == real_end, (worker, day)
+
+        # Overtime runs on from there, until a stoppage of either kind.
+        at = bisect_left(stoppages, real_end)
+        left = min([real_end + overtime.get((worker, day), timedelta())] + stoppages[at:at + 1])
+        if (worker, day) in overtime:
+            until = f"until {left.astimezone(ZONE):%R}"
+            outcomes[worker, str(day)] = until if left > real_end else "refused, stopped"
+
+        assert instant(day, from_hour) == start < end == left, (worker, day)
         is_cover = (str(day), worker, code) in accepted
-        assert on_chart == (day, "+" * is_cover + code + "*" * (end != usual_end)), (worker, day)
+        mark = "+" * is_cover + code + "*" * (end < usual_end) + "»" * (end > usual_end)
+        assert on_chart == (day, mark), (worker, day)
         assert (worker, day) not in away, (worker, day)
-        assert day not in closed and end.astimezone(ZONE).date() not in closed, (worker, day)
+        assert day not in closed and real_end.astimezone(ZONE).date() not in closed, (worker, day)
         minutes[worker, f"{day:%Y-%m}"] += (end - start).seconds // 60
         covers[worker, f"{day:%Y-%m}"] += is_cover
-        lengths.add((end - start) // HOUR if end == usual_end else "cut")
+        stayed[worker, f"{day:%Y-%m}"] += (end - real_end).seconds // 60
+        lengths.add((real_end - start) // HOUR if real_end == usual_end else "cut")
+
+listed = re.findall(r"  (\S+) (\w+): (.*)", summary)
+assert sorted(((worker, day), outcome) for day, worker, outcome in listed) == sorted(outcomes.items())
 
 totals = list(csv.DictReader(read("hours.csv").splitlines()))
 assert len(totals) == WORKERS * YEARS * 12
 for row in totals:
     assert int(row["minutes"]) == minutes[row["worker"], row["month"]], row
     assert int(row["cover shifts"]) == covers[row["worker"], row["month"]], row
+    assert int(row["overtime minutes"]) == stayed[row["worker"], row["month"]], row
 assert sum(covers.values()) == len(accepted)
 
 assert len(charted_hours) >= len(totals)
@@ -152,6 +173,7 @@ for worker in re.findall(r"(\w+), crew", shiftcal("--who", code, "--on", day)):
     assert (worker, date.fromisoformat(day)) not in away, worker
 
 # The audit shows little unless the plan had all of these, cut shifts and both kinds of clock change.
-for column in ["bridging days", "leave days", "sick days", "cover shifts"]:
+for column in ["bridging days", "leave days", "sick days", "cover shifts", "overtime minutes"]:
     assert any(int(row[column]) for row in totals), column
+assert {"refused, stopped", "refused, no shift"} <= set(outcomes.values())
 assert "cut" in lengths and lengths & {7, 11} and lengths & {9, 13}, lengths
