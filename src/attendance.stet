@@ -74,6 +74,8 @@ fn try_cover(
   of_crew: Entry,
   is_away: Bool,
 ) -> Outcome {
+  proved require not schedule.is_for_crew
+
   duty = wanted else return :no_such_shift
   if is_away { return :absent }
   if of_crew is :work(own) and own.shift == duty.shift { return :already_on_it }
@@ -83,8 +85,7 @@ fn try_cover(
   if canceled_at is none { :accepted } else { :canceled }
 }
 
-// Whether `own` and `outcome` are right for the worker on `day`. Cover that isn't refused takes the
-// date, and otherwise they follow their crew.
+// Whether `own` and `outcome` are right for the worker on `day`.
 pub spec fn attends(
   plan: Plan,
   crews: [Schedule],
@@ -94,6 +95,19 @@ pub spec fn attends(
   outcome: Outcome?,
 ) -> Bool {
   opaque
+  has_right_shift(plan, crews, worker, day, own.without_overtime(), outcome)
+    and if own is :work(duty) { plan.has_overtime(duty, worker.overtime.get(day) else 0) }
+}
+
+// Cover that isn't refused takes the date, and otherwise they follow their crew.
+spec fn has_right_shift(
+  plan: Plan,
+  crews: [Schedule],
+  worker: Worker,
+  day: Day,
+  own: Entry,
+  outcome: Outcome?,
+) -> Bool {
   crew = crews.get(worker.crew_on(day)) else return false
   if outcome is some(:accepted | :canceled) {
     shift = worker.covers.get(day) else return false

@@ -22,9 +22,11 @@ pub data Duty {
   is_cover: Bool = false,        // whether it's a stand-in's, and not a crew's
   overtime: Overtime = 0,        // how many of its last minutes are overtime
   overtime_asked: Overtime = 0,  // more than that if a stoppage ended it or kept it from starting
-} where start < end - overtime
+} where start < end - overtime, overtime <= overtime_asked
 
 pub fn Duty.without_overtime(self) -> Duty {
+  claim result.start == @start and result.end + @overtime == @end
+
   Duty { ..self, end: @end - @overtime, overtime: 0, overtime_asked: 0 }
 }
 

@@ -95,9 +95,9 @@ pub spec fn Plan.is_planned(self, day: Day) -> Bool {
 
 // Returns the part of the shift `whole` that comes before any breakdown that starts during it.
 pub fn Plan.cut_short(self, whole: Duty) -> Duty {
-  // Only its end moves, and only to the start of a breakdown.
+  // Only its end moves, and only to the start of a breakdown. That leaves it no overtime.
   claim result == whole
-    or (result == Duty { ..whole, end: result.end, uncut_end: whole.end }
+    or (result == Duty { ..whole, end: result.end, uncut_end: whole.end, overtime: 0 }
       and result.end < whole.end
       and @has_breakdown_at(result.end))
 
@@ -114,7 +114,7 @@ pub fn Plan.cut_short(self, whole: Duty) -> Duty {
   })
 
   end = cuts.min() else return whole
-  Duty { ..whole, end, uncut_end: whole.end }
+  Duty { ..whole, end, uncut_end: whole.end, overtime: 0 }
 }
 
 spec fn Plan.has_breakdown_at(self, minute: Minute) -> Bool {
@@ -137,9 +137,24 @@ pub fn Plan.canceled_at(self, duty: Duty) -> Minute? {
 // Returns `duty` with the overtime that's asked for, up to the first stoppage. So a shift that's
 // cut short or canceled gets none.
 pub fn Plan.stay_on(self, duty: Duty, asked: Overtime) -> Duty {
+  require duty.overtime_asked == 0
+
+  claim result.without_overtime() == duty and @has_overtime(result, asked)
+
+  // Staying on neither cancels the shift nor saves it.
+  claim @is_shut_during(result) == @is_shut_during(duty)
+
   whole = Duty { ..duty, end: duty.end + asked }
   end = max(@canceled_at(whole) else whole.end, duty.end)
   Duty { ..duty, end, overtime: u16(end - duty.end), overtime_asked: asked }
+}
+
+// Whether `duty` has all the overtime that's asked for, or as much as comes before work stops.
+pub spec fn Plan.has_overtime(self, duty: Duty, asked: Int) -> Bool {
+  duty.overtime_asked == asked
+    and (duty.overtime == 0 or not @is_shut_during(duty))
+    and (duty.overtime == asked
+      or any stoppage in @stoppages { stoppage.start <= duty.end and duty.start < stoppage.end })
 }
 
 pub spec fn Plan.is_shut_during(self, duty: Duty) -> Bool {

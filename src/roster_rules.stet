@@ -58,7 +58,7 @@ spec fn describes(gap: Gap, due: Due, workers: [Schedule]) -> Bool {
 }
 
 spec fn misses(workers: [Schedule], index: Size, duty: Duty) -> Bool {
-  index < workers.size and workers[index].entry(duty.day) != :work(duty)
+  index < workers.size and workers[index].entry(duty.day).without_overtime() != :work(duty)
 }
 
 spec fn stands_in(own: Schedule, day: Day, shift: Size) -> Bool {
@@ -83,6 +83,6 @@ spec fn is_missed_only_for_a_reason(plan: Plan, due: Due, workers: [Schedule]) -
     member < min(workers.size, plan.workers.size)
       and (workers[member].entry(due.duty.day) is :absent(_)
         or plan.workers[member].covers.has(due.duty.day)
-        or workers[member].entry(due.duty.day) == :work(due.duty))
+        or workers[member].entry(due.duty.day).without_overtime() == :work(due.duty))
   }
 }

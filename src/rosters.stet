@@ -55,6 +55,13 @@ pub fn build(plan: Plan) -> Roster {
     }
   }
 
+  // Nobody stays on for longer than their own overtime line asks, or without one.
+  claim every index, schedule in result.workers {
+    every duty in schedule.diary.duties {
+      duty.overtime <= (plan.workers[index].overtime.get(duty.day) else 0)
+    }
+  }
+
   var rota = rotas.build(plan)
   var workers = replace(edit rota.workers, [])
   spec usual = workers

@@ -189,6 +189,7 @@ fn Rota.add_shift(edit self, plan: Plan, members: [List<Size>], seated: Size?, d
   proved require hangs_together(plan, @crews, @workers, @due)
   proved require is_held_to(self, plan) and workers_follow_crews(self, plan, duty.day)
   proved require plan.is_shut_during(duty) == plan.is_called_off(duty) and not duty.is_cover
+  proved require duty.overtime_asked == 0
   proved require members.size == plan.crews.size
   proved require every crew, own in members { plan.are_members(own, crew, duty.day) }
   proved require every crew, schedule in @crews {
@@ -235,7 +236,7 @@ spec fn Rota.fills(self, earlier: Rota, crew: Size, members: [Size], day: Day) -
 
 // Cancels the shift or offers it to the crew, and has each member follow.
 fn Rota.staff_shift(edit self, crew: Size, members: [Size], duty: Duty, canceled_at: Minute?) {
-  proved require crew < @crews.size and @crews[crew].is_for_crew
+  proved require crew < @crews.size and @crews[crew].is_for_crew and duty.overtime_asked == 0
   proved require every member in members {
     member < @workers.size and not @workers[member].is_for_crew
   }

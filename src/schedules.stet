@@ -17,7 +17,7 @@ pub data Cancellation {
   duty: Duty,
   at: Minute,
   was_on: Bool,  // false if its crew had no workers, or would have had a bridging day
-} where at < duty.end
+} where at < duty.end, duty.overtime == 0
 
 // Why a shift that was due isn't worked.
 pub type Absence = bridging(Bridge) | shut_down(Cancellation) | away(AwayKind, missed: Duty)
@@ -35,6 +35,33 @@ pub type Entry = work(Duty) | absent(Absence) | off
 // Whether this is a turn at `duty`, with or without overtime after it.
 pub fn Entry.works(self, duty: Duty) -> Bool {
   self is :work(own) and own.without_overtime() == duty
+}
+
+// The date as it would be if the worker had no overtime line for it.
+pub spec fn Entry.without_overtime(self) -> Entry {
+  match self {
+    :work(duty) => :work(duty.without_overtime())
+    :absent(:bridging(bridge)) =>
+      :absent(:bridging(Bridge { ..bridge, missed: bridge.missed.without_overtime() }))
+    :absent(:shut_down(canceled)) =>
+      :absent(:shut_down(Cancellation { ..canceled, duty: canceled.duty.without_overtime() }))
+    :absent(:away(kind, missed)) => :absent(:away(kind, missed.without_overtime()))
+    :off => :off
+  }
+}
+
+// The shift that's worked, or that would have been.
+pub spec fn Entry.duty(self) -> Duty? {
+  match self {
+    :work(duty) | :absent(:away(_, duty)) => duty
+    :absent(:bridging(bridge)) => bridge.missed
+    :absent(:shut_down(canceled)) => canceled.duty
+    :off => none
+  }
+}
+
+pub spec fn Entry.is_free_of_overtime(self) -> Bool {
+  if @duty() is some(duty) { duty.overtime_asked == 0 }
 }
 
 // Dates are filled in order, and one that's filled never changes.
@@ -58,6 +85,11 @@ pub type Schedule {
   claim every _, absence in @absences {
     if @is_for_crew and absence is :bridging(bridge) { bridge.is_for_crew }
   }
+  // A crew's own record has no overtime.
+  claim if @is_for_crew {
+    (every duty in @diary.duties { duty.overtime_asked == 0 })
+      and every _, absence in @absences { Entry.absent(absence).is_free_of_overtime() }
+  }
   claim every duty in @diary.duties { duty.day < @next_day }
   claim every day, absence in @absences { day == absence.day() and day < @next_day }
   claim if @last_canceled is some(canceled) {
@@ -77,6 +109,7 @@ spec fn was_on_a_night(worked: Diary, absences: Map<Day, Absence>, duty: Duty) -
 
 pub spec fn Schedule.entry(self, day: Day) -> Entry {
   claim if day >= @next_day { result is :off }
+  claim if @is_for_crew { result.is_free_of_overtime() }
 
   if @diary.duties.first_where(duty => duty.day == day) is some(duty) { return :work(duty) }
   if @absences.get(day) is some(absence) { :absent(absence) } else { :off }
@@ -120,6 +153,7 @@ fn Schedule.breach(self, duty: Duty) -> Breach? {
 // Works `duty` if the limits allow it, and otherwise takes a bridging day.
 pub fn Schedule.offer(edit self, duty: Duty) {
   require @next_day <= duty.day
+  proved require if @is_for_crew { duty.overtime_asked == 0 }
 
   claim @fills(old self, duty.day)
   claim was_offered(@entry(duty.day), duty, @is_for_crew)
@@ -135,6 +169,7 @@ fn Schedule.excuse(edit self, absence: Absence) {
   require @next_day <= absence.day()
   require if absence is :bridging(bridge) { bridge.is_for_crew and not @is_for_crew }
   proved require if absence is :away(_, missed) { not @is_for_crew and @diary.allowed(missed) }
+  proved require if @is_for_crew { Entry.absent(absence).is_free_of_overtime() }
 
   claim @fills(old self, absence.day())
   claim @entry(absence.day()) == :absent(absence)
@@ -144,6 +179,8 @@ fn Schedule.excuse(edit self, absence: Absence) {
 }
 
 pub fn Schedule.cancel(edit self, canceled: Cancellation) {
+  proved require if @is_for_crew { canceled.duty.overtime_asked == 0 }
+
   claim @fills(old self, canceled.duty.day)
   claim @entry(canceled.duty.day) == :absent(:shut_down(canceled))
 
@@ -171,6 +208,7 @@ pub fn Schedule.follow(edit self, of_crew: Entry, day: Day, away: AwayKind? = no
 // Takes `duty` in place of what the worker's crew has, even if it's canceled. If it would break a
 // limit, this changes nothing and returns that limit.
 pub fn Schedule.cover(edit self, duty: Duty, canceled_at: Minute?, of_crew: Entry) -> Breach? {
+  proved require not @is_for_crew
   require @next_day <= duty.day
 
   claim if result is none {
