@@ -2,8 +2,8 @@
 
 Expands crews' rotation patterns into wall charts and personal calendars. At each change of pattern
 it chooses where each crew enters the new cycle, and gives a bridging day off to any crew or worker
-who would otherwise break the agreed limits on work and rest. It also takes in leave and sickness,
-and checks that a stand-in is rested.
+who would otherwise break the agreed limits on work and rest. It also takes in leave, sickness
+and overtime, and checks that a stand-in is rested.
 
     stet release -o out/shiftcal
     out/shiftcal examples/oakfield.plan         # prints the entries and bridging days that it chose
@@ -15,7 +15,7 @@ and checks that a stand-in is rested.
 | `charts/2027-03.html` | A wall chart for each month, with a row for each crew and each worker |
 | `calendars/ann-berg.html` | A worker's calendar, to print |
 | `calendars/ann-berg.ics` | The same for a phone. Subscribe to it, or clear the old events before importing it again |
-| `hours.csv` | Each worker's shifts, bridging days, real minutes, leave days, sick days and cover shifts for each month |
+| `hours.csv` | Each worker's shifts, bridging days, real minutes, leave days, sick days, cover shifts and overtime minutes for each month |
 | `uncovered.csv` | Each shift that nobody works or that's short-handed, with who is missing and why |
 
 A run replaces the files of the last run in that folder, and touches no others. It exits with 0 even
@@ -59,6 +59,7 @@ A plan is a text file. Its lines may be in any order, except that rows follow th
     leave 2027-03-08 to 2027-03-12 Ann Berg
     sick 2027-03-09 Ali Demir
     cover 2027-03-09 L Cy Okafor
+    overtime 2027-03-10 1h30m Bo Lind
 
 - **period** gives the dates to write out. A shift belongs to the date on which it starts.
 - **night** declares a shift to which the limits on nights apply.
@@ -100,7 +101,16 @@ A plan is a text file. Its lines may be in any order, except that rows follow th
   1. `no such shift`: no row of the pattern has it that date.
   2. `absent`: the date is in their leave or sickness.
   3. `already on it`: their crew works that shift.
-  4. It would break a limit, given their shifts on earlier dates. NOTES.md has one rare exception.
+  4. It would break a limit, given their shifts on earlier dates. Rule 12 in NOTES.md adds one rare case.
+- **overtime** keeps a worker on for that long, in real time, after the shift that they start on that
+  date, whether it's their crew's or cover. It's from `1m` to `8h`, and a worker can have one for each
+  date. It counts in their hours, toward the shift's date, but is no extra shift and fills no open
+  place. The wall chart has it as `E»`, the calendars show the later end and say "with overtime", and
+  the summary says when it ends or why it's refused.
+  - Rest counts from its end. So it can cost a bridging day, or get later cover refused.
+  - A shutdown or a breakdown that starts during it ends it there, and leaves the shift whole.
+  - It's refused as `no shift` if they work none that date, and as `stopped` if the shift is cut short
+    or a shutdown or a breakdown starts just as it ends.
 
 The rest that a shutdown or a breakdown gives counts toward later shifts and changeovers, so it can
 save a later bridging day. Neither changes a shift, a bridging day or an uncovered shift that would
@@ -109,7 +119,7 @@ anyway be over by the time that it starts.
 A shift has an open place for each of its crew who's missing, or one if it has no crew or no workers.
 Each stand-in fills one, in the order of the uncovered list, and a shift leaves that list when all
 are filled. Spare cover is still worked. Crews' entries and crews' own records are worked out as if
-there were no leave, sickness or cover.
+there were no leave, sickness, cover or overtime.
 
 | Limit | Meaning |
 |-|-|
@@ -132,7 +142,7 @@ The proofs start from a plan that has been read, and end at the roster from whic
 written. They take each shift's real start and usual end as given, and hold whichever entries are
 chosen. They're about runs that finish, and don't rule out a crash. They count a canceled shift as
 rest from start to end, a cut shift as a shift that ends where it was cut, and cover as any other
-shift.
+shift. Rest and minutes go by a shift's end after any overtime.
 
 Proved, for every crew and worker, from the first changeover to the end of the period:
 - Any two shifts are at least the plan's rest apart, and a night is at least the rest after nights
@@ -147,12 +157,14 @@ Proved, for every crew and worker, from the first changeover to the end of the p
   leave day or a sick day in its place. On any other date they have just what their crew has.
 - Nobody has a shift on a date of their leave or sickness. Those replace only a shift that the limits
   allowed, on their own dates, and sickness beats leave.
+- A shift that's worked has all the overtime that the worker's line for that date asks for, or as much
+  as comes before a shutdown or a breakdown. Nobody has any other, and a crew's own record has none.
 - A bridging day is given only if that shift would break a limit for the crew or for the worker.
   The one exception is a shift that was over while an earlier date's would still have been running:
   the limits allowed that earlier shift, and the shutdown that canceled it hadn't yet started.
 - A shift is cut short at the first breakdown that starts partway through it, and nowhere else.
 - A shift is canceled only if it starts during a breakdown, or a shutdown overlaps what's left of it.
-  Nobody has a shift that overlaps either.
+  Nobody has a shift or overtime that overlaps either.
 - Each shift that's due in the period and isn't canceled is worked by the whole of a crew that has
   workers, has at least as many stand-ins as open places, or is on the list of uncovered shifts. The
   list has its crew and exactly the workers who miss it, apart from any who stand in on that shift.
@@ -175,13 +187,15 @@ Only tested:
 - That cover is refused exactly when the four reasons say, and which it gives. Also that a stand-in
   fills only one place when two rows have the same shift, and who is free for `--who`. On random plans
   these are compared with plain models.
-- That leave, sickness and cover change no crew's entries or record, no earlier date and nobody else's
-  dates, and that the wall chart doesn't tell leave from sickness.
+- That leave, sickness, cover and overtime change no crew's entries or record, no earlier date and
+  nobody else's dates, and that the wall chart doesn't tell leave from sickness.
+- That the summary, the hours, both calendars and the charts show the same overtime, and which reason
+  the summary gives for refusing it.
 - That the list of uncovered shifts has nothing extra, has the right head counts and reasons, and
   lists a shift twice if two rows with no crew both call for it. Also which limit a bridging day names.
 - That later changeovers and transfers leave earlier days alone, and that a shutdown or a breakdown
-  leaves alone whatever would anyway be over by its start. Also that adding a breakdown takes from
-  nobody a shift that they had begun.
+  leaves alone whatever would anyway be over by its start, and so puts no cover in the place of a past
+  bridging day. Also that adding a breakdown takes from nobody a shift that they had begun.
 - That the exception above is made whenever it applies, but not for a night on which the worker's
   crew would have been bridged.
 - Writing the files. On random plans, the charts, both calendars, every total of hours, the list of
@@ -192,5 +206,5 @@ Only tested:
   folder or a link in its way changes nothing.
 
 The random plans have seven zones, six sets of limits, patterns of one to five rows of up to three
-weeks, up to five crews with leave, sickness and cover, and up to eight weeks of history before a
-period of four. Ties between entries are also tried on patterns of up to 48 weeks.
+weeks, up to five crews with leave, sickness, cover and overtime, and up to eight weeks of history
+before a period of four. Ties between entries are also tried on patterns of up to 48 weeks.
