@@ -85,6 +85,24 @@ pub fn build(plan: Plan) -> Roster {
     outcomes[index] = own.outcomes
   }
 
+  // Each shift in a diary is its date's entry, so `attends` gives its overtime.
+  prove every index, schedule in workers {
+    every duty in schedule.diary.duties {
+      plan.has_overtime(duty, plan.workers[index].overtime.get(duty.day) else 0)
+    }
+  } by {
+    prove schedule.entry(duty.day) == :work(duty) and plan.is_planned(duty.day)
+    prove has_right_dates(plan, rota.crews, plan.workers[index], schedule, outcomes[index])
+    prove attends(
+      plan,
+      rota.crews,
+      plan.workers[index],
+      duty.day,
+      :work(duty),
+      outcomes[index].get(duty.day),
+    )
+  }
+
   gaps = find_gaps(plan, rota, workers)
   Roster { crews: rota.crews, workers, seatings: rota.seatings, outcomes, gaps }
 }
