@@ -92,15 +92,6 @@ pub fn build(plan: Plan) -> Roster {
     }
   } by {
     prove schedule.entry(duty.day) == :work(duty) and plan.is_planned(duty.day)
-    prove has_right_dates(plan, rota.crews, plan.workers[index], schedule, outcomes[index])
-    prove attends(
-      plan,
-      rota.crews,
-      plan.workers[index],
-      duty.day,
-      :work(duty),
-      outcomes[index].get(duty.day),
-    )
   }
 
   gaps = find_gaps(plan, rota, workers)
