@@ -138,38 +138,40 @@ date has to be in the period, and no folder can be given.
 
 ## What's proved, and what's only tested
 
-The proofs start from a plan that has been read, and end at the roster from which the files are
-written. They take each shift's real start and usual end as given, and hold whichever entries are
-chosen. They're about runs that finish, and don't rule out a crash. They count a canceled shift as
-rest from start to end, a cut shift as a shift that ends where it was cut, and cover as any other
-shift. Rest and minutes go by a shift's end after any overtime.
+The proofs are about the roster, which says who works when. Reading the plan and writing the files
+are only tested, and so is turning a shift's line into its real start, its usual end and whether it's
+a night. The proofs hold whichever entries are chosen, but don't rule out a crash.
 
-Proved, for every crew and worker, from the first changeover to the end of the period:
-- Any two shifts are at least the plan's rest apart, and a night is at least the rest after nights
-  before any later shift that isn't one.
-- There are never more shifts or nights between days off than the plan allows, and never more
-  working dates in a row than the limit on shifts.
+They cover every crew and worker from the first changeover to the end of the period, and know of no
+work before that. A canceled shift counts as rest, and cover counts as any other shift. A shift ends
+where it was cut short, or after any overtime.
+
+Proved:
+- Everyone gets the plan's rest between any two shifts, and its rest after nights between a night
+  and any later shift that isn't one.
+- Nobody has more shifts or nights between days off than the plan allows, or works on more dates in
+  a row than the limit on shifts.
 - A crew follows the pattern from where it entered. It works each shift that's due or has a bridging
   day in its place, unless that shift is canceled or the crew has no workers. It works no other.
-- Cover that isn't refused takes a worker's date, with the shift that its line names. It's never on
-  a date when they're away or their crew works that shift.
-- Otherwise a worker works each shift that their crew of that date works, or has a bridging day, a
-  leave day or a sick day in its place. On any other date they have just what their crew has.
-- Nobody has a shift on a date of their leave or sickness. Those replace only a shift that the limits
-  allowed, on their own dates, and sickness beats leave.
+- Cover that isn't refused gives the worker the shift that its line names, in place of their own.
+  It's never on a date when they're away or their crew works that shift.
+- Apart from cover, a worker has the same dates as the crew that they're in at the time, except that
+  a bridging day, a leave day or a sick day may replace a shift.
+- Nobody has a shift that starts on a date of their leave or sickness. A leave day or a sick day
+  falls only on those dates, and only in place of a shift that the limits allowed. Sickness beats leave.
 - A shift that's worked has all the overtime that the worker's line for that date asks for, or as much
   as comes before a shutdown or a breakdown. Nobody has any other, and a crew's own record has none.
-- A bridging day is given only if that shift would break a limit for the crew or for the worker.
-  The one exception is a shift that was over while an earlier date's would still have been running:
-  the limits allowed that earlier shift, and the shutdown that canceled it hadn't yet started.
+- A bridging day is given only if the shift would break a limit for the crew or for the worker, or
+  if it lay inside an earlier shift that the limits allowed and that was canceled only afterward.
+  For example, a shutdown at 05:00 cancels the night, but doesn't give back a shift from 01:00 to 04:00.
 - A shift is cut short at the first breakdown that starts partway through it, and nowhere else.
 - A shift is canceled only if it starts during a breakdown, or a shutdown overlaps what's left of it.
   Nobody has a shift or overtime that overlaps either.
-- Each shift that's due in the period and isn't canceled is worked by the whole of a crew that has
-  workers, has at least as many stand-ins as open places, or is on the list of uncovered shifts. The
-  list has its crew and exactly the workers who miss it, apart from any who stand in on that shift.
-- The lookup by date that charts and calendars use finds exactly these shifts and absences.
-- The minutes totaled for a span of dates are the sum of the lengths of the shifts that start in it.
+- Each shift that's due in the period is canceled, is worked by a whole crew, has enough stand-ins,
+  or is on the list of uncovered shifts. The list then names its crew and those of them who miss it,
+  though it may leave out one who stands in on that shift. Where two rows have the same shift, it's
+  only tested that each is listed for itself and that one stand-in doesn't count for both.
+- A worker's total of minutes for a span of dates is the sum of their shifts on those dates.
 
 Checked on every run, which would stop before it wrote anything:
 - Changeovers and each worker's transfers are in order of date.
@@ -184,20 +186,20 @@ Only tested:
   in 28 days, the days kept as expected in 28 and then in 364, and the day of the row, given the
   shutdowns and breakdowns that have started. Also that rows of whole weeks start on Monday, and that
   the first changeover is taken as written.
-- That cover is refused exactly when the four reasons say, and which it gives. Also that a stand-in
-  fills only one place when two rows have the same shift, and who is free for `--who`. On random plans
-  these are compared with plain models.
+- That cover is refused exactly when the four reasons say, which reason is given, and who is free for
+  `--who`. On random plans these are compared with plain models.
 - That leave, sickness, cover and overtime change no crew's entries or record, no earlier date and
   nobody else's dates, and that the wall chart doesn't tell leave from sickness.
 - That the summary, the hours, both calendars and the charts show the same overtime, and which reason
   the summary gives for refusing it.
-- That the list of uncovered shifts has nothing extra, has the right head counts and reasons, and
-  lists a shift twice if two rows with no crew both call for it. Also which limit a bridging day names.
+- That the list of uncovered shifts has nothing extra, and has the right head counts and reasons.
+  Also which limit a bridging day names.
 - That later changeovers and transfers leave earlier days alone, and that a shutdown or a breakdown
   leaves alone whatever would anyway be over by its start, and so puts no cover in the place of a past
   bridging day. Also that adding a breakdown takes from nobody a shift that they had begun.
-- That the exception above is made whenever it applies, but not for a night on which the worker's
-  crew would have been bridged.
+- That a bridging day always stays when its shift lay inside a night that was canceled afterward,
+  unless the worker's crew would have been bridged for that night. Also the time from which a night of
+  cover counts as canceled.
 - Writing the files. On random plans, the charts, both calendars, every total of hours, the list of
   uncovered shifts and the summary's bridging days are read back and compared with the roster or
   with each other. test/audit.py checks a large plan's files against Python's time zones.
