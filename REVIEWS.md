@@ -99,3 +99,67 @@ The plan for bug 2 and for these:
     crew B: Bo, Bea
     crew C: Cy
     changeover 2027-03-01 usual A B C
+
+## 2027-01-09, at 8395d8a, a second look
+
+The code is the same as in the review above, so its two bugs stand. I found one more, on rare input.
+
+### What I tried
+- What that review left out, on 2,414 random plans, mostly around clock changes. The entries were
+  always the best of every seating, by a Python model of my own. `--who` always agreed with adding the
+  cover line and running the plan. Adding any of four stoppages to a plan changed nothing that was
+  already over (rules 8 and 12). Nor did shuffling the lines or moving the period change a shift.
+- A year of nights in every time zone, in 1974, 2027 and 2041, against Python. They differed only in
+  parts of Canada, Cuba, Mexico, Moldova, Morocco and Western Sahara. Python's rules were older (2025b,
+  against 2026f), which may be why, but I couldn't check.
+- Edits to a plan after its shifts were worked, 18 ways to miswrite a stoppage, odd lists of workers,
+  plans in UTF-16 and Latin-1, a write that fails, and 40 runs with a kill set for a random moment.
+- The summary and `--who` for up to 1,000 workers and 522 changeovers in ten years: 10 s at most.
+- I had no browser, so neither review has seen how the pages look or print.
+
+### Bug 3: an invisible character before a breakdown's time erases worked shifts
+
+Add this line to the plan at the end of the review above, with a left-to-right mark in place of
+`<U+200E>`, as a time that's pasted from a log may have:
+
+    breakdown 2027-03-02 <U+200E>15:00 Power cut
+
+Right: either a breakdown from 15:00, or a mistake. README.md says that a reason is refused if a word
+in it looks like a time, and rule 5 keeps every minute that's worked before a breakdown. Without the
+mark, Ali has 80:00 hours, Bo 73:00 and Cy 72:00.
+
+The program: it exits with 0, and the summary says nothing of it. The breakdown starts at 00:00, with
+the reason "15:00 Power cut". Ali loses the early that he worked (72:00), Bo the first hour of his late
+(72:00), and Cy six hours of the night before (66:00). A zero-width space (U+200B) does the same, and
+the mark before an end time makes the breakdown last until midnight.
+
+A date with en dashes gets past that check too. `shutdown 2027-03-02 2027–03–05` closes one day,
+though with hyphens it's refused. This is close to case 1 above, but here the word does look like a
+time or a date.
+
+### For the owner to decide
+These follow the tickets or NOTES.md, or aren't ruled out. They're numbered on from the review above,
+and use its plan unless they name another.
+
+8. **Adding a new hire to a crew, or deleting a leaver, can rewrite other people's worked shifts.**
+   Add `crew B: Di Lund` to examples/oakfield.plan, for someone who starts in late April. Crews B and C
+   swap rows from 17 March, so Bo Lind's four nights in March become two, and Cy Okafor's two become
+   four. Deleting Astrid Vogel and her transfers does the same. It's the harm of the ticket "A breakdown
+   in April rewrites the shifts worked in March", and there's no warning. A transfer from or to a spare
+   crew avoids it, but only NOTES.md says so, and README.md says to repeat `crew` to add workers.
+9. **A shift's times have no date from which they hold.** If Oakfield's nights are to end at 05:30 from
+   May, editing the `night` line also takes two hours from Bo Lind's March. The way around it is a new
+   shift code and a new pattern. Limits have no date either, and no such way around.
+10. **Sickness that's entered late can add a shift that nobody worked.** With `transfer 2027-03-03 Cy to A`,
+    Cy is told that the 3rd is a bridging day. Add `sick 2027-03-02 Cy` afterward, and his calendar and
+    hours have an early on the 3rd. Likewise `cover 2027-03-03 E Bo` is refused, but if the line is left
+    in, a later `sick 2027-03-02 Bo` gets it accepted and takes him off the late that he worked.
+11. **Punctuation in a crew's list can invent a worker or merge two.** `crew C: John Smith, Jr.` adds a
+    worker called "Jr.". With Cy and John Smith both sick on 2 March, that night is listed as short-handed
+    with one working, though nobody is there. `Lund, Di` is two workers too, and `Di Lund; Ed Roy` is one,
+    as are two names with only a tab between them.
+12. **`--who` says "Nobody is free." when there's no such shift to cover.** `--who E --on 2027-03-06`
+    says it of a Saturday when everyone is off. It says the same of a shift that's canceled.
+13. **A breakdown can't start in the hour that the clocks repeat.** In Berlin, `breakdown 2027-10-31 02:30`
+    means the first 02:30. If it was the second, the night crew lose an hour that they worked, and the
+    nearest time that can be written is 03:00.
