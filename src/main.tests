@@ -772,3 +772,84 @@ test "overtime is in real time when the clocks change" with scenarios {
     }
   })
 }
+
+// A fortnight on three shifts. `lines` start at line 16.
+fn three_shift_fortnight(lines: [Str]) -> Text {
+  """
+    zone Europe/Berlin
+    period 2027-03-01 to 2027-03-14
+    limit rest 11h
+    limit shifts 6
+    shift E 06:00-14:00 Early
+    shift L 14:00-22:00 Late
+    night N 22:00-06:00 Night
+    pattern usual
+    row E E E E E - -
+    row L L L L L - -
+    row N N N N N - -
+    crew A: Ann Berg, Ali
+    crew B: Bo, Bea
+    crew C: Cy
+    changeover 2027-03-01 usual A B C
+    {lines.join("\n")}
+    """
+}
+
+const fortnight_heading = """
+  Shift plan, 2027-03-01 to 2027-03-14
+
+  2027-03-01 changeover to usual
+    crew A enters at row 1, day 1
+    crew B enters at row 2, day 1
+    crew C enters at row 3, day 1
+  """
+
+test "a reason with a digit is a mistake, and the message says what to write" with scenarios {
+  (keyword, rest) = each(
+    ("breakdown", "1400 Power cut"),
+    ("breakdown", "15:00 45m power cut"),
+    ("shutdown", "2027–03–05"),
+  )
+  with_tool(() => {
+    write_file("plan", three_shift_fortnight(["{keyword} 2027-03-02 {rest}"]))
+    result = run_command("plan")
+    expect result.exit_code == 1 and result.stdout == ""
+    expect result.stderr.starts_with("shiftcal: line 16: ")
+    expect result.stderr.contains("{keyword} DATE [HH:MM] [to DATE [HH:MM]]")
+    expect result.stderr.contains("straight double quotes")
+  })
+}
+
+test "a quoted reason may have digits, and the chart shows it without the quotes" with scenarios {
+  plan = three_shift_fortnight([
+    `breakdown 2027-03-02 15:00 to 2027-03-02 15:45 "Line 2 down for 45m"`,
+    `shutdown 2027-03-04 "5-year inspection"`,
+    "overtime 2027-03-02 2h Ali",
+    "overtime 2027-03-02 1h Bo",
+    "overtime 2027-03-02 1h Cy",
+    "overtime 2027-03-04 1h Ali",
+  ])
+  with_tool(() => {
+    write_file("plan", plan)
+    expect run_command("plan out") == CommandResult {
+      stdout: """
+        {fortnight_heading}
+
+        No bridging days are needed.
+
+        Overtime
+          2027-03-02 Ali: until 15:00
+          2027-03-02 Bo: refused, stopped
+          2027-03-02 Cy: until 07:00
+          2027-03-04 Ali: refused, no shift
+
+        Shifts uncovered: 0. Short-handed: 0.
+
+        """,
+    }
+
+    chart = read_file("out/charts/2027-03.html") else panic("the run writes the chart")
+    expect chart.contains("Tue 2 Mar 15:00 to Tue 2 Mar 15:45: breakdown (Line 2 down for 45m)")
+    expect chart.contains("Thu 4 Mar 00:00 to Fri 5 Mar 00:00: shutdown (5-year inspection)")
+  })
+}
