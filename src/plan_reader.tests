@@ -165,6 +165,66 @@ test "a shutdown's reason may have numbers and dashes" {
   expect shutdown_of("2027-03-26 {reason}") == "26 00:00 to 27 00:00 ({reason})"
 }
 
+const spans: List<Text> = [
+  "2027-03-26",
+  "2027-03-26 14:00",
+  "2027-03-26 to 2027-03-29",
+  "2027-03-26 14:00 to 2027-03-29 06:00",
+]
+
+// Returns the characters that have a Unicode property.
+fn chars_that_are(property: Str) -> List<Char> {
+  ranges = unicode.property_ranges(property) else panic("Unicode has {property}")
+  ranges.chunks(2).list().flat_map(range => List.filled_by(range[1] - range[0] + 1, step => {
+    Char.of(u32(range[0] + step)) else panic("it's a character")
+  }))
+}
+
+test "no digit of any script gets into a reason unless it's quoted" {
+  (before, after) = each(
+    ("", ""),
+    ("Power cut at ", "h"),
+    ("CO", " leak"),
+    (`"Power cut" `, ""),
+    ("", ` "Power cut"`),
+    (`"Power cut `, ""),
+    ("Power cut ", `"`),
+    (`"Power cut" `, ` "again"`),
+    ("“", "”"),
+    ("'", "'"),
+  )
+  line = "{each("shutdown", "breakdown")} {each(spans)}"
+  clocks = read_plan(valid).clocks
+  for digit in chars_that_are("Nd") {
+    expect read_stoppages(
+      statements.split("{line} {before}{digit}{after}"),
+      clocks,
+    ) fails statements.Mistake { line: some(1), .. }
+  }
+}
+
+table Scrap | text: Str {
+  time      | "15:00"
+  no_time   | "24:00"
+  date      | "2027-03-30"
+  length    | "45m"
+  arabic    | "١٤٠٠"
+  to        | "to"
+  until     | "until"
+  pm        | "PM"
+  remark    | "#"
+  inches    | `12"`
+  nickname  | `"B2"`
+  plain     | "Flood"
+}
+
+test "a quoted reason is kept as it's written, and never moves the span" (scraps: List<Scrap>) {
+  reason = scraps.map(scrap => scrap.text).join(" ")
+  for span in spans {
+    expect shutdown_of("{span} \"{reason}\"") == shutdown_of(span).replace("()", "({reason})")
+  }
+}
+
 test "a breakdown is written like a shutdown, and the same mistakes are refused" {
   words = each(
     "2027-03-26",
