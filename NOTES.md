@@ -28,6 +28,7 @@
     on that date is judged without the rest that the stoppage gave.
 13. My hours, my calendars and the wall chart show the same overtime.
 14. Overtime is no extra shift, and fills no open place. Nobody works it during a stoppage.
+15. A date or a time that I write in digits is never taken for a reason, unless I quote it.
 
 ## Other rules that a user would notice
 - A night that crosses the end of a month counts in full toward the month in which it starts, so that
@@ -74,9 +75,8 @@
   day that would become a bridging day isn't. An overtime line for that date counts as worked after
   the cover.
 - The wall chart's rows of uncovered and short-handed shifts have no stars.
-- The check on a shutdown's or a breakdown's reason goes by the shape of its words. It refuses
-  `5-year inspection`, and takes `1400` or `all week` as part of the reason. The wall chart's notes
-  show the span that was read.
+- In a reason, a digit is one of Unicode's decimal digits, so `CO₂` and `Ⅳ` have none. A quoted reason
+  may have quotes inside it, but `"Fire" 15:00 "drill"` is two quotations, and so is a mistake.
 - A worker who is under two crews on one wall chart has their whole month's hours in both rows.
 - Workers' names must differ by more than case or what stands between their words, since they name
   files. So `Ann-Marie` and `ann marie` are the same worker, and `Annmarie` is another.

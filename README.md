@@ -80,8 +80,12 @@ A plan is a text file. Its lines may be in any order, except that rows follow th
   day that foresight would have saved.
 - **shutdown** is for work that's called off beforehand, so that nobody comes in. It cancels every
   shift that overlaps it, including the whole of a night that runs into it. The times, the `to` part
-  and the reason are optional, and a date with no time is closed all day. A reason is refused if a
-  word in it looks like a date or a time, such as `29.3.` or `2pm`.
+  and the reason are optional, and a date with no time is closed all day.
+  - A reason with a digit, in any script, is a mistake unless the whole reason is in straight double
+    quotes, as in `shutdown 2027-03-04 "5-year inspection"`. The wall chart shows it without them.
+    So is one that starts with `AM`, `PM`, `until`, `till` or `through`.
+  - Only the dates and times before the reason set the span. Words such as `all week` set none, and
+    nor does anything in quotes. The wall chart's notes show the span that was read.
 - **breakdown** is for when people had come in and are sent home. Use it and not a shutdown for a
   power cut, or the hours that they had worked are lost and count as rest. It's written like a shutdown.
   - A shift that's under way is cut short at the first breakdown's start, and nobody comes back to it.

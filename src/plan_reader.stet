@@ -218,15 +218,7 @@ fn read_stoppage(line: Statement, kind: StoppageKind, clocks: Zone) -> Stoppage 
     (first, none, after_start)
   }
 
-  // Without this, a date or a time that's out of form would become the reason.
-  for at in after_end..line.words.size {
-    word = line.words[at]
-    if is_like_date_or_time(word) or goes_with_number(line.words[at - 1], word) {
-      problem = "'{word}' looks like part of a date or a time, so it can't be in the reason"
-      fail line.mistake("{problem}; {line.misshapen().message}")
-    }
-  }
-
+  reason = read_reason(line, after_end)
   start = dates.minute_at(clocks, first, opening else 0)
   end = if closing is some(clock) {
     dates.minute_at(clocks, last, clock)
@@ -238,25 +230,48 @@ fn read_stoppage(line: Statement, kind: StoppageKind, clocks: Zone) -> Stoppage 
     fail line.mistake("the {kind.name} has to end after it starts")
   }
 
-  Stoppage { kind, start, end, reason: line.words[after_end..].join(" ") }
+  Stoppage { kind, start, end, reason }
 }
 
 // Reads the date at word `at` and any time after it, and also returns where they end.
 fn read_date_and_time(line: Statement, at: Size) -> (Day, dates.ClockTime?, Size) {
   day = line.day(line.words.get(at) else fail line.misshapen())
-  if line.words.get(at + 1) is some(word) and is_like_date_or_time(word) and word.has(':') {
+  if line.words.get(at + 1) is some(word) and word.bytes[0].is_digit() and word.has(':') {
     return (day, line.clock_time(word), at + 2)
   }
 
   (day, none, at + 1)
 }
 
-// Recognizes words such as 29.3., 2pm, 14h30, -16:00 and to2027-03-29.
-fn is_like_date_or_time(word: Str) -> Bool {
-  (_, bare) = unicode.split_prefix_where(word.trim_prefix("to"), unicode.is_punctuation_or_symbol)
-  bare.bytes.first() is some('0'..='9')
-    and (bare.bytes.any(byte => byte is '-' | ':' | '.' | '/')
-      or first_letters(bare) is "am" | "pm" | "h")
+// Reads the words from `from` on. A date or a time that's out of form ends up among them, so they
+// need quotes if any could be part of one.
+fn read_reason(line: Statement, from: Size) -> Text {
+  reason = line.words[from..].join(" ")
+  if inside_quotes(reason) is some(inside) { return inside.trim() }
+
+  for at in from..line.words.size {
+    word = line.words[at]
+    problem = if word.chars.any(unicode.is_digit) {
+      "has a digit"
+    } else if goes_with_number(line.words[at - 1], word) {
+      "looks like part of a date or a time"
+    } else {
+      continue
+    }
+
+    fail line.mistake(
+      "'{word}' {problem}, so it can't be in the reason unless the whole reason is in straight double quotes; write a span as '{line.keyword.form}'"
+    )
+  }
+
+  reason
+}
+
+// There may be other quotes inside, but `"Fire" 15:00 "drill"` is two quotations and a time.
+fn inside_quotes(text: Str) -> Str? {
+  inside = try (try text.strip_prefix(`"`)).strip_suffix(`"`)
+  (before_last, _) = inside.cut_last('"')
+  if before_last.has('"') and before_last.ends_with(" ") { none } else { inside }
 }
 
 // Recognizes the second word of "02:00 PM" and of "2027-03-26 until".

@@ -108,25 +108,27 @@ fn shutdown_of(words: Str) -> Text {
 
 test "a shutdown covers whole dates, unless it has times" {
   expect shutdown_of("2027-03-26") == "26 00:00 to 27 00:00 ()"
-  expect shutdown_of("2027-03-26 to 2027-03-29 Easter 2027") == "26 00:00 to 30 00:00 (Easter 2027)"
+  expect shutdown_of("2027-03-26 to 2027-03-29 Easter week") == "26 00:00 to 30 00:00 (Easter week)"
   expect shutdown_of("2027-03-26 06:00 to 2027-03-29 22:00") == "26 06:00 to 29 22:00 ()"
   expect shutdown_of("2027-03-26 to 2027-03-25") == "the shutdown has to end after it starts"
   expect shutdown_of(each("", "2027-03-26 to")) == shutdown_form
 }
 
 test "a date or a time that's out of form isn't taken for a shutdown's reason" {
-  (words, culprit) = each(
-    ("2027-03-29", "2027-03-29"),
-    ("until 29.3.", "until"),
-    ("-2027-03-29 Easter", "-2027-03-29"),
-    ("14:00 -16:00", "-16:00"),
-    ("2pm Power cut", "2pm"),
-    ("02:00 PM", "PM"),
-    ("until Monday", "until"),
-    ("Easter 29-Mar", "29-Mar"),
+  (words, problem) = each(
+    ("2027-03-29", "'2027-03-29' has a digit"),
+    ("until 29.3.", "'until' looks like part of a date or a time"),
+    ("-2027-03-29 Easter", "'-2027-03-29' has a digit"),
+    ("14:00 -16:00", "'-16:00' has a digit"),
+    ("2pm Power cut", "'2pm' has a digit"),
+    ("02:00 PM", "'PM' looks like part of a date or a time"),
+    ("until Monday", "'until' looks like part of a date or a time"),
+    ("Easter 29-Mar", "'29-Mar' has a digit"),
   )
+  quoting = "unless the whole reason is in straight double quotes"
+  span = "write a span as 'shutdown DATE [HH:MM] [to DATE [HH:MM]] [REASON]'"
   expect shutdown_of("2027-03-26 {words}")
-    == "'{culprit}' looks like part of a date or a time, so it can't be in the reason; {shutdown_form}"
+    == "{problem}, so it can't be in the reason {quoting}; {span}"
 }
 
 test "however its dates and times are written, a shutdown is read as it's meant or refused" {
@@ -160,9 +162,16 @@ test "however its dates and times are written, a shutdown is read as it's meant 
   expect shutdown_of(words) == "26 {meant} (Power cut)"
 }
 
-test "a shutdown's reason may have numbers and dashes" {
-  reason = each("4th of July", "CO2 leak on line 2", "- Audit (ISO-9001)", "Closed until noon")
+test "a reason with no digit needs no quotes, and its words set no span" {
+  reason =
+    each("- Audit (ISO)", "Closed until noon", "all week", `"`, `"Oak" and "Ash"`, "CO₂ leak")
   expect shutdown_of("2027-03-26 {reason}") == "26 00:00 to 27 00:00 ({reason})"
+}
+
+test "a reason with a number needs quotes" {
+  reason = each("4th of July", "CO2 leak on line 2", "- Audit (ISO-9001)", "Easter 2027")
+  expect shutdown_of("2027-03-26 {reason}").contains("has a digit")
+  expect shutdown_of("2027-03-26 \"{reason}\"") == "26 00:00 to 27 00:00 ({reason})"
 }
 
 const spans: List<Text> = [
