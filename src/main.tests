@@ -853,3 +853,52 @@ test "a quoted reason may have digits, and the chart shows it without the quotes
     expect chart.contains("Thu 4 Mar 00:00 to Fri 5 Mar 00:00: shutdown (5-year inspection)")
   })
 }
+
+test "a mark before a breakdown's time takes away no hours" with scenarios {
+  with_tool(() => {
+    write_file("plan", three_shift_fortnight(["breakdown 2027-03-02 \u{200e}15:00 Power cut"]))
+    expect run_command("plan out").exit_code == 0
+    hours = read_file("out/hours.csv") else panic("the run writes the hours")
+    totals = hours.lines().map(row => row.split(',').list()).map(row => "{row[3]} {row[8]}")
+    expect ["Ali 80:00", "Bo 73:00", "Cy 72:00"].all(total => totals.has(total))
+  })
+}
+
+test "invisible characters are gone from keywords, times and names" with scenarios {
+  plan = three_shift_fortnight([
+    "breakdown 2027-03-02 \u{200e}15:00 Power cut",
+    "\u{200b}sick 2027-03-03 Ann\u{200b} Berg",
+    "crew C\u{2060}: Di",
+    "overtime 2027-03-02 2h Ali",
+    "overtime 2027-03-02 1h Bo",
+    "overtime 2027-03-02 1h Cy",
+  ])
+  with_tool(() => {
+    write_file("plan", plan.replace("Bo, Bea", "Bo\u{200e}, Bea"))
+    expect run_command("plan") == CommandResult {
+      stdout: """
+        {fortnight_heading}
+
+        No bridging days are needed.
+
+        Overtime
+          2027-03-02 Ali: until 15:00
+          2027-03-02 Bo: refused, stopped
+          2027-03-02 Cy: refused, no shift
+
+        Shifts uncovered: 0. Short-handed: 1.
+
+        """,
+    }
+  })
+}
+
+test "an invisible character doesn't let a worker be in two crews" with scenarios {
+  with_tool(() => {
+    write_file("plan", three_shift_fortnight(["crew C: Ann\u{200b} Berg"]))
+    expect run_command("plan") == CommandResult {
+      exit_code: 1,
+      stderr: "shiftcal: line 16: 'Ann Berg' can't be told apart from 'Ann Berg'\n",
+    }
+  })
+}
