@@ -902,3 +902,16 @@ test "an invisible character doesn't let a worker be in two crews" with scenario
     }
   })
 }
+
+test "--who gives the same answer with an invisible character in its code or date" with scenarios {
+  mark = each("\u{200e}", "\u{200b}", "\u{ad}")
+  (code, date) = each(
+    ("{mark}E", "2027-03-02"),
+    ("E{mark}", "2027-03-02"),
+    ("E", "{mark}2027-03-02"),
+    ("E", "2027-{mark}03-02{mark}"),
+  )
+  with_tool(() => {
+    expect run_command("plan --who {code} --on {date}") == CommandResult { stdout: "Cy, crew C\n" }
+  })
+}

@@ -285,6 +285,29 @@ test "a remark at the end of any line is refused, or changes nobody's name or sh
   expect plan.stoppages.map(stoppage => Stoppage { ..stoppage, reason: "" }) == meant.stoppages
 }
 
+// Returns all that's read from a plan, or else its mistake.
+fn reading_of(text: Str) -> Text {
+  plan = read_plan(text) catch e { return "{e.line else 0}: {e.message}" }
+  """
+    {plan.title} {plan.period} {plan.limits} {plan.shifts} {plan.patterns}
+    {plan.crews} {plan.workers} {plan.changeovers} {plan.stoppages}
+    """
+}
+
+test "a plan reads the same with any invisible character, wherever it is" {
+  last_line = each("overtime 2027-03-02 1h30m Cy", `shutdown 2027-03-04 "5 years"`, "crew C: bo")
+  text = "# Spring\n{full}\n{last_line}".replace("\n", "\r\n")
+  meant = reading_of(text)
+  invisible = chars_that_are("Default_Ignorable_Code_Point")
+
+  // Each place gets a few of them, until every one has been tried.
+  for at, some_of_them in invisible.chunks(invisible.size / text.size).list() {
+    place = at % (text.size + 1)
+    pasted = some_of_them.map(c => "{c}").join("")
+    expect reading_of("{text[..place]}{pasted}{text[place..]}") == meant
+  }
+}
+
 test "a damaged plan is read or refused, without a panic or a hang" (position: u16, new_byte: u8?) {
   var input =
     copy "{valid}\ntransfer 2027-03-09 Bo to B\nshutdown 2027-03-26 06:00 to 2027-03-29".bytes
