@@ -29,6 +29,7 @@
 13. My hours, my calendars and the wall chart show the same overtime.
 14. Overtime is no extra shift, and fills no open place. Nobody works it during a stoppage.
 15. A date or a time that I write in digits is never taken for a reason, unless I quote it.
+16. An invisible character never changes an answer, whether it's in the plan or after `--who` or `--on`.
 
 ## Other rules that a user would notice
 - A night that crosses the end of a month counts in full toward the month in which it starts, so that

@@ -25,6 +25,8 @@ unreadable plan, and with 3 if it couldn't write.
 ## The plan
 
 A plan is a text file. Its lines may be in any order, except that rows follow their pattern.
+It's read as if it had none of the invisible characters that Unicode calls default ignorable, such as
+direction marks and zero-width spaces. So they're also gone from names and titles as shown.
 
     # A line that starts with # is a comment.
     title Oakfield Furniture

@@ -13,7 +13,7 @@ import ./output_folder
 import ./plan_reader
 import ./plans { Plan }
 import ./rosters { Roster }
-import ./statements { Mistake }
+import ./statements { Mistake, without_invisibles }
 import ./summary
 
 // Expands crews' rotation patterns into a roster that keeps the limits on work and rest.
@@ -39,7 +39,9 @@ fn main() -> u8 {
   options = cli.read<Options>("shiftcal") catch e { return cli.report(e) }
   text = io.read_text(options.plan.path()) catch e { return report(exit_unreadable, "{e}") }
   plan = plan_reader.read_plan(text) catch e { return report(exit_mistake, describe(e)) }
-  if (options.who, options.on) is (some(code), some(date)) { return print_free(plan, code, date) }
+  if (options.who, options.on) is (some(code), some(date)) {
+    return print_free(plan, without_invisibles(code), without_invisibles(date))
+  }
 
   roster = rosters.build(plan)
   if options.folder is some(folder) {

@@ -30,7 +30,7 @@ pub table Keyword | form: Str {
 pub data Statement { line: Size, keyword: Keyword, words: List<Text> }
 
 pub fn split(text: Str) -> List<Statement> {
-  plain = text.trim_prefix("\u{feff}").replace("\r\n", "\n")
+  plain = without_invisibles(text).replace("\r\n", "\n")
   var statements = List<Statement>()
   for index, source in unicode.split_where(plain, is_line_break) {
     line = index + 1
@@ -50,6 +50,11 @@ pub fn split(text: Str) -> List<Statement> {
   }
 
   statements
+}
+
+// Pasted text may have direction marks, zero-width spaces, soft hyphens or a byte-order mark.
+pub fn without_invisibles(text: Str) -> Text {
+  unicode.split_where(text, unicode.is_default_ignorable).join("")
 }
 
 // Text that's pasted from a word processor may have any of these.
