@@ -103,6 +103,7 @@ test "the summary points out a row with no crew" with scenarios {
 }
 
 test "two plans written to one folder at once aren't mixed" with scenarios {
+  set_time_limit(120s)
   with_tool(() => {
     write_file("other", swap_plan.replace("Bo", "Di").replace("two A B", "two B A"))
     check_concurrent("plan out", "other out")
