@@ -101,3 +101,15 @@ test "whatever is put wherever in the folder, a run writes everything or changes
     if name.ends_with("/notes") { expect Fs.files.get(name) == bytes }
   }
 }
+
+fn mode_of(name: Str) -> Int? { file_details.metadata_in(out_folder(), name)?.mode }
+
+fn out_folder() -> io.Folder { io.Folder.open_to_edit("out") }
+
+test "a file that was closed stays closed, and a new one gets the usual permissions" {
+  write_version("old", first_names)
+  file_details.chmod("out/d", 0o600)
+  file_details.chmod("out/people/c", 0o600)
+  write_version("new", second_names)
+  expect second_names.map(mode_of) == [0o644, 0o600, 0o644, 0o600]
+}

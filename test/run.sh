@@ -33,3 +33,12 @@ expect_text err 'no such file or folder'
 
 expect_exit 0 "$PROGRAM" --help
 expect_text out usage
+
+# The files with sick days stay closed, and the umask takes nothing from one that was opened up.
+umask 022
+expect_exit 0 "$PROGRAM" "$(dirname "$0")/../examples/oakfield.plan" rota
+chmod 600 rota/hours.csv rota/calendars/bo-lind.ics
+chmod 664 rota/uncovered.csv
+expect_exit 0 "$PROGRAM" "$(dirname "$0")/../examples/oakfield.plan" rota
+ls -l rota/hours.csv rota/calendars/bo-lind.* rota/uncovered.csv | cut -c 2-10 | tr "\n" " " > modes
+expect_text modes 'rw-r--r-- rw------- rw------- rw-rw-r--'
