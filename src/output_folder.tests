@@ -113,3 +113,69 @@ test "a file that was closed stays closed, and a new one gets the usual permissi
   write_version("new", second_names)
   expect second_names.map(mode_of) == [0o644, 0o600, 0o644, 0o600]
 }
+
+type Mode = Int where 0 <= it <= 0o777
+
+const staff_group = 50
+
+// Writes the first version, and gives every file in it this mode and another group.
+fn write_and_protect(mode: Mode) {
+  write_version("old", first_names)
+  for name in first_names + [manifest] {
+    file_details.set_metadata(out_folder(), name, mode: mode_for(name, mode), group: staff_group)
+  }
+}
+
+// A run has to be able to read its list.
+fn mode_for(name: Str, mode: Mode) -> Int {
+  if name == manifest { mode | 0o400 } else { mode }
+}
+
+// Checks any temporary file with something in it too. Only "people/e" is new, and it's empty.
+fn expect_protected(mode: Mode) {
+  for entry in out_folder().walk("", _ => true) {
+    found = file_details.metadata_in(out_folder(), entry.name) else panic("it was just listed")
+    if first_names.has(entry.name) or entry.name == manifest {
+      expect (found.mode, found.group) == (mode_for(entry.name, mode), staff_group)
+    } else if found.kind is :file and found.size > 0 {
+      for_others = found.mode & 0o077
+      expect for_others == 0 or (for_others, found.group) == (mode & 0o077, staff_group)
+    }
+  }
+}
+
+fn write_second_version() {
+  replace_files("out", second_names, index => {
+    if second_names[index] == "people/e" { "" } else { "new" }
+  })
+}
+
+test "every file that's replaced keeps its mode and its group" (mode: Mode) {
+  write_and_protect(mode)
+  write_second_version()
+  expect_protected(mode)
+  expect versions() == ["new", "new", "new", ""]
+  expect mode_of("people/e") == 0o644
+  expect out_folder().walk("", _ => true).map(entry => entry.name).sorted()
+    == (second_names + [manifest, "charts", "people"]).sorted()
+}
+
+test "at no step of a run is a file more open than the one that it replaces" {
+  mode: Mode = each(0o600, 0o640, 0o400, 0o664, 0)
+  write_and_protect(mode)
+  steps = 100
+  Disk.snapshot_at = each(0..steps)
+  before = Disk.changes_tried
+  write_second_version()
+  expect Disk.changes_tried - before < steps
+  with Fs, Disk, FileInfo, FileControl = Disk.at_snapshot() { expect_protected(mode) }
+}
+
+test "a power cut leaves no file more open either" {
+  write_and_protect(0o640)
+  out_folder().sync_tree()
+  Disk.power_loss_after = each(0..100)
+  write_second_version() catch _ {}
+  Disk.restart(each(0..10))
+  expect_protected(0o640)
+}
