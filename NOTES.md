@@ -30,6 +30,7 @@
 14. Overtime is no extra shift, and fills no open place. Nobody works it during a stoppage.
 15. A date or a time that I write in digits is never taken for a reason, unless I quote it.
 16. An invisible character never changes an answer, whether it's in the plan or after `--who` or `--on`.
+17. A file that a run replaces keeps its permission bits, and is never more open meanwhile.
 
 ## Other rules that a user would notice
 - A night that crosses the end of a month counts in full toward the month in which it starts, so that
@@ -86,3 +87,6 @@
 - The folder's `.shiftcal-files` lists the files that the next run may remove or replace, even if
   they've been edited. If anything else is in the way, such as a link in place of `calendars`, the
   run stops before it changes anything.
+- A link in place of a listed file is replaced by a new file, with the usual permissions.
+- An interrupted run may leave hidden files named `.shiftcal-old-…` and `.shiftcal-new-…`. The next
+  run removes them.

@@ -22,6 +22,12 @@ A run replaces the files of the last run in that folder, and touches no others. 
 if shifts are uncovered, with 1 for a mistake in the plan, with 2 for a wrong command line or an
 unreadable plan, and with 3 if it couldn't write.
 
+The hours, the calendars and the list of uncovered shifts show sick days. A file that a run replaces
+keeps its permissions and its group, and is never more open meanwhile, so `chmod 600` lasts. If you
+can't give files that group, it's narrowed instead. But a file that's new, such as a new worker's
+calendar, gets the usual permissions, and so does one that's missing after an interrupted run.
+Closing the folder, as by `chmod 700 rota`, protects every file.
+
 ## The plan
 
 A plan is a text file. Its lines may be in any order, except that rows follow their pattern.
@@ -212,6 +218,7 @@ Only tested:
 - That a power cut, a failing disk or two runs at once never leave files from two plans in one
   folder. A run that's cut short may leave some missing, until the next. One that finds a file, a
   folder or a link in its way changes nothing.
+- That a replaced file keeps any mode and its group, and is no more open at any step of a run.
 
 The random plans have seven zones, six sets of limits, patterns of one to five rows of up to three
 weeks, up to five crews with leave, sickness, cover and overtime, and up to eight weeks of history

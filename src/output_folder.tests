@@ -179,3 +179,24 @@ test "a power cut leaves no file more open either" {
   Disk.restart(each(0..10))
   expect_protected(0o640)
 }
+
+test "after a killed run, what's missing gets the usual mode, and no draft or placeholder stays" {
+  write_and_protect(0o400)
+  Disk.snapshot_at = each(0..100)
+  write_second_version()
+  with Fs, Disk, FileInfo, FileControl = Disk.at_snapshot() {
+    names = each(second_names, ["people/c"])
+    expected = names.map(name => mode_of(name) else 0o644)
+    write_version("newest", names)
+    expect names.map(name => mode_of(name) else panic("it was written")) == expected
+    left = out_folder().walk("", _ => true).map(entry => entry.name)
+    expect left.filter(name => name.contains(".shiftcal")) == [manifest]
+  }
+}
+
+test "a link that's replaced doesn't pass on its own mode" {
+  write_version("old", first_names)
+  Obstacle.link_to_file.put_at("out/d")
+  write_version("new", first_names)
+  expect mode_of("d") == 0o644
+}
