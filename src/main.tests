@@ -916,3 +916,57 @@ test "--who gives the same answer with an invisible character in its code or dat
     expect run_command("plan --who {code} --on {date}") == CommandResult { stdout: "Cy, crew C\n" }
   })
 }
+
+test "cover that's refused isn't blamed for a bridging day" with scenarios {
+  with_tool(() => {
+    write_file(
+      "plan",
+      """
+        zone Europe/Berlin
+        period 2027-03-01 to 2027-03-14
+        limit rest 11h
+        limit shifts 6
+        limit rest-after-nights 48h
+        shift E 06:00-14:00 Early
+        night N 22:00-06:00 Night
+        pattern usual
+        row N N N N N - -
+        row E E E E E - -
+        row - - - - - N -
+        row - - - - - - -
+        crew A: Ann, Ali
+        changeover 2027-03-01 usual A
+        overtime 2027-03-05 6h Ann
+        cover 2027-03-06 N Ann
+        """,
+    )
+    expect run_command("plan out") == CommandResult {
+      stdout: """
+        Shift plan, 2027-03-01 to 2027-03-14
+
+        2027-03-01 changeover to usual
+          crew A enters at row 1, day 1
+          row 2 has no crew
+          row 3 has no crew
+          row 4 has no crew
+
+        Bridging days
+          2027-03-08 Ann, in place of Early, which would mean too little rest after nights
+
+        Cover
+          2027-03-06 Ann, Night: refused, too little rest
+
+        Overtime
+          2027-03-05 Ann: until 12:00
+
+        Shifts uncovered: 12. Short-handed: 1.
+
+        """,
+    }
+
+    list = read_file("out/uncovered.csv") else panic("the run writes the list")
+    expect list.lines().filter(row => row.contains("Ann")) == [
+      "2027-03-08,Early,2027-03-08 06:00,2027-03-08 14:00,A,short-handed,1,Ann,bridging day after overtime",
+    ]
+  })
+}
