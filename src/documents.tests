@@ -291,9 +291,43 @@ test "both calendars and the totals have each worker's days, crews and times" (s
   }
 }
 
-// Takes away the worker's overtime and then their cover, until they aren't bridged on `day`.
-fn blame_for(plan: Plan, index: Size, day: Int) -> Text {
+fn without_refused_cover(plan: Plan) -> Plan {
+  roster = rosters.build(plan)
   var fewer = copy plan
+  for index, outcomes in roster.outcomes {
+    fewer.workers[index].covers.retain((day, _) => outcomes.get(day) is some(:accepted | :canceled))
+  }
+
+  fewer
+}
+
+fn expect_refused_cover_changes_no_file(plan: Plan) {
+  fewer = without_refused_cover(plan)
+  expected = files_of(fewer, rosters.build(fewer))
+  for name, text in files_of(plan, rosters.build(plan)) { expect text == expected[name] }
+}
+
+test "a cover line that's refused changes no file" (story: Story) {
+  expect_refused_cover_changes_no_file(story.plan())
+}
+
+// Random plans seldom have cover that's refused only because of overtime.
+test "nor does any that's refused in the days after overtime" {
+  expect_refused_cover_changes_no_file(samples.factory_with([
+    "period 2027-03-04 to 2027-03-10",
+    each("", "limit rest-after-nights 48h", "limit day-off 48h"),
+    "pattern weekends\nrow - N N N N - -\nrow E E E E E - -\nrow - - - - - N -\nrow - - - - - L L\nrow - - - - - - -",
+    "changeover 2027-03-01 weekends A",
+    each("", "transfer 2027-03-06 Ann to B\ntransfer 2027-03-08 Ann to A"),
+    "overtime 2027-03-0{each(4..=6)} {each("1h", "6h", "8h")} Ann",
+    "cover 2027-03-0{each(5..=8)} {each("E", "L", "N")} Ann",
+  ]))
+}
+
+// Takes away the worker's refused cover, their overtime and then their other cover, until they
+// aren't bridged on `day`.
+fn blame_for(plan: Plan, index: Size, day: Int) -> Text {
+  var fewer = without_refused_cover(plan)
   fewer.workers[index].overtime.clear()
   if rosters.build(fewer).workers[index].on(day) is not :absent(:bridging(_)) { return "overtime" }
   fewer.workers[index].covers.clear()
