@@ -31,6 +31,7 @@
 15. A date or a time that I write in digits is never taken for a reason, unless I quote it.
 16. An invisible character never changes an answer, whether it's in the plan or after `--who` or `--on`.
 17. A file that a run replaces keeps its permission bits, and is never more open meanwhile.
+18. A cover line that's refused changes no file.
 
 ## Other rules that a user would notice
 - A night that crosses the end of a month counts in full toward the month in which it starts, so that
@@ -67,10 +68,10 @@
 - Cover for a shift that the clocks skip entirely, or before the first changeover, is `no such shift`.
 - Canceled cover shows as any canceled shift does, and the worker is still `covering` in the list of
   uncovered shifts if that left their crew short.
-- The list of uncovered shifts names all of the crew who are missing, even if some have stand-ins. It
-  blames overtime for a bridging day that the worker wouldn't have without their overtime lines, then
-  cover if they wouldn't have it without their cover lines too, and otherwise a transfer. Causes are
-  separated by semicolons.
+- The list of uncovered shifts names all of the crew who are missing, even if some have stand-ins. Its
+  reasons are always as if the refused cover lines weren't there. It blames overtime for a bridging day
+  that the worker then wouldn't have without their overtime lines, then cover if they wouldn't have it
+  without their other cover lines too, and otherwise a transfer. Causes are separated by semicolons.
 - Overtime doesn't make a shift a night, however late it runs. It may run into a date of leave or
   sickness, as a night may.
 - For `--who`, a later cover shift that would be refused is a lost shift, and a leave day or a sick

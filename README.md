@@ -205,7 +205,7 @@ Only tested:
 - That the summary, the hours, both calendars and the charts show the same overtime, and which reason
   the summary gives for refusing it.
 - That the list of uncovered shifts has nothing extra, and has the right head counts and reasons.
-  Also which limit a bridging day names.
+  Also which limit a bridging day names, and that a cover line that's refused changes no file.
 - That later changeovers and transfers leave earlier days alone, and that a shutdown or a breakdown
   leaves alone whatever would anyway be over by its start, and so puts no cover in the place of a past
   bridging day. Also that adding a breakdown takes from nobody a shift that they had begun.

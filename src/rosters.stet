@@ -94,7 +94,7 @@ pub fn build(plan: Plan) -> Roster {
     prove schedule.entry(duty.day) == :work(duty) and plan.is_planned(duty.day)
   }
 
-  gaps = find_gaps(plan, rota, workers)
+  gaps = find_gaps(plan, rota, workers, outcomes)
   Roster { crews: rota.crews, workers, seatings: rota.seatings, outcomes, gaps }
 }
 
@@ -130,14 +130,19 @@ fn stand_ins(plan: Plan, workers: [Schedule]) -> StandIns {
 }
 
 // Rows that have the same shift get its stand-ins in turn, in the order in which they're listed.
-fn find_gaps(plan: Plan, rota: Rota, workers: [Schedule]) -> List<Gap> {
+fn find_gaps(
+  plan: Plan,
+  rota: Rota,
+  workers: [Schedule],
+  outcomes: [Map<Day, Outcome>],
+) -> List<Gap> {
   proved require every crew in rota.crews { crew.is_for_crew }
   proved require workers.size == plan.workers.size
   proved require every due in rota.due { is_missed_only_for_a_reason(plan, due, workers) }
 
   claim every due in rota.due { is_accounted_for(due, workers, result) }
 
-  blamed = blame_own_lines(plan, rota, workers)
+  blamed = blame_own_lines(plan, rota, workers, outcomes)
   var spare = stand_ins(plan, workers), gaps = List<Gap>()
   for at, due in rota.due {
     invariant every done in rota.due[..at] { is_accounted_for(done, workers, gaps) }
@@ -197,17 +202,26 @@ type Blame = Map<(Day, Size), Cause>
 
 // Takes away a worker's overtime, and then their cover too, to see which bridging days go with
 // each.
-fn blame_own_lines(plan: Plan, rota: Rota, workers: [Schedule]) -> Blame {
+fn blame_own_lines(
+  plan: Plan,
+  rota: Rota,
+  workers: [Schedule],
+  outcomes: [Map<Day, Outcome>],
+) -> Blame {
   proved require every crew in rota.crews { crew.is_for_crew }
 
   var blamed: Blame = Map()
   for index, worker in plan.workers {
+    // Refused cover is left out from the start, as it might be accepted once the overtime is gone.
+    var covers = copy worker.covers
+    covers.retain((day, _) => outcomes[index].get(day) is some(:accepted | :canceled))
+
     var trials = List<(Cause, Worker)>()
     if not worker.overtime.is_empty() {
-      trials.push((:bridging_after_overtime, Worker { ..worker, overtime: Map() }))
+      trials.push((:bridging_after_overtime, Worker { ..worker, overtime: Map(), covers }))
     }
 
-    if not worker.covers.is_empty() {
+    if not covers.is_empty() {
       trials.push((:bridging_after_cover, Worker { ..worker, overtime: Map(), covers: Map() }))
     }
 
