@@ -16,6 +16,7 @@
 6. Every shift that the pattern calls for is worked by its whole crew up to any breakdown, is canceled
    by a shutdown or a breakdown, has a stand-in for each open place, or is on the list of uncovered shifts.
 7. Adding a changeover or a transfer, or extending the period, never changes the days before it.
+   Nor does a starter or a leaver who is transferred from or to a crew that no changeover names.
 8. Adding or removing a breakdown or a shutdown never changes a shift, a bridging day or an uncovered
    shift that would anyway be over by its start.
 9. Nobody has a shift that starts on a date of their leave or sickness.
@@ -83,7 +84,6 @@
 - A worker who is under two crews on one wall chart has their whole month's hours in both rows.
 - Workers' names must differ by more than case or what stands between their words, since they name
   files. So `Ann-Marie` and `ann marie` are the same worker, and `Annmarie` is another.
-- Someone who joins or leaves is transferred from or to a crew that no changeover names.
 - Dates run from 1973 to 9998. Time zone rules are those built into the program.
 - The folder's `.shiftcal-files` lists the files that the next run may remove or replace, even if
   they've been edited. If anything else is in the way, such as a link in place of `calendars`, the

@@ -74,7 +74,9 @@ direction marks and zero-width spaces. So they're also gone from names and title
 - **pattern** has a row for each crew, with `-` for a day off. A crew works along its row, then the
   next, and from the last goes back to the first. Rows of whole weeks start on Monday, and rows of
   any other length aren't tied to the week. A pattern that breaks the limits by itself is refused.
-- **crew** may be repeated to add more workers, and may have none until some are transferred.
+- **crew** says who is in a crew from the very start of the plan. A long list may be spread over several
+  lines, and a crew may have no workers until some are transferred. **Don't add a new hire to a working
+  crew's line, or delete a leaver:** see [Starters and leavers](#starters-and-leavers).
   A comment can't follow on the same line, and a name may have `#` only before a digit, as in `Temp #1`.
 - **changeover** names the crews that work a pattern from that date. Other crews are stood down, and
   a row with no crew is uncovered. The first changeover says where things stand: its crews take the
@@ -140,6 +142,29 @@ there were no leave, sickness, cover or overtime.
 | `limit nights 4` | The most night shifts between days off |
 | `limit rest-after-nights 48h` | The least rest between a night shift and one that isn't |
 | `limit day-off 35h` | A day off is a date on which no shift starts. With this limit, it also has to lie between shifts that are this far apart |
+
+## Starters and leavers
+
+**Adding a name to a working crew, or deleting one, can rewrite other people's past shifts,** with no
+warning. A plan can't tell when a name was added, so the worker counts at every earlier changeover, and
+the crews may get other rows there. In examples/oakfield.plan, adding `crew B: Di Lund` turns Bo Lind's
+four nights in March into two.
+
+The safe way is a transfer from or to a crew that no changeover names, with leave for the dates when
+they aren't employed, so that `--who` doesn't offer them. It leaves everyone's earlier shifts alone.
+
+    # Di starts on 26 April. Her leave runs from the first changeover until the day before.
+    crew Outside: Di Lund
+    leave 2027-03-01 to 2027-04-25 Di Lund
+    transfer 2027-04-26 Di Lund to B
+
+    # Ali's last day is 27 April. He stays on crew A's line.
+    transfer 2027-04-28 Ali Demir to Outside
+    leave 2027-04-28 to 2099-12-31 Ali Demir
+
+With no starter, declare the crew as `crew Outside:`. Keep a leaver's earlier lines, and delete only
+those that are dated after their last day. This leave replaces no shift, so it adds no leave days to
+the hours. Like any transfer, these can change the entries of a changeover on that date or later.
 
 ## Whom to ring
 
@@ -209,6 +234,7 @@ Only tested:
 - That later changeovers and transfers leave earlier days alone, and that a shutdown or a breakdown
   leaves alone whatever would anyway be over by its start, and so puts no cover in the place of a past
   bridging day. Also that adding a breakdown takes from nobody a shift that they had begun.
+- That the safe way for a starter or a leaver changes nobody's earlier days.
 - That a bridging day always stays when its shift lay inside a night that was canceled afterward,
   unless the worker's crew would have been bridged for that night. Also the time from which a night of
   cover counts as canceled.

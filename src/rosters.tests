@@ -386,6 +386,49 @@ test "later changeovers, transfers and dates don't change earlier days" (
   expect build(plan).workers.map(each => strip(earlier, each)) == worker_strips(earlier)
 }
 
+test "someone who starts or leaves by a transfer changes nobody's earlier days" (
+  story: Story,
+  at: EventOffset,
+  is_starter: Bool,
+  choice: u8,
+) {
+  plan = story.plan()
+  day = plan.period.first + at
+  outside = plan.crews.size
+  var changed = Plan { ..plan, crews: plan.crews + ["Outside"] }
+  if is_starter {
+    changed.workers.push(Worker {
+      name: "New",
+      file_stem: "new",
+      first_crew: outside,
+      transfers: [plans.Transfer { day, crew: Int(choice) % plan.crews.size }],
+      away: [plans.Away { kind: :leave, span: plans.Period { first: day - 100, last: day - 1 } }],
+    })
+  } else {
+    edit leaver = changed.workers[Int(choice) % plan.workers.size]
+    leaver.transfers = leaver.transfers.filter(transfer => transfer.day < day)
+      + [plans.Transfer { day, crew: outside }]
+    leaver.away.push(plans.Away {
+      kind: :leave,
+      span: plans.Period { first: day, last: day + 100 },
+    })
+  }
+
+  (before, after) = (build(plan), build(changed))
+  for earlier in all_days(plan).filter(each => each < day) {
+    for crew, schedule in before.crews {
+      expect after.crews[crew].on(earlier) == schedule.on(earlier)
+    }
+
+    for index, schedule in before.workers {
+      expect after.workers[index].on(earlier) == schedule.on(earlier)
+    }
+  }
+
+  expect after.gaps.filter(gap => gap.duty.day < day)
+    == before.gaps.filter(gap => gap.duty.day < day)
+}
+
 fn is_over(plan: Plan, duty: Duty, now: Minute) -> Bool {
   (duty.uncut_end else duty.end) <= now
     or plan.stoppages.any(each => each.kind is :breakdown and duty.start < each.start <= now)
