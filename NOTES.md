@@ -1,9 +1,7 @@
 # Notes
 
 ## Open questions about the spec
-- What should give way when overtime leaves too little rest before the worker's next shift? The ticket
-  doesn't say, and has no refusal for it. For now the overtime is worked and rule 1 holds, so that
-  shift becomes a bridging day, or is refused if it's cover.
+None.
 
 ## Rules that must always hold
 1. Nobody gets less rest than the limits allow, even across a changeover, a transfer or a clock change,
@@ -33,6 +31,8 @@
 16. An invisible character never changes an answer, whether it's in the plan or after `--who` or `--on`.
 17. A file that a run replaces keeps its permission bits, and is never more open meanwhile.
 18. A cover line that's refused changes no file.
+19. Overtime is worked even if it leaves too little rest. The later shift is then bridged, or refused
+    if it's cover.
 
 ## Other rules that a user would notice
 - A night that crosses the end of a month counts in full toward the month in which it starts, so that

@@ -121,7 +121,9 @@ direction marks and zero-width spaces. So they're also gone from names and title
   date. It counts in their hours, toward the shift's date, but is no extra shift and fills no open
   place. The wall chart has it as `E»`, the calendars show the later end and say "with overtime", and
   the summary says when it ends or why it's refused.
-  - Rest counts from its end. So it can cost a bridging day, or get later cover refused.
+  - Rest counts from its end. The overtime is worked, and a later shift with too little rest becomes a
+    bridging day, or is refused if it's cover. If they came in for that shift anyway, no line can
+    record it, so those hours must be added by hand.
   - A shutdown or a breakdown that starts during it ends it there, and leaves the shift whole.
   - It's refused as `no shift` if they work none that date, and as `stopped` if the shift is cut short
     or a shutdown or a breakdown starts just as it ends.

@@ -1006,3 +1006,26 @@ test "a new name in a crew changes Bo's March, and a transfer into it doesn't" w
     expect row.split(',').get(5)?.to_int() == nights
   })
 }
+
+test "overtime that leaves too little rest is worked, and the next shift is bridged"
+    with scenarios {
+  plan = three_shift_fortnight(["overtime 2027-03-02 5h Ann Berg", "overtime 2027-03-02 5h1m Ali"])
+  with_tool(() => {
+    write_file("plan", plan)
+    expect run_command("plan") == CommandResult {
+      stdout: """
+        {fortnight_heading}
+
+        Bridging days
+          2027-03-03 Ali, in place of Early, which would mean too little rest
+
+        Overtime
+          2027-03-02 Ann Berg: until 19:00
+          2027-03-02 Ali: until 19:01
+
+        Shifts uncovered: 0. Short-handed: 1.
+
+        """,
+    }
+  })
+}
