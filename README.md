@@ -23,10 +23,10 @@ if shifts are uncovered, with 1 for a mistake in the plan, with 2 for a wrong co
 unreadable plan, and with 3 if it couldn't write.
 
 The hours, the calendars and the list of uncovered shifts show sick days. A file that a run replaces
-keeps its permissions and its group, and is never more open meanwhile, so `chmod 600` lasts. If you
-can't give files that group, it's narrowed instead. But a file that's new, such as a new worker's
-calendar, gets the usual permissions, and so does one that's missing after an interrupted run.
-Closing the folder, as by `chmod 700 rota`, protects every file.
+keeps its permissions and its group, and is never more open meanwhile, so `chmod 600` lasts. (If you
+may not use that group, its permissions are narrowed instead.) But a file that's new, such as a new
+worker's calendar, gets the usual permissions, and so does one that's missing after an interrupted
+run. Closing the folder, as by `chmod 700 rota`, protects every file.
 
 ## The plan
 
@@ -93,7 +93,7 @@ direction marks and zero-width spaces. So they're also gone from names and title
   and the reason are optional, and a date with no time is closed all day.
   - A reason with a digit, in any script, is a mistake unless the whole reason is in straight double
     quotes, as in `shutdown 2027-03-04 "5-year inspection"`. The wall chart shows it without them.
-    So is one that starts with `AM`, `PM`, `until`, `till` or `through`.
+    A reason that starts with `AM`, `PM`, `until`, `till` or `through` needs quotes too.
   - Only the dates and times before the reason set the span. Words such as `all week` set none, and
     nor does anything in quotes. The wall chart's notes show the span that was read.
 - **breakdown** is for when people had come in and are sent home. Use it and not a shutdown for a

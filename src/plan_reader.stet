@@ -237,7 +237,8 @@ fn read_stoppage(line: Statement, kind: StoppageKind, clocks: Zone) -> Stoppage 
 fn read_date_and_time(line: Statement, at: Size) -> (Day, dates.ClockTime?, Size) {
   day = line.day(line.words.get(at) else fail line.misshapen())
   if line.words.get(at + 1) is some(word) and word.bytes[0].is_digit() and word.has(':') {
-    return (day, line.clock_time(word), at + 2)
+    clock = line.clock_time(word) catch e { fail span_or_reason(line, e.message) }
+    return (day, clock, at + 2)
   }
 
   (day, none, at + 1)
@@ -251,20 +252,19 @@ fn read_reason(line: Statement, from: Size) -> Text {
 
   for at in from..line.words.size {
     word = line.words[at]
-    problem = if word.chars.any(unicode.is_digit) {
-      "has a digit"
-    } else if goes_with_number(line.words[at - 1], word) {
-      "looks like part of a date or a time"
-    } else {
-      continue
+    if word.chars.any(unicode.is_digit) { fail span_or_reason(line, "'{word}' has a digit") }
+    if goes_with_number(line.words[at - 1], word) {
+      fail span_or_reason(line, "'{word}' looks like part of a date or a time")
     }
-
-    fail line.mistake(
-      "'{word}' {problem}, so it can't be in the reason unless the whole reason is in straight double quotes; write a span as '{line.keyword.form}'"
-    )
   }
 
   reason
+}
+
+// The mistake for a word that may have been meant as part of either.
+fn span_or_reason(line: Statement, problem: Str) -> statements.Mistake {
+  quoting = "put the whole reason in straight double quotes"
+  line.mistake("{problem}; write the span as '{line.keyword.form}', or {quoting}")
 }
 
 // There may be other quotes inside, but `"Fire" 15:00 "drill"` is two quotations and a time.

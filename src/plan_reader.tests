@@ -124,11 +124,12 @@ test "a date or a time that's out of form isn't taken for a shutdown's reason" {
     ("02:00 PM", "'PM' looks like part of a date or a time"),
     ("until Monday", "'until' looks like part of a date or a time"),
     ("Easter 29-Mar", "'29-Mar' has a digit"),
+    ("15:00-16:00 Power cut", "'15:00-16:00' isn't a time from 00:00 to 23:59"),
+    ("3:1 gearbox", "'3:1' isn't a time from 00:00 to 23:59"),
   )
-  quoting = "unless the whole reason is in straight double quotes"
-  span = "write a span as 'shutdown DATE [HH:MM] [to DATE [HH:MM]] [REASON]'"
+  span = "write the span as 'shutdown DATE [HH:MM] [to DATE [HH:MM]] [REASON]'"
   expect shutdown_of("2027-03-26 {words}")
-    == "{problem}, so it can't be in the reason {quoting}; {span}"
+    == "{problem}; {span}, or put the whole reason in straight double quotes"
 }
 
 test "however its dates and times are written, a shutdown is read as it's meant or refused" {
