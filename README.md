@@ -115,7 +115,8 @@ direction marks and zero-width spaces. So they're also gone from names and title
   1. `no such shift`: no row of the pattern has it that date.
   2. `absent`: the date is in their leave or sickness.
   3. `already on it`: their crew works that shift.
-  4. It would break a limit, given their shifts on earlier dates. Rule 12 in NOTES.md adds one rare case.
+  4. It would break a limit, given their shifts on earlier dates. Rest doesn't count here if it comes
+     from a shutdown or a breakdown that started only after their own shift on that date was over.
 - **overtime** keeps a worker on for that long, in real time, after the shift that they start on that
   date, whether it's their crew's or cover. It's from `1m` to `8h`, and a worker can have one for each
   date. It counts in their hours, toward the shift's date, but is no extra shift and fills no open
