@@ -42,9 +42,8 @@ A stoppage is a shutdown or a breakdown.
 - A bridging day or a canceled shift adds no minutes.
 - Rest is measured in real minutes, so the spring clock change can call for a bridging day in a
   pattern that otherwise just meets a limit.
-- A time that the clocks skip means the instant of their jump, and a time that they show twice means
-  the first. A shift that's skipped entirely doesn't take place, and one whose start is pushed past
-  midnight keeps its date, for leave and sickness too.
+- A time that the clocks skip means the instant of their jump. A shift that's skipped entirely doesn't
+  take place, and one whose start is pushed past midnight keeps its date, for leave and sickness too.
 - Dates run from 1973 to 9998. Time zone rules are those built into the program.
 
 ### Entries and bridging days
@@ -66,7 +65,6 @@ A stoppage is a shutdown or a breakdown.
 
 ### Leave, sickness, cover and overtime
 - A night or overtime that runs into a date of leave or sickness is worked to its end.
-- Overtime doesn't make a shift a night, however late it runs.
 - Leave and sickness count as rest from their first date. So a bridging day that their rest makes
   needless becomes a leave day or a sick day, or after them a shift.
 - A crew doesn't work a shift that's canceled or that it has a bridging day for, so its own workers'

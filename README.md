@@ -176,6 +176,20 @@ the hours. Like any transfer, these can change the entries of a changeover on th
 with a cover line, and would lose no shift by it in the next 28 days, even past the period's end. The
 date has to be in the period, and no folder can be given.
 
+## Known limitations
+
+- Shifts' times and the limits have no date, so editing them changes the past. For a shift, you can
+  avoid that with a new code and a new pattern.
+- Sickness that's entered late can undo a bridging day, or get a refused cover line accepted if that
+  line was left in.
+- Overtime on the eve of leave or sickness can make that day a bridging day.
+- Overtime never makes a shift a night, however late it runs.
+- A cover or overtime line that's dated outside the period isn't mentioned, even if its year is a slip.
+- Only commas separate workers, and every comma does. So `John Smith, Jr.` is two workers.
+- `--who` also says `Nobody is free.` of a shift that isn't run on that date.
+- A time that the clocks show twice means the first, so a shutdown or a breakdown can't start in the
+  second of two hours that they repeat.
+
 ## What's proved, and what's only tested
 
 The proofs are about the roster, which says who works when. Reading the plan and writing the files
