@@ -77,6 +77,19 @@ test "cover is refused for the first reason that applies, and then changes nothi
   expect dates_of("Bo", [first_week, two_shifts, lines]) == (without, [expected])
 }
 
+test "a free date that's too short to be a day off doesn't make room for cover" {
+  // Before Sunday's early, Ann has 40 hours of rest and Bo has 32.
+  (name, expected) =
+    each(("Ann", ("EEEEE-+E", Outcome.accepted)), ("Bo", ("LLLLL--", Outcome.breaks(:shifts))))
+  expect dates_of(name, [
+    first_week,
+    "limit day-off 35h",
+    "pattern sundays\nrow E E E E E - -\nrow L L L L L - -\nrow - - - - - - E\nrow - - - - - - -",
+    "changeover 2027-03-01 sundays A B",
+    "cover 2027-03-07 E {name}",
+  ]) == (expected.0, [expected.1])
+}
+
 test "cover counts in the limits, even from before the period" {
   expect strip_of("Ann", ["period 2027-03-03 to 2027-03-07", two_shifts, "cover 2027-03-02 L Ann"])
     == "bEE--"

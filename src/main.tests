@@ -307,6 +307,23 @@ test "a shift of one minute counts toward the shifts in a row" with scenarios {
   ])
 }
 
+test "nights in two crews count toward one limit on nights in a row" with scenarios {
+  expect_summary(
+    week_with([
+      "limit nights 4",
+      "pattern usual\nrow N N N N - - -\nrow - N N N N - -",
+      "transfer 2027-03-05 Ann to B",
+    ]),
+    [
+      "",
+      "Bridging days",
+      "  2027-03-05 Ann, in place of Night, which would mean too many nights in a row",
+      "",
+      "Shifts uncovered: 0. Short-handed: 1.",
+    ],
+  )
+}
+
 test "a shutdown for repairs leaves the hour that was worked before the breakdown" with scenarios {
   expect_summary(
     week_with([
