@@ -6,7 +6,7 @@ import ./rotas { Rota, is_cover_for }
 import ./schedules { Cancellation, Entry, Schedule, follows_crew }
 
 // What came of a cover line. The last four are refusals, in the order in which they're tried.
-pub type Outcome = accepted | canceled | no_such_shift | absent | already_on_it | breaks(Breach)
+pub type Outcome = accepted | canceled | no_such_shift | away | already_on_it | breaks(Breach)
 
 pub data Attendance { schedule: Schedule, outcomes: Map<Day, Outcome> = Map() }
 
@@ -54,7 +54,7 @@ fn offered(plan: Plan, worker: Worker, of_crew: Entry) -> Entry {
     :work(duty) => :work(with_overtime(plan, worker, duty))
 
     // Until the shift was canceled, they were expected to stay on after it.
-    :absent(:shut_down(canceled)) => :absent(:shut_down(Cancellation {
+    :absent(:canceled(canceled)) => :absent(:canceled(Cancellation {
       ..canceled,
       duty: with_overtime(plan, worker, canceled.duty),
     }))
@@ -77,7 +77,7 @@ fn try_cover(
   proved require not schedule.is_for_crew
 
   duty = wanted else return :no_such_shift
-  if is_away { return :absent }
+  if is_away { return :away }
   if of_crew is :work(own) and own.shift == duty.shift { return :already_on_it }
 
   canceled_at = plan.canceled_at(duty)
@@ -116,8 +116,8 @@ spec fn has_right_shift(
       and match own {
         :work(duty) => outcome == :accepted
           and is_cover_for(duty, plan, shift, day)
-          and not plan.is_shut_during(duty)
-        :absent(:shut_down(canceled)) => outcome == :canceled
+          and not plan.is_canceled(duty)
+        :absent(:canceled(canceled)) => outcome == :canceled
           and is_cover_for(canceled.duty, plan, shift, day)
           and plan.is_called_off(canceled.duty)
         else => false

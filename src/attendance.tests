@@ -67,8 +67,8 @@ test "cover is refused for the first reason that applies, and then changes nothi
   (lines, expected) = each(
     ("cover 2027-03-03 N Bo\nleave 2027-03-03 Bo", Outcome.no_such_shift),
     ("cover 2027-03-06 L Bo", Outcome.no_such_shift),
-    ("cover 2027-03-03 L Bo\nsick 2027-03-03 Bo", Outcome.absent),
-    ("cover 2027-03-03 E Bo\nleave 2027-03-03 Bo", Outcome.absent),
+    ("cover 2027-03-03 L Bo\nsick 2027-03-03 Bo", Outcome.away),
+    ("cover 2027-03-03 E Bo\nleave 2027-03-03 Bo", Outcome.away),
     ("cover 2027-03-03 E Bo\ntransfer 2027-03-03 Bo to A", Outcome.already_on_it),
     ("cover 2027-03-03 E Bo", Outcome.breaks(:rest)),
     ("cover 2027-03-03 E Bo\nshutdown 2027-03-03 06:00 to 2027-03-03 07:00", Outcome.breaks(:rest)),

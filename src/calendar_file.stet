@@ -27,7 +27,7 @@ pub fn render(plan: Plan, worker: Worker, schedule: Schedule, now: Moment) -> Te
       )
       :absent(:bridging(bridge)) =>
         events.push((day, all_day(day, "Bridging day off {bridge.explanation(plan.shifts)}")))
-      :absent(:shut_down(_)) => events.push((day, all_day(day, "Shutdown")))
+      :absent(:canceled(_)) => events.push((day, all_day(day, "Shutdown")))
       :absent(:away(kind, _)) => events.push((day, all_day(day, kind.day_name)))
       :off => {}
     }

@@ -40,7 +40,7 @@ fn cell(plan: Plan, worker: Worker, schedule: Schedule, day: Day) -> Html {
       "<b>{plan.shifts[duty.shift].name}</b> {times.join("–")}<br>{role}, {length} h{duty.remark()}"
     }
     :absent(:bridging(_)) => "<b>Bridging day off</b>"
-    :absent(:shut_down(_)) => "Shutdown"
+    :absent(:canceled(_)) => "Shutdown"
     :absent(:away(kind, _)) => "<b>{kind.day_name}</b>"
     :off => ""
   }

@@ -141,7 +141,7 @@ fn chart_mark(plan: Plan, entry: Entry) -> Text {
       "{if duty.is_cover { "+" } else { "" }}{plan.shifts[duty.shift].code}{after}"
     }
     :absent(:bridging(_)) => "◇"
-    :absent(:shut_down(_)) => "×"
+    :absent(:canceled(_)) => "×"
     :absent(:away(_, _)) => "△"
     :off => ""
   }
@@ -248,7 +248,7 @@ test "both calendars and the totals have each worker's days, crews and times" (s
           missed = plan.shifts[bridge.missed.shift].name
           events.push("{date} Bridging day off in place of {missed}")
         }
-        :absent(:shut_down(_)) => {
+        :absent(:canceled(_)) => {
           cells.push("{date.day} Shutdown")
           events.push("{date} Shutdown")
         }

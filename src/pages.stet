@@ -35,7 +35,7 @@ pub fn class_of(entry: Entry) -> Text {
   match entry {
     :work(duty) => shift_class(duty.shift, duty.is_night)
     :absent(:bridging(_)) => "bridge"
-    :absent(:shut_down(_)) => "shut"
+    :absent(:canceled(_)) => "shut"
     :absent(:away(_, _)) => "away"  // the same for both kinds, or a chart's source would tell
     :off => "off"
   }

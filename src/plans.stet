@@ -106,7 +106,7 @@ pub fn Plan.cut_short(self, whole: Duty) -> Duty {
     if result.start < minute < result.end { not @has_breakdown_at(minute) }
   }
 
-  claim @is_shut_during(result) == @is_called_off(result)
+  claim @is_canceled(result) == @is_called_off(result)
 
   cuts = @stoppages.filter_map(stoppage => {
     is_during = whole.start < stoppage.start < whole.end
@@ -124,8 +124,8 @@ spec fn Plan.has_breakdown_at(self, minute: Minute) -> Bool {
 // Once a shift has been cut short, a stoppage of either kind cancels it by overlapping what's left.
 // Returns the start of the first that does. Nothing that's decided before then may depend on it.
 pub fn Plan.canceled_at(self, duty: Duty) -> Minute? {
-  claim (result is not none) == @is_shut_during(duty)
-  claim if result is some(at) { @is_first_shut_at(duty, at) }
+  claim (result is not none) == @is_canceled(duty)
+  claim if result is some(at) { @is_canceled_at(duty, at) }
 
   @stoppages
     .filter_map(stoppage => {
@@ -142,8 +142,9 @@ pub fn Plan.stay_on(self, duty: Duty, asked: Overtime) -> Duty {
   claim result.without_overtime() == duty and @has_overtime(result, asked)
 
   // Staying on neither cancels the shift nor saves it.
-  claim @is_shut_during(result) == @is_shut_during(duty)
+  claim @is_canceled(result) == @is_canceled(duty)
 
+  // A stoppage that would cancel so long a shift only ends the overtime.
   whole = Duty { ..duty, end: duty.end + asked }
   end = max(@canceled_at(whole) else whole.end, duty.end)
   Duty { ..duty, end, overtime: u16(end - duty.end), overtime_asked: asked }
@@ -152,16 +153,18 @@ pub fn Plan.stay_on(self, duty: Duty, asked: Overtime) -> Duty {
 // Whether `duty` has all the overtime that's asked for, or as much as comes before work stops.
 pub spec fn Plan.has_overtime(self, duty: Duty, asked: Int) -> Bool {
   duty.overtime_asked == asked
-    and (duty.overtime == 0 or not @is_shut_during(duty))
+    and (duty.overtime == 0 or not @is_canceled(duty))
     and (duty.overtime == asked
       or any stoppage in @stoppages { stoppage.start <= duty.end and duty.start < stoppage.end })
 }
 
-pub spec fn Plan.is_shut_during(self, duty: Duty) -> Bool {
+// Whether a stoppage of either kind overlaps `duty`.
+pub spec fn Plan.is_canceled(self, duty: Duty) -> Bool {
   any stoppage in @stoppages { overlaps(stoppage, duty) }
 }
 
-// Whether nobody comes in for `duty`. A breakdown can't call off a shift that has begun.
+// Whether nobody comes in for `duty`. A breakdown can't call off a shift that has begun. This is
+// README.md's rule, and `cut_short` is proved to make `is_canceled` agree with it.
 pub spec fn Plan.is_called_off(self, duty: Duty) -> Bool {
   any stoppage in @stoppages {
     match stoppage.kind {
@@ -171,7 +174,7 @@ pub spec fn Plan.is_called_off(self, duty: Duty) -> Bool {
   }
 }
 
-pub spec fn Plan.is_first_shut_at(self, duty: Duty, at: Minute) -> Bool {
+pub spec fn Plan.is_canceled_at(self, duty: Duty, at: Minute) -> Bool {
   (any stoppage in @stoppages { overlaps(stoppage, duty) and stoppage.start == at })
     and every stoppage in @stoppages {
       if overlaps(stoppage, duty) { at <= stoppage.start }

@@ -51,7 +51,7 @@ pub fn build(plan: Plan) -> Roster {
   // Nobody is told to come in while they're away, or while the factory is shut.
   claim every index, schedule in result.workers {
     every duty in schedule.diary.duties {
-      not plan.workers[index].is_away_on(duty.day) and not plan.is_shut_during(duty)
+      not plan.workers[index].is_away_on(duty.day) and not plan.is_canceled(duty)
     }
   }
 
@@ -258,7 +258,7 @@ fn causes_of(
       :absent(:bridging(bridge)) if bridge.is_for_crew => :crew_bridging(bridge.breach)
       :absent(:bridging(_)) => blamed.get((due.duty.day, worker)) else :bridging_after_transfer
       :absent(:away(kind, _)) => :away(kind)
-      :work(_) | :absent(:shut_down(_)) => :covering
+      :work(_) | :absent(:canceled(_)) => :covering
       :off => panic("a worker has something on each date that their crew is due")
     })
   }

@@ -141,18 +141,19 @@ test "the hour that the clocks skip isn't rest" {
   expect crew_strips(plan)[0] == "DE-----Db"
 }
 
-// Whether the night before spanned all of `duty`, in a schedule as it stood in duty's last minute.
-fn was_on_a_night(plan: Plan, duty: Duty, whose: fn(Roster) -> Schedule) -> Bool {
+// Whether the shift of the date before spanned all of `duty`, in a schedule as it stood in duty's
+// last minute.
+fn was_still_at_work(plan: Plan, duty: Duty, whose: fn(Roster) -> Schedule) -> Bool {
   then = build(samples.as_known_at(plan, duty.end - 1))
-  whose(then).on(duty.day - 1) is :work(night) and duty.end < night.end
+  whose(then).on(duty.day - 1) is :work(earlier) and duty.end < earlier.end
 }
 
 // Whether the worker at `index` may work `duty`, after their shifts on earlier dates.
 fn may_work(plan: Plan, roster: Roster, index: Size, duty: Duty) -> Bool {
   schedule = roster.workers[index]
   is_allowed(plan.limits, schedule.diary.duties.filter(each => each.day < duty.day) + [duty])
-    and not (schedule.on(duty.day - 1) is :absent(:shut_down(_))
-      and was_on_a_night(plan, duty, then => then.workers[index]))
+    and not (schedule.on(duty.day - 1) is :absent(:canceled(_))
+      and was_still_at_work(plan, duty, then => then.workers[index]))
 }
 
 fn is_away(worker: Worker, kind: AwayKind, day: Day) -> Bool {
@@ -191,7 +192,7 @@ test "workers work their cover or their crew's shifts, unless away or over a lim
           :accepted => "accepted"
           :canceled => "canceled"
           :no_such_shift => "no such shift"
-          :absent => "absent"
+          :away => "absent"
           :already_on_it => "already on it"
           :breaks(_) => "limit"
         }
@@ -200,7 +201,7 @@ test "workers work their cover or their crew's shifts, unless away or over a lim
           whole = patterns.duty_on(plan.shifts, shift, plan.clocks, day) else panic("it's due")
           expect match samples.what_is_left(plan, Duty { ..whole, is_cover: true }) {
             some(left) => own == :work(stayed_on(plan, worker, left))
-            none => own is :absent(:shut_down(canceled)) and canceled.duty.shift == shift
+            none => own is :absent(:canceled(canceled)) and canceled.duty.shift == shift
           }
 
           continue
@@ -220,9 +221,9 @@ test "workers work their cover or their crew's shifts, unless away or over a lim
             expect own == :work(duty)
           }
         }
-        :absent(:shut_down(canceled)) => {
+        :absent(:canceled(canceled)) => {
           duty = Duty { ..canceled.duty, overtime_asked: worker.overtime.get(day) else 0 }
-          expect own == :absent(:shut_down(schedules.Cancellation { ..canceled, duty }))
+          expect own == :absent(:canceled(schedules.Cancellation { ..canceled, duty }))
         }
         other => expect own == other
       }
@@ -263,7 +264,7 @@ test "a crew is bridged only when it would break a limit" (story: Story) {
       :absent(:bridging(bridge)) = schedule.on(day) else continue
       before = schedule.diary.duties.filter(duty => duty.day < bridge.missed.day)
       expect not is_allowed(plan.limits, before + [bridge.missed])
-        or was_on_a_night(plan, bridge.missed, then => then.crews[crew])
+        or was_still_at_work(plan, bridge.missed, then => then.crews[crew])
     }
   }
 }
@@ -320,18 +321,18 @@ test "crews go through the pattern, and each gap says who is missing" (story: St
         samples.walk(pattern, Place { row, column: seats.column }, days + 1)[days] else continue
       whole = patterns.duty_on(plan.shifts, shift, plan.clocks, day) else continue
       left = samples.what_is_left(plan, whole)
-      (duty, is_shut) = (left else whole, left is none)
+      (duty, is_canceled) = (left else whole, left is none)
       members = List
         .filled_by(plan.workers.size, worker => Size(worker))
         .filter(worker => seated == plan.workers[worker].crew_on(day))
       if seated is some(crew) {
         resting.retain(other => other != crew)
         expect match roster.crews[crew].on(day) {
-          :absent(:shut_down(_)) => is_shut
+          :absent(:canceled(_)) => is_canceled
           :absent(:away(_, _)) => false
-          :off => not is_shut and members.is_empty()
+          :off => not is_canceled and members.is_empty()
           :work(due) | :absent(:bridging(schedules.Bridge { missed: due, .. })) =>
-            due == duty and not is_shut and not members.is_empty()
+            due == duty and not is_canceled and not members.is_empty()
         }
       }
 
@@ -345,7 +346,7 @@ test "crews go through the pattern, and each gap says who is missing" (story: St
       }
 
       unplaced.retain(worker => not placed.has(worker))
-      if plan.period.has(day) and not is_shut and open > 0 {
+      if plan.period.has(day) and not is_canceled and open > 0 {
         working = members.size - missing.size + placed.size
         gaps.push((duty, seated, working, missing.filter(worker => not placed.has(worker))))
       }

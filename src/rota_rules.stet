@@ -73,9 +73,9 @@ spec fn follows_row(rota: Rota, plan: Plan, seated: Size?, due: Duty?, day: Day)
 spec fn is_crews_day(entry: Entry, plan: Plan, crew: Size, due: Duty?) -> Bool {
   duty = due else return entry is :off
   if plan.is_called_off(duty) {
-    entry is :absent(:shut_down(canceled))
+    entry is :absent(:canceled(canceled))
       and canceled.duty == duty
-      and plan.is_first_shut_at(duty, canceled.at)
+      and plan.is_canceled_at(duty, canceled.at)
   } else if has_workers(plan, crew, duty.day) {
     was_offered(entry, duty, true)
   } else {
@@ -114,7 +114,7 @@ spec fn hangs_together(plan: Plan, crews: [Schedule], workers: [Schedule], due: 
   opaque
   (every schedule in crews {
     every day: Day {
-      if schedule.entry(day) is :work(duty) { not duty.is_cover and not plan.is_shut_during(duty) }
+      if schedule.entry(day) is :work(duty) { not duty.is_cover and not plan.is_canceled(duty) }
     }
   })
     and (every index, worker in plan.workers {

@@ -97,7 +97,7 @@ pub fn build(plan: Plan) -> Rota {
 // Returns a stand-in's shift, up to any breakdown, or none if no row has that shift on `day`.
 pub fn Rota.cover_duty(self, plan: Plan, shift: Size, day: Day) -> Duty? {
   claim if result is some(duty) {
-    is_cover_for(duty, plan, shift, day) and plan.is_shut_during(duty) == plan.is_called_off(duty)
+    is_cover_for(duty, plan, shift, day) and plan.is_canceled(duty) == plan.is_called_off(duty)
   }
 
   seats = try @seatings.last_where(each => each.changeover.day <= day)
@@ -188,7 +188,7 @@ fn Rota.add_day(edit self, plan: Plan, seats: Seating, day: Day) {
 fn Rota.add_shift(edit self, plan: Plan, members: [List<Size>], seated: Size?, duty: Duty) {
   proved require hangs_together(plan, @crews, @workers, @due)
   proved require is_held_to(self, plan) and workers_follow_crews(self, plan, duty.day)
-  proved require plan.is_shut_during(duty) == plan.is_called_off(duty) and not duty.is_cover
+  proved require plan.is_canceled(duty) == plan.is_called_off(duty) and not duty.is_cover
   proved require duty.overtime_asked == 0
   proved require members.size == plan.crews.size
   proved require every crew, own in members { plan.are_members(own, crew, duty.day) }
@@ -248,7 +248,7 @@ fn Rota.staff_shift(edit self, crew: Size, members: [Size], duty: Duty, canceled
   }
 
   claim if canceled_at is some(at) {
-    @crews[crew].entry(duty.day) is :absent(:shut_down(canceled))
+    @crews[crew].entry(duty.day) is :absent(:canceled(canceled))
       and canceled.duty == duty
       and canceled.at == at
   } else {

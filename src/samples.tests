@@ -150,7 +150,7 @@ pub fn rows_on(plan: Plan, seatings: [Seating], day: Day) -> List<(Size?, Duty)>
   rows
 }
 
-// Shows each date of the period as a shift's code, b for bridging, x for a shutdown, l for leave, s
+// Shows each date of the period as a shift's code, b for bridging, x for canceled, l for leave, s
 // for sickness or - for off. Cover has a + before its code, and overtime a » after it.
 pub fn strip(plan: Plan, schedule: Schedule) -> Text {
   var codes = ""
@@ -161,7 +161,7 @@ pub fn strip(plan: Plan, schedule: Schedule) -> Text {
         "{if duty.is_cover { "+" } else { "" }}{plan.shifts[duty.shift].code}{after}"
       }
       :absent(:bridging(_)) => "b"
-      :absent(:shut_down(_)) => "x"
+      :absent(:canceled(_)) => "x"
       :absent(:away(:leave, _)) => "l"
       :absent(:away(:sickness, _)) => "s"
       :off => "-"

@@ -20,12 +20,12 @@ pub data Cancellation {
 } where at < duty.end, duty.overtime == 0
 
 // Why a shift that was due isn't worked.
-pub type Absence = bridging(Bridge) | shut_down(Cancellation) | away(AwayKind, missed: Duty)
+pub type Absence = bridging(Bridge) | canceled(Cancellation) | away(AwayKind, missed: Duty)
 
 fn Absence.day(self) -> Day {
   match self {
     :bridging(bridge) => bridge.missed.day
-    :shut_down(canceled) => canceled.duty.day
+    :canceled(canceled) => canceled.duty.day
     :away(_, missed) => missed.day
   }
 }
@@ -43,8 +43,8 @@ pub spec fn Entry.without_overtime(self) -> Entry {
     :work(duty) => :work(duty.without_overtime())
     :absent(:bridging(bridge)) =>
       :absent(:bridging(Bridge { ..bridge, missed: bridge.missed.without_overtime() }))
-    :absent(:shut_down(canceled)) =>
-      :absent(:shut_down(Cancellation { ..canceled, duty: canceled.duty.without_overtime() }))
+    :absent(:canceled(canceled)) =>
+      :absent(:canceled(Cancellation { ..canceled, duty: canceled.duty.without_overtime() }))
     :absent(:away(kind, missed)) => :absent(:away(kind, missed.without_overtime()))
     :off => :off
   }
@@ -55,7 +55,7 @@ pub spec fn Entry.duty(self) -> Duty? {
   match self {
     :work(duty) | :absent(:away(_, duty)) => duty
     :absent(:bridging(bridge)) => bridge.missed
-    :absent(:shut_down(canceled)) => canceled.duty
+    :absent(:canceled(canceled)) => canceled.duty
     :off => none
   }
 }
@@ -75,7 +75,8 @@ pub type Schedule {
   // Every bridging day is needed, except that a worker also has those of their crew.
   claim every _, absence in @absences {
     if absence is :bridging(bridge) and bridge.is_for_crew == @is_for_crew {
-      not @diary.allowed(bridge.missed) or was_on_a_night(@diary, @absences, bridge.missed)
+      not @diary.allowed(bridge.missed)
+        or lay_inside_canceled_shift(@diary, @absences, bridge.missed)
     }
   }
   // Leave and sickness replace only a worker's shift, and only one that the limits allowed.
@@ -93,17 +94,17 @@ pub type Schedule {
   claim every duty in @diary.duties { duty.day < @next_day }
   claim every day, absence in @absences { day == absence.day() and day < @next_day }
   claim if @last_canceled is some(canceled) {
-    @absences.get(canceled.duty.day) == :shut_down(canceled) and @diary.allowed(canceled.duty)
+    @absences.get(canceled.duty.day) == :canceled(canceled) and @diary.allowed(canceled.duty)
   }
 
 // Whether an earlier date's shift, which the limits allowed, was still running when `duty` ended,
 // and was only canceled then or later.
-spec fn was_on_a_night(worked: Diary, absences: Map<Day, Absence>, duty: Duty) -> Bool {
+spec fn lay_inside_canceled_shift(worked: Diary, absences: Map<Day, Absence>, duty: Duty) -> Bool {
   any day, absence in absences {
-    absence is :shut_down(night)
+    absence is :canceled(earlier)
       and day < duty.day
-      and worked.allowed(night.duty)
-      and duty.end <= night.at < night.duty.end
+      and worked.allowed(earlier.duty)
+      and duty.end <= earlier.at < earlier.duty.end
   }
 }
 
@@ -139,15 +140,15 @@ pub fn Schedule.new(limits: Limits, is_for_crew: Bool) -> Schedule {
   Schedule { diary: Diary(limits), is_for_crew }
 }
 
-// If `duty` is over before a shutdown cancels the night before, they were on that night at the
+// Whether `duty` is over before an earlier shift is canceled, so that they were on that one at the
 // time.
-fn Schedule.is_during_night(self, duty: Duty) -> Bool {
+fn Schedule.is_inside_canceled_shift(self, duty: Duty) -> Bool {
   @last_canceled is some(canceled) and duty.end <= canceled.at
 }
 
 // Returns the limit that working `duty` next would break.
 fn Schedule.breach(self, duty: Duty) -> Breach? {
-  if @is_during_night(duty) { :rest } else { @diary.breach(duty) }
+  if @is_inside_canceled_shift(duty) { :rest } else { @diary.breach(duty) }
 }
 
 // Works `duty` if the limits allow it, and otherwise takes a bridging day.
@@ -159,7 +160,7 @@ pub fn Schedule.offer(edit self, duty: Duty) {
   claim was_offered(@entry(duty.day), duty, @is_for_crew)
 
   @next_day = duty.day + 1
-  found = if @is_during_night(duty) { Breach.rest } else { @diary.offer(duty) }
+  found = if @is_inside_canceled_shift(duty) { Breach.rest } else { @diary.offer(duty) }
   breach = found else return
   @absences[duty.day] = :bridging(Bridge { missed: duty, breach, is_for_crew: @is_for_crew })
 }
@@ -182,9 +183,9 @@ pub fn Schedule.cancel(edit self, canceled: Cancellation) {
   proved require if @is_for_crew { canceled.duty.overtime_asked == 0 }
 
   claim @fills(old self, canceled.duty.day)
-  claim @entry(canceled.duty.day) == :absent(:shut_down(canceled))
+  claim @entry(canceled.duty.day) == :absent(:canceled(canceled))
 
-  @excuse(:shut_down(canceled))
+  @excuse(:canceled(canceled))
   if canceled.was_on and @diary.breach(canceled.duty) is none { @last_canceled = canceled }
 }
 
@@ -199,7 +200,7 @@ pub fn Schedule.follow(edit self, of_crew: Entry, day: Day, away: AwayKind? = no
   match of_crew {
     :work(duty) if away is some(kind) and @breach(duty) is none => @excuse(:away(kind, duty))
     :work(duty) => @offer(duty)
-    :absent(:shut_down(canceled)) if away is none => @cancel(canceled)
+    :absent(:canceled(canceled)) if away is none => @cancel(canceled)
     :absent(absence) => @excuse(absence)
     :off => @next_day = day + 1
   }
@@ -238,7 +239,7 @@ pub fn Schedule.cover(edit self, duty: Duty, canceled_at: Minute?, of_crew: Entr
 
 spec fn is_taken_or_canceled(entry: Entry, duty: Duty, canceled_at: Minute?) -> Bool {
   if canceled_at is none { return entry == :work(duty) }
-  entry is :absent(:shut_down(canceled)) and canceled.duty == duty
+  entry is :absent(:canceled(canceled)) and canceled.duty == duty
 }
 
 // Whether a crew could have `entry` on `day`.
@@ -246,7 +247,7 @@ pub spec fn is_a_crews(entry: Entry, day: Day) -> Bool {
   match entry {
     :work(duty) => duty.day == day
     :absent(:bridging(bridge)) => bridge.missed.day == day and bridge.is_for_crew
-    :absent(:shut_down(canceled)) => canceled.duty.day == day
+    :absent(:canceled(canceled)) => canceled.duty.day == day
     :absent(:away(_, _)) => false
     :off => true
   }

@@ -80,7 +80,7 @@ fn describe_outcome(outcome: Outcome) -> Text {
     :accepted => "accepted"
     :canceled => "canceled"
     :no_such_shift => "refused, no such shift"
-    :absent => "refused, absent"
+    :away => "refused, absent"
     :already_on_it => "refused, already on it"
     :breaks(breach) => "refused, {breach.reason}"
   }

@@ -9,7 +9,7 @@ import ./schedules { Entry }
 
 // These aren't letters or digits, so no shift's code can be mistaken for one.
 const bridge_mark = "◇"
-const shutdown_mark = "×"
+const canceled_mark = "×"
 const away_mark = "△"  // Everyone reads the chart, so leave and sickness look alike.
 const cut_mark = "*"
 const cover_mark = "+"
@@ -75,7 +75,7 @@ fn cell(plan: Plan, entry: Entry) -> Html {
       "{before}{plan.shifts[duty.shift].code}{cut}{overtime}"
     }
     :absent(:bridging(_)) => bridge_mark
-    :absent(:shut_down(_)) => shutdown_mark
+    :absent(:canceled(_)) => canceled_mark
     :absent(:away(_, _)) => away_mark
     :off => ""
   }
@@ -107,7 +107,7 @@ fn key(plan: Plan) -> Html {
   items.push(key_item("overtime", overtime_mark, "Overtime"))
   items.push(key_item("cut", cut_mark, "Cut short by a breakdown"))
   items.push(key_item("bridge", bridge_mark, "Bridging day off"))
-  items.push(key_item("shut", shutdown_mark, "Canceled by a shutdown"))
+  items.push(key_item("shut", canceled_mark, "Canceled by a shutdown"))
   items.push(key_item("away", away_mark, "Away"))
   items.push(key_item("elsewhere", "→", "With another crew"))
   "<ul class=\"key\">\n{items}</ul>\n"
