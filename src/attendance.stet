@@ -1,8 +1,8 @@
-// One worker's dates, with their leave, sickness, cover and overtime. This only reads the rota, so
-// those lines can't change a crew's record or anybody else's.
+// One worker's dates, with their leave, sickness, cover and overtime. This only reads the baseline,
+// so those lines can't change a crew's record or anybody else's.
 import ./limits { Breach, Day, Duty }
 import ./plans { Plan, Worker }
-import ./rotas { Rota, is_cover_for }
+import ./baselines { Baseline, is_cover_for }
 import ./schedules { Cancellation, Entry, Schedule, follows_crew }
 
 // What came of a cover line. The last four are refusals, in the order in which they're tried.
@@ -10,13 +10,20 @@ pub type Outcome = accepted | canceled | no_such_shift | away | already_on_it | 
 
 pub data Attendance { schedule: Schedule, outcomes: Map<Day, Outcome> = Map() }
 
-pub fn of(plan: Plan, rota: Rota, worker: Worker) -> Attendance {
-  proved require every crew in rota.crews { crew.is_for_crew }
+pub fn of(plan: Plan, baseline: Baseline, worker: Worker) -> Attendance {
+  proved require every crew in baseline.crews { crew.is_for_crew }
 
   claim result.schedule.diary.limits == plan.limits and not result.schedule.is_for_crew
   claim every day: Day {
     if plan.is_planned(day) {
-      attends(plan, rota.crews, worker, day, result.schedule.entry(day), result.outcomes.get(day))
+      attends(
+        plan,
+        baseline.crews,
+        worker,
+        day,
+        result.schedule.entry(day),
+        result.outcomes.get(day),
+      )
     } else {
       result.schedule.entry(day) is :off and not result.outcomes.has(day)
     }
@@ -27,16 +34,16 @@ pub fn of(plan: Plan, rota: Rota, worker: Worker) -> Attendance {
     invariant schedule.diary.limits == plan.limits and not schedule.is_for_crew
     invariant every other: Day {
       if plan.is_planned(other) and other < day {
-        attends(plan, rota.crews, worker, other, schedule.entry(other), outcomes.get(other))
+        attends(plan, baseline.crews, worker, other, schedule.entry(other), outcomes.get(other))
       } else {
         schedule.entry(other) is :off and not outcomes.has(other)
       }
     }
 
-    of_crew = rota.crews[worker.crew_on(day)].on(day)
+    of_crew = baseline.crews[worker.crew_on(day)].on(day)
     away = worker.away_on(day)
     if worker.covers.get(day) is some(shift) {
-      wanted = rota.cover_duty(plan, shift, day).map(duty => with_overtime(plan, worker, duty))
+      wanted = baseline.cover_duty(plan, shift, day).map(duty => with_overtime(plan, worker, duty))
       outcome = try_cover(edit schedule, plan, wanted, of_crew, is_away: away is not none)
       outcomes[day] = outcome
       if outcome is :accepted | :canceled { continue }

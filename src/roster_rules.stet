@@ -1,5 +1,5 @@
-// What a roster has to say, given its plan and its rota. None of this runs. rosters.stet is proved
-// to meet it.
+// What a roster has to say, given its plan and its baseline. None of this runs. rosters.stet is
+// proved to meet it.
 part of rosters
 
 spec fn all_attend(

@@ -1,10 +1,11 @@
-// Who works each shift, and which shifts are short. All the files are written from this.
+// The roster is who really works each shift: the baseline, with each worker's leave, sickness,
+// cover and overtime. It also says which shifts are short. All the files are written from it.
 part roster_rules
 
 import ./attendance { Outcome, attends }
 import ./limits { Breach, Day, Duty }
 import ./plans { AwayKind, Plan, Worker }
-import ./rotas { Due, Rota }
+import ./baselines { Due, Baseline }
 import ./schedules { Schedule }
 import ./seating { Seating }
 
@@ -41,12 +42,14 @@ pub data Roster {
 }
 
 pub fn build(plan: Plan) -> Roster {
-  // The crews' entries and records are the rota's.
-  claim identical(result.crews, rotas.build(plan).crews)
-  claim result.seatings == rotas.build(plan).seatings
+  // The crews' entries and records are the baseline's.
+  claim identical(result.crews, baselines.build(plan).crews)
+  claim result.seatings == baselines.build(plan).seatings
 
   claim all_attend(plan, result.crews, result.workers, result.outcomes)
-  claim every due in rotas.build(plan).due { is_accounted_for(due, result.workers, result.gaps) }
+  claim every due in baselines.build(plan).due {
+    is_accounted_for(due, result.workers, result.gaps)
+  }
 
   // Nobody is told to come in while they're away, or while the factory is shut.
   claim every index, schedule in result.workers {
@@ -62,14 +65,14 @@ pub fn build(plan: Plan) -> Roster {
     }
   }
 
-  var rota = rotas.build(plan)
-  var workers = replace(edit rota.workers, [])
+  var baseline = baselines.build(plan)
+  var workers = replace(edit baseline.workers, [])
   spec usual = workers
   var outcomes = List.filled(workers.size, Map<Day, Outcome>())
   for index, worker in plan.workers {
     invariant workers.size == plan.workers.size and outcomes.size == workers.size
     invariant every done in 0..index {
-      has_right_dates(plan, rota.crews, plan.workers[done], workers[done], outcomes[done])
+      has_right_dates(plan, baseline.crews, plan.workers[done], workers[done], outcomes[done])
     }
 
     invariant every later in index..workers.size {
@@ -80,7 +83,7 @@ pub fn build(plan: Plan) -> Roster {
       continue
     }
 
-    own = attendance.of(plan, rota, worker)
+    own = attendance.of(plan, baseline, worker)
     workers[index] = own.schedule
     outcomes[index] = own.outcomes
   }
@@ -94,8 +97,8 @@ pub fn build(plan: Plan) -> Roster {
     prove schedule.entry(duty.day) == :work(duty) and plan.is_planned(duty.day)
   }
 
-  gaps = find_gaps(plan, rota, workers, outcomes)
-  Roster { crews: rota.crews, workers, seatings: rota.seatings, outcomes, gaps }
+  gaps = find_gaps(plan, baseline, workers, outcomes)
+  Roster { crews: baseline.crews, workers, seatings: baseline.seatings, outcomes, gaps }
 }
 
 // Who works cover on each date and shift.
@@ -132,23 +135,23 @@ fn stand_ins(plan: Plan, workers: [Schedule]) -> StandIns {
 // Rows that have the same shift get its stand-ins in turn, in the order in which they're listed.
 fn find_gaps(
   plan: Plan,
-  rota: Rota,
+  baseline: Baseline,
   workers: [Schedule],
   outcomes: [Map<Day, Outcome>],
 ) -> List<Gap> {
-  proved require every crew in rota.crews { crew.is_for_crew }
+  proved require every crew in baseline.crews { crew.is_for_crew }
   proved require workers.size == plan.workers.size
-  proved require every due in rota.due { is_missed_only_for_a_reason(plan, due, workers) }
+  proved require every due in baseline.due { is_missed_only_for_a_reason(plan, due, workers) }
 
-  claim every due in rota.due { is_accounted_for(due, workers, result) }
+  claim every due in baseline.due { is_accounted_for(due, workers, result) }
 
-  blamed = blame_own_lines(plan, rota, workers, outcomes)
+  blamed = blame_own_lines(plan, baseline, workers, outcomes)
   var spare = stand_ins(plan, workers), gaps = List<Gap>()
-  for at, due in rota.due {
-    invariant every done in rota.due[..at] { is_accounted_for(done, workers, gaps) }
+  for at, due in baseline.due {
+    invariant every done in baseline.due[..at] { is_accounted_for(done, workers, gaps) }
 
     gap = gap_in(plan, due, workers, edit spare) else continue
-    causes = causes_of(due, gap.missing, rota.crews, workers, blamed)
+    causes = causes_of(due, gap.missing, baseline.crews, workers, blamed)
     gaps.push(Gap { ..gap, causes })
   }
 
@@ -204,11 +207,11 @@ type Blame = Map<(Day, Size), Cause>
 // each.
 fn blame_own_lines(
   plan: Plan,
-  rota: Rota,
+  baseline: Baseline,
   workers: [Schedule],
   outcomes: [Map<Day, Outcome>],
 ) -> Blame {
-  proved require every crew in rota.crews { crew.is_for_crew }
+  proved require every crew in baseline.crews { crew.is_for_crew }
 
   var blamed: Blame = Map()
   for index, worker in plan.workers {
@@ -226,7 +229,7 @@ fn blame_own_lines(
     }
 
     for (cause, with_fewer_lines) in trials {
-      without = attendance.of(plan, rota, with_fewer_lines).schedule
+      without = attendance.of(plan, baseline, with_fewer_lines).schedule
       for bridge in workers[index].bridges(plan.period) {
         day = bridge.missed.day
         if without.on(day) is :absent(:bridging(_)) or blamed.has((day, index)) { continue }

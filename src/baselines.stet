@@ -1,6 +1,7 @@
-// Works through a plan a date at a time, and decides each crew's entries and shifts. It
-// doesn't look at leave, sickness, cover or overtime.
-part rota_rules
+// The baseline is who would work when if nobody had leave, sickness, cover or overtime. This works
+// through a plan a date at a time, and decides each crew's entries and shifts. rosters.stet then
+// adds the workers' own lines.
+part baseline_rules
 
 import ./limits { Day, Duty, Minute }
 import ./patterns { Place }
@@ -13,14 +14,14 @@ pub data Due { duty: Duty, crew: Size?, members: List<Size> }
 
 // The schedules go back to the first changeover, and are in the order of the plan's lists. The
 // shifts that are due are only those in the plan's period, by date and then by row.
-pub data Rota {
+pub data Baseline {
   crews: List<Schedule>,
   workers: List<Schedule>,
   seatings: List<Seating> = [],
   due: List<Due> = [],
 }
 
-pub fn build(plan: Plan) -> Rota {
+pub fn build(plan: Plan) -> Baseline {
   claim is_held_to(result, plan)
 
   // Each shift that's due is offered to its crew and its workers, and is listed.
@@ -41,17 +42,17 @@ pub fn build(plan: Plan) -> Rota {
 
   claim hangs_together(plan, result.crews, result.workers, result.due)
 
-  var rota = Rota {
+  var baseline = Baseline {
     crews: List.filled(plan.crews.size, Schedule(plan.limits, is_for_crew: true)),
     workers: List.filled(plan.workers.size, Schedule(plan.limits, is_for_crew: false)),
   }
 
   for index, changeover in plan.changeovers {
-    invariant is_held_to(rota, plan)
-    invariant rota.seatings.size == index
-    invariant every done in 0..index { follows_changeover(rota, plan, done) }
+    invariant is_held_to(baseline, plan)
+    invariant baseline.seatings.size == index
+    invariant every done in 0..index { follows_changeover(baseline, plan, done) }
     invariant every day: Day {
-      if not (any done in 0..index { is_in_force(plan, done, day) }) { is_blank_on(rota, day) }
+      if not (any done in 0..index { is_in_force(plan, done, day) }) { is_blank_on(baseline, day) }
     }
 
     invariant every day: Day {
@@ -61,41 +62,44 @@ pub fn build(plan: Plan) -> Rota {
     }
 
     if changeover.day > plan.period.last { break }
-    seats = if rota.seatings.last() is some(previous) {
-      seating.choose(plan, changeover, previous, rota.crews, rota.workers)
+    seats = if baseline.seatings.last() is some(previous) {
+      seating.choose(plan, changeover, previous, baseline.crews, baseline.workers)
     } else {
       seating.as_written(plan, changeover)
     }
 
     end = min(plan.changeovers.get(index + 1)?.day else Int.max_value(), plan.period.last + 1)
-    spec before = rota
-    rota.add_days(plan, seats, end)
+    spec before = baseline
+    baseline.add_days(plan, seats, end)
     prove every day: Day {
       if changeover.day <= day < end { has_known_crews(plan, day) }
     }
 
-    spec filled = rota
-    rota.seatings.push(seats)
+    spec filled = baseline
+    baseline.seatings.push(seats)
 
     // The dates of earlier changeovers are left alone.
-    prove every done in 0..index { follows_changeover(rota, plan, done) } by {
+    prove every done in 0..index { follows_changeover(baseline, plan, done) } by {
       prove every day: Day {
-        if is_in_force(plan, done, day) { day < changeover.day and is_same_on(rota, before, day) }
+        if is_in_force(plan, done, day) {
+          day < changeover.day and is_same_on(baseline, before, day)
+        }
       }
 
-      prove rota.seatings[done] == before.seatings[done] and follows_changeover(before, plan, done)
+      prove baseline.seatings[done] == before.seatings[done]
+        and follows_changeover(before, plan, done)
     }
 
     // Adding the seating changes none of the dates that were just filled in.
-    prove every day: Day { is_same_on(rota, filled, day) }
-    prove follows_changeover(rota, plan, index)
+    prove every day: Day { is_same_on(baseline, filled, day) }
+    prove follows_changeover(baseline, plan, index)
   }
 
-  rota
+  baseline
 }
 
 // Returns a stand-in's shift, up to any breakdown, or none if no row has that shift on `day`.
-pub fn Rota.cover_duty(self, plan: Plan, shift: Size, day: Day) -> Duty? {
+pub fn Baseline.cover_duty(self, plan: Plan, shift: Size, day: Day) -> Duty? {
   claim if result is some(duty) {
     is_cover_for(duty, plan, shift, day) and plan.is_canceled(duty) == plan.is_called_off(duty)
   }
@@ -113,7 +117,7 @@ pub fn Rota.cover_duty(self, plan: Plan, shift: Size, day: Day) -> Duty? {
 }
 
 // Fills in the dates from the changeover until `end`.
-fn Rota.add_days(edit self, plan: Plan, seats: Seating, end: Int) {
+fn Baseline.add_days(edit self, plan: Plan, seats: Seating, end: Int) {
   proved require hangs_together(plan, @crews, @workers, @due)
   proved require is_held_to(self, plan)
   proved require every day: Day {
@@ -146,7 +150,7 @@ fn Rota.add_days(edit self, plan: Plan, seats: Seating, end: Int) {
   }
 }
 
-fn Rota.add_day(edit self, plan: Plan, seats: Seating, day: Day) {
+fn Baseline.add_day(edit self, plan: Plan, seats: Seating, day: Day) {
   proved require hangs_together(plan, @crews, @workers, @due)
   proved require is_held_to(self, plan) and is_blank_on(self, day)
   proved require seats.changeover.day <= day
@@ -185,7 +189,7 @@ fn Rota.add_day(edit self, plan: Plan, seats: Seating, day: Day) {
 }
 
 // Cancels or staffs one row's shift. `members` has each crew's workers on its date.
-fn Rota.add_shift(edit self, plan: Plan, members: [List<Size>], seated: Size?, duty: Duty) {
+fn Baseline.add_shift(edit self, plan: Plan, members: [List<Size>], seated: Size?, duty: Duty) {
   proved require hangs_together(plan, @crews, @workers, @due)
   proved require is_held_to(self, plan) and workers_follow_crews(self, plan, duty.day)
   proved require plan.is_canceled(duty) == plan.is_called_off(duty) and not duty.is_cover
@@ -213,7 +217,7 @@ fn Rota.add_shift(edit self, plan: Plan, members: [List<Size>], seated: Size?, d
 }
 
 // Whether this is `earlier`, with `day` filled in for the crew and its members and no one else.
-spec fn Rota.fills(self, earlier: Rota, crew: Size, members: [Size], day: Day) -> Bool {
+spec fn Baseline.fills(self, earlier: Baseline, crew: Size, members: [Size], day: Day) -> Bool {
   @crews.size == earlier.crews.size
     and @workers.size == earlier.workers.size
     and @due == earlier.due
@@ -235,7 +239,7 @@ spec fn Rota.fills(self, earlier: Rota, crew: Size, members: [Size], day: Day) -
 }
 
 // Cancels the shift or offers it to the crew, and has each member follow.
-fn Rota.staff_shift(edit self, crew: Size, members: [Size], duty: Duty, canceled_at: Minute?) {
+fn Baseline.staff_shift(edit self, crew: Size, members: [Size], duty: Duty, canceled_at: Minute?) {
   proved require crew < @crews.size and @crews[crew].is_for_crew and duty.overtime_asked == 0
   proved require every member in members {
     member < @workers.size and not @workers[member].is_for_crew

@@ -1,21 +1,21 @@
-// What a rota has to say, given its plan and where the crews entered each pattern. None of this
-// runs. rotas.stet is proved to meet it.
-part of rotas
+// What a baseline has to say, given its plan and where the crews entered each pattern. None of this
+// runs. baselines.stet is proved to meet it.
+part of baselines
 
 // Every crew and every worker has a diary, and it's held to the plan's own limits.
-spec fn is_held_to(rota: Rota, plan: Plan) -> Bool {
-  rota.crews.size == plan.crews.size
-    and rota.workers.size == plan.workers.size
-    and (every crew in rota.crews { crew.is_for_crew and crew.diary.limits == plan.limits })
-    and (every own in rota.workers { not own.is_for_crew and own.diary.limits == plan.limits })
+spec fn is_held_to(baseline: Baseline, plan: Plan) -> Bool {
+  baseline.crews.size == plan.crews.size
+    and baseline.workers.size == plan.workers.size
+    and (every crew in baseline.crews { crew.is_for_crew and crew.diary.limits == plan.limits })
+    and (every own in baseline.workers { not own.is_for_crew and own.diary.limits == plan.limits })
 }
 
 // Whether the changeover at `index` has a seating, and that's followed on each of its dates.
-spec fn follows_changeover(rota: Rota, plan: Plan, index: Int) -> Bool {
-  0 <= index < min(rota.seatings.size, plan.changeovers.size)
-    and rota.seatings[index].is_for(plan, plan.changeovers[index])
+spec fn follows_changeover(baseline: Baseline, plan: Plan, index: Int) -> Bool {
+  0 <= index < min(baseline.seatings.size, plan.changeovers.size)
+    and baseline.seatings[index].is_for(plan, plan.changeovers[index])
     and every day: Day {
-      if is_in_force(plan, index, day) { follows_on(rota, plan, rota.seatings[index], day) }
+      if is_in_force(plan, index, day) { follows_on(baseline, plan, baseline.seatings[index], day) }
     }
 }
 
@@ -26,15 +26,15 @@ spec fn is_in_force(plan: Plan, index: Int, day: Day) -> Bool {
 }
 
 // Crews with a row follow it, the others are off, and workers follow their crews.
-spec fn follows_on(rota: Rota, plan: Plan, seats: Seating, day: Day) -> Bool {
+spec fn follows_on(baseline: Baseline, plan: Plan, seats: Seating, day: Day) -> Bool {
   opaque
   (every row, seated in seats.crews_by_row {
-    follows_row(rota, plan, seated, due_on(plan, seats, row, day), day)
+    follows_row(baseline, plan, seated, due_on(plan, seats, row, day), day)
   })
-    and (every crew, schedule in rota.crews {
+    and (every crew, schedule in baseline.crews {
       if not seats.crews_by_row.any(seated => seated == crew) { schedule.entry(day) is :off }
     })
-    and workers_follow_crews(rota, plan, day)
+    and workers_follow_crews(baseline, plan, day)
 }
 
 // The shift that the pattern has on `day` for the crew that entered at `row`, up to any breakdown.
@@ -57,15 +57,17 @@ pub spec fn is_cover_for(duty: Duty, plan: Plan, shift: Size, day: Day) -> Bool 
 }
 
 // The row's crew, if it has one, gets the shift that's due, and the shift is listed.
-spec fn follows_row(rota: Rota, plan: Plan, seated: Size?, due: Duty?, day: Day) -> Bool {
+spec fn follows_row(baseline: Baseline, plan: Plan, seated: Size?, due: Duty?, day: Day) -> Bool {
   opaque
   (if seated is some(crew) {
-    if crew < rota.crews.size { is_crews_day(rota.crews[crew].entry(day), plan, crew, due) }
+    if crew < baseline.crews.size {
+      is_crews_day(baseline.crews[crew].entry(day), plan, crew, due)
+    }
   })
     and if due is some(duty)
         and plan.period.first <= day <= plan.period.last
         and not plan.is_called_off(duty) {
-          any listed in rota.due { describes(listed, plan, seated, duty) }
+          any listed in baseline.due { describes(listed, plan, seated, duty) }
         }
 }
 
@@ -83,13 +85,13 @@ spec fn is_crews_day(entry: Entry, plan: Plan, crew: Size, due: Duty?) -> Bool {
   }
 }
 
-spec fn workers_follow_crews(rota: Rota, plan: Plan, day: Day) -> Bool {
+spec fn workers_follow_crews(baseline: Baseline, plan: Plan, day: Day) -> Bool {
   every index, worker in plan.workers {
-    index < rota.workers.size
-      and worker.crew_on(day) < rota.crews.size
+    index < baseline.workers.size
+      and worker.crew_on(day) < baseline.crews.size
       and follows_crew(
-        rota.workers[index].entry(day),
-        rota.crews[worker.crew_on(day)].entry(day),
+        baseline.workers[index].entry(day),
+        baseline.crews[worker.crew_on(day)].entry(day),
         none,
       )
   }
@@ -141,62 +143,76 @@ spec fn has_known_crews(plan: Plan, day: Day) -> Bool {
   every worker in plan.workers { worker.crew_on(day) < plan.crews.size }
 }
 
-spec fn is_blank_on(rota: Rota, day: Day) -> Bool {
-  (every schedule in rota.crews { schedule.entry(day) is :off })
-    and every schedule in rota.workers { schedule.entry(day) is :off }
+spec fn is_blank_on(baseline: Baseline, day: Day) -> Bool {
+  (every schedule in baseline.crews { schedule.entry(day) is :off })
+    and every schedule in baseline.workers { schedule.entry(day) is :off }
 }
 
 // The rest is only for the proof.
 
-// Whether `rota` says all that `earlier` did about `day`.
-spec fn is_same_on(rota: Rota, earlier: Rota, day: Day) -> Bool {
-  rota.crews.size == earlier.crews.size
-    and rota.workers.size == earlier.workers.size
-    and (every crew, schedule in rota.crews {
+// Whether `baseline` says all that `earlier` did about `day`.
+spec fn is_same_on(baseline: Baseline, earlier: Baseline, day: Day) -> Bool {
+  baseline.crews.size == earlier.crews.size
+    and baseline.workers.size == earlier.workers.size
+    and (every crew, schedule in baseline.crews {
       schedule.entry(day) == earlier.crews[crew].entry(day)
     })
-    and (every index, own in rota.workers { own.entry(day) == earlier.workers[index].entry(day) })
-    and earlier.due.is_prefix_of(rota.due)
+    and (every index, own in baseline.workers {
+      own.entry(day) == earlier.workers[index].entry(day)
+    })
+    and earlier.due.is_prefix_of(baseline.due)
 }
 
-proof fn still_follows(rota: Rota, earlier: Rota, plan: Plan, seats: Seating, day: Day) {
-  about is_same_on(rota, earlier, day), follows_on(earlier, plan, seats, day)
+proof fn still_follows(
+  baseline: Baseline,
+  earlier: Baseline,
+  plan: Plan,
+  seats: Seating,
+  day: Day,
+) {
+  about is_same_on(baseline, earlier, day), follows_on(earlier, plan, seats, day)
 
-  require is_same_on(rota, earlier, day), follows_on(earlier, plan, seats, day)
+  require is_same_on(baseline, earlier, day), follows_on(earlier, plan, seats, day)
 
-  claim follows_on(rota, plan, seats, day)
+  claim follows_on(baseline, plan, seats, day)
 }
 
 // Whether `day` is as it was in `earlier`, except for the crew `seated` and its workers.
-spec fn changes_only(rota: Rota, earlier: Rota, plan: Plan, seated: Size?, day: Day) -> Bool {
-  is_held_to(rota, plan)
+spec fn changes_only(
+  baseline: Baseline,
+  earlier: Baseline,
+  plan: Plan,
+  seated: Size?,
+  day: Day,
+) -> Bool {
+  is_held_to(baseline, plan)
     and is_held_to(earlier, plan)
-    and (every crew, schedule in rota.crews {
+    and (every crew, schedule in baseline.crews {
       seated == crew or schedule.entry(day) == earlier.crews[crew].entry(day)
     })
-    and (every index, own in rota.workers {
+    and (every index, own in baseline.workers {
       seated == plan.workers[index].crew_on(day)
         or own.entry(day) == earlier.workers[index].entry(day)
     })
-    and earlier.due.is_prefix_of(rota.due)
+    and earlier.due.is_prefix_of(baseline.due)
 }
 
 proof fn other_rows_still_follow(
-  rota: Rota,
-  earlier: Rota,
+  baseline: Baseline,
+  earlier: Baseline,
   plan: Plan,
   changed: Size?,
   seated: Size?,
   due: Duty?,
   day: Day,
 ) {
-  about changes_only(rota, earlier, plan, changed, day),
+  about changes_only(baseline, earlier, plan, changed, day),
     follows_row(earlier, plan, seated, due, day)
 
-  require changes_only(rota, earlier, plan, changed, day),
+  require changes_only(baseline, earlier, plan, changed, day),
     follows_row(earlier, plan, seated, due, day)
   require seated is none or seated != changed
   require if due is some(duty) { duty.day == day }
 
-  claim follows_row(rota, plan, seated, due, day)
+  claim follows_row(baseline, plan, seated, due, day)
 }
