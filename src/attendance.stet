@@ -3,7 +3,7 @@
 import ./limits { Breach, Day, Duty }
 import ./plans { Plan, Worker }
 import ./baselines { Baseline, is_cover_for }
-import ./schedules { Cancellation, Entry, Schedule, follows_crew }
+import ./schedules { Entry, Schedule, follows_crew }
 
 // What came of a cover line. The last four are refusals, in the order in which they're tried.
 pub type Outcome = accepted | canceled | no_such_shift | away | already_on_it | breaks(Breach)
@@ -59,12 +59,8 @@ pub fn of(plan: Plan, baseline: Baseline, worker: Worker) -> Attendance {
 fn offered(plan: Plan, worker: Worker, of_crew: Entry) -> Entry {
   match of_crew {
     :work(duty) => :work(with_overtime(plan, worker, duty))
-
-    // Until the shift was canceled, they were expected to stay on after it.
-    :absent(:canceled(canceled)) => :absent(:canceled(Cancellation {
-      ..canceled,
-      duty: with_overtime(plan, worker, canceled.duty),
-    }))
+    :absent(:canceled(canceled)) if worker.overtime.get(canceled.duty.day) is some(asked) =>
+      :absent(:canceled(canceled.with_overtime(asked)))
     else => of_crew
   }
 }

@@ -6,7 +6,7 @@ part baseline_rules
 import ./limits { Day, Duty, Minute }
 import ./patterns { Place }
 import ./plans { Plan }
-import ./schedules { Cancellation, Entry, Schedule, follows_crew, was_offered }
+import ./schedules { Entry, Schedule, follows_crew, was_offered }
 import ./seating { Seating }
 
 // A shift that the pattern calls for and that isn't canceled, with its crew's workers on that date.
@@ -264,8 +264,8 @@ fn Baseline.staff_shift(edit self, crew: Size, members: [Size], duty: Duty, canc
   }
 
   if canceled_at is some(at) {
-    was_on = not members.is_empty() and @crews[crew].diary.breach(duty) is none
-    @crews[crew].cancel(Cancellation { duty, at, was_on })
+    canceled = @crews[crew].cancellation(duty, at, has_workers: not members.is_empty())
+    @crews[crew].cancel(canceled)
   } else if not members.is_empty() {
     @crews[crew].offer(duty)
   }

@@ -1,5 +1,5 @@
-// The shifts that one crew or one worker works. A shift gets in only through `offer`, so no Diary
-// can break its limits, whatever the code that plans the shifts asks for.
+// The shifts that one crew or one worker works. A shift gets in only through `add`, whose callers
+// have to prove that the limits allow it. So no Diary can break its limits.
 import ./limits { Breach, Day, Duty, Fatigue, Limits }
 
 pub type Diary {
@@ -26,36 +26,30 @@ pub fn Diary.new(limits: Limits) -> Diary {
   Diary { limits }
 }
 
-// Adds `duty` if the limits allow it. Otherwise returns the limit that's in the way.
-pub fn Diary.offer(edit self, duty: Duty) -> Breach? {
-  require if @duties.last() is some(last) { last.day < duty.day }
-
-  // A shift is refused only if working it would break a limit.
-  claim (result is none) == keeps_limits(@limits, old @duties + [duty])
-  claim @duties == if result is none { old @duties + [duty] } else { old @duties }
-  claim @limits == old @limits
-  claim (result is none) == (old self).allowed(duty)
-  claim every other: Duty {
-    if other.day <= duty.day { @allowed(other) == (old self).allowed(other) }
-  }
-
-  breach = @fatigue.offer(@limits, duty)
-  if breach is none {
-    @duties.push(duty)
-    proof unbroken_dates_are_one_run(@limits, @duties, @duties.size - 1, @limits.shifts)
-  }
-
-  breach
-}
-
-// Returns the limit that `offer` would say is in the way.
+// Returns the limit that working `duty` next would break.
 pub fn Diary.breach(self, duty: Duty) -> Breach? {
   require if @duties.last() is some(last) { last.day < duty.day }
 
+  // A shift is refused only if working it would break a limit.
   claim (result is none) == keeps_limits(@limits, @duties + [duty])
   claim (result is none) == @allowed(duty)
 
   @fatigue.breach(@limits, duty)
+}
+
+pub fn Diary.add(edit self, duty: Duty) {
+  require if @duties.last() is some(last) { last.day < duty.day }
+  proved require @breach(duty) is none
+
+  claim @duties == old @duties + [duty]
+  claim @limits == old @limits
+  claim every other: Duty {
+    if other.day <= duty.day { @allowed(other) == (old self).allowed(other) }
+  }
+
+  @fatigue = @fatigue.after(@limits, duty)
+  @duties.push(duty)
+  proof unbroken_dates_are_one_run(@limits, @duties, @duties.size - 1, @limits.shifts)
 }
 
 // Whether `duty` keeps the limits, given the shifts of earlier dates.

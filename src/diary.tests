@@ -1,3 +1,5 @@
+import ./samples { offer }
+
 const usual = Limits { rest: 11 * 60, shifts: 3 }
 
 // An eight-hour shift that starts at `hour` on `day`. It's a night if it starts at 22:00.
@@ -12,7 +14,7 @@ fn breaches(limits: Limits, days: Str) -> List<(Int, Breach)> {
   for day, code in days.bytes {
     if code == '-' { continue }
     hour = if code == 'E' { 6 } else if code == 'L' { 14 } else { 22 }
-    if diary.offer(duty_at(day, hour)) is some(breach) { found.push((day, breach)) }
+    if offer(edit diary, duty_at(day, hour)) is some(breach) { found.push((day, breach)) }
   }
 
   found

@@ -35,13 +35,6 @@ pub fn Duty.remark(self) -> Str {
   if @overtime > 0 { " with overtime" } else { "" }
 }
 
-// Returns the shift as it looked at `now`, when nobody knew of a later stoppage.
-pub fn Duty.as_known_at(self, now: Minute) -> Duty {
-  if @end <= now { return self }
-  usual_end = @uncut_end else (@end - @overtime)
-  Duty { ..self, end: usual_end + @overtime_asked, uncut_end: none, overtime: @overtime_asked }
-}
-
 // Every length of time is in real minutes.
 pub data Limits {
   rest: Size,                   // the least rest between any two shifts

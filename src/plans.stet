@@ -122,7 +122,8 @@ spec fn Plan.has_breakdown_at(self, minute: Minute) -> Bool {
 }
 
 // Once a shift has been cut short, a stoppage of either kind cancels it by overlapping what's left.
-// Returns the start of the first that does. Nothing that's decided before then may depend on it.
+// Returns the start of the first that does. Nothing that's decided before then may depend on it, as
+// hindsight.stet explains.
 pub fn Plan.canceled_at(self, duty: Duty) -> Minute? {
   claim (result is not none) == @is_canceled(duty)
   claim if result is some(at) { @is_canceled_at(duty, at) }

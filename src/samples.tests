@@ -1,5 +1,6 @@
 // Plans and helpers that several modules' tests share.
-import ./limits { Day, Duty, Limits, Minute }
+import ./diary { Diary }
+import ./limits { Breach, Day, Duty, Limits, Minute }
 import ./patterns { Pattern, Place }
 import ./plan_reader
 import ./plans { Plan }
@@ -59,6 +60,13 @@ pub fn stayed_on(plan: Plan, worker: plans.Worker, duty: Duty) -> Duty {
   }
 
   longer
+}
+
+// Adds `duty` if the limits allow it. Otherwise returns the limit that's in the way.
+pub fn offer(edit diary: Diary, duty: Duty) -> Breach? {
+  breach = diary.breach(duty)
+  if breach is none { diary.add(duty) }
+  breach
 }
 
 // The limits once more, in the words of the README.

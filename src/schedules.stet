@@ -1,7 +1,9 @@
 // What one crew or one worker does on each date. Charts, calendars and totals are all read from
 // here, which is why they agree.
+part hindsight
+
 import ./diary { Diary }
-import ./limits { Breach, Day, Duty, Fatigue, Limits, Minute }
+import ./limits { Breach, Day, Duty, Fatigue, Limits, Minute, Overtime }
 import ./patterns { Shift }
 import ./plans { AwayKind, Period }
 
@@ -11,13 +13,6 @@ pub data Bridge { missed: Duty, breach: Breach, is_for_crew: Bool }
 pub fn Bridge.explanation(self, shifts: [Shift]) -> Text {
   "in place of {shifts[@missed.shift].name}, which would mean {@breach.reason}"
 }
-
-// A shift that's canceled by the stoppage that starts at `at`.
-pub data Cancellation {
-  duty: Duty,
-  at: Minute,
-  was_on: Bool,  // false if its crew had no workers, or would have had a bridging day
-} where at < duty.end, duty.overtime == 0
 
 // Why a shift that was due isn't worked.
 pub type Absence = bridging(Bridge) | canceled(Cancellation) | away(AwayKind, missed: Duty)
@@ -70,7 +65,7 @@ pub type Schedule {
   pub readonly is_for_crew: Bool,
   pub readonly next_day: Int = 0,  // the first date that can still be filled
   absences: Map<Day, Absence> = Map(),
-  last_canceled: Cancellation? = none,  // the latest that would otherwise have been worked
+  last_canceled: Cancellation? = none,  // the latest that they'd have worked; see hindsight.stet
 }
   // Every bridging day is needed, except that a worker also has those of their crew.
   claim every _, absence in @absences {
@@ -140,12 +135,6 @@ pub fn Schedule.new(limits: Limits, is_for_crew: Bool) -> Schedule {
   Schedule { diary: Diary(limits), is_for_crew }
 }
 
-// Whether `duty` is over before an earlier shift is canceled, so that they were on that one at the
-// time.
-fn Schedule.is_inside_canceled_shift(self, duty: Duty) -> Bool {
-  @last_canceled is some(canceled) and duty.end <= canceled.at
-}
-
 // Returns the limit that working `duty` next would break.
 fn Schedule.breach(self, duty: Duty) -> Breach? {
   if @is_inside_canceled_shift(duty) { :rest } else { @diary.breach(duty) }
@@ -160,9 +149,11 @@ pub fn Schedule.offer(edit self, duty: Duty) {
   claim was_offered(@entry(duty.day), duty, @is_for_crew)
 
   @next_day = duty.day + 1
-  found = if @is_inside_canceled_shift(duty) { Breach.rest } else { @diary.offer(duty) }
-  breach = found else return
-  @absences[duty.day] = :bridging(Bridge { missed: duty, breach, is_for_crew: @is_for_crew })
+  if @breach(duty) is some(breach) {
+    @absences[duty.day] = :bridging(Bridge { missed: duty, breach, is_for_crew: @is_for_crew })
+  } else {
+    @diary.add(duty)
+  }
 }
 
 // Records an absence other than a bridging day of this schedule's own.
@@ -177,16 +168,6 @@ fn Schedule.excuse(edit self, absence: Absence) {
 
   @next_day = absence.day() + 1
   @absences[absence.day()] = absence
-}
-
-pub fn Schedule.cancel(edit self, canceled: Cancellation) {
-  proved require if @is_for_crew { canceled.duty.overtime_asked == 0 }
-
-  claim @fills(old self, canceled.duty.day)
-  claim @entry(canceled.duty.day) == :absent(:canceled(canceled))
-
-  @excuse(:canceled(canceled))
-  if canceled.was_on and @diary.breach(canceled.duty) is none { @last_canceled = canceled }
 }
 
 // Fills in a worker's date from their crew's. Their own past may differ after a transfer.
@@ -219,17 +200,10 @@ pub fn Schedule.cover(edit self, duty: Duty, canceled_at: Minute?, of_crew: Entr
   }
 
   if @breach(duty) is some(breach) { return breach }
-
-  // A stoppage that comes after their own shift is over mustn't change what they had in its place.
-  // So it doesn't make room for cover by canceling or cutting the night before, or ending its
-  // overtime.
-  if of_crew is :work(own) | :absent(:bridging(Bridge { missed: own, .. })) {
-    last_minute = (own.uncut_end else own.end) - 1
-    if @fatigue_at(last_minute).breach(@diary.limits, duty) is some(breach) { return breach }
-  }
+  if @breach_before_stoppage(duty, of_crew) is some(breach) { return breach }
 
   if canceled_at is some(at) {
-    @cancel(Cancellation { duty, at, was_on: true })
+    @cancel(Cancellation { duty, at, was_going_ahead: true })
   } else {
     @offer(duty)
   }
@@ -259,19 +233,6 @@ pub spec fn follows_crew(own: Entry, of_crew: Entry, away: AwayKind?) -> Bool {
   :work(duty) = of_crew else return own == of_crew
   kind = away else return was_offered(own, duty, false)
   own == :absent(:away(kind, duty)) or (own is :absent(_) and was_offered(own, duty, false))
-}
-
-// A night that runs into a shutdown never gets into the diary, but it counts until that starts. One
-// that's cut short counts to its usual end until the breakdown starts. Until then, so does all the
-// overtime that was asked for.
-pub fn Schedule.fatigue_at(self, now: Minute) -> Fatigue {
-  fatigue = if @last_canceled is some(canceled) and now < canceled.at {
-    @diary.fatigue.after(@diary.limits, canceled.duty)
-  } else {
-    @diary.fatigue
-  }
-
-  Fatigue { ..fatigue, last: fatigue.last.map(duty => duty.as_known_at(now)) }
 }
 
 pub fn Schedule.on(self, day: Day) -> Entry {

@@ -42,6 +42,7 @@ pub fn as_written(plan: Plan, changeover: Changeover) -> Seating {
 }
 
 // A choice is made at 00:00 on the changeover's date, and knows of no stoppage that starts later.
+// hindsight.stet says why.
 fn chosen_at(plan: Plan, changeover: Changeover) -> Minute {
   dates.minute_at(plan.clocks, changeover.day, 0)
 }

@@ -2,7 +2,7 @@ import ./limits { Day }
 import ./patterns { Pattern }
 import ./plans
 import ./rosters
-import ./samples { factory_with, strip, walk, ways_to_seat }
+import ./samples { factory_with, offer, strip, walk, ways_to_seat }
 import ./stories { Story }
 
 fn crew_strips(lines: [Str]) -> List<Text> {
@@ -242,7 +242,7 @@ fn shifts_lost(
       shift = due else continue
       whole = patterns.duty_on(plan.shifts, shift, plan.clocks, changeover.day + days) else continue
       duty = samples.what_is_left(plan, whole) else continue
-      if of_crew.offer(duty) is not none or own.offer(duty) is not none { lost += 1 }
+      if offer(edit of_crew, duty) is not none or offer(edit own, duty) is not none { lost += 1 }
     }
   }
 
