@@ -1,8 +1,8 @@
 // Finds whom the supervisor could ring to cover a shift.
 import ./attendance
+import ./baselines { Baseline }
 import ./limits { Day }
 import ./plans { Period, Plan, Worker }
-import ./baselines { Baseline }
 
 // Nobody is free if the cover would cost them a shift within this many days after it.
 const days_ahead = 28
@@ -21,12 +21,12 @@ fn is_free(plan: Plan, baseline: Baseline, worker: Worker, shift: Size, day: Day
   proved require every crew in baseline.crews { crew.is_for_crew }
 
   if worker.covers.has(day) { return false }
-  now = attendance.of(plan, baseline, worker).schedule
+  now = attendance.of(plan, baseline.crews, baseline.seatings, worker).schedule
   if now.on(day) is :work(_) { return false }
 
   var asked = copy worker
   asked.covers[day] = shift
-  then = attendance.of(plan, baseline, asked)
+  then = attendance.of(plan, baseline.crews, baseline.seatings, asked)
   then.outcomes[day] is :accepted
     and now.duties_in(plan.period).all(duty => then.schedule.on(duty.day) == :work(duty))
 }

@@ -47,15 +47,6 @@ spec fn due_on(plan: Plan, seats: Seating, row: Int, day: Day) -> Duty? {
   plan.cut_short(try patterns.duty_on(plan.shifts, shift, plan.clocks, day))
 }
 
-// Whether `duty` is a stand-in's turn at that shift on that date, up to any breakdown.
-pub spec fn is_cover_for(duty: Duty, plan: Plan, shift: Size, day: Day) -> Bool {
-  duty.day == day
-    and duty.shift == shift
-    and duty.is_cover
-    and patterns.duty_on(plan.shifts, shift, plan.clocks, day) is some(whole)
-    and duty == plan.cut_short(Duty { ..whole, is_cover: true })
-}
-
 // The row's crew, if it has one, gets the shift that's due, and the shift is listed.
 spec fn follows_row(baseline: Baseline, plan: Plan, seated: Size?, due: Duty?, day: Day) -> Bool {
   opaque

@@ -98,24 +98,6 @@ pub fn build(plan: Plan) -> Baseline {
   baseline
 }
 
-// Returns a stand-in's shift, up to any breakdown, or none if no row has that shift on `day`.
-pub fn Baseline.cover_duty(self, plan: Plan, shift: Size, day: Day) -> Duty? {
-  claim if result is some(duty) {
-    is_cover_for(duty, plan, shift, day) and plan.is_canceled(duty) == plan.is_called_off(duty)
-  }
-
-  seats = try @seatings.last_where(each => each.changeover.day <= day)
-  pattern = plan.patterns[seats.changeover.pattern]
-  for row in 0..seats.crews_by_row.size {
-    place = Place { row, column: seats.column }
-    if pattern.shift_after(place, day - seats.changeover.day) != shift { continue }
-    whole = try patterns.duty_on(plan.shifts, shift, plan.clocks, day)
-    return plan.cut_short(Duty { ..whole, is_cover: true })
-  }
-
-  none
-}
-
 // Fills in the dates from the changeover until `end`.
 fn Baseline.add_days(edit self, plan: Plan, seats: Seating, end: Int) {
   proved require hangs_together(plan, @crews, @workers, @due)

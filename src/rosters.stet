@@ -3,9 +3,9 @@
 part roster_rules
 
 import ./attendance { Outcome, attends }
+import ./baselines { Baseline, Due }
 import ./limits { Breach, Day, Duty }
 import ./plans { AwayKind, Plan, Worker }
-import ./baselines { Due, Baseline }
 import ./schedules { Schedule }
 import ./seating { Seating }
 
@@ -65,25 +65,25 @@ pub fn build(plan: Plan) -> Roster {
     }
   }
 
-  var baseline = baselines.build(plan)
-  var workers = replace(edit baseline.workers, [])
-  spec usual = workers
-  var outcomes = List.filled(workers.size, Map<Day, Outcome>())
+  // A worker with no lines of their own keeps the schedule that they have in the baseline.
+  Baseline { crews, workers: usual, seatings, due } = baselines.build(plan)
+  spec before = usual
+  var workers = usual, outcomes = List.filled(plan.workers.size, Map<Day, Outcome>())
   for index, worker in plan.workers {
     invariant workers.size == plan.workers.size and outcomes.size == workers.size
     invariant every done in 0..index {
-      has_right_dates(plan, baseline.crews, plan.workers[done], workers[done], outcomes[done])
+      has_right_dates(plan, crews, plan.workers[done], workers[done], outcomes[done])
     }
 
     invariant every later in index..workers.size {
-      identical(workers[later], usual[later]) and outcomes[later].is_empty()
+      identical(workers[later], before[later]) and outcomes[later].is_empty()
     }
 
     if worker.away.is_empty() and worker.covers.is_empty() and worker.overtime.is_empty() {
       continue
     }
 
-    own = attendance.of(plan, baseline, worker)
+    own = attendance.of(plan, crews, seatings, worker)
     workers[index] = own.schedule
     outcomes[index] = own.outcomes
   }
@@ -97,8 +97,8 @@ pub fn build(plan: Plan) -> Roster {
     prove schedule.entry(duty.day) == :work(duty) and plan.is_planned(duty.day)
   }
 
-  gaps = find_gaps(plan, baseline, workers, outcomes)
-  Roster { crews: baseline.crews, workers, seatings: baseline.seatings, outcomes, gaps }
+  gaps = find_gaps(plan, due, crews, seatings, workers, outcomes)
+  Roster { crews, workers, seatings, outcomes, gaps }
 }
 
 // Who works cover on each date and shift.
@@ -135,23 +135,25 @@ fn stand_ins(plan: Plan, workers: [Schedule]) -> StandIns {
 // Rows that have the same shift get its stand-ins in turn, in the order in which they're listed.
 fn find_gaps(
   plan: Plan,
-  baseline: Baseline,
+  all_due: [Due],
+  crews: [Schedule],
+  seatings: [Seating],
   workers: [Schedule],
   outcomes: [Map<Day, Outcome>],
 ) -> List<Gap> {
-  proved require every crew in baseline.crews { crew.is_for_crew }
+  proved require every crew in crews { crew.is_for_crew }
   proved require workers.size == plan.workers.size
-  proved require every due in baseline.due { is_missed_only_for_a_reason(plan, due, workers) }
+  proved require every due in all_due { is_missed_only_for_a_reason(plan, due, workers) }
 
-  claim every due in baseline.due { is_accounted_for(due, workers, result) }
+  claim every due in all_due { is_accounted_for(due, workers, result) }
 
-  blamed = blame_own_lines(plan, baseline, workers, outcomes)
+  blamed = blame_own_lines(plan, crews, seatings, workers, outcomes)
   var spare = stand_ins(plan, workers), gaps = List<Gap>()
-  for at, due in baseline.due {
-    invariant every done in baseline.due[..at] { is_accounted_for(done, workers, gaps) }
+  for at, due in all_due {
+    invariant every done in all_due[..at] { is_accounted_for(done, workers, gaps) }
 
     gap = gap_in(plan, due, workers, edit spare) else continue
-    causes = causes_of(due, gap.missing, baseline.crews, workers, blamed)
+    causes = causes_of(due, gap.missing, crews, workers, blamed)
     gaps.push(Gap { ..gap, causes })
   }
 
@@ -207,11 +209,12 @@ type Blame = Map<(Day, Size), Cause>
 // each.
 fn blame_own_lines(
   plan: Plan,
-  baseline: Baseline,
+  crews: [Schedule],
+  seatings: [Seating],
   workers: [Schedule],
   outcomes: [Map<Day, Outcome>],
 ) -> Blame {
-  proved require every crew in baseline.crews { crew.is_for_crew }
+  proved require every crew in crews { crew.is_for_crew }
 
   var blamed: Blame = Map()
   for index, worker in plan.workers {
@@ -229,7 +232,7 @@ fn blame_own_lines(
     }
 
     for (cause, with_fewer_lines) in trials {
-      without = attendance.of(plan, baseline, with_fewer_lines).schedule
+      without = attendance.of(plan, crews, seatings, with_fewer_lines).schedule
       for bridge in workers[index].bridges(plan.period) {
         day = bridge.missed.day
         if without.on(day) is :absent(:bridging(_)) or blamed.has((day, index)) { continue }
