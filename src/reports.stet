@@ -1,8 +1,9 @@
 // The monthly hour totals and the list of uncovered shifts, as CSV for a spreadsheet.
 import csv
+import ./blame { Cause }
 import ./dates { date_of }
 import ./plans { Plan }
-import ./rosters { Cause, Roster }
+import ./rosters { Roster }
 
 pub fn hours(plan: Plan, roster: Roster) -> Text {
   var sheet = new_sheet([

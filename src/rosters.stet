@@ -4,8 +4,9 @@ part roster_rules
 
 import ./attendance { Outcome, attends }
 import ./baselines { Baseline, Due }
-import ./limits { Breach, Day, Duty }
-import ./plans { AwayKind, Plan, Worker }
+import ./blame { Blame, Cause }
+import ./limits { Day, Duty }
+import ./plans { Plan, Worker }
 import ./schedules { Schedule }
 import ./seating { Seating }
 
@@ -13,23 +14,13 @@ import ./seating { Seating }
 pub data Gap {
   duty: Duty,
   crew: Size?,
-  causes: List<Cause> = [],
+  causes: List<Cause>,
   working: Size,        // with stand-ins
   missing: List<Size>,  // the crew's workers who don't work it
 }
 
 // Otherwise it's only short-handed.
 pub fn Gap.is_uncovered(self) -> Bool { @working == 0 }
-
-pub type Cause =
-  | no_crew
-  | empty_crew
-  | crew_bridging(Breach)
-  | bridging_after_transfer
-  | bridging_after_cover
-  | bridging_after_overtime
-  | away(AwayKind)
-  | covering
 
 // The schedules go back to the first changeover, and are in the order of the plan's lists. The gaps
 // are only those in the plan's period.
@@ -97,7 +88,7 @@ pub fn build(plan: Plan) -> Roster {
     prove schedule.entry(duty.day) == :work(duty) and plan.is_planned(duty.day)
   }
 
-  gaps = find_gaps(plan, due, crews, seatings, workers, outcomes)
+  gaps = find_gaps(plan, due, workers, Blame(plan, crews, seatings, workers, outcomes))
   Roster { crews, workers, seatings, outcomes, gaps }
 }
 
@@ -133,35 +124,24 @@ fn stand_ins(plan: Plan, workers: [Schedule]) -> StandIns {
 }
 
 // Rows that have the same shift get its stand-ins in turn, in the order in which they're listed.
-fn find_gaps(
-  plan: Plan,
-  all_due: [Due],
-  crews: [Schedule],
-  seatings: [Seating],
-  workers: [Schedule],
-  outcomes: [Map<Day, Outcome>],
-) -> List<Gap> {
-  proved require every crew in crews { crew.is_for_crew }
+fn find_gaps(plan: Plan, all_due: [Due], workers: [Schedule], blamed: Blame) -> List<Gap> {
   proved require workers.size == plan.workers.size
   proved require every due in all_due { is_missed_only_for_a_reason(plan, due, workers) }
 
   claim every due in all_due { is_accounted_for(due, workers, result) }
 
-  blamed = blame_own_lines(plan, crews, seatings, workers, outcomes)
   var spare = stand_ins(plan, workers), gaps = List<Gap>()
   for at, due in all_due {
     invariant every done in all_due[..at] { is_accounted_for(done, workers, gaps) }
 
-    gap = gap_in(plan, due, workers, edit spare) else continue
-    causes = causes_of(due, gap.missing, crews, workers, blamed)
-    gaps.push(Gap { ..gap, causes })
+    if gap_in(plan, due, workers, blamed, edit spare) is some(gap) { gaps.push(gap) }
   }
 
   gaps
 }
 
 // Fills the shift's open places from the stand-ins who are `spare`, and returns none if that's all.
-fn gap_in(plan: Plan, due: Due, workers: [Schedule], edit spare: StandIns) -> Gap? {
+fn gap_in(plan: Plan, due: Due, workers: [Schedule], blamed: Blame, edit spare: StandIns) -> Gap? {
   proved require is_missed_only_for_a_reason(plan, due, workers) and are_real(spare, workers)
 
   claim are_real(spare, workers)
@@ -180,12 +160,15 @@ fn gap_in(plan: Plan, due: Due, workers: [Schedule], edit spare: StandIns) -> Ga
   }
 
   if placed.size == places { return none }
+
+  // Someone who's rested can stand in for their own crew on its bridging day.
+  still_missing = missing.filter(worker => not placed.has(worker))
   Gap {
     duty: due.duty,
     crew: due.crew,
+    causes: blamed.causes_of(due, still_missing),
     working: due.members.size - missing.size + placed.size,
-    // Someone who's rested can stand in for their own crew on its bridging day.
-    missing: missing.filter(worker => not placed.has(worker)),
+    missing: still_missing,
   }
 }
 
@@ -200,74 +183,4 @@ fn missing_from(plan: Plan, due: Due, workers: [Schedule]) -> List<Size> {
       workers[member].is_absent(due.duty.day) or plan.workers[member].covers.has(due.duty.day)
     may_miss and not workers[member].on(due.duty.day).works(due.duty)
   })
-}
-
-// The cause of each worker's bridging days that they wouldn't have without their own lines.
-type Blame = Map<(Day, Size), Cause>
-
-// Takes away a worker's overtime, and then their cover too, to see which bridging days go with
-// each.
-fn blame_own_lines(
-  plan: Plan,
-  crews: [Schedule],
-  seatings: [Seating],
-  workers: [Schedule],
-  outcomes: [Map<Day, Outcome>],
-) -> Blame {
-  proved require every crew in crews { crew.is_for_crew }
-
-  var blamed: Blame = Map()
-  for index, worker in plan.workers {
-    // Refused cover is left out from the start, as it might be accepted once the overtime is gone.
-    var covers = copy worker.covers
-    covers.retain((day, _) => outcomes[index].get(day) is some(:accepted | :canceled))
-
-    var trials = List<(Cause, Worker)>()
-    if not worker.overtime.is_empty() {
-      trials.push((:bridging_after_overtime, Worker { ..worker, overtime: Map(), covers }))
-    }
-
-    if not covers.is_empty() {
-      trials.push((:bridging_after_cover, Worker { ..worker, overtime: Map(), covers: Map() }))
-    }
-
-    for (cause, with_fewer_lines) in trials {
-      without = attendance.of(plan, crews, seatings, with_fewer_lines).schedule
-      for bridge in workers[index].bridges(plan.period) {
-        day = bridge.missed.day
-        if without.on(day) is :absent(:bridging(_)) or blamed.has((day, index)) { continue }
-        blamed[(day, index)] = cause
-      }
-    }
-  }
-
-  blamed
-}
-
-fn causes_of(
-  due: Due,
-  missing: [Size],
-  crews: [Schedule],
-  workers: [Schedule],
-  blamed: Blame,
-) -> List<Cause> {
-  crew = due.crew else return [:no_crew]
-  if due.members.is_empty() { return [:empty_crew] }
-
-  var causes = List<Cause>()
-  if crews[crew].on(due.duty.day) is :absent(:bridging(bridge)) {
-    causes.push(:crew_bridging(bridge.breach))
-  }
-
-  for worker in missing {
-    causes.push_unique(match workers[worker].on(due.duty.day) {
-      :absent(:bridging(bridge)) if bridge.is_for_crew => :crew_bridging(bridge.breach)
-      :absent(:bridging(_)) => blamed.get((due.duty.day, worker)) else :bridging_after_transfer
-      :absent(:away(kind, _)) => :away(kind)
-      :work(_) | :absent(:canceled(_)) => :covering
-      :off => panic("a worker has something on each date that their crew is due")
-    })
-  }
-
-  causes
 }

@@ -2,7 +2,7 @@ import ./dates
 import ./limits { Minute }
 import ./patterns { Place }
 import ./plan_reader
-import ./plans { Stoppage, StoppageKind, Worker }
+import ./plans { AwayKind, Stoppage, StoppageKind, Worker }
 import ./schedules { Entry }
 import ./samples { all_days, factory_with, is_allowed, stayed_on, strip }
 import ./stories { EventOffset, Offset, Story }
