@@ -1,5 +1,5 @@
 import ./dates
-import ./limits { Minute }
+import ./limits { Duty, Minute }
 import ./patterns { Place }
 import ./plan_reader
 import ./plans { AwayKind, Stoppage, StoppageKind, Worker }

@@ -1,10 +1,11 @@
 // One month on a printable page: a row for each crew, and below it one for each of its workers.
 import markup
 import ./dates { date_of }
+import ./gaps { Gap }
 import ./limits { Day }
 import ./pages
 import ./plans { Period, Plan }
-import ./rosters { Gap, Roster }
+import ./rosters { Roster }
 import ./schedules { Entry }
 
 // These aren't letters or digits, so no shift's code can be mistaken for one.
