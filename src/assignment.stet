@@ -1,13 +1,50 @@
-// Solves the assignment problem for costs that are too large for graph.min_cost_assignment.
+// Gives each crew its own row, at the least total cost. It takes two solvers, as neither would do
+// alone:
+// - graph's takes costs of 32 bits, which have room for only the first two counts.
+// - `hungarian` takes all three, but breaks ties differently. Each run works out a plan's history
+//   again, and people have worked the rows that graph's gave. So those stand unless this one finds
+//   rows that are strictly cheaper.
+import graph
+import ./entry_costs { Cost }
 
-// Returns the crew in each row, in a cheapest way to give every crew its own. `costs` has what each
-// crew costs in the first row, then in the second, and so on.
-pub fn cheapest(rows: Size, crews: Size, costs: [Int]) -> List<Size?> {
+// Returns the crew in each row, and the total cost. `costs` has what each crew costs in the first
+// row, then in the second, and so on.
+pub fn cheapest(rows: Size, crews: Size, costs: [Cost]) -> (List<Size?>, Cost) {
+  claim result.0.size == rows
+
+  standing = by_first_two_counts(rows, crews, costs)
+  exact = hungarian(rows, crews, costs.map(cost => cost.packed(crews)))
+  least = total_cost(exact, crews, costs)
+  (if least < total_cost(standing, crews, costs) { exact } else { standing }, least)
+}
+
+fn by_first_two_counts(rows: Size, crews: Size, costs: [Cost]) -> List<Size?> {
+  claim result.size == rows
+
+  packed = costs.map(cost => {
+    u32.of(cost.first_two_packed(crews))
+      else panic("a crew's size times the number of crews is under 5 million")
+  })
+
+  graph.min_cost_assignment(rows, crews, packed).map(holder => holder.map(crew => Size(crew)))
+}
+
+fn total_cost(holders: [Size?], crews: Size, costs: [Cost]) -> Cost {
+  var total = Cost {}
+  for row, holder in holders {
+    if holder is some(crew) { total = total.plus(costs[row * crews + crew]) }
+  }
+
+  total
+}
+
+// Returns the crew in each row, by the Hungarian method.
+fn hungarian(rows: Size, crews: Size, costs: [Int]) -> List<Size?> {
   require crews <= rows and costs.size == rows * crews
 
   claim result.size == rows
 
-  // This is the Hungarian method. Rows that are in demand have a price, and with that added to
+  // Rows that are in demand have a price, and with that added to
   // their costs, no crew that has a row would be better off in another.
   var holders: List<Size?> = List.filled(rows, none), prices = List.filled(rows, 0)
   for crew in 0..crews {
@@ -41,15 +78,6 @@ pub fn cheapest(rows: Size, crews: Size, costs: [Int]) -> List<Size?> {
   }
 
   holders
-}
-
-pub fn total_cost(holders: [Size?], crews: Size, costs: [Int]) -> Int {
-  var total = 0
-  for row, holder in holders {
-    if holder is some(crew) { total += costs[row * crews + crew] }
-  }
-
-  total
 }
 
 // In a tie it takes a free row, which ends the search sooner.

@@ -1,12 +1,12 @@
 import ./samples { ways_to_seat }
 
 type Rows = Int where 1 <= it <= 5
-type Cost = Int where 0 <= it <= 9
+type SmallCost = Int where 0 <= it <= 9
 
-test "no way to give each crew a row is cheaper" (rows: Rows, drawn: [Cost; 25]) {
+test "no way to give each crew a row is cheaper" (rows: Rows, drawn: [SmallCost; 25]) {
   crews = each(0..=rows)
   costs = drawn[..rows * crews].map(cost => cost * (1 << 40))
-  holders = cheapest(rows, crews, costs)
+  holders = hungarian(rows, crews, costs)
   expect holders.filter_map(holder => holder).sorted() == List.filled_by(crews, crew => crew)
 
   chosen: List<Size> =

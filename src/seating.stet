@@ -1,19 +1,12 @@
 // Chooses where each crew enters a pattern at a changeover. A poor choice costs bridging days, but
 // can't break a limit, since every shift still has to get into a Diary.
-import graph
 import ./assignment
 import ./dates
+import ./entry_costs { Cost, days_ahead, days_in_a_tie }
 import ./limits { Duty, Fatigue, Limits, Minute }
 import ./patterns { Pattern, Place }
 import ./plans { Changeover, Plan }
 import ./schedules { Schedule }
-
-// How far ahead a choice is judged. It doesn't stop at the next changeover or at the end of the
-// period, so that adding to a plan doesn't move the shifts that people have already been given.
-const days_ahead = 28
-
-// How far ahead the days as expected are counted again, to choose among seatings that tie.
-const days_in_a_tie = 364
 
 // Where the crews are on the date of the changeover: all in one column, and each in its own row.
 pub data Seating { changeover: Changeover, column: Size, crews_by_row: List<Size?> }
@@ -95,40 +88,23 @@ fn best_in_column(
   changeover: Changeover,
   arrivals: [Arrival],
   column: Size,
-) -> (Seating, Int) {
+) -> (Seating, Cost) {
   claim result.0.is_for(plan, changeover)
 
   pattern = plan.patterns[changeover.pattern]
   row_count = pattern.row_count()
-
-  // One lost shift outweighs any difference in what all the crews expected, and one day of that
-  // outweighs any difference in the second count.
-  lost_shift_cost = days_ahead * arrivals.size + 1
-  first_count_weight = days_in_a_tie * arrivals.size + 1
-  var near_costs = List<u32>(), costs = List<Int>()
+  var costs = List<Cost>()
   for row in 0..row_count {
     place = Place { row, column }
     due = List.filled_by(days_ahead, days => pattern.shift_after(place, days))
     duties = open_duties(plan, changeover, due)
     for arrival in arrivals {
-      kept = arrival.days_as_expected(pattern, place)
-      near_cost = arrival.lost_shifts(plan.limits, duties) * lost_shift_cost
-        + days_ahead
-        - min(kept, days_ahead)
-      near_costs.push(
-        u32.of(near_cost) else panic("a crew's size times the number of crews is under 5 million")
-      )
-      costs.push(near_cost * first_count_weight + days_in_a_tie - kept)
+      lost = arrival.lost_shifts(plan.limits, duties)
+      costs.push(entry_costs.of(lost, arrival.days_as_expected(pattern, place)))
     }
   }
 
-  // The two solvers break ties differently. People have been given the first one's rows, so those
-  // stand unless the second count finds better.
-  near: List<Size?> = graph.min_cost_assignment(row_count, arrivals.size, near_costs)
-    .map(chosen => chosen.map(arrival => Size(arrival)))
-  far = assignment.cheapest(row_count, arrivals.size, costs)
-  total = assignment.total_cost(far, arrivals.size, costs)
-  best = if total < assignment.total_cost(near, arrivals.size, costs) { far } else { near }
+  (best, total) = assignment.cheapest(row_count, arrivals.size, costs)
   crews_by_row = best.map(chosen => chosen.map(arrival => changeover.crews[arrival]))
   (Seating { changeover, column, crews_by_row }, total)
 }
