@@ -218,7 +218,7 @@ fn read_stoppage(line: Statement, kind: StoppageKind, clocks: Zone) -> Stoppage 
     (first, none, after_start)
   }
 
-  reason = read_reason(line, after_end)
+  reason = read_reason(line, line.words[after_end..])
   start = dates.minute_at(clocks, first, opening else 0)
   end = if closing is some(clock) {
     dates.minute_at(clocks, last, clock)
@@ -244,16 +244,15 @@ fn read_date_and_time(line: Statement, at: Size) -> (Day, dates.ClockTime?, Size
   (day, none, at + 1)
 }
 
-// Reads the words from `from` on. A date or a time that's out of form ends up among them, so they
+// Reads the words after the span. A date or a time that's out of form ends up among them, so they
 // need quotes if any could be part of one.
-fn read_reason(line: Statement, from: Size) -> Text {
-  reason = line.words[from..].join(" ")
+fn read_reason(line: Statement, words: [Text]) -> Text {
+  reason = words.join(" ")
   if inside_quotes(reason) is some(inside) { return inside.trim() }
 
-  for at in from..line.words.size {
-    word = line.words[at]
+  for at, word in words {
     if word.chars.any(unicode.is_digit) { fail span_or_reason(line, "'{word}' has a digit") }
-    if goes_with_number(line.words[at - 1], word) {
+    if at == 0 and continues_span(word) {
       fail span_or_reason(line, "'{word}' looks like part of a date or a time")
     }
   }
@@ -275,9 +274,8 @@ fn inside_quotes(text: Str) -> Str? {
 }
 
 // Recognizes the second word of "02:00 PM" and of "2027-03-26 until".
-fn goes_with_number(previous: Str, word: Str) -> Bool {
-  previous.bytes.last() is some('0'..='9')
-    and first_letters(word) is "am" | "pm" | "until" | "till" | "through"
+fn continues_span(word: Str) -> Bool {
+  first_letters(word) is "am" | "pm" | "until" | "till" | "through"
 }
 
 // Returns the first run of letters in lower case, and reads P.M. as pm.
