@@ -1,5 +1,7 @@
 // Reads a plan's crews, their workers, and the lines that are about one worker.
 import unicode
+import ./dates { date_of }
+import ./limits { Day }
 import ./patterns { Shift }
 import ./plans { Away, AwayKind, Period, Transfer, Worker }
 import ./statements { Statement }
@@ -107,33 +109,35 @@ fn Staff.add_away(edit self, line: Statement, kind: AwayKind) {
 }
 
 fn Staff.add_cover(edit self, line: Statement, shifts: [Shift]) {
-  [date, code, _, ..] = line.words else fail line.misshapen()
-  day = line.day(date)
-  shift =
-    shifts.find_where(each => each.code == code) else fail line.mistake("there's no shift {code}")
-  name = line.words[2..].join(" ")
-  index = @worker_named(line, name)
-
-  edit covers = @workers[index].covers
-  if covers.has(day) {
-    fail line.mistake("'{name}' already has a cover line on {date}")
-  }
-
-  covers[day] = shift
+  dated = DatedLine(line)
+  shift = shifts.find_where(each => each.code == dated.word)
+    else fail line.mistake("there's no shift {dated.word}")
+  index = @worker_named(line, dated.name)
+  dated.add_to(edit @workers[index].covers, shift, "a cover line")
 }
 
 fn Staff.add_overtime(edit self, line: Statement) {
-  [date, length, _, ..] = line.words else fail line.misshapen()
-  (day, minutes) = (line.day(date), line.overtime(length))
-  name = line.words[2..].join(" ")
-  index = @worker_named(line, name)
+  dated = DatedLine(line)
+  minutes = line.overtime(dated.word)
+  index = @worker_named(line, dated.name)
+  dated.add_to(edit @workers[index].overtime, minutes, "an overtime line")
+}
 
-  edit overtime = @workers[index].overtime
-  if overtime.has(day) {
-    fail line.mistake("'{name}' already has an overtime line on {date}")
+// A line with a date, one more word, and then a worker's name.
+type DatedLine { line: read Statement, day: Day, word: Str, name: Text }
+
+fn DatedLine.new(line: Statement) -> DatedLine {
+  [date, word, _, ..] = line.words else fail line.misshapen()
+  DatedLine { line, day: line.day(date), word, name: line.words[2..].join(" ") }
+}
+
+// A worker may have one line of each kind for a date.
+fn DatedLine.add_to<T>(self, edit by_day: Map<Day, T>, take value: T, kind: Str) {
+  if by_day.has(@day) {
+    fail @line.mistake("'{@name}' already has {kind} on {date_of(@day)}")
   }
 
-  overtime[day] = minutes
+  by_day[@day] = value
 }
 
 // Names with the same stem are the same worker. It ignores case, as some file systems do.

@@ -2,7 +2,7 @@
 import ./attendance { Outcome }
 import ./dates { date_of }
 import ./limits { Day }
-import ./plans { Plan }
+import ./plans { Plan, Worker }
 import ./rosters { Roster }
 import ./schedules { Bridge, Entry }
 import ./seating { Seating }
@@ -63,16 +63,15 @@ fn list_bridges(plan: Plan, roster: Roster) -> Text {
 }
 
 fn list_cover(plan: Plan, roster: Roster) -> Text {
-  var found = List<(Day, Text)>()
-  for index, worker in plan.workers {
-    for day, shift in worker.covers {
-      if not plan.period.has(day) { continue }
-      outcome = describe_outcome(roster.outcomes[index][day])
-      found.push((day, "  {date_of(day)} {worker.name}, {plan.shifts[shift].name}: {outcome}\n"))
-    }
-  }
-
-  dated_section("Cover", found)
+  dated_section(
+    plan,
+    "Cover",
+    worker => worker.covers.keys(),
+    (index, day) => {
+      shift = plan.shifts[plan.workers[index].covers[day]]
+      "{plan.workers[index].name}, {shift.name}: {describe_outcome(roster.outcomes[index][day])}"
+    },
+  )
 }
 
 fn describe_outcome(outcome: Outcome) -> Text {
@@ -87,16 +86,14 @@ fn describe_outcome(outcome: Outcome) -> Text {
 }
 
 fn list_overtime(plan: Plan, roster: Roster) -> Text {
-  var found = List<(Day, Text)>()
-  for index, worker in plan.workers {
-    for day, _ in worker.overtime {
-      if not plan.period.has(day) { continue }
-      outcome = describe_overtime(plan, roster.workers[index].on(day))
-      found.push((day, "  {date_of(day)} {worker.name}: {outcome}\n"))
-    }
-  }
-
-  dated_section("Overtime", found)
+  dated_section(
+    plan,
+    "Overtime",
+    worker => worker.overtime.keys(),
+    (index, day) => {
+      "{plan.workers[index].name}: {describe_overtime(plan, roster.workers[index].on(day))}"
+    },
+  )
 }
 
 // `entry` is the worker's on the date of an overtime line.
@@ -108,8 +105,23 @@ fn describe_overtime(plan: Plan, entry: Entry) -> Text {
   }
 }
 
-// Lines of one date stay in the order given. A section with no lines is left out.
-fn dated_section(heading: Str, take lines: List<(Day, Text)>) -> Text {
+// Lists the workers' lines of one kind that are in the period, by date and then by worker.
+// `describe` takes the worker's index. A section with no lines is left out.
+fn dated_section(
+  plan: Plan,
+  heading: Str,
+  dates_of: fn(Worker) -> List<Day>,
+  describe: fn(Size, Day) -> Text,
+) -> Text {
+  var lines = List<(Day, Text)>()
+  for index, worker in plan.workers {
+    for day in dates_of(worker) {
+      if plan.period.has(day) {
+        lines.push((day, "  {date_of(day)} {describe(index, day)}\n"))
+      }
+    }
+  }
+
   if lines.is_empty() { return "" }
   lines.sort_by(((day, _)) => day)
   "\n{heading}\n{lines.map(((_, line)) => line).join("")}"
