@@ -1,9 +1,10 @@
 // One worker's calendar as an iCalendar file (RFC 5545), for a phone or a mail program.
 import zone
+import ./calendar_words { day_name, remark, role }
 import ./dates { date_of }
 import ./limits { Day, Duty }
 import ./plans { Plan, Worker }
-import ./schedules { Schedule }
+import ./schedules { Absence, Schedule }
 
 const max_line_bytes = 75
 
@@ -21,14 +22,11 @@ pub fn render(plan: Plan, worker: Worker, schedule: Schedule, now: Moment) -> Te
           [
             "DTSTART:{zone.format(utc_format, dates.moment_of(duty.start))}",
             "DTEND:{zone.format(utc_format, dates.moment_of(duty.end))}",
-            text_line("SUMMARY", title_of(plan, worker, duty)),
+            text_line("SUMMARY", title_of_shift(plan, worker, duty)),
           ],
         )
       )
-      :absent(:bridging(bridge)) =>
-        events.push((day, all_day(day, "Bridging day off {bridge.explanation(plan.shifts)}")))
-      :absent(:canceled(_)) => events.push((day, all_day(day, "Shutdown")))
-      :absent(:away(kind, _)) => events.push((day, all_day(day, kind.day_name)))
+      :absent(absence) => events.push((day, all_day(day, title_of_absence(plan, absence))))
       :off => {}
     }
   }
@@ -56,8 +54,13 @@ pub fn render(plan: Plan, worker: Worker, schedule: Schedule, now: Moment) -> Te
   lines.map(line => fold(line)).join("")
 }
 
-fn title_of(plan: Plan, worker: Worker, duty: Duty) -> Text {
-  "{plan.shifts[duty.shift].name} ({plan.role_in(worker, duty)}){duty.remark()}"
+fn title_of_shift(plan: Plan, worker: Worker, duty: Duty) -> Text {
+  "{plan.shifts[duty.shift].name} ({role(plan, worker, duty)}){remark(duty)}"
+}
+
+fn title_of_absence(plan: Plan, absence: Absence) -> Text {
+  :bridging(bridge) = absence else return day_name(absence)
+  "{day_name(absence)} {bridge.explanation(plan.shifts)}"
 }
 
 fn all_day(day: Day, summary: Str) -> List<Text> {

@@ -1,5 +1,6 @@
 // One worker's calendar as a printable page, with a grid for each month.
 import markup
+import ./calendar_words { day_name, remark }
 import ./dates { date_of }
 import ./limits { Day }
 import ./pages
@@ -36,12 +37,11 @@ fn cell(plan: Plan, worker: Worker, schedule: Schedule, day: Day) -> Html {
     :work(duty) => {
       times = [duty.start, duty.end].map(minute => dates.format(plan.clocks, "%R", minute))
       length = dates.hours_text(duty.end - duty.start)
-      role = plan.role_in(worker, duty)
-      "<b>{plan.shifts[duty.shift].name}</b> {times.join("–")}<br>{role}, {length} h{duty.remark()}"
+      role = calendar_words.role(plan, worker, duty)
+      "<b>{plan.shifts[duty.shift].name}</b> {times.join("–")}<br>{role}, {length} h{remark(duty)}"
     }
-    :absent(:bridging(_)) => "<b>Bridging day off</b>"
-    :absent(:canceled(_)) => "Shutdown"
-    :absent(:away(kind, _)) => "<b>{kind.day_name}</b>"
+    :absent(absence) if absence is :canceled(_) => "{day_name(absence)}"
+    :absent(absence) => "<b>{day_name(absence)}</b>"
     :off => ""
   }
 

@@ -30,11 +30,6 @@ pub fn Duty.without_overtime(self) -> Duty {
   Duty { ..self, end: @end - @overtime, overtime: 0, overtime_asked: 0 }
 }
 
-// Returns what a worker's calendars add to the words about this shift.
-pub fn Duty.remark(self) -> Str {
-  if @overtime > 0 { " with overtime" } else { "" }
-}
-
 // Every length of time is in real minutes.
 pub data Limits {
   rest: Size,                   // the least rest between any two shifts

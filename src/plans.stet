@@ -25,10 +25,7 @@ pub data Changeover { day: Day, pattern: Size, crews: List<Size> }
 
 pub data Transfer { day: Day, crew: Size }
 
-pub table AwayKind | day_name: Str {
-  leave            | "Leave day"
-  sickness         | "Sick day"
-}
+pub type AwayKind = leave | sickness
 
 pub data Away { kind: AwayKind, span: Period }
 
@@ -184,11 +181,6 @@ pub spec fn Plan.is_canceled_at(self, duty: Duty, at: Minute) -> Bool {
 
 spec fn overlaps(stoppage: Stoppage, duty: Duty) -> Bool {
   max(stoppage.start, duty.start) < min(stoppage.end, duty.end)
-}
-
-// Returns what a worker's calendars say beside a shift, such as "crew A".
-pub fn Plan.role_in(self, worker: Worker, duty: Duty) -> Text {
-  if duty.is_cover { "cover" } else { "crew {@crews[worker.crew_on(duty.day)]}" }
 }
 
 // Returns the workers that each crew has on `day`.
