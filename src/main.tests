@@ -13,12 +13,13 @@ const swap_plan = """
   transfer 2027-03-03 Ann to B
   """
 
-fn with_tool(scene: fn()) {
-  scenarios.run(main, autostart: false, files: [("plan", swap_plan)], scene)
+// Runs `scene` on a machine that has the program, and `text` in the file plan.
+pub fn with_plan(text: Str, scene: fn()) {
+  scenarios.run(main, autostart: false, files: [("plan", text)], scene)
 }
 
 test "prints what was decided" with scenarios {
-  with_tool(() => {
+  with_plan(swap_plan, () => {
     expect run_command("plan") == CommandResult {
       stdout: """
         Shift plan, 2027-03-01 to 2027-03-05
@@ -40,7 +41,7 @@ test "prints what was decided" with scenarios {
 }
 
 test "a plan that's wrong or missing has its own exit code" with scenarios {
-  with_tool(() => {
+  with_plan(swap_plan, () => {
     write_file("wrong", "\nzone")
     expect run_command("wrong")
       == CommandResult { exit_code: 1, stderr: "shiftcal: line 2: expected 'zone NAME'\n" }
@@ -59,7 +60,7 @@ test "a plan that's wrong or missing has its own exit code" with scenarios {
 }
 
 test "a reader that goes away ends the tool with 141" with scenarios {
-  with_tool(() => {
+  with_plan(swap_plan, () => {
     process = start_command("plan")
     process.close_output()
     expect process.wait_for_exit(1m) == 141
@@ -67,7 +68,7 @@ test "a reader that goes away ends the tool with 141" with scenarios {
 }
 
 test "writes to the folder, and a wrong plan leaves it as it was" with scenarios {
-  with_tool(() => {
+  with_plan(swap_plan, () => {
     expect run_command("plan out") == run_command("plan")
     write_file("wrong", "zone")
     expect run_command("wrong out").exit_code == 1
@@ -76,7 +77,7 @@ test "writes to the folder, and a wrong plan leaves it as it was" with scenarios
 }
 
 test "doesn't replace a file that it didn't write" with scenarios {
-  with_tool(() => {
+  with_plan(swap_plan, () => {
     write_file("out/hours.csv", "mine")
     expect run_command("plan out") == CommandResult {
       exit_code: 3,
@@ -88,7 +89,7 @@ test "doesn't replace a file that it didn't write" with scenarios {
 }
 
 test "a folder that can't be made is reported, and no summary is printed" with scenarios {
-  with_tool(() => {
+  with_plan(swap_plan, () => {
     result = run_command("plan plan/out")
     expect result.exit_code == 3 and result.stdout == ""
     expect result.stderr.starts_with("shiftcal: the folder may be incomplete: ")
@@ -96,7 +97,7 @@ test "a folder that can't be made is reported, and no summary is printed" with s
 }
 
 test "the summary points out a row with no crew" with scenarios {
-  with_tool(() => {
+  with_plan(swap_plan, () => {
     write_file("plan", swap_plan.replace("two A B", "three A B"))
     expect run_command("plan").stdout.contains("row 2, day 1\n  row 3 has no crew\n")
   })
@@ -104,115 +105,13 @@ test "the summary points out a row with no crew" with scenarios {
 
 test "two plans written to one folder at once aren't mixed" with scenarios {
   set_time_limit(120s)
-  with_tool(() => {
+  with_plan(swap_plan, () => {
     write_file("other", swap_plan.replace("Bo", "Di").replace("two A B", "two B A"))
     check_concurrent("plan out", "other out")
   })
 }
 
 const oakfield: Str = embed "../examples/oakfield.plan"
-
-fn oakfield_summary(april_bridge: Str, uncovered: Int) -> Text {
-  """
-    Oakfield Furniture, 2027-03-01 to 2027-04-30
-
-    2027-03-01 changeover to two-shift
-      crew A enters at row 1, day 1
-      crew B enters at row 2, day 1
-      crew C is stood down, with 1 worker still in it
-    2027-03-17 changeover to three-shift
-      crew A enters at row 1, day 3
-      crew B enters at row 2, day 3
-      crew C enters at row 3, day 3
-    2027-04-22 changeover to two-shift
-      crew B enters at row 1, day 4
-      crew A enters at row 2, day 4
-
-    Bridging days{april_bridge}
-      2027-04-22 Astrid Vogel, in place of Late, which would mean too little rest
-      2027-04-22 Bea Kranz, in place of Early, which would mean too little rest
-      2027-04-22 Cy Okafor, in place of Late, which would mean too little rest
-      2027-04-23 Astrid Vogel, in place of Late, which would mean too little rest after nights
-      2027-04-23 Bea Kranz, in place of Early, which would mean too little rest after nights
-      2027-04-23 Cy Okafor, in place of Late, which would mean too little rest after nights
-
-    Shifts uncovered: {uncovered}. Short-handed: 4.
-
-    """
-}
-
-// Returns March's chart, totals and calendar pages, as they are in the folder out.
-fn march_at_oakfield() -> List<Text> {
-  names: List<Str> = [
-    "charts/2027-03.html", "hours.csv", "calendars/bo-lind.html", "calendars/cy-okafor.html",
-  ]
-  names.map(name => {
-    text = read_file("out/{name}") else panic("the run writes {name}")
-    copy text.cut_text(if name == "hours.csv" { "2027-04" } else { "April" }).0
-  })
-}
-
-test "a breakdown in April leaves March as it was worked" with scenarios {
-  with_tool(() => {
-    write_file("plan", oakfield)
-    bridge = "\n  2027-04-03 crew B, in place of Early, which would mean too many shifts in a row"
-    expect run_command("plan out") == CommandResult { stdout: oakfield_summary(bridge, 1) }
-    march = march_at_oakfield()
-
-    write_file("plan", "{oakfield}shutdown 2027-04-02 Breakdown\n")
-    expect run_command("plan out") == CommandResult { stdout: oakfield_summary("", 0) }
-    expect march_at_oakfield() == march
-  })
-}
-
-const rush_plan = """
-  zone Europe/Berlin
-  period 2027-03-01 to 2027-03-14
-  limit rest 11h
-  limit shifts 5
-  shift E 06:00-14:00 Early
-  night N 22:00-06:00 Night
-  pattern days
-  row E E E E E - -
-  pattern rush
-  row - E E E E E -
-  row - - N N N - -
-  crew A: Ann, Al
-  crew B: Bo, Bea
-  changeover 2027-03-01 days A
-  changeover 2027-03-03 rush A B
-  """
-
-test "entries allow for a shutdown only if it starts by 00:00 on their date" with scenarios {
-  (shutdown, first, second) = each(
-    ("", "B", "A"),
-    ("shutdown 2027-03-06 Breakdown", "B", "A"),
-    ("shutdown 2027-03-03 15:00 to 2027-03-04 22:00 Power cut", "B", "A"),
-    ("shutdown 2027-03-03 00:01 Retooling", "B", "A"),
-    ("shutdown 2027-03-03 Retooling", "A", "B"),
-    ("shutdown 2027-03-02 22:00 to 2027-03-04 Retooling", "A", "B"),
-  )
-  with_tool(() => {
-    write_file("plan", "{rush_plan}\n{shutdown}\n")
-    expect run_command("plan") == CommandResult {
-      stdout: """
-        Shift plan, 2027-03-01 to 2027-03-14
-
-        2027-03-01 changeover to days
-          crew A enters at row 1, day 1
-          crew B is stood down, with 2 workers still in it
-        2027-03-03 changeover to rush
-          crew {first} enters at row 1, day 3
-          crew {second} enters at row 2, day 3
-
-        No bridging days are needed.
-
-        Shifts uncovered: 0. Short-handed: 0.
-
-        """,
-    }
-  })
-}
 
 // One week at a factory, with `lines` for its patterns and what happens.
 fn week_with(lines: [Str]) -> Text {
@@ -239,174 +138,11 @@ const week_heading = """
     crew B enters at row 2, day 1
   """
 
-test "the night crew keep what they worked before a power cut, and Bo his rest" with scenarios {
-  plan = week_with([
-    "pattern usual\nrow E E E E E - -\nrow N N N N N - -",
-    "transfer 2027-03-03 Bo to A",
-    "breakdown 2027-03-03 05:30 to 2027-03-03 05:45 Power cut",
-  ])
-  with_tool(() => {
-    write_file("plan", plan)
-    expect run_command("plan out") == CommandResult {
-      stdout: """
-        {week_heading}
-
-        Bridging days
-          2027-03-03 Bo, in place of Early, which would mean too little rest
-
-        Shifts uncovered: 0. Short-handed: 1.
-
-        """,
-    }
-
-    hours = read_file("out/hours.csv") else panic("the run writes the hours")
-    expect hours.contains(",Bo,4,2,1,1890,31:30") and hours.contains(",Bea,5,5,0,2370,39:30")
-    expect read_file("out/calendars/bo.html") is some(page)
-      and page.contains("22:00–05:30<br>crew B, 7:30 h")
-    expect read_file("out/calendars/bo.ics") is some(file)
-      and file.contains("DTSTART:20270302T210000Z\r\nDTEND:20270303T043000Z")
-  })
-}
-
 // Expects the plan's summary to be `week_heading`, and then the lines in `rest`.
 fn expect_summary(plan: Str, rest: [Str]) {
-  with_tool(() => {
+  with_plan(swap_plan, () => {
     write_file("plan", plan)
     expect run_command("plan") == CommandResult { stdout: "{week_heading}\n{rest.join("\n")}\n" }
-  })
-}
-
-test "rest counts from the minute at which people were sent home" with scenarios {
-  // Bo's late starts eleven hours after 03:00.
-  bridge = "  2027-03-03 Bo, in place of Late, which would mean too little rest"
-  (time, bridges, short) =
-    each(("03:00", "No bridging days are needed.", 0), ("03:01", "Bridging days\n{bridge}", 1))
-  expect_summary(
-    week_with([
-      "pattern usual\nrow L L L L L - -\nrow N N N N N - -",
-      "transfer 2027-03-03 Bo to A",
-      "breakdown 2027-03-03 {time} to 2027-03-03 06:00",
-    ]),
-    ["", bridges, "", "Shifts uncovered: 0. Short-handed: {short}."],
-  )
-}
-
-test "a shift of one minute counts toward the shifts in a row" with scenarios {
-  plan = week_with([
-    "pattern usual\nrow E E E E E - -\nrow - - - L L L -\nrow - - L - - - -",
-    "transfer 2027-03-06 Ann to B",
-    "breakdown 2027-03-03 06:01 to 2027-03-03 14:30 Fire alarm",
-  ])
-  expect_summary(plan.replace("limit shifts 6", "limit shifts 5"), [
-    "  row 3 has no crew",
-    "",
-    "Bridging days",
-    "  2027-03-06 Ann, in place of Late, which would mean too many shifts in a row",
-    "",
-    "Shifts uncovered: 0. Short-handed: 1.",
-  ])
-}
-
-test "nights in two crews count toward one limit on nights in a row" with scenarios {
-  expect_summary(
-    week_with([
-      "limit nights 4",
-      "pattern usual\nrow N N N N - - -\nrow - N N N N - -",
-      "transfer 2027-03-05 Ann to B",
-    ]),
-    [
-      "",
-      "Bridging days",
-      "  2027-03-05 Ann, in place of Night, which would mean too many nights in a row",
-      "",
-      "Shifts uncovered: 0. Short-handed: 1.",
-    ],
-  )
-}
-
-test "a shutdown for repairs leaves the hour that was worked before the breakdown" with scenarios {
-  expect_summary(
-    week_with([
-      "pattern usual\nrow E E E E E - -\nrow N N N N N - -\nrow - N - - - - -",
-      "transfer 2027-03-03 Bo to A",
-      "breakdown 2027-03-02 23:00 to 2027-03-02 23:30 Burst pipe",
-      "shutdown 2027-03-03 00:00 to 2027-03-03 06:00 Repairs",
-    ]),
-    [
-      "  row 3 has no crew",
-      "",
-      "Bridging days",
-      "  2027-03-03 Bo, in place of Early, which would mean too little rest",
-      "",
-      "Shifts uncovered: 1. Short-handed: 1.",
-    ],
-  )
-}
-
-test "entries allow for the rest that a breakdown gave the evening before" with scenarios {
-  expect_summary(
-    week_with([
-      "shift D 07:00-19:00 Day",
-      "pattern usual\nrow D D D D D - -\nrow L L L L L - -",
-      "pattern mornings\nrow D D D D D - -\nrow E E E E E - -",
-      "changeover 2027-03-03 mornings A B",
-      "breakdown 2027-03-02 20:00 to 2027-03-02 21:00",
-    ]),
-    [
-      "2027-03-03 changeover to mornings",
-      "  crew B enters at row 1, day 3",
-      "  crew A enters at row 2, day 3",
-      "",
-      "No bridging days are needed.",
-      "",
-      "Shifts uncovered: 0. Short-handed: 0.",
-    ],
-  )
-}
-
-test "a breakdown that takes no time is refused" with scenarios {
-  with_tool(() => {
-    lines: List<Str> = [
-      "pattern usual\nrow E -\nrow - E",
-      "breakdown 2027-03-03 05:30 to 2027-03-03 05:30",
-    ]
-    write_file("plan", week_with(lines))
-    expect run_command("plan") == CommandResult {
-      exit_code: 1,
-      stderr: "shiftcal: line 14: the breakdown has to end after it starts\n",
-    }
-  })
-}
-
-test "naming the same six-week pattern again doesn't delay the lates" with scenarios {
-  plan = week_with([
-    "pattern usual",
-    "row {"E E E E E - - ".repeat(6)}",
-    "row {"L L L L L - - ".repeat(6)}",
-    "changeover 2027-03-08 usual A B",
-  ])
-  with_tool(() => {
-    write_file("plan", plan.replace("to 2027-03-07", "to 2027-04-30"))
-    expect run_command("plan out") == CommandResult {
-      stdout: """
-        Shift plan, 2027-03-01 to 2027-04-30
-
-        2027-03-01 changeover to usual
-          crew A enters at row 1, day 1
-          crew B enters at row 2, day 1
-        2027-03-08 changeover to usual
-          crew A enters at row 1, day 8
-          crew B enters at row 2, day 8
-
-        No bridging days are needed.
-
-        Shifts uncovered: 0. Short-handed: 0.
-
-        """,
-    }
-
-    calendar = read_file("out/calendars/ann.html") else panic("the run writes Ann's calendar")
-    expect calendar.cut_text(" <b>Late").0.ends_with("<div>12</div>")
   })
 }
 
@@ -466,7 +202,7 @@ test "cover that's cut is accepted, and cover that's canceled says so" with scen
 }
 
 test "two cover lines for one worker and date are a mistake" with scenarios {
-  with_tool(() => {
+  with_plan(swap_plan, () => {
     lines: List<Str> = [
       "crew A: Ann Berg\ncrew B: Bo",
       "cover 2027-03-02 L Ann Berg",
@@ -559,34 +295,6 @@ test "one stand-in fills one place, and a day of leave ends a run of shifts" wit
   ])
 }
 
-test "cover doesn't move a crew's entry" with scenarios {
-  plan = two_shift_week(["crew A: Ann", "changeover 2027-03-03 usual A", "cover 2027-03-02 L Ann"])
-  with_tool(() => {
-    write_file("plan", plan.replace("usual A B", "usual A"))
-    expect run_command("plan") == CommandResult {
-      stdout: """
-        Shift plan, 2027-03-01 to 2027-03-07
-
-        2027-03-01 changeover to usual
-          crew A enters at row 1, day 1
-          row 2 has no crew
-        2027-03-03 changeover to usual
-          crew A enters at row 1, day 3
-          row 2 has no crew
-
-        Bridging days
-          2027-03-03 Ann, in place of Early, which would mean too little rest
-
-        Cover
-          2027-03-02 Ann, Late: accepted
-
-        Shifts uncovered: 6. Short-handed: 0.
-
-        """,
-    }
-  })
-}
-
 test "--who prints only who is free, and looks past the end of the period" with scenarios {
   plan = week_with([
     "pattern usual\nrow L L L L L - -\nrow E E E E E - -\nrow - - - - - - L",
@@ -597,7 +305,7 @@ test "--who prints only who is free, and looks past the end of the period" with 
     "leave 2027-03-06 to 2027-03-07 Bea",
     "cover 2027-03-07 E Rita",
   ])
-  with_tool(() => {
+  with_plan(swap_plan, () => {
     write_file(
       "plan",
       plan.replace("usual A B", "usual A B C").replace("crew A: Ann", "crew A: Ann, Ali"),
@@ -619,7 +327,7 @@ test "--who needs a known code, a date in the period, both options and no folder
     ("--on 2027-03-03", "go together"),
     ("out --who E --on 2027-03-03", "takes no folder"),
   )
-  with_tool(() => {
+  with_plan(swap_plan, () => {
     result = run_command("plan {options}")
     expect result.exit_code == 2 and result.stdout == "" and result.stderr.contains(message)
     expect read_file("out/hours.csv") is none
@@ -645,7 +353,7 @@ test "a second overtime line, a wrong length and an unknown worker are mistakes"
     ),
     ("overtime 2027-03-02 1h Ali", "overtime 2027-03-02 1h Cy", "no crew has 'Cy'"),
   )
-  with_tool(() => {
+  with_plan(swap_plan, () => {
     write_file("plan", overtime_week([first, second]))
     expect run_command("plan")
       == CommandResult { exit_code: 1, stderr: "shiftcal: line 15: {message}\n" }
@@ -764,7 +472,7 @@ test "overtime is in real time when the clocks change" with scenarios {
     "overtime 2027-03-27 2h Bo",
     "overtime 2027-03-25 30m Bo",
   ])
-  with_tool(() => {
+  with_plan(swap_plan, () => {
     write_file(
       "plan",
       plan.replace("03-01", "03-22").replace("03-07", "03-27").replace(", Bea", ""),
@@ -828,7 +536,7 @@ test "a reason with a digit is a mistake, and the message says what to write" wi
     ("breakdown", "15:00 45m power cut"),
     ("shutdown", "2027–03–05"),
   )
-  with_tool(() => {
+  with_plan(swap_plan, () => {
     write_file("plan", three_shift_fortnight(["{keyword} 2027-03-02 {rest}"]))
     result = run_command("plan")
     expect result.exit_code == 1 and result.stdout == ""
@@ -847,7 +555,7 @@ test "a quoted reason may have digits, and the chart shows it without the quotes
     "overtime 2027-03-02 1h Cy",
     "overtime 2027-03-04 1h Ali",
   ])
-  with_tool(() => {
+  with_plan(swap_plan, () => {
     write_file("plan", plan)
     expect run_command("plan out") == CommandResult {
       stdout: """
@@ -873,7 +581,7 @@ test "a quoted reason may have digits, and the chart shows it without the quotes
 }
 
 test "a mark before a breakdown's time takes away no hours" with scenarios {
-  with_tool(() => {
+  with_plan(swap_plan, () => {
     write_file("plan", three_shift_fortnight(["breakdown 2027-03-02 \u{200e}15:00 Power cut"]))
     expect run_command("plan out").exit_code == 0
     hours = read_file("out/hours.csv") else panic("the run writes the hours")
@@ -891,7 +599,7 @@ test "invisible characters are gone from keywords, times and names" with scenari
     "overtime 2027-03-02 1h Bo",
     "overtime 2027-03-02 1h Cy",
   ])
-  with_tool(() => {
+  with_plan(swap_plan, () => {
     write_file("plan", plan.replace("Bo, Bea", "Bo\u{200e}, Bea"))
     expect run_command("plan") == CommandResult {
       stdout: """
@@ -912,7 +620,7 @@ test "invisible characters are gone from keywords, times and names" with scenari
 }
 
 test "an invisible character doesn't let a worker be in two crews" with scenarios {
-  with_tool(() => {
+  with_plan(swap_plan, () => {
     write_file("plan", three_shift_fortnight(["crew C: Ann\u{200b} Berg"]))
     expect run_command("plan") == CommandResult {
       exit_code: 1,
@@ -929,13 +637,13 @@ test "--who gives the same answer with an invisible character in its code or dat
     ("E", "{mark}2027-03-02"),
     ("E", "2027-{mark}03-02{mark}"),
   )
-  with_tool(() => {
+  with_plan(swap_plan, () => {
     expect run_command("plan --who {code} --on {date}") == CommandResult { stdout: "Cy, crew C\n" }
   })
 }
 
 test "cover that's refused isn't blamed for a bridging day" with scenarios {
-  with_tool(() => {
+  with_plan(swap_plan, () => {
     write_file(
       "plan",
       """
@@ -997,7 +705,7 @@ test "--who offers neither a starter before they start nor a leaver" with scenar
     "transfer 2027-03-03 Ali to Outside",
     "leave 2027-03-03 to 2099-12-31 Ali",
   ])
-  with_tool(() => {
+  with_plan(swap_plan, () => {
     write_file("plan", plan)
     expect run_command("plan --who E --on 2027-03-09")
       == CommandResult { stdout: "Ray, crew Spare\n" }
@@ -1015,7 +723,7 @@ const starter_and_leaver = """
 
 test "a new name in a crew changes Bo's March, and a transfer into it doesn't" with scenarios {
   (lines, nights) = each(("", 4), ("crew B: Di Lund", 2), (starter_and_leaver, 4))
-  with_tool(() => {
+  with_plan(swap_plan, () => {
     write_file("plan", "{oakfield}{lines}")
     expect run_command("plan out").exit_code == 0
     hours = read_file("out/hours.csv") else panic("the run writes the hours")
@@ -1027,7 +735,7 @@ test "a new name in a crew changes Bo's March, and a transfer into it doesn't" w
 test "overtime that leaves too little rest is worked, and the next shift is bridged"
     with scenarios {
   plan = three_shift_fortnight(["overtime 2027-03-02 5h Ann Berg", "overtime 2027-03-02 5h1m Ali"])
-  with_tool(() => {
+  with_plan(swap_plan, () => {
     write_file("plan", plan)
     expect run_command("plan") == CommandResult {
       stdout: """
