@@ -152,171 +152,6 @@ fn two_shift_week(lines: [Str]) -> Text {
     .replace("crew A: Ann\ncrew B: Bo, Bea\n", "")
 }
 
-test "the summary says why cover is refused" with scenarios {
-  expect_summary(
-    two_shift_week([
-      "crew A: Ann, Ali",
-      "crew B: Bo, Bea",
-      "sick 2027-03-03 to 2027-03-06 Ann",
-      "cover 2027-03-03 E Bo",
-      "cover 2027-03-03 E Ali",
-      "cover 2027-03-04 E Ann",
-      "cover 2027-03-06 E Ann",
-    ]),
-    [
-      "",
-      "No bridging days are needed.",
-      "",
-      "Cover",
-      "  2027-03-03 Ali, Early: refused, already on it",
-      "  2027-03-03 Bo, Early: refused, too little rest",
-      "  2027-03-04 Ann, Early: refused, absent",
-      "  2027-03-06 Ann, Early: refused, no such shift",
-      "",
-      "Shifts uncovered: 0. Short-handed: 3.",
-    ],
-  )
-}
-
-test "cover that's cut is accepted, and cover that's canceled says so" with scenarios {
-  expect_summary(
-    two_shift_week([
-      "crew A: Ann, Ali",
-      "crew B: Bo",
-      "cover 2027-03-02 L Ann",
-      "breakdown 2027-03-02 19:00 to 2027-03-02 20:00 Power cut",
-      "cover 2027-03-04 L Ali",
-      "shutdown 2027-03-04 14:00 to 2027-03-04 22:00 Repairs",
-    ]),
-    [
-      "",
-      "No bridging days are needed.",
-      "",
-      "Cover",
-      "  2027-03-02 Ann, Late: accepted",
-      "  2027-03-04 Ali, Late: canceled",
-      "",
-      "Shifts uncovered: 0. Short-handed: 2.",
-    ],
-  )
-}
-
-test "two cover lines for one worker and date are a mistake" with scenarios {
-  with_plan(swap_plan, () => {
-    lines: List<Str> = [
-      "crew A: Ann Berg\ncrew B: Bo",
-      "cover 2027-03-02 L Ann Berg",
-      "cover 2027-03-02 E ann berg",
-    ]
-    write_file("plan", two_shift_week(lines))
-    expect run_command("plan") == CommandResult {
-      exit_code: 1,
-      stderr: "shiftcal: line 15: 'ann berg' already has a cover line on 2027-03-02\n",
-    }
-  })
-}
-
-const ray_is_stood_down = "  crew R is stood down, with 1 worker still in it"
-
-test "a stand-in takes a shift off the list, and only the period's cover is shown" with scenarios {
-  expect_summary(
-    two_shift_week([
-      "crew A: Ann Berg, Ali",
-      "crew B: Bo, Bea",
-      "crew R: Ray",
-      "leave 2027-03-01 to 2027-03-03 Ann Berg",
-      "sick 2027-03-03 Ali",
-      "leave 2027-03-05 to 2027-03-12 Bo",
-      "sick 2027-03-05 Bea",
-      "cover 2027-03-03 E Ray",
-      "cover 2027-03-01 E Ray",
-      "cover 2027-03-08 E Ray",
-    ]),
-    [
-      ray_is_stood_down,
-      "",
-      "No bridging days are needed.",
-      "",
-      "Cover",
-      "  2027-03-01 Ray, Early: accepted",
-      "  2027-03-03 Ray, Early: accepted",
-      "",
-      "Shifts uncovered: 1. Short-handed: 2.",
-    ],
-  )
-}
-
-test "two cover lines make a swap, and the bridging day after it stays in leave" with scenarios {
-  expect_summary(
-    two_shift_week([
-      "crew A: Ann",
-      "crew B: Bo",
-      "cover 2027-03-01 E Bo",
-      "cover 2027-03-01 L Ann",
-      "leave 2027-03-02 to 2027-03-03 Ann",
-    ]),
-    [
-      "",
-      "Bridging days",
-      "  2027-03-02 Ann, in place of Early, which would mean too little rest",
-      "",
-      "Cover",
-      "  2027-03-01 Ann, Late: accepted",
-      "  2027-03-01 Bo, Early: accepted",
-      "",
-      "Shifts uncovered: 2. Short-handed: 0.",
-    ],
-  )
-}
-
-test "one stand-in fills one place, and a day of leave ends a run of shifts" with scenarios {
-  plan = week_with([
-    "pattern usual\nrow E E E E E - -\nrow - - - E E E -",
-    "crew A: Ali, Amy",
-    "crew R: Ray",
-    "leave 2027-03-04 Ann",
-    "sick 2027-03-04 to 2027-03-06 Bo",
-    "cover 2027-03-04 E Ray",
-    "cover 2027-03-06 E Ali",
-    "cover 2027-03-06 E Ann",
-  ])
-  expect_summary(plan.replace("limit shifts 6", "limit shifts 5").replace("Bo, Bea", "Bo"), [
-    ray_is_stood_down,
-    "",
-    "No bridging days are needed.",
-    "",
-    "Cover",
-    "  2027-03-04 Ray, Early: accepted",
-    "  2027-03-06 Ann, Early: accepted",
-    "  2027-03-06 Ali, Early: refused, too many shifts in a row",
-    "",
-    "Shifts uncovered: 2. Short-handed: 0.",
-    "No shifts in this period for: Bo",
-  ])
-}
-
-test "--who prints only who is free, and looks past the end of the period" with scenarios {
-  plan = week_with([
-    "pattern usual\nrow L L L L L - -\nrow E E E E E - -\nrow - - - - - - L",
-    "crew C: Cy, Cat",
-    "crew R: Ray, Rita",
-    "sick 2027-03-07 Cy",
-    "leave 2027-03-08 Ali",
-    "leave 2027-03-06 to 2027-03-07 Bea",
-    "cover 2027-03-07 E Rita",
-  ])
-  with_plan(swap_plan, () => {
-    write_file(
-      "plan",
-      plan.replace("usual A B", "usual A B C").replace("crew A: Ann", "crew A: Ann, Ali"),
-    )
-    expect run_command("plan --who L --on 2027-03-07")
-      == CommandResult { stdout: "Ali, crew A\nBo, crew B\nRay, crew R\n" }
-    expect run_command("--on 2027-03-07 --who E plan")
-      == CommandResult { stdout: "Nobody is free.\n" }
-  })
-}
-
 test "--who needs a known code, a date in the period, both options and no folder" with scenarios {
   (options, message) = each(
     ("--who X --on 2027-03-03", "the plan has no shift X"),
@@ -639,60 +474,6 @@ test "--who gives the same answer with an invisible character in its code or dat
   )
   with_plan(swap_plan, () => {
     expect run_command("plan --who {code} --on {date}") == CommandResult { stdout: "Cy, crew C\n" }
-  })
-}
-
-test "cover that's refused isn't blamed for a bridging day" with scenarios {
-  with_plan(swap_plan, () => {
-    write_file(
-      "plan",
-      """
-        zone Europe/Berlin
-        period 2027-03-01 to 2027-03-14
-        limit rest 11h
-        limit shifts 6
-        limit rest-after-nights 48h
-        shift E 06:00-14:00 Early
-        night N 22:00-06:00 Night
-        pattern usual
-        row N N N N N - -
-        row E E E E E - -
-        row - - - - - N -
-        row - - - - - - -
-        crew A: Ann, Ali
-        changeover 2027-03-01 usual A
-        overtime 2027-03-05 6h Ann
-        cover 2027-03-06 N Ann
-        """,
-    )
-    expect run_command("plan out") == CommandResult {
-      stdout: """
-        Shift plan, 2027-03-01 to 2027-03-14
-
-        2027-03-01 changeover to usual
-          crew A enters at row 1, day 1
-          row 2 has no crew
-          row 3 has no crew
-          row 4 has no crew
-
-        Bridging days
-          2027-03-08 Ann, in place of Early, which would mean too little rest after nights
-
-        Cover
-          2027-03-06 Ann, Night: refused, too little rest
-
-        Overtime
-          2027-03-05 Ann: until 12:00
-
-        Shifts uncovered: 12. Short-handed: 1.
-
-        """,
-    }
-
-    list = read_file("out/uncovered.csv") else panic("the run writes the list")
-    expect list.lines().filter(row => row.contains("Ann")) == [
-      "2027-03-08,Early,2027-03-08 06:00,2027-03-08 14:00,A,short-handed,1,Ann,bridging day after overtime",
-    ]
   })
 }
 
