@@ -113,45 +113,6 @@ test "two plans written to one folder at once aren't mixed" with scenarios {
 
 const oakfield: Str = embed "../examples/oakfield.plan"
 
-// One week at a factory, with `lines` for its patterns and what happens.
-fn week_with(lines: [Str]) -> Text {
-  """
-    zone Europe/Berlin
-    period 2027-03-01 to 2027-03-07
-    limit rest 11h
-    limit shifts 6
-    shift E 06:00-14:00 Early
-    shift L 14:00-22:00 Late
-    night N 22:00-06:00 Night
-    crew A: Ann
-    crew B: Bo, Bea
-    changeover 2027-03-01 usual A B
-    {lines.join("\n")}
-    """
-}
-
-const week_heading = """
-  Shift plan, 2027-03-01 to 2027-03-07
-
-  2027-03-01 changeover to usual
-    crew A enters at row 1, day 1
-    crew B enters at row 2, day 1
-  """
-
-// Expects the plan's summary to be `week_heading`, and then the lines in `rest`.
-fn expect_summary(plan: Str, rest: [Str]) {
-  with_plan(swap_plan, () => {
-    write_file("plan", plan)
-    expect run_command("plan") == CommandResult { stdout: "{week_heading}\n{rest.join("\n")}\n" }
-  })
-}
-
-// One week on earlies and lates, with `lines` for its crews and what happens.
-fn two_shift_week(lines: [Str]) -> Text {
-  week_with(["pattern usual\nrow E E E E E - -\nrow L L L L L - -"] + lines)
-    .replace("crew A: Ann\ncrew B: Bo, Bea\n", "")
-}
-
 test "--who needs a known code, a date in the period, both options and no folder" with scenarios {
   (options, message) = each(
     ("--who X --on 2027-03-03", "the plan has no shift X"),
@@ -166,171 +127,6 @@ test "--who needs a known code, a date in the period, both options and no folder
     result = run_command("plan {options}")
     expect result.exit_code == 2 and result.stdout == "" and result.stderr.contains(message)
     expect read_file("out/hours.csv") is none
-  })
-}
-
-// The week of the overtime ticket's cases. `lines` start at line 14.
-fn overtime_week(lines: [Str]) -> Text {
-  two_shift_week(["crew A: Ann Berg, Ali", "crew B: Bo, Bea", lines.join("\n")])
-}
-
-test "a second overtime line, a wrong length and an unknown worker are mistakes" with scenarios {
-  (first, second, message) = each(
-    (
-      "overtime 2027-03-02 1h Ann Berg",
-      "overtime 2027-03-02 30m ann berg",
-      "'ann berg' already has an overtime line on 2027-03-02",
-    ),
-    (
-      "overtime 2027-03-05 1h Ali",
-      "overtime 2027-03-05 8h1m Bo",
-      "'8h1m' isn't a length from 1m to 8h, such as 45m or 1h30m",
-    ),
-    ("overtime 2027-03-02 1h Ali", "overtime 2027-03-02 1h Cy", "no crew has 'Cy'"),
-  )
-  with_plan(swap_plan, () => {
-    write_file("plan", overtime_week([first, second]))
-    expect run_command("plan")
-      == CommandResult { exit_code: 1, stderr: "shiftcal: line 15: {message}\n" }
-  })
-}
-
-test "the summary lists the period's overtime by date, and then by worker" with scenarios {
-  expect_summary(
-    overtime_week([
-      "overtime 2027-03-05 8h Ali",
-      "overtime 2027-03-02 45m Bo",
-      "overtime 2027-03-02 1m Ali",
-      "overtime 2027-03-02 1h30m ann berg",
-      "overtime 2027-03-05 2h Bea",
-      "overtime 2027-03-08 1h Ali",
-    ]),
-    [
-      "",
-      "No bridging days are needed.",
-      "",
-      "Overtime",
-      "  2027-03-02 Ann Berg: until 15:30",
-      "  2027-03-02 Ali: until 14:01",
-      "  2027-03-02 Bo: until 22:45",
-      "  2027-03-05 Ali: until 22:00",
-      "  2027-03-05 Bea: until 00:00",
-      "",
-      "Shifts uncovered: 0. Short-handed: 0.",
-    ],
-  )
-}
-
-test "overtime is refused on a sick day, a canceled shift and a day off" with scenarios {
-  expect_summary(
-    overtime_week([
-      "sick 2027-03-03 Bo",
-      "shutdown 2027-03-04 00:00 to 2027-03-05 00:00",
-      "overtime 2027-03-03 2h Ann Berg",
-      "overtime 2027-03-03 1h Bo",
-      "overtime 2027-03-04 1h Ali",
-      "overtime 2027-03-06 1h Bea",
-    ]),
-    [
-      "",
-      "No bridging days are needed.",
-      "",
-      "Overtime",
-      "  2027-03-03 Ann Berg: until 16:00",
-      "  2027-03-03 Bo: refused, no shift",
-      "  2027-03-04 Ali: refused, no shift",
-      "  2027-03-06 Bea: refused, no shift",
-      "",
-      "Shifts uncovered: 0. Short-handed: 1.",
-    ],
-  )
-}
-
-test "overtime follows cover, or their own shift if the cover is refused" with scenarios {
-  expect_summary(
-    overtime_week([
-      "leave 2027-03-05 Bea",
-      "cover 2027-03-05 L Ali",
-      "cover 2027-03-05 N Ann Berg",
-      "overtime 2027-03-05 1h Ali",
-      "overtime 2027-03-05 1h Ann Berg",
-    ]),
-    [
-      "",
-      "No bridging days are needed.",
-      "",
-      "Cover",
-      "  2027-03-05 Ann Berg, Night: refused, no such shift",
-      "  2027-03-05 Ali, Late: accepted",
-      "",
-      "Overtime",
-      "  2027-03-05 Ann Berg: until 15:00",
-      "  2027-03-05 Ali: until 23:00",
-      "",
-      "Shifts uncovered: 0. Short-handed: 1.",
-    ],
-  )
-}
-
-test "a stoppage ends overtime, or stops it from starting" with scenarios {
-  expect_summary(
-    overtime_week([
-      "breakdown 2027-03-01 15:00 to 2027-03-01 15:10",
-      "overtime 2027-03-01 2h Ann Berg",
-      "overtime 2027-03-01 30m Ali",
-      "overtime 2027-03-01 1h Bo",
-      "shutdown 2027-03-03 22:00 to 2027-03-04 06:00",
-      "overtime 2027-03-03 1h Bea",
-      "shutdown 2027-03-05 23:00 to 2027-03-08 00:00",
-      "overtime 2027-03-05 3h Bo",
-    ]),
-    [
-      "",
-      "No bridging days are needed.",
-      "",
-      "Overtime",
-      "  2027-03-01 Ann Berg: until 15:00",
-      "  2027-03-01 Ali: until 14:30",
-      "  2027-03-01 Bo: refused, stopped",
-      "  2027-03-03 Bea: refused, stopped",
-      "  2027-03-05 Bo: until 23:00",
-      "",
-      "Shifts uncovered: 0. Short-handed: 0.",
-    ],
-  )
-}
-
-test "overtime is in real time when the clocks change" with scenarios {
-  plan = week_with([
-    "pattern usual\nrow - - - L L L -\nrow - - - N N N -",
-    "overtime 2027-03-27 5h Ann",
-    "overtime 2027-03-27 2h Bo",
-    "overtime 2027-03-25 30m Bo",
-  ])
-  with_plan(swap_plan, () => {
-    write_file(
-      "plan",
-      plan.replace("03-01", "03-22").replace("03-07", "03-27").replace(", Bea", ""),
-    )
-    expect run_command("plan") == CommandResult {
-      stdout: """
-        Shift plan, 2027-03-22 to 2027-03-27
-
-        2027-03-22 changeover to usual
-          crew A enters at row 1, day 1
-          crew B enters at row 2, day 1
-
-        No bridging days are needed.
-
-        Overtime
-          2027-03-25 Bo: until 06:30
-          2027-03-27 Ann: until 04:00
-          2027-03-27 Bo: until 08:00
-
-        Shifts uncovered: 0. Short-handed: 0.
-
-        """,
-    }
   })
 }
 
@@ -510,28 +306,5 @@ test "a new name in a crew changes Bo's March, and a transfer into it doesn't" w
     hours = read_file("out/hours.csv") else panic("the run writes the hours")
     row = hours.lines().first_where(each => each.contains("Bo Lind")) else panic("he has a row")
     expect row.split(',').get(5)?.to_int() == nights
-  })
-}
-
-test "overtime that leaves too little rest is worked, and the next shift is bridged"
-    with scenarios {
-  plan = three_shift_fortnight(["overtime 2027-03-02 5h Ann Berg", "overtime 2027-03-02 5h1m Ali"])
-  with_plan(swap_plan, () => {
-    write_file("plan", plan)
-    expect run_command("plan") == CommandResult {
-      stdout: """
-        {fortnight_heading}
-
-        Bridging days
-          2027-03-03 Ali, in place of Early, which would mean too little rest
-
-        Overtime
-          2027-03-02 Ann Berg: until 19:00
-          2027-03-02 Ali: until 19:01
-
-        Shifts uncovered: 0. Short-handed: 1.
-
-        """,
-    }
   })
 }

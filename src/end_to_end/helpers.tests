@@ -18,6 +18,12 @@ pub data Sample {
   lines: List<Text> = [],                                  // the rest of the plan
 }
 
+pub const three_shift_fortnight = Sample {
+  last: "2027-03-14",
+  rows: [earlies, lates, nights],
+  crews: ["A: Ann Berg, Ali", "B: Bo, Bea", "C: Cy"],
+}
+
 fn Sample.crew_names(self) -> List<Text> { @crews.map(crew => copy crew.cut(':').0) }
 
 pub fn Sample.text(self) -> Text {
