@@ -1,7 +1,13 @@
 // Where crews enter a pattern, and the bridging days after a transfer.
 import server/scenarios { run_command }
 import ../main { with_plan }
-import ./helpers { Sample, earlies, expect_summary, lates, written }
+import ./helpers { Sample, earlies, expect_summary, lates, nights, written }
+
+test "the summary points out a row with no crew" with scenarios {
+  with_plan(Sample { rows: [earlies, nights, lates] }.text(), () => {
+    expect run_command("plan").stdout.contains("row 2, day 1\n  row 3 has no crew\n")
+  })
+}
 
 test "nights in two crews count toward one limit on nights in a row" with scenarios {
   plan = Sample {
