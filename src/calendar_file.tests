@@ -40,13 +40,7 @@ test "the autumn night is nine hours long in UTC" {
 expect calendar_of(4).contains("SUMMARY:No shifts through 2027-10-31")
 
 test "leave, sickness and cover are shown as such" {
-  plan = factory_with([
-    "period 2027-03-01 to 2027-03-03",
-    "changeover 2027-03-01 two A B",
-    "leave 2027-03-01 to 2027-03-02 Ann",
-    "sick 2027-03-02 Ann",
-    "cover 2027-03-03 L Ann",
-  ])
+  plan = samples.ann_away_and_covering()
   file = render(plan, plan.workers[0], rosters.build(plan).workers[0], Moment.epoch())
   expect file.lines().filter(line => line.starts_with("DTSTART") or line.starts_with("SUMMARY"))
     == [
@@ -60,15 +54,7 @@ test "leave, sickness and cover are shown as such" {
 }
 
 test "a shift with overtime has its later end, and says so" {
-  plan = factory_with([
-    "period 2027-03-01 to 2027-03-03",
-    "changeover 2027-03-01 two A B",
-    "overtime 2027-03-01 1h30m Ann",
-    "overtime 2027-03-02 1h Ann",
-    "shutdown 2027-03-02 14:00",
-    "cover 2027-03-03 L Ann",
-    "overtime 2027-03-03 3h Ann",
-  ])
+  plan = samples.ann_staying_on()
   file = render(plan, plan.workers[0], rosters.build(plan).workers[0], Moment.epoch())
   expect file.lines().filter(line => line.starts_with("DTEND") or line.starts_with("SUMMARY")) == [
     "DTEND:20270301T143000Z",

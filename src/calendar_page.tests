@@ -22,28 +22,14 @@ test "each date is under its weekday, with its shift's real length" {
 }
 
 test "leave, sickness and cover are shown as such" {
-  plan = factory_with([
-    "period 2027-03-01 to 2027-03-03",
-    "changeover 2027-03-01 two A B",
-    "leave 2027-03-01 to 2027-03-02 Ann",
-    "sick 2027-03-02 Ann",
-    "cover 2027-03-03 L Ann",
-  ])
+  plan = samples.ann_away_and_covering()
   page = render(plan, plan.workers[0], rosters.build(plan).workers[0])
   expect page.lines().filter(line => line.starts_with("<td class")).flat_map(cell_texts)
     == ["1 Leave day", "2 Sick day", "3 Late 14:00–22:00cover, 8:00 h"]
 }
 
 test "a shift with overtime has its later end, and says so" {
-  plan = factory_with([
-    "period 2027-03-01 to 2027-03-03",
-    "changeover 2027-03-01 two A B",
-    "overtime 2027-03-01 1h30m Ann",
-    "overtime 2027-03-02 1h Ann",
-    "shutdown 2027-03-02 14:00",
-    "cover 2027-03-03 L Ann",
-    "overtime 2027-03-03 3h Ann",
-  ])
+  plan = samples.ann_staying_on()
   page = render(plan, plan.workers[0], rosters.build(plan).workers[0])
   expect page.contains("March 2027: 28:30 hours")
   expect page.lines().filter(line => line.starts_with("<td class")).flat_map(cell_texts) == [

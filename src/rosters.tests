@@ -4,12 +4,10 @@ import ./patterns { Place }
 import ./plan_reader
 import ./plans { AwayKind, Stoppage, StoppageKind, Worker }
 import ./schedules { Entry }
-import ./samples { all_days, factory_with, is_allowed, stayed_on, strip }
+import ./samples { all_days, crew_strips, factory_with, is_allowed, stayed_on, strip }
 import ./stories { EventOffset, Offset, Story }
 
 const fortnight = "period 2027-03-01 to 2027-03-14"
-
-fn crew_strips(plan: Plan) -> List<Text> { build(plan).crews.map(each => strip(plan, each)) }
 
 fn worker_strips(plan: Plan) -> List<Text> { build(plan).workers.map(each => strip(plan, each)) }
 
@@ -160,7 +158,7 @@ fn is_away(worker: Worker, kind: AwayKind, day: Day) -> Bool {
   worker.away.any(away => away.kind == kind and away.span.days().has(day))
 }
 
-// What should come of a cover line, in the ticket's words.
+// What should come of a cover line, in the README's words.
 fn expected_outcome(plan: Plan, roster: Roster, index: Size, day: Day) -> Text {
   worker = plan.workers[index]
   rows = samples.rows_on(plan, roster.seatings, day)

@@ -4,6 +4,7 @@ import ./limits { Breach, Day, Duty, Limits, Minute }
 import ./patterns { Pattern, Place }
 import ./plan_reader
 import ./plans { Plan }
+import ./rosters
 import ./schedules { Schedule }
 import ./seating { Seating }
 
@@ -32,6 +33,30 @@ pub const factory = """
   """
 
 pub fn factory_with(lines: [Str]) -> Plan { plan_reader.read_plan("{factory}\n{lines.join("\n")}") }
+
+// Three days for both of Ann's calendars: one of leave, one of sickness and one of cover.
+pub fn ann_away_and_covering() -> Plan {
+  factory_with([
+    "period 2027-03-01 to 2027-03-03",
+    "changeover 2027-03-01 two A B",
+    "leave 2027-03-01 to 2027-03-02 Ann",
+    "sick 2027-03-02 Ann",
+    "cover 2027-03-03 L Ann",
+  ])
+}
+
+// Three more: she works overtime, is stopped from working it, and works it after cover.
+pub fn ann_staying_on() -> Plan {
+  factory_with([
+    "period 2027-03-01 to 2027-03-03",
+    "changeover 2027-03-01 two A B",
+    "overtime 2027-03-01 1h30m Ann",
+    "overtime 2027-03-02 1h Ann",
+    "shutdown 2027-03-02 14:00",
+    "cover 2027-03-03 L Ann",
+    "overtime 2027-03-03 3h Ann",
+  ])
+}
 
 // Returns what the breakdowns leave of a shift, or none if it's canceled, in the README's words.
 pub fn what_is_left(plan: Plan, due: Duty) -> Duty? {
@@ -177,6 +202,10 @@ pub fn strip(plan: Plan, schedule: Schedule) -> Text {
   }
 
   codes
+}
+
+pub fn crew_strips(plan: Plan) -> List<Text> {
+  rosters.build(plan).crews.map(each => strip(plan, each))
 }
 
 // Returns the text in each of the cells of a line of HTML.

@@ -2,56 +2,53 @@ import ./limits { Day }
 import ./patterns { Pattern }
 import ./plans
 import ./rosters
-import ./samples { factory_with, offer, strip, walk, ways_to_seat }
+import ./samples { crew_strips, factory_with, offer, strip, walk, ways_to_seat }
 import ./stories { Story }
-
-fn crew_strips(lines: [Str]) -> List<Text> {
-  plan = factory_with(lines)
-  rosters.build(plan).crews.map(each => strip(plan, each))
-}
 
 const first_week = "period 2027-03-01 to 2027-03-07"
 
 test "crews stay on the shifts that they expected, in whatever order they're named" {
   order = each("A B C", "C B A", "B C A")
-  expect crew_strips([
+  expect crew_strips(factory_with([
     first_week,
     "changeover 2027-03-01 two A B",
     "changeover 2027-03-03 three {order}",
-  ]) == ["EEEEE--", "LLLLL--", "--NNN--"]
+  ])) == ["EEEEE--", "LLLLL--", "--NNN--"]
 }
 
 test "a changeover to the same pattern moves nobody" {
   lines: List<Str> = ["period 2027-03-01 to 2027-04-30", "changeover 2027-03-01 three A B C"]
-  expect crew_strips(lines + ["changeover 2027-03-18 three C A B"]) == crew_strips(lines)
+  expect crew_strips(factory_with(lines + ["changeover 2027-03-18 three C A B"]))
+    == crew_strips(factory_with(lines))
 }
 
 test "when someone has to lose a shift, it's the smaller crew" {
   // Neither the late crew nor the night crew can work Wednesday's early, and C is the smaller.
   lines: List<Str> = [first_week, "changeover 2027-03-03 two B C"]
-  expect crew_strips(lines + ["changeover 2027-03-01 three A C B"])[1..] == ["LLLLL--", "NNbEE--"]
+  expect crew_strips(factory_with(lines + ["changeover 2027-03-01 three A C B"]))[1..]
+    == ["LLLLL--", "NNbEE--"]
 }
 
 test "a new crew enters where its transferred workers can follow it" {
   // B was expecting the lates, but its workers are now in C.
-  expect crew_strips([
+  expect crew_strips(factory_with([
     first_week,
     "pattern doubled\nrow E E E E E - -\nrow E E E E E - -\nrow L L L L L - -",
     "changeover 2027-03-01 two A B",
     "changeover 2027-03-03 doubled A B C",
     "transfer 2027-03-03 Bo to C",
     "transfer 2027-03-03 Bea to C",
-  ]) == ["EEEEE--", "LL-----", "--LLL--"]
+  ])) == ["EEEEE--", "LL-----", "--LLL--"]
 }
 
 test "a pattern that isn't tied to the week is entered on a day that needs no bridging" {
   // It also keeps the Monday and Tuesday off that the crew was expecting.
-  expect crew_strips([
+  expect crew_strips(factory_with([
     "period 2027-03-01 to 2027-03-12",
     "pattern threes\nrow E E E - - -",
     "changeover 2027-03-01 weekend-nights A",
     "changeover 2027-03-08 threes A",
-  ])[0] == "--NNNNN---EE"
+  ]))[0] == "--NNNNN---EE"
 }
 
 test "a night that's canceled after midnight still counts in that date's choice" {
@@ -61,33 +58,33 @@ test "a night that's canceled after midnight still counts in that date's choice"
     ("shutdown 2027-03-03 00:01 to 2027-03-03 05:30", "Nx---EE"),
     ("shutdown 2027-03-03 00:00 to 2027-03-03 05:30", "NxEEE--"),
   )
-  expect crew_strips([
+  expect crew_strips(factory_with([
     first_week,
     "pattern nights\nrow N N N N N - -",
     "pattern threes\nrow E E E - - -",
     "changeover 2027-03-01 nights A",
     "changeover 2027-03-03 threes A",
     shutdown,
-  ])[0] == expected
+  ]))[0] == expected
 }
 
 test "a night that's cut short after midnight counts to its usual end in that date's choice" {
   // Sent home by 03:00, the crew could work the lates. But at 00:00 only the first is known of.
   (time, expected) = each(("00:00", "NNLLL--"), ("00:01", "NN---LL"))
-  expect crew_strips([
+  expect crew_strips(factory_with([
     first_week,
     "pattern nights\nrow N N N N N - -",
     "pattern threes\nrow L L L - - -",
     "changeover 2027-03-01 nights A",
     "changeover 2027-03-03 threes A",
     "breakdown 2027-03-03 {time} to 2027-03-03 01:00",
-  ])[0] == expected
+  ]))[0] == expected
 }
 
 test "a night that wouldn't have been worked doesn't count in the choice, canceled or not" {
   // Tuesday's night would be Cy's sixth shift in a row, whether or not it's the crew's too.
   crew = each("A", "C")
-  expect crew_strips([
+  expect crew_strips(factory_with([
     "period 2027-03-03 to 2027-03-07",
     "pattern nights\nrow N N N N N - -",
     "pattern threes\nrow E E E - - -",
@@ -98,41 +95,41 @@ test "a night that wouldn't have been worked doesn't count in the choice, cancel
     "changeover 2027-03-03 threes B",
     "transfer 2027-03-03 Cy to B",
     each("", "shutdown 2027-03-03 05:00 to 2027-03-03 05:30"),
-  ])[1] == "EEE--"
+  ]))[1] == "EEE--"
 }
 
 test "a crew expects the shifts of the row that it has come to, weeks after it entered" {
   // A entered on the earlies, and has changed rows every week since.
   (monday, expected) = each(("08", "LLLLL--"), ("15", "EEEEE--"), ("22", "LLLLL--"))
-  expect crew_strips([
+  expect crew_strips(factory_with([
     "period 2027-03-{monday} to 2027-03-28",
     "changeover 2027-03-01 two A B",
     "changeover 2027-03-{monday} three A B C",
-  ])[0].starts_with(expected)
+  ]))[0].starts_with(expected)
 }
 
 test "the choice avoids a bridging day on the 28th day, and doesn't see one on the 29th" {
   // A crew that stays as it is has too little rest on March 28, when the clocks go forward.
   (date, is_bridged) = each(("2027-03-01", false), ("2027-02-28", true))
-  expect crew_strips([
+  expect crew_strips(factory_with([
     "period 2027-02-25 to 2027-03-29",
     "shift D 11:00-19:00 Day",
     "pattern turns\nrow D E -",
     "changeover 2027-02-25 turns A",
     "changeover {date} turns A",
-  ])[0].has('b') == is_bridged
+  ]))[0].has('b') == is_bridged
 }
 
 test "a crew keeps the shift that it expected on the 28th day, in either row" {
   weeks = "- ".repeat(27)
   (first, second) = each(("E", "L"), ("L", "E"))
-  expect crew_strips([
+  expect crew_strips(factory_with([
     "period 2027-03-28 to 2027-03-28",
     "pattern old\nrow {weeks}L",
     "pattern new\nrow {weeks}{first}\nrow {weeks}{second}",
     "changeover 2027-02-01 old A",
     "changeover 2027-03-01 new A",
-  ])[0] == "L"
+  ]))[0] == "L"
 }
 
 test "a tie is broken by the shift expected on the 364th day, and not by that on the 365th" {
@@ -156,11 +153,11 @@ test "a tie is broken by the shift expected on the 364th day, and not by that on
 
 test "crews that tie in every count get the rows that earlier versions gave them" {
   // The order is arbitrary, but a plan's history is worked out again at every run.
-  expect crew_strips([
+  expect crew_strips(factory_with([
     "period 2027-03-08 to 2027-03-14",
     "changeover 2027-03-01 earlies A",
     "changeover 2027-03-08 three A B C",
-  ]) == ["EEEEE--", "LLLLL--", "NNNNN--"]
+  ])) == ["EEEEE--", "LLLLL--", "NNNNN--"]
 }
 
 test "a lost shift is still weighed rightly among a hundred crews" {
@@ -181,13 +178,13 @@ test "a lost shift is still weighed rightly among a hundred crews" {
 
 test "one lost shift outweighs what all the crews expected" {
   // Staying as they are would keep both crews' 28 days, and cost Cy the early on March 28.
-  strips = crew_strips([
+  strips = crew_strips(factory_with([
     "period 2027-02-25 to 2027-03-28",
     "shift D 11:00-19:00 Day",
     "pattern turns\nrow D E -\nrow L L -",
     "changeover 2027-02-25 turns C A",
     "changeover 2027-03-01 turns C A",
-  ])
+  ]))
   expect not strips.any(days => days.has('b'))
 }
 
@@ -207,11 +204,11 @@ test "the choice counts a night that only the crew worked, or only its new membe
 }
 
 test "the first changeover starts in the first week of a longer row" {
-  expect crew_strips([
+  expect crew_strips(factory_with([
     first_week,
     "pattern fortnight\nrow E E E E E - - L L L L L - -",
     "changeover 2027-03-01 fortnight A",
-  ])[0] == "EEEEE--"
+  ]))[0] == "EEEEE--"
 }
 
 // The rest is a model of the choice, from the README. It tries every seating.
@@ -355,7 +352,7 @@ test "naming a slow pattern again changes nobody's shifts" (slow: SlowPattern, l
     slow.changeover("slow", 0, crews),
   ].join("\n")
   again = slow.changeover("slow", later, crews.first_items(slow.rows).reversed())
-  expect crew_strips([lines, again]) == crew_strips([lines])
+  expect crew_strips(factory_with([lines, again])) == crew_strips(factory_with([lines]))
 }
 
 test "no other seating is better between slow patterns" (
