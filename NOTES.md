@@ -36,8 +36,6 @@ A stoppage is a shutdown or a breakdown.
 ## Other rules that a user would notice
 
 ### Hours and clocks
-- A night that crosses the end of a month counts in full toward the month in which it starts, so that
-  a month's total is the sum of the shifts on that month's wall chart.
 - A shift counts from its start to its end, with nothing taken off for meal breaks.
 - A bridging day or a canceled shift adds no minutes.
 - Rest is measured in real minutes, so the spring clock change can call for a bridging day in a
@@ -86,8 +84,7 @@ A stoppage is a shutdown or a breakdown.
 - Workers' names must differ by more than case or what stands between their words, since they name
   files. So `Ann-Marie` and `ann marie` are the same worker, and `Annmarie` is another.
 - The folder's `.shiftcal-files` lists the files that the next run may remove or replace, even if
-  they've been edited. If anything else is in the way, such as a link in place of `calendars`, the
-  run stops before it changes anything.
-- A link in place of a listed file is replaced by a new file, with the usual permissions.
+  they've been edited. A link in place of a listed file is replaced by a new file, with the usual
+  permissions.
 - An interrupted run may leave hidden files named `.shiftcal-old-…` and `.shiftcal-new-…`. The next
   run removes them.
