@@ -7,7 +7,8 @@
 //
 // So a schedule remembers what stoppages took from it, and `fatigue_at` puts that back:
 // - A shift that's cut short, or whose overtime is, keeps its planned end in its Duty.
-// - A canceled shift never gets into the diary, so it's kept as `last_canceled`.
+// - A canceled shift never gets into the diary, so it's kept as `last_canceled`. That's only if
+//   they would have worked it: it was going ahead, the limits allowed it and they weren't away.
 //
 // Three decisions can be over before such a stoppage starts, and each is judged as things stood:
 // - a bridging day, in the last minute of its shift, by `is_inside_canceled_shift`
@@ -26,6 +27,7 @@ pub fn Schedule.cancellation(self, duty: Duty, at: Minute, has_workers: Bool) ->
 }
 
 // Until the shift was canceled, a worker with an overtime line was expected to stay on after it.
+// `fatigue_at` has to count that too, so `attendance.offered` adds it to their copy.
 pub fn Cancellation.with_overtime(self, asked: Overtime) -> Cancellation {
   Cancellation { ..self, duty: Duty { ..@duty, overtime_asked: asked } }
 }
